@@ -1,6 +1,8 @@
 // The budgets and what has been charged to them. Every decision about a release is made here, and
 // none of them sees a file's name.
 
+import json { Json }
+
 pub type Millionths = Int where it >= 0
 pub type Spending = Int where it >= 1
 
@@ -17,6 +19,9 @@ pub table Verdict | is_published: Bool {
 
 // What became of a release. `total` and `budget` are its dataset's, afterward.
 pub data Ruling { verdict: Verdict, charge: Millionths, total: Millionths, budget: Millionths }
+
+pub Release is Json
+pub Ruling is Json
 
 data Key { query: Text, seed: Text }
 data Charge { amount: Spending, sha256: Text }
