@@ -1,0 +1,106 @@
+// The ledger file, and the book that its entries add up to.
+import format { Flat }
+import io
+import streams
+import system
+import ./book { Book, Millionths, Release }
+import ./entries { Entry, Event, MalformedFile, Receipt }
+
+// The log's turn lasts for the whole run. That keeps a second watcher out, and makes a write fail
+// if someone has replaced, cut or added to the file.
+//
+// After a failed write the book is ahead of the file, so the Ledger has to be opened again.
+pub type Ledger { log: io.Appender, pub readonly book: Book, pub readonly last: Recorded? }
+
+// An entry that's safely on the disk. Only this module can make one.
+pub type Recorded { pub readonly entry: Entry }
+
+pub type Unusable = in_use | damaged(line: Int) | ends_early(line: Int, needed: Int)
+
+Unusable is Shown {
+  fn text(self) -> LogLine {
+    match self {
+      :in_use => "another watcher is using the ledger"
+      :damaged(line) => "line {line} of the ledger is damaged, or doesn't add up"
+      :ends_early(line, needed) =>
+        "the ledger ends at entry {line}, but a file was delivered under entry {needed}"
+    }
+  }
+}
+
+type History { book: Book, last: Entry? = none, size: Size = 0, lacks_newline: Bool = false }
+
+// Reads the ledger, which has to reach at least to entry `needed`. One that was removed or restored
+// from an old backup would otherwise give the datasets their allowances again.
+pub fn Ledger.open(path: Path, needed: Int) -> Ledger {
+  // A run that was killed may have written its last entry without syncing it.
+  claim if succeeds { result.log.synced_size == result.log.size }
+
+  var log = io.open_appender(path, wait: 0s) catch io.Error { reason: :busy, .. } {
+    fail Unusable.in_use
+  }
+
+  History { book, last, size, lacks_newline } = read_history(log.file, log.size)
+  count = last?.number else 0
+  if count < needed { fail Unusable.ends_early(count, needed) }
+  log.cut_to(size)
+  if lacks_newline { log.add("\n") }
+  log.sync()
+  Ledger { log, book, last: last.map(entry => Recorded { entry }) }
+}
+
+fn read_history(file: io.File, file_size: Size) -> History {
+  var history = History { book: Book.new() }, lines = streams.LineReader.new(system.no_limit)
+  while file.next_line(edit lines) {
+    line = lines.line_with_ending()
+    entry = entries.parse(line) else {
+      if lines.at == file_size and is_torn(line) { break }
+      fail Unusable.damaged(lines.number)
+    }
+
+    if entry.number != lines.number or not entries.replay(edit history.book, entry.event.value) {
+      fail Unusable.damaged(lines.number)
+    }
+
+    history.last = entry
+    history.size = lines.at
+    history.lacks_newline = not line.ends_with("\n")
+  }
+
+  history
+}
+
+// A crash during a write leaves part of a line, or zeros in it. Nothing was delivered under that
+// entry, so it can be dropped.
+fn is_torn(line: [u8]) -> Bool { not line.ends_with("\n") or line.has(0) }
+
+pub fn Ledger.next_number(self) -> Int { (@last?.entry.number else 0) + 1 }
+
+// Returns none if the budget stays as it is.
+pub fn Ledger.set_budget(edit self, dataset: Text, wanted: Millionths) -> Recorded? {
+  if @book.budget(dataset) == @book.allowed_budget(dataset, wanted) { return none }
+  event = entries.change_budget(edit @book, dataset, wanted)
+  @append(event)
+}
+
+pub fn Ledger.record_release(edit self, release: Release, receipt: Receipt) -> Recorded {
+  event = entries.judge(edit @book, release, receipt)
+  @append(event)
+}
+
+pub fn Ledger.record_malformed(edit self, problem: Text, receipt: Receipt) -> Recorded {
+  @append(:malformed(MalformedFile { problem, receipt: Flat(receipt) }))
+}
+
+fn Ledger.append(edit self, event: Event) -> Recorded {
+  // The entry that's returned has been added to the file, and synced.
+  claim if succeeds {
+    @log.added == (old @log.added) + result.entry.line().bytes and @log.synced_size == @log.size
+  }
+
+  entry = Entry { number: @next_number(), time: Clock.now(), event: Flat(event) }
+  @log.add(entry.line())
+  @log.sync()
+  @last = Recorded { entry }
+  Recorded { entry }
+}

@@ -1,0 +1,71 @@
+import system { FakeDisk }
+
+with Fs, Disk, FileInfo, FileControl = FakeDisk.new()
+
+const receipt = Receipt { source: "jobs/a.csv", file: "a.csv", ticket: "01" }
+
+fn census(seed: Str) -> Release {
+  Release { dataset: "census", query: "count", seed, spending: 30, sha256: "ab" }
+}
+
+// Writes a budget of 100 and two charges of 30, and returns the ledger's text.
+fn write_three_entries() -> Text {
+  var ledger = Ledger.open("ledger", 0)
+  _ = ledger.set_budget("census", 100)
+  for seed in ["1", "2"] { _ = ledger.record_release(census(seed), receipt) }
+  io.read_text("ledger")
+}
+
+test "charges outlast a power cut" {
+  _ = write_three_entries()
+  Disk.restart(each(0..5))
+  var ledger = Ledger.open("ledger", 3)
+  expect ledger.book.total("census") == 60 and ledger.next_number() == 4
+  expect ledger.set_budget("census", 100) is none
+  _ = ledger.record_release(census("1"), receipt)
+  expect ledger.book.total("census") == 60
+}
+
+test "a torn last line is dropped" {
+  whole = write_three_entries()
+  io.save("ledger", whole + each(`{"event":"rel`, "\u{0}\u{0}", "\u{0}\u{0}ket\":\"01\"}\n"))
+  expect Ledger.open("ledger", 3).next_number() == 4
+  expect io.read_text("ledger") == whole
+}
+
+test "a last entry that only lacks its newline is kept" {
+  whole = write_three_entries()
+  io.save("ledger", whole.trim_end())
+  expect Ledger.open("ledger", 0).book.total("census") == 60
+  expect io.read_text("ledger") == whole
+}
+
+test "a damaged ledger is refused, and left as it is" {
+  whole = write_three_entries()
+  (damaged, line) = each(
+    (whole.replace(`"budget":100`, `"budget":50`), 3),
+    (whole.replace(`"spending":30`, `"spending":3`), 2),
+    (whole.replace(`"number":2`, "\u{0}"), 2),
+    (whole.replace(whole.lines()[1] + "\n", ""), 2),
+    (whole + "a remark\n", 4),
+  )
+  io.save("ledger", damaged)
+  expect Ledger.open("ledger", 0) fails e and e is Unusable(:damaged(at)) and at == line
+  expect io.read_text("ledger") == damaged
+}
+
+test "a ledger that has lost entries is refused" {
+  _ = write_three_entries()
+  expect Ledger.open("ledger", 4) fails Unusable.ends_early(3, 4)
+}
+
+test "only one watcher can have the ledger" {
+  _first = Ledger.open("ledger", 0)
+  expect Ledger.open("ledger", 0) fails Unusable.in_use
+}
+
+test "nothing is recorded once someone has replaced the file" {
+  var ledger = Ledger.open("ledger", 0)
+  io.save("ledger", "")
+  expect ledger.set_budget("census", 100) fails io.Error { reason: :changed, .. }
+}
