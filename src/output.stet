@@ -1,0 +1,127 @@
+// The output folder, which has the ledger, published/, quarantine/ and work/.
+//
+// What's delivered is the watcher's own copy of a result. A job that still has the original, open
+// or by a hard link, then can't change it after it has been judged.
+import codec
+import io
+import sha256 { Sha256 }
+import ./entries { Entry }
+import ./header
+import ./ledger { Recorded }
+
+pub type Output { top: Path }
+
+pub data Copied { start: List<u8>, sha256: Text }
+
+pub fn Output.open(top: Path) -> Output {
+  output = Output { top }
+  io.make_folders(output.published())
+
+  // These hold results that haven't been paid for.
+  io.make_private_folders(output.quarantine())
+  io.make_private_folders(output.work())
+
+  // A run that was killed may not have synced its last delivery.
+  io.sync_all([output.published(), output.quarantine(), output.work()])
+  output
+}
+
+pub fn Output.ledger(self) -> Path { "{@top}/ledger.jsonl" }
+fn Output.published(self) -> Path { "{@top}/published" }
+fn Output.quarantine(self) -> Path { "{@top}/quarantine" }
+fn Output.work(self) -> Path { "{@top}/work" }
+
+const number_digits = 6
+
+// Linux allows a name 255 bytes, and the number and a note's ending need some of them.
+const max_kept_name_bytes = 220
+
+// The entry's number keeps results of the same name apart, and leads from a file to its entry.
+pub fn delivered_name(number: Int, name: Str) -> Text {
+  "{number.zero_pad(number_digits)}-{name.last_bytes(max_kept_name_bytes)}"
+}
+
+fn entry_number(name: Str) -> Int? {
+  (digits, some(_)) = name.cut('-') else return none
+  if digits.size < number_digits { none } else { digits.parse_digits(10) }
+}
+
+// The number of the latest entry that a delivered file was named for, or 0.
+pub fn Output.latest_delivered(self) -> Int {
+  names = io.list_names(@published()) + io.list_names(@quarantine())
+  names.filter_map(name => entry_number(name)).max() else 0
+}
+
+// Copies what `read` passes on into work/. If that fails, no copy is left.
+pub fn Output.copy_in(self, name: Str, read: fn(fn([u8]) fails io.Error) fails io.Error) -> Copied {
+  var start = List<u8>(), digest = Sha256.new()
+  io.save_with("{@work()}/{name}", add => read(chunk => {
+    start.extend(chunk.first_items(header.max_bytes - start.size))
+    digest.add(chunk)
+    add(chunk)
+  }))
+
+  Copied { start, sha256: codec.hex(digest.digest()) }
+}
+
+pub fn Output.has_copy(self, name: Str) -> Bool { io.exists("{@work()}/{name}") }
+
+pub fn Output.discard_copies(self) {
+  for name in io.list_names(@work()) { io.remove("{@work()}/{name}") }
+}
+
+// Moves the copy that an entry is about to the folder that its verdict calls for.
+pub fn Output.deliver(self, recorded: Recorded) {
+  claim before Output.publish(_, name) {
+    recorded.entry.is_published() and recorded.entry.receipt()?.file == name
+  }
+
+  claim before Output.set_aside(_, name, _) {
+    not recorded.entry.is_published() and recorded.entry.receipt()?.file == name
+  }
+
+  receipt = recorded.entry.receipt() else panic("only an entry about a file is delivered")
+  if recorded.entry.is_published() {
+    @publish(receipt.file)
+  } else {
+    @set_aside(receipt.file, note(recorded.entry))
+  }
+}
+
+fn Output.publish(self, name: Str) { io.rename("{@work()}/{name}", "{@published()}/{name}") }
+
+fn Output.set_aside(self, name: Str, note_text: Str) {
+  // The note comes first, so that no crash leaves a file here without one.
+  io.save("{@quarantine()}/{name}.note", note_text)
+  io.rename("{@work()}/{name}", "{@quarantine()}/{name}")
+}
+
+fn note(entry: Entry) -> Text {
+  """
+    This file was not published, and nothing was charged for it.
+    {reason(entry)}
+    To have it judged again, move it back to a job folder.
+
+    Its ledger entry:
+    {entry.line()}
+    """
+}
+
+fn reason(entry: Entry) -> Text {
+  match entry.event.value {
+    :budget(_) => panic("a change of budget has no file")
+    :malformed(malformed) => "Its header can't be read: {malformed.problem}."
+    :release(judged) => {
+      release = judged.release.value
+      ruling = judged.ruling.value
+      match ruling.verdict {
+        :over_budget => "It would spend {release.spending} millionths, but {release.dataset} had "
+          + "{ruling.budget - ruling.total} left of its budget of {ruling.budget}."
+        :unknown_dataset => "The settings gave no budget for {release.dataset}."
+        :conflict =>
+          "Its dataset, query and seed were already charged, for a file with other contents."
+        :charged | :duplicate => panic("a published file has no note")
+      }
+    }
+  }
+}

@@ -1,0 +1,52 @@
+import system { FakeDisk }
+import ./book { Release }
+import ./entries { Receipt }
+import ./ledger { Ledger }
+
+with Fs, Disk, FileInfo, FileControl = FakeDisk.new()
+
+// Delivers a file a.csv that holds "abc", against a budget of 100.
+fn deliver_spending(spending: book.Spending) -> Output {
+  output = Output.open("out")
+  var records = Ledger.open(output.ledger(), 0)
+  _ = records.set_budget("census", 100)
+  file = delivered_name(records.next_number(), "a.csv")
+  copied = output.copy_in(file, add => add("abc"))
+  release = Release {
+    dataset: "census",
+    query: "count",
+    seed: "1",
+    spending,
+    sha256: copied.sha256,
+  }
+
+  output.deliver(records.record_release(release, Receipt { source: "a.csv", file, ticket: "01" }))
+  expect not output.has_copy(file)
+  output
+}
+
+test "a charged file is published under its entry's number" {
+  expect deliver_spending(100).latest_delivered() == 2
+  expect io.read_text("out/published/000002-a.csv") == "abc"
+  expect io.list_names("out/quarantine").is_empty()
+}
+
+test "a refused file is quarantined with a note" {
+  expect deliver_spending(101).latest_delivered() == 2
+  expect io.read_text("out/quarantine/000002-a.csv") == "abc"
+  expect io.read_text("out/quarantine/000002-a.csv.note")
+    .contains("It would spend 101 millionths, but census had 100 left of its budget of 100.")
+  expect io.list_names("out/published").is_empty()
+}
+
+test "a copy's digest covers all of it, and only its start is kept in memory" {
+  output = Output.open("out")
+  chunk = List.filled(header.max_bytes - 1, u8('x'))
+  copied = output.copy_in("large", add => for _ in 0..3 { add(chunk) })
+  expect copied.start.size == header.max_bytes
+  expect copied.sha256 == codec.hex(sha256.sha256(concat([chunk, chunk, chunk])))
+}
+
+expect delivered_name(Int.max_value(), "é".repeat(127)).size + ".note".size <= 255
+expect entry_number(delivered_name(1_234_567, "2-b.csv")) == 1_234_567
+expect entry_number("2027-index.html") is none
