@@ -1,0 +1,102 @@
+// Takes a result from a job folder to the published folder or to quarantine, in five steps. Each is
+// on the disk before the next begins:
+//
+// 1. The original is moved into a holder.
+// 2. It's copied to work/, under the number of the next ledger entry.
+// 3. That entry is written.
+// 4. The original is removed.
+// 5. The copy is delivered.
+//
+// After a crash, a copy that has its entry goes on from step 4. Any other copy is discarded, and
+// its original is found again in its holder.
+import io
+import logging
+import ./book { Millionths }
+import ./budgets { SettingsFile }
+import ./entries { Receipt }
+import ./header
+import ./job_folder { Held, JobFolder }
+import ./ledger { Ledger, Recorded }
+import ./output { Copied, Output }
+import ./report
+
+pub type Desk { output: Output, ledger: Ledger, settings: SettingsFile }
+
+// The file couldn't be held or copied. Nothing was recorded, so it can be tried again.
+pub data NotTaken { cause: io.Error }
+
+pub fn Desk.open(output_path: Path, settings_path: Path, job_folders: [JobFolder]) -> Desk {
+  out = Output.open(output_path)
+  var desk = Desk {
+    ledger: Ledger.open(out.ledger(), needed: out.latest_delivered()),
+    output: out,
+    settings: SettingsFile.new(settings_path),
+  }
+
+  if desk.ledger.last is some(recorded) { desk.finish_interrupted(recorded, job_folders) }
+  desk.output.discard_copies()
+  for jobs in job_folders { jobs.remove_empty_holders() }
+  desk.update_budgets()
+  desk
+}
+
+fn Desk.finish_interrupted(self, recorded: Recorded, job_folders: [JobFolder]) {
+  receipt = recorded.entry.receipt() else return
+  if not @output.has_copy(receipt.file) { return }
+  logging.log(:info, "finishing an interrupted delivery", numbers: [
+    ("entry", recorded.entry.number),
+  ])
+  report.log_entry(recorded.entry)
+  for jobs in job_folders {
+    for path in jobs.files() {
+      if job_folder.ticket_of(path) == receipt.ticket { jobs.hold(path).remove() }
+    }
+  }
+
+  @output.deliver(recorded)
+}
+
+// Takes up any edit of the settings.
+pub fn Desk.update_budgets(edit self) {
+  settings = @settings.read_if_changed() else return
+  for dataset, wanted in settings.budgets { @set_budget(dataset, wanted) }
+  for dataset in @ledger.book.datasets() {
+    if not settings.budgets.has(dataset) { @set_budget(dataset, 0) }
+  }
+}
+
+fn Desk.set_budget(edit self, dataset: Text, wanted: Millionths) {
+  total = @ledger.book.total(dataset)
+  if wanted < total {
+    logging.log(
+      :warn,
+      "the settings allow less than has been charged, so the budget stops at the total",
+      fields: [("dataset", "{dataset}")],
+      numbers: [("wanted", wanted), ("total", total)],
+    )
+  }
+
+  if @ledger.set_budget(dataset, wanted) is some(recorded) { report.log_entry(recorded.entry) }
+}
+
+// After a failure other than NotTaken, the Desk has to be opened again.
+pub fn Desk.process(edit self, jobs: JobFolder, path: Str) {
+  // The original stays until its entry is on the disk.
+  claim before Held.remove(_) { Desk.record returned _ }
+
+  held = jobs.hold(path) catch cause { fail NotTaken { cause } }
+  file = output.delivered_name(@ledger.next_number(), held.name)
+  copied = @output.copy_in(file, add => held.read(add)) catch cause { fail NotTaken { cause } }
+  recorded = @record(copied, Receipt { source: held.source, file, ticket: held.ticket })
+  report.log_entry(recorded.entry)
+  held.remove()
+  @output.deliver(recorded)
+}
+
+fn Desk.record(edit self, copied: Copied, receipt: Receipt) -> Recorded {
+  release = header.parse(copied.start, copied.sha256) catch problem {
+    return @ledger.record_malformed(problem.message(), receipt)
+  }
+
+  @ledger.record_release(release, receipt)
+}

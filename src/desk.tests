@@ -1,0 +1,107 @@
+import clock { FakeRandom }
+import system { FakeDisk, FakeLog }
+import ./samples { census_budget, result }
+
+fn new_disk() -> FakeDisk {
+  var disk = FakeDisk.new()
+  disk.files["settings.json"] = census_budget(100).into_bytes()
+  disk.folders["jobs"] = true
+  disk
+}
+
+with Fs, Disk, FileInfo, FileControl = new_disk(), Random = FakeRandom.new(), Log = FakeLog.new()
+
+// Starts afresh, as after a restart, and processes all that's in the job folder.
+fn run() {
+  job_folders = [JobFolder.open("jobs")]
+  var desk = Desk.open("out", "settings.json", job_folders)
+  for path in job_folders[0].files() { desk.process(job_folders[0], path) }
+}
+
+fn drop(name: Str, contents: Str) { io.save("jobs/{name}", contents) }
+fn names_in(folder: Str) -> Text { io.list_names("out/{folder}").join(" ") }
+
+fn drop_one_of_each() {
+  drop("a", result(1, 60))
+  drop("b", result(1, 60))
+  drop("c", result(1, 60) + "Essex,5\n")
+  drop("d", result(2, 41))
+  drop("e", result(1, 5, "tax"))
+  drop("f", "Kent,12\n")
+  drop("g", result(3, 40))
+}
+
+test "every charge, duplicate and refusal is delivered and logged" {
+  drop_one_of_each()
+  run()
+  expect names_in("published") == "000002-a 000003-b 000008-g"
+  expect io.list_names("jobs").is_empty() and names_in("work") == ""
+  for (file, reason) in [
+    ("000004-c", "already charged, for a file with other contents"),
+    ("000005-d", "It would spend 41 millionths, but census had 40 left"),
+    ("000006-e", "no budget for tax"),
+    ("000007-f", "line 1 isn't"),
+  ] {
+    expect io.exists("out/quarantine/{file}")
+    expect io.read_text("out/quarantine/{file}.note").contains(reason)
+  }
+
+  expect Log.lines.join("\n") == """
+    info: budget set dataset="census" entry=1 total=0 budget=100
+    info: charged dataset="census" source="jobs/a" entry=2 spending=60 charge=60 total=60 budget=100
+    info: duplicate dataset="census" source="jobs/b" entry=3 spending=60 charge=0 total=60 budget=100
+    warn: refused: same seed with other contents dataset="census" source="jobs/c" entry=4 spending=60 charge=0 total=60 budget=100
+    warn: refused: over budget dataset="census" source="jobs/d" entry=5 spending=41 charge=0 total=60 budget=100
+    warn: refused: unknown dataset dataset="tax" source="jobs/e" entry=6 spending=5 charge=0 total=0 budget=0
+    warn: refused: malformed problem="line 1 isn't UTF-8 text of the form name: value" source="jobs/f" entry=7
+    info: charged dataset="census" source="jobs/g" entry=8 spending=40 charge=40 total=100 budget=100
+    """
+}
+
+// The name in the published folder that a rename leads to, if it leads there.
+fn published_name(to: system.At) -> Text? {
+  :in_parent(_, path) = to else return none
+  if path.display().contains("/published/") { path.display().cut_last('/').1 } else { none }
+}
+
+test "each ledger entry is written and synced before its file reaches the published folder" {
+  drop_one_of_each()
+  run()
+  expect Fs.rename.calls.filter_map(call => published_name(call.args.to)).join(" ")
+    == names_in("published")
+  expect before Fs.rename(_, to) {
+    if published_name(to) is some(name) {
+      any FileControl.append(data: line) returned :done {
+        entries.parse(line)?.receipt()?.file == name
+      }
+    }
+  }
+
+  // The sync has to come straight after the write, since later steps sync other files.
+  for write in FileControl.append.calls.filter(call => entries.parse(call.args.data) is not none) {
+    expect Disk.sync_yielding.calls.any(sync => sync.start_index == write.start_index + 2)
+  }
+}
+
+test "a dataset that's taken out of the settings can spend no more, and keeps its total" {
+  drop("a", result(1, 60))
+  run()
+  io.save("settings.json", `{"budgets": {}}`)
+  drop("b", result(2, 1))
+  run()
+  io.save("settings.json", census_budget(100))
+  drop("c", result(3, 41))
+  drop("d", result(4, 40))
+  run()
+  expect names_in("published") == "000002-a 000007-d"
+}
+
+test "a file that doesn't fit on the disk isn't charged, and is taken once there's room" {
+  drop("a", result(1, 60) + "x".repeat(100_000))
+  Fs.free_bytes = 50_000
+  expect run() fails NotTaken { .. }
+  expect not io.read_text("out/ledger.jsonl").contains("charged") and names_in("work") == ""
+  Fs.free_bytes = 1_000_000
+  run()
+  expect names_in("published") == "000002-a"
+}
