@@ -3,10 +3,11 @@
 // Before a file is judged, it's moved into a hidden folder beside it, which is called its holder.
 // A job can then reuse the name, and removing the old result can't remove the new one.
 import codec
+import file_watch { TreeWatch }
 import io
 import logging
 
-pub type JobFolder { path: Path, folder: io.Folder }
+pub type JobFolder { pub readonly path: Path, folder: io.Folder }
 
 // `parent` stays open, so the file is still found if a job renames a folder above it.
 pub type Held {
@@ -22,6 +23,7 @@ pub fn JobFolder.open(path: Path) -> JobFolder {
   JobFolder { path, folder: io.Folder.open_to_edit(path) }
 }
 
+pub fn JobFolder.watch(self) -> TreeWatch { file_watch.watch_tree_filtered(@path, [], is_skipped) }
 pub fn JobFolder.name_of(self, path: Str) -> Text { @folder.name_of(path) }
 pub fn JobFolder.stat(self, path: Str) -> io.Stat? { @folder.stat(path) }
 pub fn JobFolder.is_open_for_writing(self, path: Str) -> Bool? { @folder.is_open_for_writing(path) }

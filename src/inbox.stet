@@ -1,0 +1,123 @@
+// Watches one job folder, and tells when a file in it looks complete.
+import file_watch { TreeWatch }
+import io
+import logging
+import system
+import unix
+import ./job_folder { JobFolder }
+
+pub type Inbox {
+  pub readonly jobs: JobFolder,
+  settle: Duration,
+  watch: TreeWatch,
+  changes: List<unix.Change> = [],
+  waiting: Map<Text, Waiting> = Map(),
+  // The files that were written to and haven't been closed. Linux won't say whether another user's
+  // file is open, so this is all there is to go by then.
+  unclosed: Set<Text> = Set(),
+  unclosed_move_id: Int? = none,
+}
+
+// A file is taken at `due` if it still looks as it did when it was seen.
+data Waiting { due: MonotonicTime, seen: io.Stat, was_open: Bool = false }
+
+pub data Arrival { path: Text, modified: system.FileTime }
+
+const retry_delay = 1m
+
+pub fn Inbox.open(take jobs: JobFolder, settle: Duration) -> Inbox {
+  // The watch begins before the first listing, so that no file can arrive unseen between the two.
+  watch = jobs.watch()
+  var inbox = Inbox { jobs, settle, watch }
+  inbox.notice_all()
+  inbox
+}
+
+// Gathers changes until the task's time limit. They're looked into by `catch_up`, where that limit
+// can't cut a listing short.
+pub fn Inbox.listen(edit self) {
+  while @watch.next_skipping(job_folder.is_skipped) is some(changes) { @changes.append(changes) }
+}
+
+pub fn Inbox.catch_up(edit self) {
+  @jobs.check_in_place()
+  var changed = Set<Text>()
+  for change in replace(edit @changes, []) {
+    if change.kind is :watch_ended { fail io.error(@jobs.path, :missing) }
+    path = system.decode_file_name(change.name)
+    if change.kind is :events_lost {
+      @unclosed.clear()
+      @notice_all()
+    } else if change.kind is :unreadable {
+      logging.warn("can't look in a folder", [("folder", "{@jobs.name_of(path)}")])
+    } else if not change.is_folder {
+      @track_writer(path, change)
+      changed.add(path)
+    }
+  }
+
+  for path in changed { @notice(path) }
+}
+
+fn Inbox.track_writer(edit self, path: Text, change: unix.Change) {
+  match change.kind {
+    :written => @unclosed.add(path)
+    :moved_away => if @unclosed.swap_remove(path) { @unclosed_move_id = change.move_id }
+    :moved_here if @unclosed_move_id == change.move_id => @unclosed.add(path)
+    :moved_here | :closed_after_write | :created | :removed => @unclosed.swap_remove(path)
+    :metadata_changed | :watch_ended | :events_lost | :unreadable => {}
+  }
+}
+
+fn Inbox.notice_all(edit self) {
+  for path in @jobs.files() { @notice(path) }
+}
+
+// Starts the file's settling time again, or forgets the file if it's gone.
+fn Inbox.notice(edit self, path: Text) {
+  @waiting.swap_remove(path)
+  stat = (@jobs.stat(path) catch e { return warn_left(e) }) else return
+  match stat.kind {
+    :file => @waiting[path] = Waiting { due: Clock.monotonic() + @settle, seen: stat }
+    :folder => {}
+    else => warn_left(io.Error { path: @jobs.name_of(path), reason: :not_file })
+  }
+}
+
+fn warn_left(cause: io.Error) {
+  logging.warn("left in its job folder", [("error", "{cause}")])
+}
+
+// The files that have been left alone for the settling time.
+pub fn Inbox.arrivals(self) -> List<Arrival> {
+  now = Clock.monotonic()
+  @waiting.filter_map((path, waiting) => {
+    if waiting.due <= now { Arrival { path, modified: waiting.seen.modified } } else { none }
+  })
+}
+
+// Returns whether an arrival still looks complete. If it doesn't, it goes on waiting. Other files
+// may have taken a long time since the last changes were gathered.
+pub fn Inbox.confirm(edit self, path: Text) -> Bool {
+  waiting = @waiting.get(path) else return false
+  if @jobs.stat(path) != waiting.seen {
+    @notice(path)
+    return false
+  }
+
+  if not (@jobs.is_open_for_writing(path) else @unclosed.has(path)) { return true }
+  if not waiting.was_open {
+    logging.info("waiting for a job to close its file", [("source", "{@jobs.name_of(path)}")])
+  }
+
+  @waiting[path] = Waiting { ..waiting, due: Clock.monotonic() + @settle, was_open: true }
+  false
+}
+
+pub fn Inbox.forget(edit self, path: Text) { @waiting.swap_remove(path) }
+
+// A file that was held before the failure has a new path, which the watch reports.
+pub fn Inbox.retry_later(edit self, path: Text, cause: io.Error) {
+  logging.warn("can't take a file yet", [("source", "{@jobs.name_of(path)}"), ("error", "{cause}")])
+  if edit @waiting.get(path) is some(waiting) { waiting.due = Clock.monotonic() + retry_delay }
+}

@@ -1,0 +1,96 @@
+import file_details
+import system { Disks, FakeDisk, FakeLog }
+import tasks
+import unix { FakeWatch }
+
+with Fs, Disk, Disks, FileInfo, FileControl = FakeDisk.new(),
+  Watch = FakeWatch.new(),
+  Log = FakeLog.new()
+
+fn new_inbox() -> Inbox {
+  io.make_folders("jobs")
+  Inbox.open(JobFolder.open("jobs"), settle: 2s)
+}
+
+// Watches for that long, and returns the files that are then complete.
+fn Inbox.complete_after(edit self, time: Duration) -> Text {
+  for span in [100ms, time - 100ms] {
+    tasks.limit_waits(span, () => @listen())
+    @catch_up()
+  }
+
+  var paths = List<Text>()
+  for arrival in @arrivals() {
+    if @confirm(arrival.path) { paths.push(arrival.path) }
+  }
+
+  paths.sorted().join(" ")
+}
+
+test "files are noticed whether they were there first, or are written, renamed, copied or linked" {
+  Fs.files["jobs/early"] = []
+  Fs.files["elsewhere/deep/moved"] = []
+  var inbox = new_inbox()
+  io.save("jobs/saved", "x")
+  io.rename("jobs/saved", "jobs/renamed")
+  io.copy_file("jobs/renamed", "jobs/copied")
+  file_details.make_hard_link("jobs/renamed", "jobs/linked")
+  io.rename("elsewhere", "jobs/tree")
+  io.save("jobs/.hidden", "x")
+  expect inbox.complete_after(1s) == ""
+  expect inbox.complete_after(2s) == "copied early linked renamed tree/deep/moved"
+}
+
+test "a file that changes has to settle again, even if the change isn't reported" {
+  var inbox = new_inbox()
+  io.save("jobs/a", "half")
+  expect inbox.complete_after(1s) == ""
+  if each(true, false) {
+    io.append_lines("jobs/a", "more\n")
+  } else {
+    Fs.files["jobs/a"] = "longer".bytes
+  }
+
+  expect inbox.complete_after(1.5s) == ""
+  expect inbox.complete_after(3s) == "a"
+}
+
+test "a file waits until it's closed, whoever owns it, and even if it's renamed" {
+  var inbox = new_inbox()
+  writer = io.open_to_write("jobs/a")
+  if each(true, false) {
+    file_details.chown("jobs/a", 2000, 2000)
+    Fs.user = 1000
+    expect inbox.jobs.is_open_for_writing("a") is none
+  }
+
+  writer.add("half")
+  expect inbox.complete_after(1m) == ""
+  io.rename("jobs/a", "jobs/b")
+  expect inbox.complete_after(1m) == ""
+  writer.close()
+  expect inbox.complete_after(3s) == "b"
+}
+
+test "the folder is listed again when changes were lost" {
+  var inbox = new_inbox()
+  Fs.files["jobs/unreported"] = []
+  inbox.watch.rescan()
+  expect inbox.complete_after(3s) == "unreported"
+}
+
+test "links and pipes are left alone, with a warning" {
+  var inbox = new_inbox()
+  file_details.make_symlink("/etc/passwd", "jobs/link")
+  file_details.make_pipe("jobs/pipe", 0o600)
+  expect inbox.complete_after(3s) == ""
+  expect Log.lines.count(line => line.starts_with("warn: left in its job folder")) == 2
+}
+
+test "a file that couldn't be taken comes back after a minute" {
+  Fs.files["jobs/a"] = []
+  var inbox = new_inbox()
+  inbox.retry_later("a", io.error("jobs/a", :denied))
+  expect inbox.complete_after(59s) == ""
+  expect inbox.complete_after(2s) == "a"
+}
