@@ -36,14 +36,16 @@ pub fn Inbox.open(take jobs: JobFolder, settle: Duration) -> Inbox {
 // Gathers changes until the task's time limit. They're looked into by `catch_up`, where that limit
 // can't cut a listing short.
 pub fn Inbox.listen(edit self) {
-  while @watch.next_skipping(job_folder.is_skipped) is some(changes) { @changes.append(changes) }
+  while @watch.next_skipping(job_folder.is_skipped) is some(changes) {
+    if changes.any(change => change.kind is :watch_ended) { fail io.error(@jobs.path, :missing) }
+    @changes.append(changes)
+  }
 }
 
 pub fn Inbox.catch_up(edit self) {
   @jobs.check_in_place()
   var changed = Set<Text>()
   for change in replace(edit @changes, []) {
-    if change.kind is :watch_ended { fail io.error(@jobs.path, :missing) }
     path = system.decode_file_name(change.name)
     if change.kind is :events_lost {
       @unclosed.clear()
@@ -76,16 +78,16 @@ fn Inbox.notice_all(edit self) {
 // Starts the file's settling time again, or forgets the file if it's gone.
 fn Inbox.notice(edit self, path: Text) {
   @waiting.swap_remove(path)
-  stat = (@jobs.stat(path) catch e { return warn_left(e) }) else return
+  stat = (@jobs.stat(path) catch e { return @warn_left(path, "{e}") }) else return
   match stat.kind {
     :file => @waiting[path] = Waiting { due: Clock.monotonic() + @settle, seen: stat }
     :folder => {}
-    else => warn_left(io.Error { path: @jobs.name_of(path), reason: :not_file })
+    else => @warn_left(path, "it isn't a regular file")
   }
 }
 
-fn warn_left(cause: io.Error) {
-  logging.warn("left in its job folder", [("error", "{cause}")])
+fn Inbox.warn_left(self, path: Str, why: LogLine) {
+  logging.warn("left in its job folder", [("source", "{@jobs.name_of(path)}"), ("error", why)])
 }
 
 // The files that have been left alone for the settling time.

@@ -1,0 +1,69 @@
+// The loop that brings each complete file to the desk. Files are judged one at a time, so two can
+// never spend the same part of a budget.
+import logging
+import tasks
+import ./budgets { InvalidSettings }
+import ./desk { Desk, NotTaken }
+import ./inbox { Inbox }
+import ./job_folder { JobFolder }
+
+// How often the settings and the waiting files are looked at.
+const round_time = 250ms
+
+type Watcher { desk: Desk, inboxes: List<Inbox>, settings_problem: Text? = none }
+
+// Runs until the task is canceled, or the ledger or a folder fails.
+pub fn run(output: Path, settings: Path, job_paths: [Path], settle: Duration) {
+  job_folders = job_paths.map(path => JobFolder.open(path))
+  var watcher = Watcher { desk: Desk.open(output, settings, job_folders), inboxes: [] }
+  for jobs in take job_folders { watcher.inboxes.push(Inbox.open(jobs, settle)) }
+  logging.info("watching")
+  loop {
+    tasks.limit_waits(
+      round_time,
+      () => tasks.each(edit watcher.inboxes, (_, inbox) => inbox.listen()),
+    )
+    if tasks.is_canceled() { return }
+    for edit inbox in watcher.inboxes { inbox.catch_up() }
+    watcher.process_arrivals()
+  }
+}
+
+fn Watcher.process_arrivals(edit self) {
+  if not @has_current_budgets() { return }
+  var arrivals = List<(Int, inbox.Arrival)>()
+  for index, inbox in @inboxes {
+    for arrival in inbox.arrivals() { arrivals.push((index, arrival)) }
+  }
+
+  // When a budget can't cover them all, the oldest results get it.
+  arrivals.sort_by(((_, arrival)) => (arrival.modified, arrival.path[..]))
+  for (index, arrival) in arrivals {
+    if tasks.is_canceled() or not @has_current_budgets() { return }
+
+    // A signal lets the file in hand reach its destination.
+    tasks.uncanceled(forever, () => @process(index, arrival.path))
+  }
+}
+
+// While the settings are broken, no file is judged. The edit may have been meant to lower a budget,
+// and a publication can't be taken back.
+fn Watcher.has_current_budgets(edit self) -> Bool {
+  @desk.update_budgets() catch InvalidSettings(e) {
+    problem = "{e}"
+    if @settings_problem != problem { logging.error("paused", [("error", "{e}")]) }
+    @settings_problem = problem
+    return false
+  }
+
+  if @settings_problem.take() is not none { logging.info("resumed") }
+  true
+}
+
+fn Watcher.process(edit self, index: Int, path: Text) {
+  edit inbox = @inboxes[index]
+  is_complete = inbox.confirm(path) catch cause { return inbox.retry_later(path, cause) }
+  if not is_complete { return }
+  @desk.process(inbox.jobs, path) catch NotTaken(e) { return inbox.retry_later(path, e.cause) }
+  inbox.forget(path)
+}
