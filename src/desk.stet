@@ -1,14 +1,14 @@
 // Takes a result from a job folder to the published folder or to quarantine, in five steps. Each is
 // on the disk before the next begins:
 //
-// 1. The original is moved into a holder.
+// 1. The original is held, under a hidden name.
 // 2. It's copied to work/, under the number of the next ledger entry.
 // 3. That entry is written.
 // 4. The original is removed.
 // 5. The copy is delivered.
 //
 // After a crash, a copy that has its entry goes on from step 4. Any other copy is discarded, and
-// its original is found again in its holder.
+// its original is found again under the hidden name.
 import io
 import logging
 import ./book { Millionths }
@@ -35,7 +35,6 @@ pub fn Desk.open(output_path: Path, settings_path: Path, job_folders: [JobFolder
 
   if desk.ledger.last is some(recorded) { desk.finish_interrupted(recorded, job_folders) }
   desk.output.discard_copies()
-  for jobs in job_folders { jobs.remove_empty_holders() }
   desk.update_budgets()
   desk
 }

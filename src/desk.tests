@@ -105,3 +105,30 @@ test "a file that doesn't fit on the disk isn't charged, and is taken once there
   run()
   expect names_in("published") == "000002-a"
 }
+
+test "whenever the power fails, a raise afterward charges nothing that's in quarantine" {
+  drop("a", result(1, 60))
+  drop("b", result(2, 60))
+  changes = each(0..=70)
+  Fs.power_loss_after = changes
+  was_cut = {
+    run()
+    false
+  } catch _ {
+    true
+  }
+
+  if changes == 70 { expect not was_cut }  // So no change was left out.
+  Disk.restart(each(0..4))
+  io.save("settings.json", census_budget(120))
+  run()
+
+  // b was either refused before the cut or charged after it, and never both.
+  lines = io.read_text("out/ledger.jsonl").lines()
+  was_refused = lines.any(line => line.contains("over_budget"))
+  charges = lines.count(line => line.contains("charged"))
+  expect charges == if was_refused { 1 } else { 2 }
+  expect io.list_names("out/published").size == charges
+  expect names_in("quarantine") == if was_refused { "000003-b 000003-b.note" } else { "" }
+  expect io.list_names("jobs").is_empty() and names_in("work") == ""
+}

@@ -1,7 +1,8 @@
 // A folder that jobs drop results into. Others write here, so no link in it is followed.
 //
-// Before a file is judged, it's moved into a hidden folder beside it, which is called its holder.
-// A job can then reuse the name, and removing the old result can't remove the new one.
+// Before a file is judged, it's *held*: renamed to a hidden name that has a random ticket in it. A
+// job can then reuse the name, and removing the old result can't remove the new one. It stays in
+// its folder, since a move to another could leave it under both names after a power cut.
 import codec
 import file_watch { TreeWatch }
 import io
@@ -17,13 +18,19 @@ pub type Held {
   pub readonly source: Text,
 }
 
-const holder_prefix = ".budget-watcher-"
+const held_prefix = ".budget-watcher-"
+
+// Linux allows a name 255 bytes, and a ticket or an entry's number needs some of them.
+const max_kept_name_bytes = 220
 
 pub fn JobFolder.open(path: Path) -> JobFolder {
   JobFolder { path, folder: io.Folder.open_to_edit(path) }
 }
 
-pub fn JobFolder.watch(self) -> TreeWatch { file_watch.watch_tree_filtered(@path, [], is_skipped) }
+pub fn JobFolder.watch(self) -> TreeWatch {
+  file_watch.watch_tree_filtered(@path, [], (path, _) => is_skipped(path))
+}
+
 pub fn JobFolder.name_of(self, path: Str) -> Text { @folder.name_of(path) }
 pub fn JobFolder.stat(self, path: Str) -> io.Stat? { @folder.stat(path) }
 pub fn JobFolder.is_open_for_writing(self, path: Str) -> Bool? { @folder.is_open_for_writing(path) }
@@ -41,10 +48,10 @@ pub fn JobFolder.check_in_place(self) {
 
 // Jobs and tools such as rsync give a file a hidden name until it's complete. The folders above
 // `path` have been asked about already.
-pub fn is_skipped(path: [u8], is_folder: Bool) -> Bool {
+pub fn is_skipped(path: [u8]) -> Bool {
   (before, after) = path.cut_last('/')
   name = after else before
-  name.starts_with(".") and not (is_folder and name.starts_with(holder_prefix))
+  name.starts_with(".") and not name.starts_with(held_prefix)
 }
 
 // Returns the folder and the last name of a path.
@@ -53,69 +60,62 @@ fn split(path: Str) -> (Str, Str) {
   if after is some(name) { (before, name) } else { ("", before) }
 }
 
-fn holder_ticket(folder_path: Str) -> Str? { split(folder_path).1.strip_prefix(holder_prefix) }
-
-// Returns the ticket of a file that's in a holder.
-pub fn ticket_of(path: Str) -> Str? { holder_ticket(split(path).0) }
-
-fn JobFolder.walk(self) -> List<io.Entry> {
-  entries = @folder.walk(
-    enter: below => not is_skipped(below, true),
-    on_failure: (_, e) => logging.warn("can't look in a folder", [("error", "{e}")]),
-  )
-  entries.filter(entry => not is_skipped(entry.name, entry.stat.kind is :folder))
+// Returns the ticket and the earlier name of a file that's held.
+fn parse_held(name: Str) -> (Str, Str)? {
+  (ticket, earlier_name) = (try name.strip_prefix(held_prefix)).cut('-')
+  (ticket, try earlier_name)
 }
+
+pub fn ticket_of(path: Str) -> Str? { (try parse_held(split(path).1)).0 }
 
 // The paths of all that's below it apart from folders, including files that are held.
 pub fn JobFolder.files(self) -> List<Text> {
-  @walk().filter(entry => entry.stat.kind is not :folder).map(entry => entry.name)
-}
-
-// A crash can leave one behind.
-pub fn JobFolder.remove_empty_holders(self) {
-  for entry in @walk() {
-    if holder_ticket(entry.name) is not none { _ = @folder.remove_folder_if_empty(entry.name) }
-  }
-}
-
-// Moves a file into a new holder, unless it's in one already.
-pub fn JobFolder.hold(self, path: Str) -> Held {
-  (folder_path, name) = split(path)
-  if holder_ticket(folder_path) is some(ticket) { return @held(split(folder_path).0, ticket, name) }
-
-  _ = @folder.open(path)  // A file that can't be read stays where its owner will see it.
-  held = @held(folder_path, codec.hex(Random.bytes(8)), name)
-  held.parent.make_folders(held.holder())
-  held.parent.rename(name, held.path()) catch e {
-    _ = held.parent.remove_folder_if_empty(held.holder())
-    fail e
-  }
-
-  held
-}
-
-fn JobFolder.held(self, folder_path: Str, ticket: Str, name: Str) -> Held {
-  if folder_path.is_empty() {
-    return Held { parent: io.Folder.open_to_edit(@path), ticket, name, source: @name_of(name) }
-  }
-
-  parent = @folder.subfolder(folder_path)
-  Held { parent, ticket, name, source: @name_of("{folder_path}/{name}") }
-}
-
-fn Held.holder(self) -> Text { holder_prefix + @ticket }
-fn Held.path(self) -> Text { "{@holder()}/{@name}" }
-
-// Passes the file's bytes to `add`. Fails if a job turns out to be still writing it.
-pub fn Held.read(self, add: fn([u8]) fails io.Error) {
-  file = @parent.open(@path())
-  file.fail_if_changed(() => {
-    file.read_with(chunk => add(chunk))
-    if @parent.is_open_for_writing(@path()) == true { fail file.error(:busy) }
+  entries = @folder.walk(
+    enter: below => not is_skipped(below),
+    on_failure: (_, e) => logging.warn("can't look in a folder", [("error", "{e}")]),
+  )
+  entries.filter_map(entry => if entry.stat.kind is :folder or is_skipped(entry.name) {
+    none
+  } else {
+    entry.name
   })
 }
 
-pub fn Held.remove(self) {
-  @parent.remove(@path())
-  _ = @parent.remove_folder_if_empty(@holder(), durable: false)
+// Holds a file, unless it's held already.
+pub fn JobFolder.hold(self, path: Str) -> Held {
+  (folder_path, name) = split(path)
+  parent = if folder_path.is_empty() {
+    io.Folder.open_to_edit(@path)
+  } else {
+    @folder.subfolder(folder_path)
+  }
+
+  if parse_held(name) is some((ticket, earlier_name)) {
+    source = @name_of(path.trim_suffix(name) + earlier_name)
+    return Held { parent, ticket, name: earlier_name, source }
+  }
+
+  _ = parent.open(name)  // A file that can't be read stays where its owner will see it.
+  held = Held {
+    parent,
+    ticket: codec.hex(Random.bytes(8)),
+    name: name.last_bytes(max_kept_name_bytes),
+    source: @name_of(path),
+  }
+
+  held.parent.rename(name, held.hidden_name())
+  held
 }
+
+fn Held.hidden_name(self) -> Text { "{held_prefix}{@ticket}-{@name}" }
+
+// Passes the file's bytes to `add`. Fails if a job turns out to be still writing it.
+pub fn Held.read(self, add: fn([u8]) fails io.Error) {
+  file = @parent.open(@hidden_name())
+  file.fail_if_changed(() => {
+    file.read_with(chunk => add(chunk))
+    if @parent.is_open_for_writing(@hidden_name()) == true { fail file.error(:busy) }
+  })
+}
+
+pub fn Held.remove(self) { @parent.remove(@hidden_name()) }

@@ -29,7 +29,6 @@ test "removing a held file leaves a newer one of the same name" {
   expect contents(held) == path and held.source == "jobs/{path}"
   held.remove()
   expect jobs.files() == [path] and Fs.files["jobs/{path}"] == "newer"
-  expect not jobs.walk().any(entry => entry.name.contains(holder_prefix))
 }
 
 test "a later run finds a held file, with its ticket and its source" {
@@ -37,7 +36,6 @@ test "a later run finds a held file, with its ticket and its source" {
   jobs = jobs_with([path])
   held = jobs.hold(path)
   ticket = held.ticket
-  jobs.remove_empty_holders()
   [found] = jobs.files() else panic("there's one file")
   expect ticket_of(found) == ticket and ticket_of(path) is none
   expect jobs.hold(found).ticket == ticket and jobs.hold(found).source == "jobs/{path}"
@@ -71,4 +69,10 @@ test "a job folder that's replaced is noticed" {
   io.rename("jobs", "old")
   io.make_folders("jobs")
   expect jobs.check_in_place() fails io.Error { reason: :missing, .. }
+}
+
+test "the longest name can be held" {
+  path = "é".repeat(127)
+  held = jobs_with([path]).hold(path)
+  expect contents(held) == path and held.name == "é".repeat(110) and held.source == "jobs/{path}"
 }

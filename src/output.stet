@@ -33,13 +33,8 @@ fn Output.work(self) -> Path { "{@top}/work" }
 
 const number_digits = 6
 
-// Linux allows a name 255 bytes, and the number and a note's ending need some of them.
-const max_kept_name_bytes = 220
-
 // The entry's number keeps results of the same name apart, and leads from a file to its entry.
-pub fn delivered_name(number: Int, name: Str) -> Text {
-  "{number.zero_pad(number_digits)}-{name.last_bytes(max_kept_name_bytes)}"
-}
+pub fn delivered_name(number: Int, name: Str) -> Text { "{number.zero_pad(number_digits)}-{name}" }
 
 fn entry_number(name: Str) -> Int? {
   (digits, some(_)) = name.cut('-') else return none

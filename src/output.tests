@@ -47,6 +47,5 @@ test "a copy's digest covers all of it, and only its start is kept in memory" {
   expect copied.sha256 == codec.hex(sha256.sha256(concat([chunk, chunk, chunk])))
 }
 
-expect delivered_name(Int.max_value(), "é".repeat(127)).size + ".note".size <= 255
 expect entry_number(delivered_name(1_234_567, "2-b.csv")) == 1_234_567
 expect entry_number("2027-index.html") is none
