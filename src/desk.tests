@@ -77,9 +77,10 @@ test "each ledger entry is written and synced before its file reaches the publis
     }
   }
 
-  // The sync has to come straight after the write, since later steps sync other files.
-  for write in FileControl.append.calls.filter(call => entries.parse(call.args.data) is not none) {
-    expect Disk.sync_yielding.calls.any(sync => sync.start_index == write.start_index + 2)
+  // Removing the original is the next step, and syncs too, so the entry's sync has to precede it.
+  expect FileControl.remove_in called
+  expect before FileControl.remove_in(_, _) {
+    after FileControl.append(_) returned :done { Disk.sync_yielding returned :done }
   }
 }
 

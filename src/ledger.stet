@@ -84,11 +84,29 @@ pub fn Ledger.set_budget(edit self, dataset: Text, wanted: Millionths) -> Record
 }
 
 pub fn Ledger.record_release(edit self, release: Release, receipt: Receipt) -> Recorded {
+  spec total_before = (old @book).total(release.dataset)
+
+  // The entry is about this file, and says just what the book was charged.
+  claim if succeeds {
+    result.entry.event.value is :release(judged)
+      and judged.release.value == release
+      and judged.receipt.value == receipt
+      and @book.total(release.dataset) == total_before + judged.ruling.value.charge
+  }
+
+  // A file that's bound for quarantine has cost nothing.
+  claim if succeeds {
+    result.entry.is_published() or @book.total(release.dataset) == total_before
+  }
+
   event = entries.judge(edit @book, release, receipt)
   @append(event)
 }
 
 pub fn Ledger.record_malformed(edit self, problem: Text, receipt: Receipt) -> Recorded {
+  claim identical(@book, old @book)
+  claim if succeeds { not result.entry.is_published() }
+
   @append(:malformed(MalformedFile { problem, receipt: Flat(receipt) }))
 }
 

@@ -3,7 +3,11 @@ import cli
 import io
 import logging
 import sockets
+import ./output
 import ./watcher
+
+// A file is only published by way of `deliver`, which needs an entry that's on the disk.
+claim never uses output.Output.publish except [output.Output.deliver]
 
 // Charges the result files that jobs drop to their datasets' budgets, and publishes those that fit.
 data Options {
@@ -30,10 +34,9 @@ const grace = 30s
 
 // The watcher takes whatever is in a job folder, so none may hold its own files or another's.
 fn overlap(options: Options) -> LogLine? {
-  output = options.output.path()
   for index, folder in options.job_folders {
     jobs = folder.path()
-    if are_nested(jobs, output) { return "{folder} and the output folder overlap" }
+    if are_nested(jobs, options.output.path()) { return "{folder} and the output folder overlap" }
     if io.is_within(options.settings.path(), jobs) { return "the settings file is in {folder}" }
     for other in options.job_folders[..index] {
       if are_nested(jobs, other.path()) { return "{other} and {folder} overlap" }
