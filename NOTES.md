@@ -1,6 +1,10 @@
 # Notes
 
 ## Open questions about the spec
+- **Should a published file still show its seed?** The spec says to move the file, so it's published
+  whole, header and all, and the ledger has the seed too. Anyone who knows the seed and the noise
+  generator can subtract the noise. So if those folders are public, jobs should put a label for the
+  seed in the header, such as its hash, and not the seed itself.
 - **What if a file repeats a charged dataset, query and seed, but its bytes differ?** The spec says
   that it's charged nothing, but not where it goes. Publishing it would give away numbers that nobody
   paid for, as when a seed is reused on newer data. So it's quarantined. An exact copy is published.
@@ -19,3 +23,27 @@
 5. A published file always has a ledger entry, which was on the disk first, and it holds the very
    bytes that were judged.
 6. No result file is lost, and no charge is forgotten, even if the power fails.
+
+## Other rules
+- Datasets, queries and seeds are compared exactly, apart from spaces around them. So the seeds 7 and
+  007 are two releases.
+- A header's names may be in any case, and lines with other names are skipped. CR LF and a byte-order
+  mark are allowed. A field that's empty or repeated makes it malformed, and so does a header that
+  doesn't end within the file's first MiB.
+- Of the files that are ready at the same time, the one that was modified first is judged first.
+- While the settings file is missing or invalid, results wait in their job folders. At startup,
+  that's an error.
+- Links, pipes and devices are left where they are, with a warning. A file that can't be read,
+  renamed or copied isn't charged, and is tried again each minute.
+- Linux only says whether a file is open to its owner or to root. For another user's file, the
+  watcher goes by the writes and closes that it has seen since it began to watch that folder.
+- A file is renamed to .budget-watcher-TICKET-NAME while it's judged. One that's left under such a
+  name is still to be finished, so don't remove it.
+- What's delivered is a copy that belongs to the watcher's user, with the last 220 bytes of the
+  original's name. Only that user can open quarantine/ and work/.
+- A ledger line that a crash left unfinished is dropped. Any other damage stops the watcher from
+  starting, and so does a file in published/ or quarantine/ that's numbered beyond the last entry.
+- The watcher stops if a job folder is removed or replaced, or at its next entry if the ledger is.
+- No job folder may overlap another or the output folder, or hold the settings file. Only one watcher
+  can use an output folder.
+- An entry whose delivery was interrupted may be logged twice, with the same number.
