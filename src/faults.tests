@@ -1,114 +1,14 @@
-// The rules, checked on the real main against a model of the spec, under crashes and under races.
-import json
+// The rules, checked on the real main under crashes and under races.
 import sim
 import tasks
-import server/scenarios {
-  HostProcess, becomes_true, main_host, read_file, start_command, wait, write_file,
-}
-import ./main
-import ./samples { census_budget, result }
+import server/scenarios { becomes_true, main_host, wait, write_file }
+import ./samples { result }
+import ./scene { audit, expect_nothing_left, results_in, start_watcher, with_folders }
 
 with scenarios
 
-fn with_folders(scene: fn()) {
-  files = [("settings.json", census_budget(100).bytes), ("jobs/.keep", []), ("more/.keep", [])]
-  scenarios.run(main.main, autostart: false, files: files, scene)
-}
-
-fn start_watcher() -> HostProcess {
-  start_command("--settings settings.json --output out --jobs jobs --jobs more --settle 0s")
-}
-
-// The names of the files below a folder.
-fn names_in(folder: Str) -> List<Text> {
-  paths = main_host().edit_disk(disk => disk.files.keys())
-  paths.filter_map(path => path.strip_prefix("{folder}/").map(name => "{name}")).sorted()
-}
-
-// The contents of the results in a folder, in the order of their entries.
-fn results_in(folder: Str) -> List<Text> {
-  names = names_in(folder).filter(name => not name.ends_with(".note") and not name.starts_with("."))
-  names.map(name => read_file("{folder}/{name}") else panic("it was listed"))
-}
-
 fn delivered() -> List<Text> {
   (results_in("out/published") + results_in("out/quarantine")).sorted()
-}
-
-// Reads the ledger as an auditor would, without the program's code, and returns the total charge.
-// This has to pass at any moment, even straight after a crash.
-fn audit() -> Int {
-  (whole_lines, _) = (read_file("out/ledger.jsonl") else "").cut_last('\n')
-  var total = 0, charges = Map<Text, Int>(), paid = Set<Text>()
-  for line in whole_lines.lines() {
-    entry = json.parse(line) catch _ { continue }
-    total += entry.at("charge").opt_int() else 0
-    expect total == entry.at("total").int() and total <= entry.at("budget").int()
-    file = entry.at("file").opt_text() else continue
-    charges[file] = entry.at("charge").int()
-    if charges[file] > 0 {
-      expect paid.add(result(entry.at("seed").text().to_int() else 0, charges[file]))
-    }
-  }
-
-  for name in names_in("out/published") { expect charges.has(name) }
-  for contents in results_in("out/published") { expect paid.has(contents) }
-  for name in names_in("out/quarantine") {
-    if name.ends_with(".note") or name.starts_with(".") { continue }
-    expect charges.get(name) == 0 and read_file("out/quarantine/{name}.note") is not none
-  }
-
-  total
-}
-
-fn expect_nothing_left() {
-  expect names_in("jobs") == [".keep"] and names_in("more") == [".keep"]
-  expect names_in("out/work").is_empty()
-}
-
-type Seed = Int where 1 <= it <= 4
-type Amount = Int where 1 <= it <= 3
-type Step = drop(Seed, Amount) | set_budget(Amount) | restart
-type Steps = List<Step> where it.size <= 12
-
-test "matches a plain model of the spec" (steps: Steps) {
-  with_folders(() => {
-    var process = start_watcher(), budget = 100, total = 0, seeds = Set<Int>()
-    var published = List<Text>(), quarantined = List<Text>()
-    for step in steps {
-      match step {
-        :drop(seed, amount) => {
-          spending = amount * 25
-          contents = result(seed, spending)
-          write_file("jobs/result.csv", contents)
-          if published.has(contents) {
-            published.push(contents)
-          } else if seeds.has(seed) or total + spending > budget {
-            quarantined.push(contents)
-          } else {
-            seeds.add(seed)
-            total += spending
-            published.push(contents)
-          }
-        }
-        :set_budget(amount) => {
-          budget = amount * 50
-          write_file("settings.json", census_budget(budget))
-        }
-        :restart => {
-          process.signal(:kill)
-          _ = process.wait_for_exit(1s)
-          process = start_watcher()
-        }
-      }
-
-      wait(1s)
-    }
-
-    expect results_in("out/published") == published and results_in("out/quarantine") == quarantined
-    expect audit() == total
-    expect_nothing_left()
-  })
 }
 
 test "whatever fails, each file is delivered once and each release is charged once" {

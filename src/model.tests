@@ -1,0 +1,237 @@
+// The real main, compared after each step with a plain model of the spec.
+import io
+import system
+import server/scenarios { HostProcess, main_host, power_loss, wait, write_file }
+import ./scene {
+  audit, expect_nothing_left, ledger_entries, result_names, results_in, start_watcher, with_folders,
+}
+
+with scenarios
+
+// A job needs this long to rename a draft before the watcher takes it.
+const settle = 500ms
+
+// There are few of each thing, so that steps often meet.
+type Dataset = census | tax
+type Query = count | mean
+type Seed = Int where 1 <= it <= 2
+type Amount = Int where 1 <= it <= 3
+type Budget = Int where 0 <= it <= 4
+
+data Result { dataset: Dataset, query: Query, seed: Seed, amount: Amount }
+
+// `has_extra_row` gives a header other numbers below it.
+type File = result(Result, has_extra_row: Bool) | malformed(Flaw)
+
+table Flaw    | contents: Str {
+  empty       | ""
+  no_header   | "Kent,12\n"
+  no_seed     | "dataset: census\nquery: count\nspending: 25\n\n"
+  two_seeds   | "dataset: census\nquery: count\nseed: 1\nseed: 2\nspending: 25\n\n"
+  no_spending | "dataset: census\nquery: count\nseed: 1\nspending: 0\n\n"
+}
+
+table Place    | path: Str {
+  plain        | "jobs/result.csv"
+  other_name   | "jobs/b"
+  other_folder | "more/result.csv"
+  deep         | "more/x/y/result.csv"
+}
+
+type Way = written | renamed | renamed_from_hidden | in_moved_folder | while_stopped
+
+type Step =
+  | drop(File, Place, Way)
+  | copy_published(index: u8, Place, Way)
+  | move_back(index: u8, Place)
+  | save_settings(census: Budget?, tax: Budget?)
+  | restart
+  | cut_power
+
+type Steps = List<Step> where it.size <= 16
+
+fn Result.spending(self) -> Int { @amount * 25 }
+
+fn File.contents(self) -> Text {
+  match self {
+    :malformed(flaw) => flaw.contents
+    :result(result, has_extra_row) =>
+      "dataset: {result.dataset.name}\nquery: {result.query.name}\nseed: {result.seed}\n"
+        + "spending: {result.spending()}\n\nKent,12\n{if has_extra_row { "Essex,5\n" } else { "" }}"
+  }
+}
+
+type Model {
+  budgets: Map<Dataset, Int> = Map.of_pairs([(Dataset.census, 100)]),
+  charged: List<Result> = [],
+  published: List<File> = [],
+  quarantined: List<File> = [],
+  rulings: List<Text> = [],  // what the ledger should say of each file
+}
+
+fn Model.total(self, dataset: Dataset) -> Int {
+  @charged.sum(result => if result.dataset == dataset { result.spending() } else { 0 })
+}
+
+fn Model.set_budget(edit self, dataset: Dataset, wanted: Int?) {
+  if wanted is none and not @budgets.has(dataset) { return }
+  @budgets[dataset] = max(wanted else 0, @total(dataset))
+}
+
+fn Model.verdict(self, file: File) -> Text {
+  :result(result, _) = file else return "malformed"
+  budget = @budgets.get(result.dataset) else return "unknown_dataset"
+  if @published.has(file) { return "duplicate" }
+  if @charged.any(paid => Result { ..paid, amount: result.amount } == result) { return "conflict" }
+  if @total(result.dataset) + result.spending() > budget { "over_budget" } else { "charged" }
+}
+
+fn Model.receive(edit self, file: File) {
+  verdict = @verdict(file)
+  if verdict is "charged" | "duplicate" { @published.push(file) } else { @quarantined.push(file) }
+  :result(result, _) = file else return @rulings.push(verdict)
+  if verdict == "charged" { @charged.push(result) }
+  @rulings.push("{verdict}, {@total(result.dataset)} of {@budgets.get(result.dataset) else 0}")
+}
+
+fn rulings_in_ledger() -> List<Text> {
+  ledger_entries().filter_map(entry => match entry.at("event").text() {
+    "release" =>
+      "{entry.at("verdict").text()}, {entry.at("total").int()} of {entry.at("budget").int()}"
+    "malformed" => "malformed"
+    else => none
+  })
+}
+
+fn move_file(from: Str, to: Str) {
+  main_host()
+    .run_function(
+      () => {
+        io.make_folders(system.any_path(to.cut_last('/').0))
+        io.rename(system.any_path(from), system.any_path(to))
+      } catch e {
+        panic("{e}")
+      }
+    )
+}
+
+fn stop(process: HostProcess) {
+  process.signal(:kill)
+  _ = process.wait_for_exit(1s)
+}
+
+// The watcher, and the model that it has to agree with.
+type Trial { process: HostProcess, model: Model = Model {}, folders_moved: Int = 0 }
+
+fn Trial.drop(edit self, file: File, place: Place, way: Way) {
+  match way {
+    :written => write_file(place.path, file.contents())
+    :renamed | :renamed_from_hidden => {
+      draft = if way is :renamed { "jobs/draft" } else { "jobs/.draft" }
+      write_file(draft, file.contents())
+      move_file(draft, place.path)
+    }
+    :in_moved_folder => {
+      @folders_moved += 1
+      write_file("staging/{place.path}", file.contents())
+      move_file("staging", "jobs/run-{@folders_moved}")
+    }
+    :while_stopped => {
+      stop(@process)
+      write_file(place.path, file.contents())
+      @process = start_watcher(settle)
+    }
+  }
+
+  @model.receive(file)
+}
+
+fn Trial.take_step(edit self, step: Step) {
+  match step {
+    :drop(file, place, way) => @drop(file, place, way)
+    :copy_published(index, place, way) => if not @model.published.is_empty() {
+      file = copy @model.published[Int(index) % @model.published.size]
+      @drop(file, place, way)
+    }
+    :move_back(index, place) => if not @model.quarantined.is_empty() {
+      at = Int(index) % @model.quarantined.size
+      move_file("out/quarantine/{result_names("out/quarantine")[at]}", place.path)
+      file = @model.quarantined.remove(at)
+      @model.receive(file)
+    }
+    :save_settings(census, tax) => {
+      var listed = List<Text>()
+      for (dataset, budget) in [(Dataset.census, census), (Dataset.tax, tax)] {
+        wanted = budget.map(units => units * 50)
+        @model.set_budget(dataset, wanted)
+        if wanted is some(amount) { listed.push("\"{dataset.name}\": {amount}") }
+      }
+
+      write_file("settings.json", `{"budgets": {` + listed.join(", ") + "}}")
+    }
+    :restart | :cut_power => {
+      if step is :restart { stop(@process) } else { power_loss() }
+      @process = start_watcher(settle)
+    }
+  }
+}
+
+// Returns what the ledger says of each file.
+fn compare_with_model(steps: [Step]) -> List<Text> {
+  var rulings = List<Text>()
+  with_folders(() => {
+    var trial = Trial { process: start_watcher(settle) }
+    wait(2s)
+    for step in steps {
+      trial.take_step(step)
+      wait(2s)
+      model = trial.model
+      expect rulings_in_ledger() == model.rulings
+      expect results_in("out/published") == model.published.map(file => file.contents())
+      expect results_in("out/quarantine") == model.quarantined.map(file => file.contents())
+      expect audit() == model.total(:census) + model.total(:tax)
+      expect_nothing_left()
+      expect trial.process.exit_code() is none
+    }
+
+    rulings = rulings_in_ledger()
+  })
+
+  rulings
+}
+
+test "matches a plain model of the spec" (steps: Steps) { _ = compare_with_model(steps) }
+
+// Generated steps may miss a verdict, so this reaches them all, however the files arrive.
+test "matches the model through every verdict, with a restart after any kind of entry" {
+  way = each(Way.all)
+  census = Result { dataset: :census, query: :count, seed: 1, amount: 3 }
+  steps: List<Step> = [
+    :drop(:result(census, false), :plain, way),
+    :drop(:result(census, true), :plain, way),
+    :drop(:result(Result { ..census, query: :mean }, false), :deep, way),
+    :drop(:result(Result { ..census, dataset: :tax }, false), :other_folder, way),
+    :drop(:malformed(:no_seed), :plain, way),
+    :save_settings(none, 2),
+    :copy_published(0, :other_name, way),
+    :move_back(2, :plain),
+    :drop(:result(Result { ..census, seed: 2, amount: 1 }, false), :plain, way),
+    :save_settings(3, none),
+    :move_back(1, :deep),
+    :move_back(0, :plain),
+  ]
+
+  interruption = each(Step.restart, Step.cut_power)
+  expect compare_with_model(steps.flat_map(step => [step, interruption])) == [
+    "charged, 75 of 100",
+    "conflict, 75 of 100",
+    "over_budget, 75 of 100",
+    "unknown_dataset, 0 of 0",
+    "malformed",
+    "duplicate, 75 of 75",
+    "charged, 75 of 100",
+    "over_budget, 75 of 75",
+    "charged, 150 of 150",
+    "conflict, 150 of 150",
+  ]
+}

@@ -1,0 +1,84 @@
+// Runs the real main on a simulated machine, and looks over what it leaves there.
+import codec
+import json
+import sha256
+import server/scenarios { HostProcess, main_host, read_file, start_command }
+import ./main
+import ./samples { census_budget }
+
+pub fn with_folders(scene: fn()) {
+  files = [("settings.json", census_budget(100).bytes), ("jobs/.keep", []), ("more/.keep", [])]
+  scenarios.run(main.main, autostart: false, files: files, scene)
+}
+
+pub fn start_watcher(settle: Duration = 0s) -> HostProcess {
+  start_command("--settings settings.json --output out --jobs jobs --jobs more --settle {settle}")
+}
+
+// The names of the files below a folder.
+fn names_in(folder: Str) -> List<Text> {
+  paths = main_host().edit_disk(disk => disk.files.keys())
+  paths.filter_map(path => path.strip_prefix("{folder}/").map(name => "{name}")).sorted()
+}
+
+// The names of the results in a folder, in the order of their entries.
+pub fn result_names(folder: Str) -> List<Text> {
+  names_in(folder).filter(name => not name.ends_with(".note") and not name.starts_with("."))
+}
+
+fn contents_of(path: Str) -> Text { read_file(path) else panic("it was listed") }
+
+pub fn results_in(folder: Str) -> List<Text> {
+  result_names(folder).map(name => contents_of("{folder}/{name}"))
+}
+
+pub fn ledger_entries() -> List<json.Doc> {
+  (whole_lines, _) = (read_file("out/ledger.jsonl") else "").cut_last('\n')
+  whole_lines.lines().filter_map(line => json.parse(line) catch _ { none })
+}
+
+// The header that a release's entry speaks of.
+fn header_of(entry: json.Doc) -> Text {
+  "dataset: {entry.at("dataset").text()}\nquery: {entry.at("query").text()}\n"
+    + "seed: {entry.at("seed").text()}\nspending: {entry.at("spending").int()}\n\n"
+}
+
+// Reads the ledger as an auditor would, without the program's code, and returns the total charge.
+// This has to pass at any moment, even straight after a crash.
+pub fn audit() -> Int {
+  var totals = Map<Text, Int>(), by_file = Map<Text, json.Doc>()
+  var paid_headers = Map<Text, Text>(), charged = Set<List<Text>>()  // The headers are by digest.
+  for entry in ledger_entries() {
+    if entry.at("file").opt_text() is some(file) { by_file[file] = entry }
+    dataset = entry.at("dataset").opt_text() else continue
+    charge = entry.at("charge").opt_int() else 0
+    totals.get_or_insert(dataset, 0) += charge
+    expect totals[dataset] == entry.at("total").int()
+      and totals[dataset] <= entry.at("budget").int()
+    if charge > 0 {
+      expect charge == entry.at("spending").int()
+      expect charged.add([dataset, entry.at("query").text(), entry.at("seed").text()])
+      paid_headers[entry.at("sha256").text()] = header_of(entry)
+    }
+  }
+
+  for name in result_names("out/published") {
+    contents = contents_of("out/published/{name}")
+    digest = codec.hex(sha256.sha256(contents))
+    expect by_file.get(name) is some(entry) and entry.at("sha256").text() == digest
+    expect paid_headers.get(digest) is some(header) and contents.starts_with(header)
+  }
+
+  expect names_in("out/published") == result_names("out/published")
+  for name in result_names("out/quarantine") {
+    expect by_file.get(name) is some(entry) and (entry.at("charge").opt_int() else 0) == 0
+    expect read_file("out/quarantine/{name}.note") is some(note) and note.contains(name)
+  }
+
+  totals.values().sum()
+}
+
+pub fn expect_nothing_left() {
+  expect names_in("jobs") == [".keep"] and names_in("more") == [".keep"]
+  expect names_in("out/work").is_empty()
+}
