@@ -5,6 +5,7 @@ import logging
 import system
 import unix
 import ./job_folder { JobFolder }
+import ./writers { Writers }
 
 pub type Inbox {
   pub readonly jobs: JobFolder,
@@ -12,10 +13,7 @@ pub type Inbox {
   watch: TreeWatch,
   changes: List<unix.Change> = [],
   waiting: Map<Text, Waiting> = Map(),
-  // The files that were written to and haven't been closed. Linux won't say whether another user's
-  // file is open, so this is all there is to go by then.
-  unclosed: Set<Text> = Set(),
-  unclosed_move_id: Int? = none,
+  writers: Writers = Writers.new(),
 }
 
 // A file is taken at `due` if it still looks as it did when it was seen.
@@ -47,28 +45,17 @@ pub fn Inbox.catch_up(edit self) {
   var changed = Set<Text>()
   for change in replace(edit @changes, []) {
     path = system.decode_file_name(change.name)
+    @writers.track(path, change)
     if change.kind is :events_lost {
-      @unclosed.clear()
       @notice_all()
     } else if change.kind is :unreadable {
       logging.warn("can't look in a folder", [("folder", "{@jobs.name_of(path)}")])
     } else if not change.is_folder {
-      @track_writer(path, change)
       changed.add(path)
     }
   }
 
   for path in changed { @notice(path) }
-}
-
-fn Inbox.track_writer(edit self, path: Text, change: unix.Change) {
-  match change.kind {
-    :written => @unclosed.add(path)
-    :moved_away => if @unclosed.swap_remove(path) { @unclosed_move_id = change.move_id }
-    :moved_here if @unclosed_move_id == change.move_id => @unclosed.add(path)
-    :moved_here | :closed_after_write | :created | :removed => @unclosed.swap_remove(path)
-    :metadata_changed | :watch_ended | :events_lost | :unreadable => {}
-  }
 }
 
 fn Inbox.notice_all(edit self) {
@@ -107,7 +94,9 @@ pub fn Inbox.confirm(edit self, path: Text) -> Bool {
     return false
   }
 
-  if not (@jobs.is_open_for_writing(path) else @unclosed.has(path)) { return true }
+  // A job that has yet to write, as in `job > result.csv`, shows itself only by an empty file.
+  seems_open = @writers.has(path) or waiting.seen.size == 0
+  if not (@jobs.is_open_for_writing(path) else seems_open) { return true }
   if not waiting.was_open {
     logging.info("waiting for a job to close its file", [("source", "{@jobs.name_of(path)}")])
   }

@@ -72,6 +72,65 @@ test "a file waits until it's closed, whoever owns it, and even if it's renamed"
   expect inbox.complete_after(3s) == "b"
 }
 
+// Opens a file as another user's job would, so that only the watch can tell when it's closed.
+fn open_as_other_user(inbox: Inbox, path: Str) -> io.File {
+  writer = io.open_to_write(system.any_path("jobs/{path}"))
+  file_details.chown(system.any_path("jobs/{path}"), 2000, 2000)
+  Fs.user = 1000
+  expect inbox.jobs.is_open_for_writing(path) is none
+  writer
+}
+
+test "another user's file waits while its job has yet to write" {
+  var inbox = new_inbox()
+  writer = open_as_other_user(inbox, "a")
+  if each(true, false) { inbox = new_inbox() }  // The watcher is restarted.
+  expect inbox.complete_after(1m) == ""
+  writer.add("all")
+  writer.close()
+  expect inbox.complete_after(3s) == "a"
+}
+
+test "another user's open file still waits when a folder above it is renamed" {
+  io.make_folders("jobs/run/deep")
+  var inbox = new_inbox()
+  writer = open_as_other_user(inbox, "run/deep/a")
+  writer.add("half")
+  expect inbox.complete_after(1m) == ""
+  io.rename("jobs/run", "jobs/done")
+  expect inbox.complete_after(1m) == ""
+  writer.close()
+  expect inbox.complete_after(3s) == "done/deep/a"
+}
+
+test "a file whose close may have been missed waits for an hour, unless it's written to again" {
+  io.make_folders("jobs/run")
+  var inbox = new_inbox()
+  writer = open_as_other_user(inbox, "run/a")
+  writer.add("half")
+  expect inbox.complete_after(2h) == ""
+  io.rename("jobs/run", "jobs/done")
+  expect inbox.complete_after(59m) == ""
+  is_written_again = each(true, false)
+  if is_written_again { writer.add("more") }
+  expect inbox.complete_after(2m) == if is_written_again { "" } else { "done/a" }
+  writer.close()
+}
+
+test "an open file that has left doesn't hold up a finished one that takes its path" {
+  io.make_folders("jobs/run")
+  var inbox = new_inbox()
+  Fs.files["next/a"] = "all".bytes
+  file_details.chown("next/a", 2000, 2000)
+  writer = open_as_other_user(inbox, "run/a")
+  writer.add("half")
+  expect inbox.complete_after(1m) == ""
+  io.rename("jobs/run", "abandoned")
+  io.rename("next", "jobs/run")
+  expect inbox.complete_after(3s) == "run/a"
+  writer.close()
+}
+
 test "the folder is listed again when changes were lost" {
   var inbox = new_inbox()
   Fs.files["jobs/unreported"] = []

@@ -1,0 +1,81 @@
+#!/bin/sh
+# Tests the built program, $PROGRAM, on files whose writers Linux won't tell it about, as when jobs
+# run as another user. It runs in an empty folder.
+#
+# Linux tells a file's owner, or a process with CAP_LEASE. So the files are given to another user,
+# and the watcher runs without that capability. Nothing here runs as another user.
+set -eu
+
+without_lease='setpriv --bounding-set=-lease --inh-caps=-lease'
+give_away() { chown 65534 "$1"; }
+
+: > probe
+if ! { give_away probe && $without_lease true; } 2> /dev/null; then
+  echo 'this needs setpriv, and the rights to give a file away and to drop a capability' > "$SKIP_FILE"
+  exit 0
+fi
+
+# wait_for TEST...: waits up to thirty seconds for the test to pass.
+wait_for() {
+  for _ in $(seq 300); do
+    if "$@"; then return; fi
+    sleep 0.1
+  done
+  echo "still not true: $*"
+  cat log
+  exit 1
+}
+
+header() { printf 'dataset: census\nquery: count\nseed: %s\nspending: 1\n\n' "$1"; }
+
+# expect_left PATH: the watcher has looked at the file, and left it where it is.
+expect_left() {
+  wait_for grep -q "waiting for a job to close its file.*\"$1\"" log
+  test -f "$1"
+}
+
+# finish SEED NAME: the job writes its last row and closes its file, which is then published whole.
+finish() {
+  echo Essex,7 >&3
+  exec 3>&-
+  wait_for test -e "out/published/$2"
+  { header "$1"; echo Essex,7; } | cmp - "out/published/$2"
+}
+
+mkdir -p jobs/running
+echo '{"budgets": {"census": 100}}' > settings.json
+
+# A job opened its output before the watcher started, and is still computing.
+exec 3> jobs/early
+give_away jobs/early
+$without_lease "$PROGRAM" --settings settings.json --output out --jobs jobs --settle 200ms 2> log 3>&- &
+watcher=$!
+trap 'kill $watcher 2> /dev/null || true' EXIT
+expect_left jobs/early
+header 1 >&3
+finish 1 000002-early
+
+# A job pauses halfway, and its file and then its folder are renamed.
+exec 3> jobs/running/a
+give_away jobs/running/a
+header 2 >&3
+expect_left jobs/running/a
+mv jobs/running/a jobs/running/b
+expect_left jobs/running/b
+mv jobs/running jobs/done
+expect_left jobs/done/b
+finish 2 000003-b
+
+# A finished file is taken, though the watcher never saw it closed.
+header 3 > finished
+give_away finished
+mv finished jobs/
+wait_for test -e out/published/000004-finished
+
+# An empty file is only refused if it's known to be closed. This also shows that Linux didn't tell.
+: > theirs
+give_away theirs
+mv theirs jobs/
+: > jobs/ours
+expect_left jobs/theirs
+wait_for test -e out/quarantine/000005-ours
