@@ -39,7 +39,7 @@ pub fn Book.budget(self, dataset: Str) -> Millionths? { @accounts.get(dataset)?.
 pub fn Book.total(self, dataset: Str) -> Millionths { @accounts.get(dataset)?.total else 0 }
 
 // The digest of the file that paid for this dataset, query and seed, if one has.
-spec fn Book.paid_by(self, dataset: Text, query: Text, seed: Text) -> Text? {
+pub spec fn Book.paid_by(self, dataset: Text, query: Text, seed: Text) -> Text? {
   account = try @accounts.get(dataset)
   charge = try account.charges.get(Key { query, seed })
   charge.sha256
@@ -82,6 +82,8 @@ pub fn Book.submit(edit self, release: Release) -> Ruling {
 
   // An exact copy is published even when the budget is used up.
   claim (result.verdict is :duplicate) == (payer == release.sha256)
+  claim (result.verdict is :conflict) == (payer is some(digest) and digest != release.sha256)
+  claim (result.verdict is :unknown_dataset) == ((old self).budget(dataset) is none)
 
   // The harms: nothing is published that wasn't paid for, and nothing is paid for in vain.
   claim if result.verdict.is_published {

@@ -59,13 +59,13 @@ fn Desk.finish_interrupted(self, recorded: Recorded, job_folders: [JobFolder]) {
 pub fn Desk.update_budgets(edit self) {
   settings = @settings.read_if_changed() else return
   for dataset, wanted in settings.budgets { @set_budget(dataset, wanted) }
-  for dataset in @ledger.book.datasets() {
+  for dataset in @ledger.journal.book.datasets() {
     if not settings.budgets.has(dataset) { @set_budget(dataset, 0) }
   }
 }
 
 fn Desk.set_budget(edit self, dataset: Text, wanted: Millionths) {
-  total = @ledger.book.total(dataset)
+  total = @ledger.journal.book.total(dataset)
   if wanted < total {
     logging.log(
       :warn,

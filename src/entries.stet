@@ -1,7 +1,7 @@
 // What the ledger says. Each entry is one line of JSON.
 import format { Flat }
 import json { Json }
-import ./book { Book, Millionths, Release, Ruling }
+import ./book { Millionths, Release, Ruling }
 
 pub data Entry { number: Int, time: Moment, event: Flat<Event> }
 
@@ -36,25 +36,4 @@ pub fn Entry.receipt(self) -> Receipt? {
 
 pub fn Entry.is_published(self) -> Bool {
   @event.value is :release(judged) and judged.ruling.value.verdict.is_published
-}
-
-pub fn change_budget(edit book: Book, dataset: Text, wanted: Millionths) -> Event {
-  budget = book.allowed_budget(dataset, wanted)
-  book.set_budget(dataset, wanted)
-  :budget(BudgetChange { dataset, total: book.total(dataset), budget })
-}
-
-pub fn judge(edit book: Book, release: Release, receipt: Receipt) -> Event {
-  ruling = book.submit(release)
-  :release(JudgedFile { ruling: Flat(ruling), release: Flat(release), receipt: Flat(receipt) })
-}
-
-// Does again what an earlier run did, and returns whether it came out as that run recorded. So a
-// ledger whose amounts don't add up is noticed.
-pub fn replay(edit book: Book, recorded: Event) -> Bool {
-  match recorded {
-    :budget(change) => change_budget(edit book, change.dataset, change.budget) == recorded
-    :release(judged) => judge(edit book, judged.release.value, judged.receipt.value) == recorded
-    :malformed(_) => true
-  }
 }

@@ -1,19 +1,12 @@
+import ./journal { Journal }
+
 const release = Release { dataset: "census", query: "count", seed: "7", spending: 60, sha256: "ab" }
 const receipt = Receipt { source: "jobs/a.csv", file: "000002-a.csv", ticket: "01" }
 
-fn funded_book() -> Book {
-  var funded = Book.new()
-  funded.set_budget("census", 100)
-  funded
-}
-
 test "an entry is one flat line, with its dataset's running total" {
-  var funded = funded_book()
-  entry = Entry {
-    number: 2,
-    time: Moment.epoch(),
-    event: Flat(judge(edit funded, release, receipt)),
-  }
+  var funded = Journal.new()
+  _ = funded.change_budget("census", 100)
+  entry = Entry { number: 2, time: Moment.epoch(), event: Flat(funded.judge(release, receipt)) }
 
   expect entry.line()
     == `{"event":"release","number":2,"time":"1970-01-01T00:00:00.000Z","verdict":"charged",`
@@ -25,11 +18,4 @@ test "an entry is one flat line, with its dataset's running total" {
 test "every entry is one line, and reads back" (event: Event) {
   entry = Entry { number: 1, time: Moment.epoch(), event: Flat(event) }
   expect entry.line().count("\n") == 1 and parse(entry.line()) == entry
-}
-
-test "a replay notices a charge that was made twice" {
-  var first_run = funded_book(), second_run = funded_book()
-  charge = judge(edit first_run, release, receipt)
-  expect replay(edit second_run, charge) and second_run.total("census") == 60
-  expect not replay(edit second_run, charge)
 }

@@ -3,14 +3,15 @@ import format { Flat }
 import io
 import streams
 import system
-import ./book { Book, Millionths, Release }
-import ./entries { Entry, Event, MalformedFile, Receipt }
+import ./book { Millionths, Release }
+import ./entries { Entry, Event, Receipt }
+import ./journal { Journal }
 
 // The log's turn lasts for the whole run. That keeps a second watcher out, and makes a write fail
 // if someone has replaced, cut or added to the file.
 //
 // After a failed write the book is ahead of the file, so the Ledger has to be opened again.
-pub type Ledger { log: io.Appender, pub readonly book: Book, pub readonly last: Recorded? }
+pub type Ledger { log: io.Appender, pub readonly journal: Journal, pub readonly last: Recorded? }
 
 // An entry that's safely on the disk. Only this module can make one.
 pub type Recorded { pub readonly entry: Entry }
@@ -28,7 +29,7 @@ Unusable is Shown {
   }
 }
 
-type History { book: Book, last: Entry? = none, size: Size = 0, lacks_newline: Bool = false }
+type History { journal: Journal, last: Entry? = none, size: Size = 0, lacks_newline: Bool = false }
 
 // Reads the ledger, which has to reach at least to entry `needed`. One that was removed or restored
 // from an old backup would otherwise give the datasets their allowances again.
@@ -40,17 +41,17 @@ pub fn Ledger.open(path: Path, needed: Int) -> Ledger {
     fail Unusable.in_use
   }
 
-  History { book, last, size, lacks_newline } = read_history(log.file, log.size)
+  History { journal, last, size, lacks_newline } = read_history(log.file, log.size)
   count = last?.number else 0
   if count < needed { fail Unusable.ends_early(count, needed) }
   log.cut_to(size)
   if lacks_newline { log.add("\n") }
   log.sync()
-  Ledger { log, book, last: last.map(entry => Recorded { entry }) }
+  Ledger { log, journal, last: last.map(entry => Recorded { entry }) }
 }
 
 fn read_history(file: io.File, file_size: Size) -> History {
-  var history = History { book: Book.new() }, lines = streams.LineReader.new(system.no_limit)
+  var history = History { journal: Journal.new() }, lines = streams.LineReader.new(system.no_limit)
   while file.next_line(edit lines) {
     line = lines.line_with_ending()
     entry = entries.parse(line) else {
@@ -58,7 +59,7 @@ fn read_history(file: io.File, file_size: Size) -> History {
       fail Unusable.damaged(lines.number)
     }
 
-    if entry.number != lines.number or not entries.replay(edit history.book, entry.event.value) {
+    if entry.number != lines.number or not history.journal.replay(entry.event.value) {
       fail Unusable.damaged(lines.number)
     }
 
@@ -78,36 +79,37 @@ pub fn Ledger.next_number(self) -> Int { (@last?.entry.number else 0) + 1 }
 
 // Returns none if the budget stays as it is.
 pub fn Ledger.set_budget(edit self, dataset: Text, wanted: Millionths) -> Recorded? {
-  if @book.budget(dataset) == @book.allowed_budget(dataset, wanted) { return none }
-  event = entries.change_budget(edit @book, dataset, wanted)
+  if @journal.book.budget(dataset) == @journal.book.allowed_budget(dataset, wanted) { return none }
+  event = @journal.change_budget(dataset, wanted)
   @append(event)
 }
 
 pub fn Ledger.record_release(edit self, release: Release, receipt: Receipt) -> Recorded {
-  spec total_before = (old @book).total(release.dataset)
+  spec total_before = (old @journal.book).total(release.dataset)
 
   // The entry is about this file, and says just what the book was charged.
   claim if succeeds {
     result.entry.event.value is :release(judged)
       and judged.release.value == release
       and judged.receipt.value == receipt
-      and @book.total(release.dataset) == total_before + judged.ruling.value.charge
+      and @journal.book.total(release.dataset) == total_before + judged.ruling.value.charge
   }
 
   // A file that's bound for quarantine has cost nothing.
   claim if succeeds {
-    result.entry.is_published() or @book.total(release.dataset) == total_before
+    result.entry.is_published() or @journal.book.total(release.dataset) == total_before
   }
 
-  event = entries.judge(edit @book, release, receipt)
+  event = @journal.judge(release, receipt)
   @append(event)
 }
 
 pub fn Ledger.record_malformed(edit self, problem: Text, receipt: Receipt) -> Recorded {
-  claim identical(@book, old @book)
+  claim identical(@journal.book, old @journal.book)
   claim if succeeds { not result.entry.is_published() }
 
-  @append(:malformed(MalformedFile { problem, receipt: Flat(receipt) }))
+  event = @journal.refuse_malformed(problem, receipt)
+  @append(event)
 }
 
 fn Ledger.append(edit self, event: Event) -> Recorded {

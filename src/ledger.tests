@@ -20,10 +20,10 @@ test "charges outlast a power cut" {
   _ = write_three_entries()
   Disk.restart(each(0..5))
   var ledger = Ledger.open("ledger", 3)
-  expect ledger.book.total("census") == 60 and ledger.next_number() == 4
+  expect ledger.journal.book.total("census") == 60 and ledger.next_number() == 4
   expect ledger.set_budget("census", 100) is none
   _ = ledger.record_release(census("1"), receipt)
-  expect ledger.book.total("census") == 60
+  expect ledger.journal.book.total("census") == 60
 }
 
 test "a torn last line is dropped" {
@@ -36,7 +36,7 @@ test "a torn last line is dropped" {
 test "a last entry that only lacks its newline is kept" {
   whole = write_three_entries()
   io.save("ledger", whole.trim_end())
-  expect Ledger.open("ledger", 0).book.total("census") == 60
+  expect Ledger.open("ledger", 0).journal.book.total("census") == 60
   expect io.read_text("ledger") == whole
 }
 

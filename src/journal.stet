@@ -1,0 +1,71 @@
+// Makes the events that the ledger records, and keeps the book that they add up to.
+import format { Flat }
+import ./book { Book, Millionths, Release }
+import ./entries { BudgetChange, Event, JudgedFile, MalformedFile, Receipt }
+import ./rules
+
+pub type Journal {
+  pub readonly book: Book = Book.new(),
+  pub readonly events: ProofOnly<List<Event>> = proof_only([]),
+}
+  // Every event has the verdict and the amounts that the earlier ones call for.
+  claim rules.are_kept(@events)
+  // The events alone decide what's in the book, so two journals with the same events agree.
+  claim every dataset: Text { @book.total(dataset) == rules.total(@events, dataset) }
+  claim every dataset: Text { @book.budget(dataset) == rules.budget(@events, dataset) }
+  claim every dataset: Text, query: Text, seed: Text {
+    @book.paid_by(dataset, query, seed) == rules.paid_by(@events, dataset, query, seed)
+  }
+
+pub fn Journal.new() -> Journal { Journal {} }
+
+pub fn Journal.change_budget(edit self, dataset: Text, wanted: Millionths) -> Event {
+  claim @events == old @events + [result]
+  claim result is :budget(change)
+    and change.dataset == dataset
+    and change.budget == max(wanted, change.total)
+
+  budget = @book.allowed_budget(dataset, wanted)
+  @book.set_budget(dataset, wanted)
+  event: Event = :budget(BudgetChange { dataset, total: @book.total(dataset), budget })
+  @events = proof_only(@events + [event])
+  event
+}
+
+pub fn Journal.judge(edit self, release: Release, receipt: Receipt) -> Event {
+  claim @events == old @events + [result]
+  claim result is :release(judged)
+    and judged.release.value == release
+    and judged.receipt.value == receipt
+
+  ruling = @book.submit(release)
+  event: Event =
+    :release(JudgedFile { ruling: Flat(ruling), release: Flat(release), receipt: Flat(receipt) })
+  @events = proof_only(@events + [event])
+  event
+}
+
+pub fn Journal.refuse_malformed(edit self, problem: Text, receipt: Receipt) -> Event {
+  claim @events == old @events + [result] and identical(@book, old @book)
+  claim result is :malformed(file) and file.problem == problem and file.receipt.value == receipt
+
+  event: Event = :malformed(MalformedFile { problem, receipt: Flat(receipt) })
+  @events = proof_only(@events + [event])
+  event
+}
+
+// Does again what an earlier run did, and returns whether it came out as that run recorded. So a
+// ledger whose amounts don't add up is noticed.
+pub fn Journal.replay(edit self, recorded: Event) -> Bool {
+  // It accepts all that an earlier run could have recorded at this point, and nothing else.
+  claim result == rules.may_follow(old @events, recorded)
+  claim if result { @events == old @events + [recorded] }
+
+  again = match recorded {
+    :budget(change) => @change_budget(change.dataset, change.budget)
+    :release(judged) => @judge(judged.release.value, judged.receipt.value)
+    :malformed(file) => @refuse_malformed(file.problem, file.receipt.value)
+  }
+
+  again == recorded
+}

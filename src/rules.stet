@@ -1,0 +1,96 @@
+// What a ledger's entries may say, in terms of the entries before them alone. This is only for
+// proofs, and shares no code with the book that it judges.
+import ./book { Release, Verdict }
+import ./entries { Event }
+
+// What an entry charges to a dataset.
+spec fn charge_to(event: Event, dataset: Text) -> Int {
+  :release(judged) = event else return 0
+  if judged.release.value.dataset == dataset { judged.ruling.value.charge } else { 0 }
+}
+
+pub spec fn total(events: [Event], dataset: Text) -> Int {
+  events.sum(event => charge_to(event, dataset))
+}
+
+// The budget that the dataset was given last.
+pub spec fn budget(events: [Event], dataset: Text) -> Int? {
+  last = try events.last()
+  if last is :budget(change) and change.dataset == dataset { return change.budget }
+  budget(events[..events.size - 1], dataset)
+}
+
+// The digest of the entry's file, if the entry charges something for this dataset, query and seed.
+spec fn payment(event: Event, dataset: Text, query: Text, seed: Text) -> Text? {
+  :release(judged) = event else return none
+  release = judged.release.value
+  is_same = release.dataset == dataset and release.query == query and release.seed == seed
+  if is_same and judged.ruling.value.charge > 0 { release.sha256 } else { none }
+}
+
+pub spec fn paid_by(events: [Event], dataset: Text, query: Text, seed: Text) -> Text? {
+  last = try events.last()
+  payment(last, dataset, query, seed) else paid_by(events[..events.size - 1], dataset, query, seed)
+}
+
+spec fn verdict(earlier: [Event], release: Release) -> Verdict {
+  limit = budget(earlier, release.dataset) else return :unknown_dataset
+  if paid_by(earlier, release.dataset, release.query, release.seed) is some(digest) {
+    return if digest == release.sha256 { :duplicate } else { :conflict }
+  }
+
+  if total(earlier, release.dataset) + release.spending <= limit { :charged } else { :over_budget }
+}
+
+pub spec fn may_follow(earlier: [Event], event: Event) -> Bool {
+  match event {
+    :budget(change) =>
+      change.total == total(earlier, change.dataset) and change.total <= change.budget
+    :release(judged) => {
+      release = judged.release.value
+      ruling = judged.ruling.value
+      ruling.verdict == verdict(earlier, release)
+        and ruling.charge == (if ruling.verdict is :charged { release.spending } else { 0 })
+        and ruling.total == total(earlier, release.dataset) + ruling.charge
+        and ruling.budget == (budget(earlier, release.dataset) else 0)
+    }
+    :malformed(_) => true
+  }
+}
+
+pub spec fn are_kept(events: [Event]) -> Bool {
+  last = events.last() else return true
+  earlier = events[..events.size - 1]
+  are_kept(earlier) and may_follow(earlier, last)
+}
+
+// The harms, which no ledger that keeps those rules can do.
+
+// A dataset's charges never add up to more than its budget.
+pub proof fn nothing_is_overspent(events: [Event], dataset: Text) {
+  require are_kept(events)
+  claim total(events, dataset) <= (budget(events, dataset) else 0)
+}
+
+// At most one entry charges for a dataset, query and seed.
+pub proof fn nothing_is_charged_twice(events: [Event], dataset: Text, query: Text, seed: Text) {
+  require are_kept(events)
+  claim events.count(event => payment(event, dataset, query, seed) is not none)
+    == if paid_by(events, dataset, query, seed) is none { 0 } else { 1 }
+}
+
+// If the latest entry publishes a file, then it or an earlier one has charged for the same release
+// and digest. If it doesn't, it charges nothing.
+pub proof fn nothing_is_published_unpaid(events: [Event]) {
+  require are_kept(events)
+  claim if events.last() is some(:release(judged)) {
+    release = judged.release.value
+    if judged.ruling.value.verdict is :charged | :duplicate {
+      any event in events {
+        payment(event, release.dataset, release.query, release.seed) == release.sha256
+      }
+    } else {
+      judged.ruling.value.charge == 0
+    }
+  }
+}
