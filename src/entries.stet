@@ -26,6 +26,28 @@ pub fn parse(line: [u8]) -> Entry? {
   json.decode_saved<Entry>(line) catch _ { none }
 }
 
+// The event that a line has, if it has one.
+pub spec fn event_in(line: [u8]) -> [Event] {
+  if line.size <= 1 << 48 and parse(line) is some(entry) { [entry.event.value] } else { [] }
+}
+
+// The events in a ledger's text, whose last line needn't be finished.
+pub spec fn events_in(text: [u8]) -> [Event] {
+  if text.is_empty() { return [] }
+  end = text.find('\n') else return event_in(text)
+  event_in(text[..end]) + events_in(text[end + 1..])
+}
+
+pub spec fn is_whole_lines(text: [u8]) -> Bool { text.is_empty() or text.last() == '\n' }
+
+pub proof fn another_line(text: [u8], line: [u8]) {
+  require is_whole_lines(text), not line.has('\n')
+  claim events_in(text + line + ['\n']) == events_in(text) + event_in(line)
+  claim line.is_empty() or events_in(text + line) == events_in(text) + event_in(line)
+
+  if text.find('\n') is some(end) { another_line(text[end + 1..], line) }
+}
+
 pub fn Entry.receipt(self) -> Receipt? {
   match @event.value {
     :budget(_) => none

@@ -1,7 +1,7 @@
 // Makes the events that the ledger records, and keeps the book that they add up to.
 import format { Flat }
 import ./book { Book, Millionths, Release }
-import ./entries { BudgetChange, Event, JudgedFile, MalformedFile, Receipt }
+import ./entries { BudgetChange, Entry, Event, JudgedFile, MalformedFile, Receipt }
 import ./rules
 
 pub type Journal {
@@ -18,6 +18,12 @@ pub type Journal {
   }
 
 pub fn Journal.new() -> Journal { Journal {} }
+
+// Whether this is the entry of the latest event, with the right number.
+pub spec fn Journal.ends_with(self, last: Entry?) -> Bool {
+  entry = last else return @events.is_empty()
+  entry.number == @events.size and @events.last() == entry.event.value
+}
 
 pub fn Journal.change_budget(edit self, dataset: Text, wanted: Millionths) -> Event {
   claim @events == old @events + [result]

@@ -1,10 +1,9 @@
 // The ledger file, and the book that its entries add up to.
 import format { Flat }
 import io
-import streams
-import system
 import ./book { Millionths, Release }
 import ./entries { Entry, Event, Receipt }
+import ./history
 import ./journal { Journal }
 
 // The log's turn lasts for the whole run. That keeps a second watcher out, and makes a write fail
@@ -29,8 +28,6 @@ Unusable is Shown {
   }
 }
 
-type History { journal: Journal, last: Entry? = none, size: Size = 0, lacks_newline: Bool = false }
-
 // Reads the ledger, which has to reach at least to entry `needed`. One that was removed or restored
 // from an old backup would otherwise give the datasets their allowances again.
 pub fn Ledger.open(path: Path, needed: Int) -> Ledger {
@@ -41,39 +38,14 @@ pub fn Ledger.open(path: Path, needed: Int) -> Ledger {
     fail Unusable.in_use
   }
 
-  History { journal, last, size, lacks_newline } = read_history(log.file, log.size)
-  count = last?.number else 0
+  past = history.read(log.file)
+  count = past.last?.number else 0
   if count < needed { fail Unusable.ends_early(count, needed) }
-  log.cut_to(size)
-  if lacks_newline { log.add("\n") }
+  log.cut_to(past.size)
+  if past.lacks_newline { log.add("\n") }
   log.sync()
-  Ledger { log, journal, last: last.map(entry => Recorded { entry }) }
+  Ledger { log, journal: past.journal, last: past.last.map(entry => Recorded { entry }) }
 }
-
-fn read_history(file: io.File, file_size: Size) -> History {
-  var history = History { journal: Journal.new() }, lines = streams.LineReader.new(system.no_limit)
-  while file.next_line(edit lines) {
-    line = lines.line_with_ending()
-    entry = entries.parse(line) else {
-      if lines.at == file_size and is_torn(line) { break }
-      fail Unusable.damaged(lines.number)
-    }
-
-    if entry.number != lines.number or not history.journal.replay(entry.event.value) {
-      fail Unusable.damaged(lines.number)
-    }
-
-    history.last = entry
-    history.size = lines.at
-    history.lacks_newline = not line.ends_with("\n")
-  }
-
-  history
-}
-
-// A crash during a write leaves part of a line, or zeros in it. Nothing was delivered under that
-// entry, so it can be dropped.
-fn is_torn(line: [u8]) -> Bool { not line.ends_with("\n") or line.has(0) }
 
 pub fn Ledger.next_number(self) -> Int { (@last?.entry.number else 0) + 1 }
 
