@@ -20,7 +20,19 @@ pub data Receipt {
 pub Entry is Json { is_saved = true }
 pub Event is Json { tag = :member("event") }
 
-pub fn Entry.line(self) -> Text { json.encode(self) + "\n" }
+pub fn Entry.line(self) -> Text {
+  claim result.bytes.last() == '\n' and not result.bytes[..result.size - 1].has('\n')
+  claim event_in(result.bytes[..result.size - 1]) == [@event.value]
+
+  // The prover can't follow a Flat through JSON, so each line is checked. One that didn't read back
+  // would keep the watcher from starting again.
+  text = json.encode(self)
+  if text.has('\n') or parse(text)?.event.value != @event.value {
+    panic("an entry has to read back as it was written")
+  }
+
+  text + "\n"
+}
 
 pub fn parse(line: [u8]) -> Entry? {
   json.decode_saved<Entry>(line) catch _ { none }

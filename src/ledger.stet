@@ -5,17 +5,43 @@ import ./book { Millionths, Release }
 import ./entries { Entry, Event, Receipt }
 import ./history
 import ./journal { Journal }
+import ./rules
 
 // The log's turn lasts for the whole run. That keeps a second watcher out, and makes a write fail
 // if someone has replaced, cut or added to the file.
 //
-// After a failed write the book is ahead of the file, so the Ledger has to be opened again.
-pub type Ledger { log: io.Appender, pub readonly journal: Journal, pub readonly last: Recorded? }
+// After a failed write the book may be ahead of the file, and a second try would take an unpaid
+// release for a duplicate. So nothing more can be recorded until the Ledger is opened again.
+pub type Ledger {
+  log: io.Appender,
+  pub readonly journal: Journal,
+  pub readonly last: Recorded?,
+  pub readonly is_ahead: Bool = false,
+  found: ProofOnly<List<u8>>,  // what the file held when it was opened
+}
+  // The file has just the journal's events, all synced, and the next entry will have its own line.
+  claim @is_ahead or is_saved(@log, @found, @journal.events)
+  claim @is_ahead or @journal.ends_with(@last?.entry)
+  // No entry is changed or taken back.
+  claim every method {
+    (old @log.added).is_prefix_of(@log.added)
+      and (old @journal.events).is_prefix_of(@journal.events)
+      and @found == old @found
+  }
 
-// An entry that's safely on the disk. Only this module can make one.
-pub type Recorded { pub readonly entry: Entry }
+spec fn is_saved(log: io.Appender, found: [u8], events: [Event]) -> Bool {
+  log.synced_size == log.size
+    and 0 <= log.size - log.added.size <= found.size
+    and entries.is_whole_lines(log.contents(found))
+    and entries.events_in(log.contents(found)) == events
+}
 
-pub type Unusable = in_use | damaged(line: Int) | ends_early(line: Int, needed: Int)
+// An entry that's safely on the disk. Only this module can make one. `events` are the ledger's, up
+// to and including this one.
+pub type Recorded { pub readonly entry: Entry, pub readonly events: ProofOnly<List<Event>> }
+  claim rules.are_kept(@events) and @events.last() == @entry.event.value
+
+pub type Unusable = in_use | damaged(line: Int) | ends_early(line: Int, needed: Int) | write_failed
 
 Unusable is Shown {
   fn text(self) -> LogLine {
@@ -24,6 +50,7 @@ Unusable is Shown {
       :damaged(line) => "line {line} of the ledger is damaged, or doesn't add up"
       :ends_early(line, needed) =>
         "the ledger ends at entry {line}, but a file was delivered under entry {needed}"
+      :write_failed => "an earlier write to the ledger failed"
     }
   }
 }
@@ -33,6 +60,20 @@ Unusable is Shown {
 pub fn Ledger.open(path: Path, needed: Int) -> Ledger {
   // A run that was killed may have written its last entry without syncing it.
   claim if succeeds { result.log.synced_size == result.log.size }
+  claim if succeeds { not result.is_ahead }
+
+  // It starts from every entry that the file holds, and reads the file before it changes it.
+  claim if succeeds {
+    any history.read(file) returned read {
+      file.name == path.display()
+        and result.found == read.text
+        and result.journal.events == entries.events_in(read.text)
+    }
+  }
+
+  claim before history.read(_) {
+    io.Appender.cut_to never called and io.Appender.add never called
+  }
 
   var log = io.open_appender(path, wait: 0s) catch io.Error { reason: :busy, .. } {
     fail Unusable.in_use
@@ -44,14 +85,44 @@ pub fn Ledger.open(path: Path, needed: Int) -> Ledger {
   log.cut_to(past.size)
   if past.lacks_newline { log.add("\n") }
   log.sync()
-  Ledger { log, journal: past.journal, last: past.last.map(entry => Recorded { entry }) }
+  last = past.last.map(entry => Recorded { entry, events: past.journal.events })
+  Ledger { log, journal: past.journal, last, found: past.text }
 }
 
 pub fn Ledger.next_number(self) -> Int { (@last?.entry.number else 0) + 1 }
 
+// Whether this is the one entry that has been added since the ledger was `earlier`.
+spec fn Ledger.has_added(self, earlier: Ledger, recorded: Recorded) -> Bool {
+  not @is_ahead
+    and @journal.events == earlier.journal.events + [recorded.entry.event.value]
+    and recorded.events == @journal.events
+    and recorded.entry.number == @journal.events.size
+}
+
 // Returns none if the budget stays as it is.
 pub fn Ledger.set_budget(edit self, dataset: Text, wanted: Millionths) -> Recorded? {
+  spec earlier = (old self).journal
+
+  // The budget is what's wanted, or the total if that's more, and any change to it has an entry.
+  claim if succeeds {
+    @journal.book.budget(dataset) == max(wanted, earlier.book.total(dataset))
+  }
+
+  claim if succeeds {
+    if result is some(recorded) {
+      @has_added(old self, recorded)
+        and recorded.entry.event.value is :budget(change)
+        and change.dataset == dataset
+    } else {
+      not @is_ahead and identical(@journal, earlier)
+    }
+  }
+
+  claim if fails { @is_ahead }
+
+  @check_not_ahead()
   if @journal.book.budget(dataset) == @journal.book.allowed_budget(dataset, wanted) { return none }
+  @is_ahead = true
   event = @journal.change_budget(dataset, wanted)
   @append(event)
 }
@@ -67,11 +138,20 @@ pub fn Ledger.record_release(edit self, release: Release, receipt: Receipt) -> R
       and @journal.book.total(release.dataset) == total_before + judged.ruling.value.charge
   }
 
+  // Its verdict, total and budget are those that the earlier entries call for.
+  claim if succeeds {
+    @has_added(old self, result) and rules.may_follow(old @journal.events, result.entry.event.value)
+  }
+
   // A file that's bound for quarantine has cost nothing.
   claim if succeeds {
     result.entry.is_published() or @journal.book.total(release.dataset) == total_before
   }
 
+  claim if fails { @is_ahead }
+
+  @check_not_ahead()
+  @is_ahead = true
   event = @journal.judge(release, receipt)
   @append(event)
 }
@@ -79,20 +159,49 @@ pub fn Ledger.record_release(edit self, release: Release, receipt: Receipt) -> R
 pub fn Ledger.record_malformed(edit self, problem: Text, receipt: Receipt) -> Recorded {
   claim identical(@journal.book, old @journal.book)
   claim if succeeds { not result.entry.is_published() }
+  claim if succeeds {
+    @has_added(old self, result) and result.entry.receipt() == receipt
+  }
 
+  claim if fails { @is_ahead }
+
+  @check_not_ahead()
+  @is_ahead = true
   event = @journal.refuse_malformed(problem, receipt)
   @append(event)
 }
 
+fn Ledger.check_not_ahead(self) {
+  if @is_ahead { fail Unusable.write_failed }
+}
+
+// Writes the one event by which the journal is ahead.
 fn Ledger.append(edit self, event: Event) -> Recorded {
+  proved require @is_ahead and @journal.events.last() == event
+  proved require is_saved(@log, @found, @journal.events[..@journal.events.size - 1])
+  proved require (@last?.entry.number else 0) == @journal.events.size - 1
+
   // The entry that's returned has been added to the file, and synced.
   claim if succeeds {
     @log.added == (old @log.added) + result.entry.line().bytes and @log.synced_size == @log.size
   }
 
+  claim if succeeds {
+    result.entry.event.value == event
+      and result.entry.number == @journal.events.size
+      and result.events == @journal.events
+  }
+
+  claim @is_ahead == fails and identical(@journal, old @journal)
+
   entry = Entry { number: @next_number(), time: Clock.now(), event: Flat(event) }
-  @log.add(entry.line())
+  line = entry.line()
+  spec text = @log.contents(@found)
+  @log.add(line)
   @log.sync()
-  @last = Recorded { entry }
-  Recorded { entry }
+  proof entries.another_line(text, line.bytes[..line.size - 1])
+  recorded = Recorded { entry, events: @journal.events }
+  @last = recorded
+  @is_ahead = false
+  recorded
 }

@@ -69,3 +69,25 @@ test "nothing is recorded once someone has replaced the file" {
   io.save("ledger", "")
   expect ledger.set_budget("census", 100) fails io.Error { reason: :changed, .. }
 }
+
+test "after a failed write, a second try can't pass for a duplicate" {
+  var ledger = Ledger.open("ledger", 0)
+  _ = ledger.set_budget("census", 100)
+  if each(true, false) { Fs.free_bytes = 0 } else { Fs.failing_syncs = 1 }
+  expect ledger.record_release(census("1"), receipt) fails io.Error { .. }
+  Fs.free_bytes = 1_000_000
+  expect ledger.record_release(census("1"), receipt) fails Unusable.write_failed
+}
+
+test "an entry of any length or characters is read back" {
+  seed = each("\u{1}".repeat(1 << 20), "a\nb\r\n\u{0}\"\\", "\u{feff}\u{2028}\u{ffff}\u{10ffff}")
+  {
+    var ledger = Ledger.open("ledger", 0)
+    _ = ledger.set_budget("census", 100)
+    _ = ledger.record_release(census(seed), receipt)
+  }
+
+  var ledger = Ledger.open("ledger", 2)
+  _ = ledger.record_release(census(seed), receipt)
+  expect ledger.journal.book.total("census") == 30
+}
