@@ -13,11 +13,12 @@ import io
 import logging
 import ./book { Millionths }
 import ./budgets { SettingsFile }
+import ./copied { Copied }
 import ./entries { Receipt }
 import ./header
 import ./job_folder { Held, JobFolder }
 import ./ledger { Ledger, Recorded }
-import ./output { Copied, Output }
+import ./output { Output }
 import ./report
 
 pub type Desk { output: Output, ledger: Ledger, settings: SettingsFile }
@@ -83,6 +84,35 @@ pub fn Desk.process(edit self, jobs: JobFolder, path: Str) {
   // The original stays until its entry is on the disk.
   claim before Held.remove(_) { Desk.record returned _ }
 
+  // It takes one file, and that's the one that it copies, records and removes.
+  claim JobFolder.hold.calls.size <= 1 and Output.copy_in.calls.size <= 1
+  claim Desk.record.calls.size <= 1 and Output.deliver.calls.size <= 1
+  claim before JobFolder.hold(_, taken) { taken == path }
+  claim before Held.read(original) {
+    any JobFolder.hold returned held { identical(held, original) }
+  }
+
+  claim before Held.remove(original) {
+    any JobFolder.hold returned held { identical(held, original) }
+  }
+
+  // What's judged is the copy that it has just made, and the receipt names that copy.
+  claim before Desk.record(_, judged, receipt) {
+    (any Output.copy_in(_, name) returned made { identical(made, judged) and name == receipt.file })
+      and (any JobFolder.hold returned held { held.ticket == receipt.ticket })
+  }
+
+  // What's delivered is the entry that it has just recorded for that copy.
+  claim before Output.deliver(_, delivered) {
+    (last Desk.record returned recorded and identical(recorded, delivered))
+      and (any Output.copy_in(_, name) returned _ { delivered.entry.receipt()?.file == name })
+  }
+
+  claim if succeeds { Held.remove returned _ and Output.deliver returned _ }
+  claim if fails NotTaken {
+    Desk.record never called and identical(@ledger.journal, old @ledger.journal)
+  }
+
   held = jobs.hold(path) catch cause { fail NotTaken { cause } }
   file = output.delivered_name(@ledger.next_number(), held.name)
   copied = @output.copy_in(file, add => held.read(add)) catch cause { fail NotTaken { cause } }
@@ -93,7 +123,24 @@ pub fn Desk.process(edit self, jobs: JobFolder, path: Str) {
 }
 
 fn Desk.record(edit self, copied: Copied, receipt: Receipt) -> Recorded {
-  release = header.parse(copied.start, copied.sha256) catch problem {
+  // It adds one entry, which has the copy's own header and digest, or says that it has no header.
+  claim if succeeds {
+    @ledger.has_added(old @ledger, result) and result.entry.receipt() == receipt
+  }
+
+  claim if succeeds {
+    if result.entry.event.value is :release(judged) {
+      any header.parse(start, _) returned parsed {
+        start == copied.start
+          and copied.has_digest(parsed.sha256)
+          and judged.release.value == parsed
+      }
+    } else {
+      any header.parse(start, _) failed _ { start == copied.start }
+    }
+  }
+
+  release = header.parse(copied.start, copied.sha256()) catch problem {
     return @ledger.record_malformed(problem.message(), receipt)
   }
 

@@ -31,6 +31,8 @@ pub fn Problem.message(self) -> Text {
 
 // Reads the header in `start`, which is the beginning of a file with this digest.
 pub fn parse(start: [u8], sha256: Str) -> Release {
+  claim if succeeds { result.sha256 == sha256 }
+
   values = read_fields(start)
   Release {
     dataset: required(values, :dataset),

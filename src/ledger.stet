@@ -92,7 +92,7 @@ pub fn Ledger.open(path: Path, needed: Int) -> Ledger {
 pub fn Ledger.next_number(self) -> Int { (@last?.entry.number else 0) + 1 }
 
 // Whether this is the one entry that has been added since the ledger was `earlier`.
-spec fn Ledger.has_added(self, earlier: Ledger, recorded: Recorded) -> Bool {
+pub spec fn Ledger.has_added(self, earlier: Ledger, recorded: Recorded) -> Bool {
   not @is_ahead
     and @journal.events == earlier.journal.events + [recorded.entry.event.value]
     and recorded.events == @journal.events

@@ -2,16 +2,12 @@
 //
 // What's delivered is the watcher's own copy of a result. A job that still has the original, open
 // or by a hard link, then can't change it after it has been judged.
-import codec
 import io
-import sha256 { Sha256 }
+import ./copied { Copied }
 import ./entries { Entry }
-import ./header
 import ./ledger { Recorded }
 
 pub type Output { top: Path }
-
-pub data Copied { start: List<u8>, sha256: Text }
 
 pub fn Output.open(top: Path) -> Output {
   output = Output { top }
@@ -49,14 +45,9 @@ pub fn Output.latest_delivered(self) -> Int {
 
 // Copies what `read` passes on into work/. If that fails, no copy is left.
 pub fn Output.copy_in(self, name: Str, read: fn(fn([u8]) fails io.Error) fails io.Error) -> Copied {
-  var start = List<u8>(), digest = Sha256.new()
-  io.save_with("{@work()}/{name}", add => read(chunk => {
-    start.extend(chunk.first_items(header.max_bytes - start.size))
-    digest.add(chunk)
-    add(chunk)
-  }))
-
-  Copied { start, sha256: codec.hex(digest.digest()) }
+  var copied = Copied.new()
+  io.save_with("{@work()}/{name}", add => read(chunk => copied.write(chunk, add)))
+  copied
 }
 
 pub fn Output.has_copy(self, name: Str) -> Bool { io.exists("{@work()}/{name}") }

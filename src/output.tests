@@ -1,6 +1,9 @@
+import codec
+import sha256
 import system { FakeDisk }
 import ./book { Release }
 import ./entries { Receipt }
+import ./header
 import ./ledger { Ledger }
 
 with Fs, Disk, FileInfo, FileControl = FakeDisk.new()
@@ -17,7 +20,7 @@ fn deliver_spending(spending: book.Spending) -> Output {
     query: "count",
     seed: "1",
     spending,
-    sha256: copied.sha256,
+    sha256: copied.sha256(),
   }
 
   output.deliver(records.record_release(release, Receipt { source: "a.csv", file, ticket: "01" }))
@@ -44,7 +47,7 @@ test "a copy's digest covers all of it, and only its start is kept in memory" {
   chunk = List.filled(header.max_bytes - 1, u8('x'))
   copied = output.copy_in("large", add => for _ in 0..3 { add(chunk) })
   expect copied.start.size == header.max_bytes
-  expect copied.sha256 == codec.hex(sha256.sha256(concat([chunk, chunk, chunk])))
+  expect copied.sha256() == codec.hex(sha256.sha256(concat([chunk, chunk, chunk])))
 }
 
 expect entry_number(delivered_name(1_234_567, "2-b.csv")) == 1_234_567
