@@ -27,6 +27,29 @@ pub type Desk { output: Output, ledger: Ledger, settings: SettingsFile }
 pub data NotTaken { cause: io.Error }
 
 pub fn Desk.open(output_path: Path, settings_path: Path, job_folders: [JobFolder]) -> Desk {
+  claim before Ledger.open(path) {
+    any Output.open returned opened { path == opened.ledger() }
+  }
+
+  // The only delivery that it finishes is that of the ledger's last entry.
+  claim before Output.deliver(_, delivered) {
+    any Ledger.open returned opened { identical(opened.last, some(delivered)) }
+  }
+
+  // It only removes a file that's held under that entry's ticket, and whose copy is there.
+  claim before Held.remove(held) {
+    Output.has_copy returned true
+      and any Ledger.open returned opened { opened.last?.entry.receipt()?.ticket == held.ticket }
+  }
+
+  // A copy that has its entry is delivered before any is discarded, or a later entry is written.
+  claim before Output.discard_copies(_) {
+    Ledger.append never called
+      and (Output.deliver returned _
+        or Output.has_copy returned false
+        or any Ledger.open returned opened { opened.last?.entry.receipt() is none })
+  }
+
   out = Output.open(output_path)
   var desk = Desk {
     ledger: Ledger.open(out.ledger(), needed: out.latest_delivered()),

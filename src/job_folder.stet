@@ -24,6 +24,8 @@ const held_prefix = ".budget-watcher-"
 const max_kept_name_bytes = 220
 
 pub fn JobFolder.open(path: Path) -> JobFolder {
+  claim never uses files except [io.Folder.open_to_edit]
+
   JobFolder { path, folder: io.Folder.open_to_edit(path) }
 }
 
@@ -83,6 +85,16 @@ pub fn JobFolder.files(self) -> List<Text> {
 
 // Holds a file, unless it's held already.
 pub fn JobFolder.hold(self, path: Str) -> Held {
+  // It only renames the file, within its folder.
+  claim never uses files except [
+    files.read,
+    io.Folder.open_to_edit,
+    io.Folder.subfolder,
+    io.Folder.rename,
+  ]
+  claim before io.Folder.open_to_edit(opened) { opened == @path }
+  claim before io.Folder.rename(_, _, _, _, into) { into is none }
+
   (folder_path, name) = split(path)
   parent = if folder_path.is_empty() {
     io.Folder.open_to_edit(@path)
@@ -118,4 +130,8 @@ pub fn Held.read(self, add: fn([u8]) fails io.Error) {
   })
 }
 
-pub fn Held.remove(self) { @parent.remove(@hidden_name()) }
+pub fn Held.remove(self) {
+  claim never uses files except [io.Folder.remove]
+
+  @parent.remove(@hidden_name())
+}

@@ -75,6 +75,16 @@ pub fn Ledger.open(path: Path, needed: Int) -> Ledger {
     io.Appender.cut_to never called and io.Appender.add never called
   }
 
+  // It touches no other file.
+  claim before io.open_appender(opened) { opened == path }
+  claim never uses files except [
+    files.read,
+    io.open_appender,
+    io.Appender.cut_to,
+    io.Appender.add,
+    io.Appender.sync,
+  ]
+
   var log = io.open_appender(path, wait: 0s) catch io.Error { reason: :busy, .. } {
     fail Unusable.in_use
   }
@@ -193,6 +203,7 @@ fn Ledger.append(edit self, event: Event) -> Recorded {
   }
 
   claim @is_ahead == fails and identical(@journal, old @journal)
+  claim never uses files except [io.Appender.add, io.Appender.sync]
 
   entry = Entry { number: @next_number(), time: Clock.now(), event: Flat(event) }
   line = entry.line()

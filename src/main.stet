@@ -3,11 +3,39 @@ import cli
 import io
 import logging
 import sockets
-import ./output
+import ./desk { Desk }
+import ./job_folder { Held, JobFolder }
+import ./ledger { Ledger }
+import ./output { Output }
 import ./watcher
 
+// Only these functions change any file. Each claims what it may touch, and only `publish` puts
+// anything in published/. A new way to write needs such a claim too.
+claim never uses files except [
+  files.read,
+  JobFolder.open,
+  JobFolder.hold,
+  Held.remove,
+  Ledger.open,
+  Ledger.append,
+  Output.open,
+  Output.copy_in,
+  Output.discard_copies,
+  Output.publish,
+  Output.set_aside,
+]
+
 // A file is only published by way of `deliver`, which needs an entry that's on the disk.
-claim never uses output.Output.publish except [output.Output.deliver]
+claim never uses Output.publish except [Output.deliver]
+claim never uses Output.set_aside except [Output.deliver]
+
+// A result is only copied, judged, removed or delivered under the claims of these two.
+claim never uses Output.copy_in except [Desk.process]
+claim never uses Ledger.record_release except [Desk.process]
+claim never uses Held.remove except [Desk.process, Desk.open]
+claim never uses Output.deliver except [Desk.process, Desk.open]
+claim never uses Output.discard_copies except [Desk.open]
+claim never uses Ledger.open except [Desk.open]
 
 // Charges the result files that jobs drop to their datasets' budgets, and publishes those that fit.
 data Options {

@@ -6,10 +6,13 @@ import io
 import ./copied { Copied }
 import ./entries { Entry }
 import ./ledger { Recorded }
+import ./rules
 
 pub type Output { top: Path }
 
 pub fn Output.open(top: Path) -> Output {
+  claim never uses files except [files.read, io.make_folders, io.make_private_folders, io.sync_all]
+
   output = Output { top }
   io.make_folders(output.published())
 
@@ -26,6 +29,11 @@ pub fn Output.ledger(self) -> Path { "{@top}/ledger.jsonl" }
 fn Output.published(self) -> Path { "{@top}/published" }
 fn Output.quarantine(self) -> Path { "{@top}/quarantine" }
 fn Output.work(self) -> Path { "{@top}/work" }
+
+fn Output.in_published(self, name: Str) -> Path { "{@published()}/{name}" }
+fn Output.in_quarantine(self, name: Str) -> Path { "{@quarantine()}/{name}" }
+fn Output.note_path(self, name: Str) -> Path { "{@quarantine()}/{name}.note" }
+fn Output.in_work(self, name: Str) -> Path { "{@work()}/{name}" }
 
 const number_digits = 6
 
@@ -45,15 +53,23 @@ pub fn Output.latest_delivered(self) -> Int {
 
 // Copies what `read` passes on into work/. If that fails, no copy is left.
 pub fn Output.copy_in(self, name: Str, read: fn(fn([u8]) fails io.Error) fails io.Error) -> Copied {
+  claim never uses files except [files.read, io.save_with, read]
+  claim before io.save_with(path) { path == @in_work(name) }
+
   var copied = Copied.new()
-  io.save_with("{@work()}/{name}", add => read(chunk => copied.write(chunk, add)))
+  io.save_with(@in_work(name), add => read(chunk => copied.write(chunk, add)))
   copied
 }
 
-pub fn Output.has_copy(self, name: Str) -> Bool { io.exists("{@work()}/{name}") }
+pub fn Output.has_copy(self, name: Str) -> Bool { io.exists(@in_work(name)) }
 
 pub fn Output.discard_copies(self) {
-  for name in io.list_names(@work()) { io.remove("{@work()}/{name}") }
+  claim never uses files except [files.read, io.remove]
+  claim before io.remove(path) {
+    any name: Text { path == @in_work(name) }
+  }
+
+  for name in io.list_names(@work()) { io.remove(@in_work(name)) }
 }
 
 // Moves the copy that an entry is about to the folder that its verdict calls for.
@@ -62,10 +78,24 @@ pub fn Output.deliver(self, recorded: Recorded) {
     recorded.entry.is_published() and recorded.entry.receipt()?.file == name
   }
 
+  // That entry, or one before it, has paid for a file with the same release and digest.
+  claim before Output.publish(_, _) {
+    recorded.entry.event.value is :release(judged)
+      and rules.is_paid_for(recorded.events, judged.release.value)
+  }
+
   claim before Output.set_aside(_, name, _) {
     not recorded.entry.is_published() and recorded.entry.receipt()?.file == name
   }
 
+  // Any other entry has charged nothing.
+  claim before Output.set_aside(_, _, _) {
+    recorded.entry.event.value is not :release(judged) or judged.ruling.value.charge == 0
+  }
+
+  claim if succeeds { Output.publish returned _ or Output.set_aside returned _ }
+
+  proof rules.nothing_is_published_unpaid(recorded.events)
   receipt = recorded.entry.receipt() else panic("only an entry about a file is delivered")
   if recorded.entry.is_published() {
     @publish(receipt.file)
@@ -74,12 +104,24 @@ pub fn Output.deliver(self, recorded: Recorded) {
   }
 }
 
-fn Output.publish(self, name: Str) { io.rename("{@work()}/{name}", "{@published()}/{name}") }
+fn Output.publish(self, name: Str) {
+  claim never uses files except [io.rename]
+  claim before io.rename(from, to) { from == @in_work(name) and to == @in_published(name) }
+
+  io.rename(@in_work(name), @in_published(name))
+}
 
 fn Output.set_aside(self, name: Str, note_text: Str) {
+  claim never uses files except [io.save, io.rename]
+  claim before io.save(path) { path == @note_path(name) }
+
   // The note comes first, so that no crash leaves a file here without one.
-  io.save("{@quarantine()}/{name}.note", note_text)
-  io.rename("{@work()}/{name}", "{@quarantine()}/{name}")
+  claim before io.rename(from, to) {
+    io.save returned _ and from == @in_work(name) and to == @in_quarantine(name)
+  }
+
+  io.save(@note_path(name), note_text)
+  io.rename(@in_work(name), @in_quarantine(name))
 }
 
 fn note(entry: Entry) -> Text {

@@ -64,6 +64,13 @@ pub spec fn are_kept(events: [Event]) -> Bool {
   are_kept(earlier) and may_follow(earlier, last)
 }
 
+// Whether an entry has charged for this dataset, query and seed, and for a file with this digest.
+pub spec fn is_paid_for(events: [Event], release: Release) -> Bool {
+  any event in events {
+    payment(event, release.dataset, release.query, release.seed) == release.sha256
+  }
+}
+
 // The harms, which no ledger that keeps those rules can do.
 
 // A dataset's charges never add up to more than its budget.
@@ -86,9 +93,7 @@ pub proof fn nothing_is_published_unpaid(events: [Event]) {
   claim if events.last() is some(:release(judged)) {
     release = judged.release.value
     if judged.ruling.value.verdict is :charged | :duplicate {
-      any event in events {
-        payment(event, release.dataset, release.query, release.seed) == release.sha256
-      }
+      is_paid_for(events, release)
     } else {
       judged.ruling.value.charge == 0
     }
