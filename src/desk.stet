@@ -12,7 +12,7 @@
 import io
 import logging
 import ./book { Millionths }
-import ./budgets { SettingsFile }
+import ./budgets { Settings, SettingsFile }
 import ./copied { Copied }
 import ./entries { Receipt }
 import ./header
@@ -81,14 +81,53 @@ fn Desk.finish_interrupted(self, recorded: Recorded, job_folders: [JobFolder]) {
 
 // Takes up any edit of the settings.
 pub fn Desk.update_budgets(edit self) {
+  // Each dataset in the settings gets its budget, or its total if that's more. Any other can spend
+  // nothing more.
+  claim if succeeds {
+    every SettingsFile.read_if_changed(_) returned read {
+      if read is some(settings) {
+        every dataset: Text { @follows(settings, dataset) }
+      }
+    }
+  }
+
   settings = @settings.read_if_changed() else return
-  for dataset, wanted in settings.budgets { @set_budget(dataset, wanted) }
-  for dataset in @ledger.journal.book.datasets() {
+  for dataset, wanted in settings.budgets {
+    invariant every name: Text {
+      if settings.budgets.has(name) and not _rest.has(name) { @follows(settings, name) }
+    }
+
+    @set_budget(dataset, wanted)
+  }
+
+  datasets = @ledger.journal.book.datasets()
+  for at, dataset in datasets {
+    invariant every name: Text {
+      @follows(settings, name) or (not settings.budgets.has(name) and datasets[at..].has(name))
+    }
+
     if not settings.budgets.has(dataset) { @set_budget(dataset, 0) }
   }
 }
 
+spec fn Desk.follows(self, settings: Settings, dataset: Text) -> Bool {
+  budget = @ledger.journal.book.budget(dataset)
+  total = @ledger.journal.book.total(dataset)
+  wanted = settings.budgets.get(dataset) else return budget is none or budget == total
+  budget == max(wanted, total)
+}
+
 fn Desk.set_budget(edit self, dataset: Text, wanted: Millionths) {
+  spec earlier = (old self).ledger.journal.book
+  claim if succeeds {
+    @ledger.journal.book.budget(dataset) == max(wanted, earlier.total(dataset))
+  }
+
+  claim every other: Text {
+    @ledger.journal.book.total(other) == earlier.total(other)
+      and (other == dataset or @ledger.journal.book.budget(other) == earlier.budget(other))
+  }
+
   total = @ledger.journal.book.total(dataset)
   if wanted < total {
     logging.log(

@@ -37,6 +37,10 @@ claim never uses Output.deliver except [Desk.process, Desk.open]
 claim never uses Output.discard_copies except [Desk.open]
 claim never uses Ledger.open except [Desk.open]
 
+// Budgets only come from the settings, and files are only judged while those are valid.
+claim never uses Ledger.set_budget except [Desk.update_budgets]
+claim never uses Desk.process except [watcher.Watcher.process_arrivals]
+
 // Charges the result files that jobs drop to their datasets' budgets, and publishes those that fit.
 data Options {
   settings: cli.File,       // the budgets in millionths, as in {"budgets": {"census": 1000000}}

@@ -30,6 +30,13 @@ pub fn run(output: Path, settings: Path, job_paths: [Path], settle: Duration) {
 }
 
 fn Watcher.process_arrivals(edit self) {
+  // A file is only judged if it was found complete, and the settings were read since the last one.
+  claim before Desk.process(_, _, path) { last Inbox.confirm(_, path) returned true }
+  claim before Desk.process(_) {
+    last Desk.update_budgets returned _
+      and after Desk.process(_) returned _ { Desk.update_budgets returned _ }
+  }
+
   if not @has_current_budgets() { return }
   var arrivals = List<(Int, inbox.Arrival)>()
   for index, inbox in @inboxes {
