@@ -133,3 +133,67 @@ test "whenever the power fails, a raise afterward charges nothing that's in quar
   expect names_in("quarantine") == if was_refused { "000003-b 000003-b.note" } else { "" }
   expect io.list_names("jobs").is_empty() and names_in("work") == ""
 }
+
+test "a header has to end within the first MiB" {
+  excess = each(0, 1)
+  (fields, _) = result(1, 60).cut_text("Kent")
+  padding = "x".repeat((1 << 20) + excess - fields.size - "job: \n".size)
+  drop("a", "job: {padding}\n{result(1, 60)}")
+  run()
+  expect names_in("published") == if excess == 0 { "000002-a" } else { "" }
+}
+
+test "a note says what's wrong with a header, and nothing shows the file's numbers" {
+  (contents, reason) = each(
+    ("Kent: 1001\n", "no empty line ends the header"),
+    ("Kent,1001\n", "line 1 isn't"),
+    ("Kent: 1001\n\n", "the header has no dataset"),
+    ("seed: 2\n" + result(1, 60), "the header has more than one seed"),
+    (result(1, 0), "the spending isn't a whole number"),
+  )
+  drop("a", contents)
+  run()
+  note = io.read_text("out/quarantine/000002-a.note")
+  expect note.contains(reason)
+  for text in [note, io.read_text("out/ledger.jsonl"), Log.lines.join("\n")] {
+    expect not text.contains("Kent")
+  }
+}
+
+test "a delivery that a killed run didn't sync outlasts a later entry and a power cut" {
+  drop("a", result(1, 60))
+  run()
+
+  // This is how a kill between the delivery's rename and its syncs leaves the disk.
+  io.rename("out/published/000002-a", "out/work/000002-a")
+  io.rename("out/work/000002-a", "out/published/000002-a", durable: false)
+  io.save("settings.json", census_budget(120))
+  run()
+  Disk.restart(each(0..10))
+  run()
+  expect io.read_text("out/published/000002-a") == result(1, 60)
+}
+
+test "a power cut during a recovery loses and repeats nothing, whatever the verdict" {
+  drop("a", result(1, 60))
+  run()
+  (contents, folder) = each(
+    (result(2, 40), "published"),
+    (result(1, 60), "published"),
+    (result(2, 41), "quarantine"),
+    ("Kent,12\n", "quarantine"),
+  )
+  drop("b", contents)
+
+  // The first run stops just after its entry is written.
+  FileControl.remove_in.answer_next(:failed(:denied))
+  expect run() fails io.Error { reason: :denied, .. }
+  changes = each(0..=30)
+  Fs.power_loss_after = changes
+  run() catch _ { expect changes < 30 }  // So no change was left out.
+  Disk.restart(each(0..4))
+  run()
+  expect io.read_text("out/{folder}/000003-b") == contents
+  expect io.read_text("out/ledger.jsonl").lines().size == 3
+  expect io.list_names("jobs").is_empty() and names_in("work") == ""
+}

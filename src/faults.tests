@@ -1,7 +1,7 @@
 // The rules, checked on the real main under crashes and under races.
 import sim
 import tasks
-import server/scenarios { becomes_true, main_host, wait, write_file }
+import server/scenarios { becomes_true, main_host, read_file, wait, write_file }
 import ./samples { result }
 import ./scene { audit, expect_nothing_left, results_in, start_watcher, with_folders }
 
@@ -78,6 +78,44 @@ test "a result that takes the name of an earlier one is never lost, whenever it 
     }
 
     expect audit() == 10 * delivered().size
+    expect_nothing_left()
+  })
+}
+
+test "a signal lets the file in hand reach its destination, whenever it arrives" {
+  with_folders(() => {
+    process = start_watcher()
+    wait(1s)
+    write_file("jobs/a", result(1, 10))
+    operation = each(1..=150)
+    (_, signaled) =
+      sim.pause_at_file_operation(operation, 1m, () => wait(300ms), _ => process.signal(:term))
+    if operation == 150 { expect signaled is none }  // So no operation was left out.
+    if signaled is none { process.signal(:term) }
+    expect process.wait_for_exit(1s) == 0
+
+    // It either hadn't touched the file, or it finished with it.
+    if read_file("jobs/a") is not none {
+      expect delivered().is_empty() and audit() == 0
+    } else {
+      expect delivered() == [result(1, 10)] and audit() == 10
+      expect_nothing_left()
+    }
+  })
+}
+
+test "a file that found the disk full is taken within a minute of there being room" {
+  with_folders(() => {
+    _ = start_watcher()
+    wait(1s)
+    contents = result(1, 10) + "x".repeat(100_000)
+    write_file("jobs/a", contents)
+    main_host().edit_disk(disk => { disk.free_bytes = 50_000 })
+    wait(5s)
+    expect audit() == 0
+    main_host().edit_disk(disk => { disk.free_bytes = 1_000_000 })
+    wait(1m)
+    expect delivered() == [contents] and audit() == 10
     expect_nothing_left()
   })
 }

@@ -40,6 +40,23 @@ test "every spending is read exactly" (spending: Spending) {
   expect parse_text(valid.replace("250000", "{spending}")).spending == spending
 }
 
+// If two of them were read alike, one release would pass for another.
+fn expect_read_exactly(dataset: Str, query: Str, seed: Str) {
+  expect parse_text("dataset: {dataset}\nquery: {query}\nseed: {seed}\nspending: 250000\n\n")
+    == Release { ..expected, dataset, query, seed }
+}
+
+type Value = Text where not it.is_empty() and not it.has('\n') and it == it.trim()
+
+test "every dataset, query and seed is read exactly" (dataset: Value, query: Value, seed: Value) {
+  expect_read_exactly(dataset, query, seed)
+}
+
+test "zeros, capitals, inner spaces and great length are all kept" {
+  value = each("007", "7.0", "Ab", "a  b", "e\u{301}\u{a0}", "x".repeat(100_000))
+  expect_read_exactly(value, value, value)
+}
+
 test "a header that's cut short is refused" {
   (header, _) = valid.cut_text("Kent")
   expect parse_text(valid.bytes[..each(0..header.size)]) fails Problem.unfinished

@@ -63,6 +63,21 @@ test "a file that a job still has open isn't read" {
   expect contents(jobs.hold("a")) fails io.Error { reason: :busy, .. }
 }
 
+test "a file that a job changes and closes while it's being read is refused" {
+  held = jobs_with(["a"]).hold("a")
+  expect held.read(_ => io.append_lines("jobs/{held.hidden_name()}", "more\n")) fails io.Error {
+    reason: :changed,
+    ..,
+  }
+}
+
+test "holding a file doesn't replace an earlier one of the same name that's still held" {
+  jobs = jobs_with(["a"])
+  earlier = jobs.hold("a")
+  Fs.files["jobs/a"] = "newer".bytes
+  expect contents(jobs.hold("a")) == "newer" and contents(earlier) == "a"
+}
+
 test "a job folder that's replaced is noticed" {
   jobs = jobs_with(["a"])
   jobs.check_in_place()

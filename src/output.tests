@@ -48,6 +48,7 @@ test "a copy's digest covers all of it, and only its start is kept in memory" {
   copied = output.copy_in("large", add => for _ in 0..3 { add(chunk) })
   expect copied.start.size == header.max_bytes
   expect copied.sha256() == codec.hex(sha256.sha256(concat([chunk, chunk, chunk])))
+  expect io.read("out/work/large") == concat([chunk, chunk, chunk])
 }
 
 expect entry_number(delivered_name(1_234_567, "2-b.csv")) == 1_234_567

@@ -70,6 +70,7 @@ refused=out/quarantine/000005-$(printf '%0216d' 0).csv
 wait_for test -e "$refused"
 grep -q 'census had 20 left of its budget of 100' "$refused.note"
 test "$(stat -c %a out/quarantine)" = 700
+test "$(stat -c %a out/work)" = 700
 
 # After a raise, the operator sends it through again.
 set_budget 120
@@ -80,6 +81,13 @@ status=0
 "$PROGRAM" --settings settings.json --output out --jobs jobs 2> second || status=$?
 test $status = 1
 grep -q 'another watcher' second
+
+# A link doesn't hide that a job folder is the published one.
+ln -s out/published alias
+status=0
+"$PROGRAM" --settings settings.json --output out --jobs alias 2> second || status=$?
+test $status = 2
+grep -q overlap second
 
 kill -TERM $watcher
 expect_exit 0
