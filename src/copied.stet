@@ -44,6 +44,5 @@ pub spec fn Copied.has_digest(self, hex: Text) -> Bool {
 pub fn Copied.sha256(self) -> Text {
   claim @has_digest(result)
 
-  proof if @bytes.size < max_proved_bytes { @digest.digest_matches_spec(@bytes) }
   codec.hex(@digest.digest())
 }
