@@ -43,11 +43,19 @@ pub fn Desk.open(output_path: Path, settings_path: Path, job_folders: [JobFolder
   }
 
   // A copy that has its entry is delivered before any is discarded, or a later entry is written.
+  claim before Output.has_copy(_, name) {
+    any Ledger.open returned opened { opened.last?.entry.receipt()?.file == name }
+  }
+
   claim before Output.discard_copies(_) {
-    Ledger.append never called
-      and (Output.deliver returned _
-        or Output.has_copy returned false
-        or any Ledger.open returned opened { opened.last?.entry.receipt() is none })
+    Output.deliver returned _
+      or Output.has_copy returned false
+      or any Ledger.open returned opened { opened.last?.entry.receipt() is none }
+  }
+
+  claim before Ledger.append(_) { Output.discard_copies returned _ }
+  claim if succeeds {
+    Output.discard_copies returned _ and Desk.update_budgets returned _
   }
 
   out = Output.open(output_path)
@@ -81,6 +89,8 @@ fn Desk.finish_interrupted(self, recorded: Recorded, job_folders: [JobFolder]) {
 
 // Takes up any edit of the settings.
 pub fn Desk.update_budgets(edit self) {
+  claim if succeeds { SettingsFile.read_if_changed returned _ }
+
   // Each dataset in the settings gets its budget, or its total if that's more. Any other can spend
   // nothing more.
   claim if succeeds {
