@@ -53,22 +53,45 @@ wrong command line, and with 1 if it can't go on, as when the ledger can't be wr
 kill or a power cut, start it again, and it finishes what it was doing. NOTES.md has the finer rules.
 
 ## What's proved
-- A dataset's total never exceeds its budget, and is the exact sum of its charges.
-- A release is charged exactly when its dataset, query and seed are new and it fits the budget, and
-  then in full. No later release or change of budget forgets or refunds a charge.
-- A release is only ruled fit to publish if a file with the same digest has paid for it. One that's
-  ruled into quarantine costs nothing, and a release's ledger entry says just what was charged.
-- Writing a ledger entry only succeeds once its line has been added and synced. Delivery takes such
-  an entry, and only publishes the file that it names, and only if its verdict says so.
+Each of these is about steps that finish. None says that a step succeeds, or what a crash leaves.
 
-Those are about the budgets in memory and the order of calls. Each time it starts, the watcher also
-checks that the ledger adds up, and that no delivered file is numbered beyond its end.
+- **Amounts.** A dataset's total never exceeds its budget, and is the exact sum of the charges in the
+  ledger. A release is charged exactly when its dataset, query and seed are new and it fits the
+  budget, and then in full. No later release or change of budget forgets or refunds a charge.
+- **Entries.** Every entry has the verdict, charge, total and budget that the entries before it call
+  for (src/rules.stet). So no two entries charge for the same dataset, query and seed.
+- **Restarts.** After each successful write, the ledger file is synced and has just the entries that
+  the budgets in memory come from. A start that succeeds rebuilds them from every entry in the file,
+  so it has the same budgets, totals and paid releases. That supposes that the file keeps what was
+  synced and nobody else changes it, and it relies on the first check in the next section.
+- **Delivery.** A file is only published under a synced entry that names it, and only if that entry
+  or an earlier one has charged for the same release and digest. It's only quarantined under an entry
+  that charged nothing, and after its note is saved.
+- **The file in hand.** Its entry has the header and the SHA-256 of the bytes that were passed on to
+  its copy, and that's the entry that's delivered. The original isn't removed until the entry is
+  synced. A restart only finishes the last entry's delivery, and does so before it discards a copy.
+- **Other ways to write.** Only the functions listed in src/main.stet change any file, and only
+  delivery is given a path in published/ to write to. What those paths spell is only tested, and so
+  is the refusal of a job folder that overlaps the output folder.
+- **Settings.** When an edit is taken up, each dataset gets its budget, or its total if that's more,
+  and one that's left out can spend no more. No file is judged if the latest try at that failed.
+
+## What's checked as it runs
+- Before an entry is written, that it's one line and reads back the same.
+- After a failed write to the ledger, that nothing more is recorded.
+- At each start, that the ledger adds up, and that no delivered file is numbered beyond its end.
 
 ## What's only tested
-Reading headers, settings and the ledger, computing digests, noticing files, the notes, the log, and
-recovery from a crash. So it's only tested that charges outlast a restart, that no result is lost,
-and that the published bytes are those that were judged.
+Reading headers and settings, noticing that a file or an edit has arrived and is complete, the notes'
+wording, the log, and what a crash or a power cut leaves on the disk. So it's only tested that no
+result is lost, that the watcher can start again after a crash, and that the file in published/ holds
+all of the original's bytes, and just those that were judged.
 
-src/desk.tests checks that each entry is written before its file is published, and cuts the power at
-each step. src/faults.tests compares the whole program with a plain model, and runs it under disk
-faults, kills and racing jobs. The scripts in test/ run the built program on real files.
+- src/model.tests compares the whole program with a plain model, through every verdict, with renames,
+  copies, moves back from quarantine, edits of the settings, kills and power cuts.
+- src/desk.tests checks that each entry is written before its file is published, and cuts the power
+  at each step, and at each step of a recovery.
+- src/faults.tests runs the program under disk faults, kills, signals and racing jobs.
+- The scripts in test/ run the built program on real files. owner.sh does so where Linux won't say
+  whether a file is open, as for another user's job. It needs root, and is skipped otherwise. No test
+  runs a job as another user, so the permissions that such a setup needs aren't tested.
