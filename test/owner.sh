@@ -30,7 +30,7 @@ header() { printf 'dataset: census\nquery: count\nseed: %s\nspending: 1\n\n' "$1
 
 # expect_left PATH: the watcher has looked at the file, and left it where it is.
 expect_left() {
-  wait_for grep -q "waiting for a job to close its file.*\"$1\"" log
+  wait_for grep -qs "waiting for a job to close its file.*\"$1\"" log
   test -f "$1"
 }
 
