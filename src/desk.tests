@@ -197,3 +197,9 @@ test "a power cut during a recovery loses and repeats nothing, whatever the verd
   expect io.read_text("out/ledger.jsonl").lines().size == 3
   expect io.list_names("jobs").is_empty() and names_in("work") == ""
 }
+
+test "an output folder that already had a work folder keeps what was in it" {
+  Fs.files["out/work/analysis.R"] = "fit <- lm(y ~ x)".bytes
+  run()
+  expect names_in("work") == "analysis.R"
+}
