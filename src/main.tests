@@ -117,3 +117,24 @@ test "removing the ledger stops the watcher, and doesn't renew the budgets" {
     )
   })
 }
+
+// Some of these look a little like the watcher's own.
+const other_names: List<Text> = ["a", ".hidden", "1-intro", "20270107-notes", "old/000002-a"]
+
+test "what the watcher didn't put in its output folder outlasts a run and a restart" {
+  folder = each("out", "out/work", "out/published", "out/quarantine")
+  with_folders(() => {
+    process = start_watcher()
+    for name in other_names { write_file("{folder}/{name}", name) }
+    drop("jobs/a", result(1, 60))
+    drop("jobs/a", result(2, 60))
+    process.signal(:term)
+    expect process.wait_for_exit(1s) == 0
+
+    // A delivered name that's numbered beyond the ledger's end is a reason not to start.
+    again = start_command(arguments)
+    wait(3s)
+    expect again.exit_code() == if folder is "out" | "out/work" { none } else { 1 }
+    for name in other_names { expect read_file("{folder}/{name}") == name }
+  })
+}
