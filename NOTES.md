@@ -47,7 +47,10 @@
 - A file is renamed to .budget-watcher-TICKET-NAME while it's judged. One that's left under such a
   name is still to be finished, so don't remove it.
 - What's delivered is a copy that belongs to the watcher's user, with the last 220 bytes of the
-  original's name. Only that user can open quarantine/ and work/.
+  original's name. It makes quarantine/ and work/ so that only that user can open them. If they were
+  there already, they keep their permissions, with a warning if others can open them.
+- A start removes the watcher's own leftover copies from work/, which it knows by their entry numbers.
+  Other files in the output folder are left alone.
 - A ledger line that a crash left unfinished is dropped. Any other damage stops the watcher from
   starting, and so does a file in published/ or quarantine/ that's numbered beyond the last entry.
 - The watcher stops if a job folder is removed or replaced, or at its next entry if the ledger is.

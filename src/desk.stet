@@ -66,7 +66,7 @@ pub fn Desk.open(output_path: Path, settings_path: Path, job_folders: [JobFolder
   }
 
   if desk.ledger.last is some(recorded) { desk.finish_interrupted(recorded, job_folders) }
-  desk.output.discard_copies()
+  desk.output.discard_copies(desk.ledger.next_number())
   desk.update_budgets()
   desk
 }

@@ -2,6 +2,7 @@
 //
 // What's delivered is the watcher's own copy of a result. A job that still has the original, open
 // or by a hard link, then can't change it after it has been judged.
+import file_trees
 import io
 import ./copied { Copied }
 import ./entries { Entry }
@@ -63,13 +64,18 @@ pub fn Output.copy_in(self, name: Str, read: fn(fn([u8]) fails io.Error) fails i
 
 pub fn Output.has_copy(self, name: Str) -> Bool { io.exists(@in_work(name)) }
 
-pub fn Output.discard_copies(self) {
+// Removes the copies that were made for entries up to `next_number`, and any that's unfinished. The
+// folder may be older than the watcher, so whatever else is in it stays.
+pub fn Output.discard_copies(self, next_number: Int) {
   claim never uses files except [files.read, io.remove]
   claim before io.remove(path) {
     any name: Text { path == @in_work(name) }
   }
 
-  for name in io.list_names(@work()) { io.remove(@in_work(name)) }
+  for name in io.list_names(@work()) {
+    is_copy = entry_number(name) is some(number) and number <= next_number
+    if is_copy or file_trees.is_unfinished(name) { io.remove(@in_work(name)) }
+  }
 }
 
 // Moves the copy that an entry is about to the folder that its verdict calls for.
