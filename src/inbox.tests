@@ -153,3 +153,14 @@ test "a file that couldn't be taken comes back after a minute" {
   expect inbox.complete_after(59s) == ""
   expect inbox.complete_after(2s) == "a"
 }
+
+test "a file that couldn't be looked at when it arrived is found once it can be" {
+  io.make_folders("jobs/run")
+  var inbox = new_inbox()
+  io.save("jobs/run/a", "all")
+  file_details.chmod("jobs/run", 0o600)
+  expect inbox.complete_after(3s) == ""
+  file_details.chmod("jobs/run", 0o700)
+  _ = inbox.complete_after(1m)
+  expect inbox.complete_after(3s) == "run/a"
+}
