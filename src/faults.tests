@@ -119,3 +119,25 @@ test "a file that found the disk full is taken within a minute of there being ro
     expect_nothing_left()
   })
 }
+
+test "whichever call fails once, the watcher either stops or goes on to take every result" {
+  with_folders(() => {
+    write_file("jobs/run/early", result(1, 10))
+    call = each(0..=400)
+    main_host().edit_disk(disk => { disk.failing_calls = [call] })
+    process = start_watcher()
+    wait(300ms)
+    has_failed = main_host().edit_disk(disk => disk.failing_calls.is_empty())
+    if call == 400 { expect not has_failed }  // So no call was left out.
+    main_host().edit_disk(disk => disk.failing_calls.clear())
+    if process.exit_code() is some(code) {
+      expect code == 1
+      _ = start_watcher()
+    }
+
+    expect becomes_true(62s, () => not delivered().is_empty())
+    wait(1s)
+    expect delivered() == [result(1, 10)] and audit() == 10
+    expect_nothing_left()
+  })
+}
