@@ -38,7 +38,7 @@
 - While the settings file is missing or invalid, results wait in their job folders. At startup,
   that's an error.
 - Links, pipes and devices are left where they are, with a warning. A file that can't be read,
-  renamed or copied isn't charged, and is tried again each minute.
+  renamed or copied isn't charged, and is tried again each minute. So is a folder that can't be listed.
 - Linux only says whether a file is open to its owner or to root. For another user's file, the
   watcher goes by the writes and closes that it has seen since it began to watch that folder, and
   leaves an empty file where it is, since its job may have yet to write. A close just after

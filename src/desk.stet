@@ -79,7 +79,7 @@ fn Desk.finish_interrupted(self, recorded: Recorded, job_folders: [JobFolder]) {
   ])
   report.log_entry(recorded.entry)
   for jobs in job_folders {
-    for path in jobs.files() {
+    for path in jobs.list().files {
       if job_folder.ticket_of(path) == receipt.ticket { jobs.hold(path).remove() }
     }
   }

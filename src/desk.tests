@@ -15,7 +15,7 @@ with Fs, Disk, FileInfo, FileControl = new_disk(), Random = FakeRandom.new(), Lo
 fn run() {
   job_folders = [JobFolder.open("jobs")]
   var desk = Desk.open("out", "settings.json", job_folders)
-  for path in job_folders[0].files() { desk.process(job_folders[0], path) }
+  for path in job_folders[0].list().files { desk.process(job_folders[0], path) }
 }
 
 fn drop(name: Str, contents: Str) { io.save("jobs/{name}", contents) }

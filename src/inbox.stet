@@ -13,6 +13,7 @@ pub type Inbox {
   watch: TreeWatch,
   changes: List<unix.Change> = [],
   waiting: Map<Text, Waiting> = Map(),
+  unseen: Map<Text, MonotonicTime> = Map(),  // what couldn't be looked at, and when to try again
   writers: Writers = Writers.new(),
 }
 
@@ -27,7 +28,7 @@ pub fn Inbox.open(take jobs: JobFolder, settle: Duration) -> Inbox {
   // The watch begins before the first listing, so that no file can arrive unseen between the two.
   watch = jobs.watch()
   var inbox = Inbox { jobs, settle, watch }
-  inbox.notice_all()
+  inbox.notice_below("")
   inbox
 }
 
@@ -47,7 +48,7 @@ pub fn Inbox.catch_up(edit self) {
     path = system.decode_file_name(change.name)
     @writers.track(path, change)
     if change.kind is :events_lost {
-      @notice_all()
+      @notice_below("")
     } else if change.kind is :unreadable {
       logging.warn("can't look in a folder", [("folder", "{@jobs.name_of(path)}")])
     } else if not change.is_folder {
@@ -56,21 +57,39 @@ pub fn Inbox.catch_up(edit self) {
   }
 
   for path in changed { @notice(path) }
+  @look_again()
 }
 
-fn Inbox.notice_all(edit self) {
-  for path in @jobs.files() { @notice(path) }
+fn Inbox.notice_below(edit self, folder: Str) {
+  listing = @jobs.list(folder)
+  for (path, cause) in listing.failures { @look_later(path, cause) }
+  for path in listing.files { @notice(path) }
 }
 
 // Starts the file's settling time again, or forgets the file if it's gone.
 fn Inbox.notice(edit self, path: Text) {
   @waiting.swap_remove(path)
-  stat = (@jobs.stat(path) catch e { return @warn_left(path, "{e}") }) else return
+  stat = (@jobs.stat(path) catch e { return @look_later(path, e) }) else return
   match stat.kind {
     :file => @waiting[path] = Waiting { due: Clock.monotonic() + @settle, seen: stat }
-    :folder => {}
+    :folder => @notice_below(path)
     else => @warn_left(path, "it isn't a regular file")
   }
+}
+
+// The watch needn't report this path again, so it has to be remembered.
+fn Inbox.look_later(edit self, path: Text, cause: io.Error) {
+  if not @unseen.has(path) { @warn_left(path, "{cause}") }
+  @unseen[path] = Clock.monotonic() + retry_delay
+}
+
+fn Inbox.look_again(edit self) {
+  now = Clock.monotonic()
+  for path, due in copy @unseen {
+    if due <= now { @notice(path) }
+  }
+
+  @unseen.retain((_, due) => due > now)  // Those that failed again have a later time.
 }
 
 fn Inbox.warn_left(self, path: Str, why: LogLine) {

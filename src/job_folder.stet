@@ -6,7 +6,6 @@
 import codec
 import file_watch { TreeWatch }
 import io
-import logging
 
 pub type JobFolder { pub readonly path: Path, folder: io.Folder }
 
@@ -70,17 +69,28 @@ fn parse_held(name: Str) -> (Str, Str)? {
 
 pub fn ticket_of(path: Str) -> Str? { (try parse_held(split(path).1)).0 }
 
-// The paths of all that's below it apart from folders, including files that are held.
-pub fn JobFolder.files(self) -> List<Text> {
+// `files` has all but folders, including files that are held. `failures` has the folders that
+// couldn't be listed.
+pub data Listing { files: List<Text> = [], failures: List<(Text, io.Error)> = [] }
+
+// Lists all that's below one of its folders, by paths from the top.
+pub fn JobFolder.list(self, folder: Str = "") -> Listing {
+  prefix = if folder.is_empty() { "" } else { "{folder}/" }
+  var listing = Listing {}
   entries = @folder.walk(
+    folder,
     enter: below => not is_skipped(below),
-    on_failure: (_, e) => logging.warn("can't look in a folder", [("error", "{e}")]),
-  )
-  entries.filter_map(entry => if entry.stat.kind is :folder or is_skipped(entry.name) {
-    none
-  } else {
-    entry.name
-  })
+    on_failure: (below, cause) => listing.failures.push((prefix + below, cause)),
+  ) catch cause {
+    return Listing { failures: [(folder, cause)] }
+  }
+
+  for entry in entries {
+    if entry.stat.kind is :folder or is_skipped(entry.name) { continue }
+    listing.files.push(prefix + entry.name)
+  }
+
+  listing
 }
 
 // Holds a file, unless it's held already.

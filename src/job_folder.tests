@@ -18,7 +18,7 @@ fn contents(held: Held) -> Text {
 
 test "files are found at any depth, unless they're hidden" {
   jobs = jobs_with(["a", "x/y/b", ".partial", "x/.partial", ".staging/c"])
-  expect jobs.files() == ["a", "x/y/b"]
+  expect jobs.list().files == ["a", "x/y/b"]
 }
 
 test "removing a held file leaves a newer one of the same name" {
@@ -28,7 +28,7 @@ test "removing a held file leaves a newer one of the same name" {
   Fs.files["jobs/{path}"] = "newer".bytes
   expect contents(held) == path and held.source == "jobs/{path}"
   held.remove()
-  expect jobs.files() == [path] and Fs.files["jobs/{path}"] == "newer"
+  expect jobs.list().files == [path] and Fs.files["jobs/{path}"] == "newer"
 }
 
 test "a later run finds a held file, with its ticket and its source" {
@@ -36,7 +36,7 @@ test "a later run finds a held file, with its ticket and its source" {
   jobs = jobs_with([path])
   held = jobs.hold(path)
   ticket = held.ticket
-  [found] = jobs.files() else panic("there's one file")
+  [found] = jobs.list().files else panic("there's one file")
   expect ticket_of(found) == ticket and ticket_of(path) is none
   expect jobs.hold(found).ticket == ticket and jobs.hold(found).source == "jobs/{path}"
 }
@@ -47,14 +47,14 @@ test "a held file follows a folder that's renamed" {
   io.rename("jobs/running", "jobs/done")
   expect contents(held) == "running/a"
   held.remove()
-  expect jobs.files().is_empty()
+  expect jobs.list().files.is_empty()
 }
 
 test "a link isn't followed, and stays where it is" {
   jobs = jobs_with(["a"])
   file_details.make_symlink("a", "jobs/link")
   expect jobs.hold("link") fails io.Error { reason: :link, .. }
-  expect jobs.files() == ["a", "link"]
+  expect jobs.list().files == ["a", "link"]
 }
 
 test "a file that a job still has open isn't read" {
