@@ -164,3 +164,24 @@ test "a file that couldn't be looked at when it arrived is found once it can be"
   _ = inbox.complete_after(1m)
   expect inbox.complete_after(3s) == "run/a"
 }
+
+test "another user's half-written file waits when the watcher starts, or changes are lost" {
+  var inbox = new_inbox()
+  writer = open_as_other_user(inbox, "a")
+  writer.add("half")
+  expect inbox.complete_after(1m) == ""
+  if each(true, false) { inbox = new_inbox() } else { inbox.watch.rescan() }
+  expect inbox.complete_after(1m) == ""
+  writer.close()
+  expect inbox.complete_after(3s) == "a"
+}
+
+test "another user's half-written file waits in a folder that its job has just made" {
+  var inbox = new_inbox()
+  io.make_folders("jobs/run")
+  writer = open_as_other_user(inbox, "run/a")
+  writer.add("half")
+  expect inbox.complete_after(1m) == ""
+  writer.close()
+  expect inbox.complete_after(3s) == "run/a"
+}
