@@ -185,3 +185,43 @@ test "another user's half-written file waits in a folder that its job has just m
   writer.close()
   expect inbox.complete_after(3s) == "run/a"
 }
+
+// What may happen while a job has its file open.
+type Upset = write | pause | restart | lose_changes | rename_file | rename_folder | close_folder
+type Upsets = List<Upset> where it.size <= 8
+
+test "whatever happens meanwhile, another user's file is taken after it's closed and no sooner" (
+  upsets: Upsets,
+) {
+  if each(true, false) { io.make_folders("jobs/0") }
+  var inbox = new_inbox(), folder = 0, name = 0
+  io.make_folders("jobs/0")
+  writer = open_as_other_user(inbox, "0/0")
+  writer.add("half")
+  for upset in upsets {
+    match upset {
+      :write => writer.add("more")
+      :pause => expect inbox.complete_after(2m) == ""
+      :restart => inbox = new_inbox()
+      :lose_changes => inbox.watch.rescan()
+      :rename_file => {
+        io.rename("jobs/{folder}/{name}", "jobs/{folder}/{name + 1}")
+        name += 1
+      }
+      :rename_folder => {
+        io.rename("jobs/{folder}", "jobs/{folder + 1}")
+        folder += 1
+      }
+      :close_folder => {
+        Fs.denied = ["jobs/{folder}"]
+        expect inbox.complete_after(3s) == ""
+        Fs.denied = []
+      }
+    }
+  }
+
+  for _ in 0..2 { expect inbox.complete_after(2m) == "" }
+  writer.close()
+  _ = inbox.complete_after(1h)  // The close may go unreported.
+  expect inbox.complete_after(3s) == "{folder}/{name}"
+}
