@@ -14,10 +14,12 @@
   charged. An operator moves the file back to a job folder, where it's judged as a new arrival.
 - **May a release spend 0?** The spec says that each release spends part of the allowance, so a
   spending of 0 is taken for a job's mistake, and the file is quarantined.
-- **Do jobs run as another user, and write their results in place?** Then a watcher that isn't root
-  can't always tell a finished file from a paused one. If a job wrote half of a file before the
-  watcher started, or in a folder that it had only just made, and pauses for the settling time, that
-  half is judged and the rest is lost. Such jobs should write under a dot name, and then rename.
+- **Do jobs run as another user, and is an hour's wait acceptable then?** A watcher without CAP_LEASE
+  can't ask Linux whether such a job's file is open, and publishing half of one can't be undone. So
+  when it's in doubt (see below) it waits an hour, even for a file that's in fact finished. A job that's
+  silent for that whole hour still has its half judged, and loses the rest. So does one that moves a
+  file or folder in, even from another job folder, while it's still writing. On a local disk, giving
+  the watcher CAP_LEASE ends both the wait and the risk.
 
 ## Rules that must always hold
 1. A dataset's total charge never exceeds its budget, and is the exact sum of its charges.
@@ -39,11 +41,12 @@
   that's an error.
 - Links, pipes and devices are left where they are, with a warning. A file that can't be read,
   renamed or copied isn't charged, and is tried again each minute. So is a folder that can't be listed.
-- Linux only says whether a file is open to its owner or to root. For another user's file, the
-  watcher goes by the writes and closes that it has seen since it began to watch that folder, and
-  leaves an empty file where it is, since its job may have yet to write. A close just after
-  the file's folder is renamed can be missed, so a file that was open then is taken after an hour
-  with no sign of its job.
+- Linux only says whether a file is open to its owner, to root or with CAP_LEASE. For any other file,
+  the watcher goes by the writes and closes that it sees, and leaves an empty one where it is, since
+  its job may have yet to write. What's moved in from outside or from a dot name counts as finished.
+- Such a file is in doubt if it was there at startup, was in a new folder before the watcher looked,
+  or had its folder renamed, or if Linux dropped some changes, as it does in a backlog of thousands.
+  It's then taken once it's seen to be closed, or after an hour with no sign of its job.
 - A file is renamed to .budget-watcher-TICKET-NAME while it's judged. One that's left under such a
   name is still to be finished, so don't remove it.
 - What's delivered is a copy that belongs to the watcher's user, with the last 220 bytes of the

@@ -32,7 +32,9 @@ settings file while the watcher runs. The log goes to standard error, as lines o
 A result begins with those four header lines, in any order, and then an empty line. It's taken once
 it's closed and has been left alone for 2 seconds, or for the time given by `--settle`. Names that
 begin with a dot are ignored, so the safest way to drop a result is to write it under such a name,
-and then rename it.
+and then rename it. If jobs run as another user, give the watcher CAP_LEASE, as with
+`setcap cap_lease+ep` or systemd's `AmbientCapabilities`. Without it, Linux won't say whether their
+files are open, and some finished ones wait for an hour.
 
 | In the output folder | What it has |
 |-|-|

@@ -43,12 +43,12 @@ pub fn Inbox.listen(edit self) {
 
 pub fn Inbox.catch_up(edit self) {
   @jobs.check_in_place()
-  var changed = Set<Text>()
+  var changed = Set<Text>(), were_lost = false
   for change in replace(edit @changes, []) {
     path = system.decode_file_name(change.name)
     @writers.track(path, change)
     if change.kind is :events_lost {
-      @notice_below("")
+      were_lost = true
     } else if change.kind is :unreadable {
       logging.warn("can't look in a folder", [("folder", "{@jobs.name_of(path)}")])
     } else if not change.is_folder {
@@ -56,6 +56,8 @@ pub fn Inbox.catch_up(edit self) {
     }
   }
 
+  // This comes last, since the other changes are older than the listing and mustn't end a doubt.
+  if were_lost { @notice_below("") }
   for path in changed { @notice(path) }
   @look_again()
 }
@@ -63,7 +65,11 @@ pub fn Inbox.catch_up(edit self) {
 fn Inbox.notice_below(edit self, folder: Str) {
   listing = @jobs.list(folder)
   for (path, cause) in listing.failures { @look_later(path, cause) }
-  for path in listing.files { @notice(path) }
+  for path in listing.files {
+    // A file that's held was found complete before.
+    if job_folder.ticket_of(path) is none { @writers.doubt(path) }
+    @notice(path)
+  }
 }
 
 // Starts the file's settling time again, or forgets the file if it's gone.

@@ -21,7 +21,12 @@ fn Inbox.complete_after(edit self, time: Duration) -> Text {
 
   var paths = List<Text>()
   for arrival in @arrivals() {
-    if @confirm(arrival.path) { paths.push(arrival.path) }
+    is_complete = @confirm(arrival.path) catch cause {
+      @retry_later(arrival.path, cause)  // The watcher does this too.
+      continue
+    }
+
+    if is_complete { paths.push(arrival.path) }
   }
 
   paths.sorted().join(" ")
@@ -186,6 +191,38 @@ test "another user's half-written file waits in a folder that its job has just m
   expect inbox.complete_after(3s) == "run/a"
 }
 
+test "another user's finished file that was there first waits for an hour, unless it's held" {
+  for name in ["a", ".budget-watcher-01-b"] {
+    Fs.files["jobs/{name}"] = "all".bytes
+    file_details.chown("jobs/{name}", 2000, 2000)
+  }
+
+  Fs.user = 1000
+  var inbox = new_inbox()
+  expect inbox.complete_after(59m) == ".budget-watcher-01-b"
+  expect inbox.complete_after(2m) == ".budget-watcher-01-b a"
+}
+
+test "another user's folders that are moved in don't wait, but a new folder in one does" {
+  var inbox = new_inbox()
+  for path in ["outside/deep/a", "jobs/.staging/b"] {
+    Fs.files[path] = "all".bytes
+    file_details.chown(system.any_path(path), 2000, 2000)
+  }
+
+  io.rename("outside", "jobs/x")
+  io.rename("jobs/.staging", "jobs/y")
+  Fs.user = 1000
+  expect inbox.complete_after(3s) == "x/deep/a y/b"
+
+  Fs.user = 0
+  io.make_folders("jobs/y/new")
+  writer = open_as_other_user(inbox, "y/new/c")
+  writer.add("half")
+  expect inbox.complete_after(3s) == "x/deep/a y/b"
+  writer.close()
+}
+
 // What may happen while a job has its file open.
 type Upset = write | pause | restart | lose_changes | rename_file | rename_folder | close_folder
 type Upsets = List<Upset> where it.size <= 8
@@ -196,6 +233,7 @@ test "whatever happens meanwhile, another user's file is taken after it's closed
   if each(true, false) { io.make_folders("jobs/0") }
   var inbox = new_inbox(), folder = 0, name = 0
   io.make_folders("jobs/0")
+  file_details.chown("jobs/0", 1000, 1000)  // So that its mode applies to the watcher.
   writer = open_as_other_user(inbox, "0/0")
   writer.add("half")
   for upset in upsets {
@@ -213,9 +251,9 @@ test "whatever happens meanwhile, another user's file is taken after it's closed
         folder += 1
       }
       :close_folder => {
-        Fs.denied = ["jobs/{folder}"]
+        file_details.chmod("jobs/{folder}", 0)
         expect inbox.complete_after(3s) == ""
-        Fs.denied = []
+        file_details.chmod("jobs/{folder}", 0o700)
       }
     }
   }

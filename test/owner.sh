@@ -26,6 +26,11 @@ wait_for() {
   exit 1
 }
 
+start() {
+  $without_lease "$PROGRAM" --settings settings.json --output out --jobs jobs --settle 200ms 2> log 3>&- &
+  watcher=$!
+}
+
 header() { printf 'dataset: census\nquery: count\nseed: %s\nspending: 1\n\n' "$1"; }
 
 # expect_left PATH: the watcher has looked at the file, and left it where it is.
@@ -48,8 +53,7 @@ echo '{"budgets": {"census": 100}}' > settings.json
 # A job opened its output before the watcher started, and is still computing.
 exec 3> jobs/early
 give_away jobs/early
-$without_lease "$PROGRAM" --settings settings.json --output out --jobs jobs --settle 200ms 2> log 3>&- &
-watcher=$!
+start
 trap 'kill $watcher 2> /dev/null || true' EXIT
 expect_left jobs/early
 header 1 >&3
@@ -79,3 +83,30 @@ mv theirs jobs/
 : > jobs/ours
 expect_left jobs/theirs
 wait_for test -e out/quarantine/000005-ours
+
+# A job makes a folder and writes half of its file before the watcher has looked.
+kill -STOP $watcher
+mkdir jobs/new
+exec 3> jobs/new/c
+give_away jobs/new/c
+header 4 >&3
+kill -CONT $watcher
+expect_left jobs/new/c
+finish 4 000006-c
+
+# A finished folder is taken at once if it's renamed from a dot name.
+mkdir jobs/.staging
+header 5 > jobs/.staging/d
+give_away jobs/.staging/d
+mv jobs/.staging jobs/staged
+wait_for test -e out/published/000007-d
+
+# The watcher is restarted while a job has paused halfway.
+kill $watcher
+wait $watcher
+exec 3> jobs/e
+give_away jobs/e
+header 6 >&3
+start
+expect_left jobs/e
+finish 6 000008-e
