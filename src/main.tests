@@ -1,9 +1,12 @@
 // These tests run the real main on a simulated machine.
+import file_details
+import system
 import server/scenarios {
   HostProcess, becomes_true, main_host, read_file, remove_file, run_command, start_command, wait,
   write_file,
 }
 import ./samples { census_budget, result }
+import ./scene { audit, result_names }
 
 with scenarios
 
@@ -136,5 +139,48 @@ test "what the watcher didn't put in its output folder outlasts a run and a rest
     wait(3s)
     expect again.exit_code() == if folder is "out" | "out/work" { none } else { 1 }
     for name in other_names { expect read_file("{folder}/{name}") == name }
+  })
+}
+
+fn set_mode(folder: Str, mode: Int) {
+  main_host()
+    .run_function(() => file_details.chmod(system.any_path(folder), mode) catch e { panic("{e}") })
+}
+
+// It's as if the job had locked its folder while the watcher was copying this file.
+const locked_file = "jobs/run/.budget-watcher-01-a"
+
+test "an original that can't be removed doesn't stop the watcher, and isn't judged again" {
+  with_folders(() => {
+    write_file(locked_file, result(1, 60))
+    set_mode("jobs/run", 0o500)
+    process = start_watcher()
+    wait(3s)
+    drop("jobs/b", result(2, 10))
+    expect process.exit_code() is none and read_file("out/published/000003-b") is not none
+
+    set_mode("jobs/run", 0o700)
+    wait(1m)
+    expect read_file(locked_file) is none
+    expect result_names("out/published") == ["000002-a", "000003-b"]
+  })
+}
+
+test "a quarantined file isn't charged because a restart couldn't see its original" {
+  with_folders(() => {
+    write_file(locked_file, result(1, 150))
+    set_mode("jobs/run", 0o500)
+    process = start_watcher()
+    wait(3s)
+    process.signal(:kill)
+    _ = process.wait_for_exit(1s)
+
+    set_mode("jobs/run", 0)
+    write_file("settings.json", census_budget(200))
+    _ = start_watcher()
+    set_mode("jobs/run", 0o700)
+    wait(2m)
+    expect result_names("out/quarantine") == ["000002-a"] and audit() == 0
+    expect read_file(locked_file) is none
   })
 }
