@@ -20,6 +20,7 @@ import ./job_folder { Held, JobFolder }
 import ./ledger { Ledger, Recorded }
 import ./output { Output }
 import ./report
+import ./rules
 
 pub type Desk { output: Output, ledger: Ledger, settings: SettingsFile }
 
@@ -195,6 +196,9 @@ pub fn Desk.process(edit self, jobs: JobFolder, path: Str) {
 }
 
 fn Desk.record(edit self, copied: Copied, receipt: Receipt) -> Recorded {
+  // No arrival is judged twice. A second verdict could charge for a file that's in quarantine.
+  proved require not rules.has_ticket(@ledger.journal.events, receipt.ticket)
+
   // It adds one entry, which has the copy's own header and digest, or says that it has no header.
   claim if succeeds {
     @ledger.has_added(old @ledger, result) and result.entry.receipt() == receipt

@@ -71,6 +71,18 @@ pub spec fn is_paid_for(events: [Event], release: Release) -> Bool {
   }
 }
 
+// Whether an entry is about the arrival that has this ticket.
+pub spec fn has_ticket(events: [Event], ticket: Text) -> Bool {
+  last = events.last() else return false
+  is_about_it = match last {
+    :budget(_) => false
+    :release(judged) => judged.receipt.value.ticket == ticket
+    :malformed(file) => file.receipt.value.ticket == ticket
+  }
+
+  is_about_it or has_ticket(events[..events.size - 1], ticket)
+}
+
 // The harms, which no ledger that keeps those rules can do.
 
 // A dataset's charges never add up to more than its budget.
