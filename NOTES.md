@@ -48,7 +48,8 @@
   or had its folder renamed, or if Linux dropped some changes, as it does in a backlog of thousands.
   It's then taken once it's seen to be closed, or after an hour with no sign of its job.
 - A file is renamed to .budget-watcher-TICKET-NAME while it's judged. One that's left under such a
-  name is still to be finished, so don't remove it.
+  name is still to be finished, so don't remove it. If the ledger already has its ticket, it isn't
+  judged again, and the watcher tries each minute to remove it.
 - What's delivered is a copy that belongs to the watcher's user, with the last 220 bytes of the
   original's name. It makes quarantine/ and work/ so that only that user can open them. If they were
   there already, they keep their permissions, with a warning if others can open them.

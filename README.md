@@ -71,7 +71,8 @@ Each of these is about steps that finish. None says that a step succeeds, or wha
   that charged nothing, and after its note is saved.
 - **The file in hand.** Its entry has the header and the SHA-256 of the bytes that were passed on to
   its copy, and that's the entry that's delivered. The original isn't removed until the entry is
-  synced. A restart only finishes the last entry's delivery, and does so before it discards a copy.
+  synced. It never gets a second entry, so long as it keeps the hidden name that it was given.
+  A restart only finishes the last entry's delivery, and does so before it discards a copy.
 - **Other ways to write.** Only the functions listed in src/main.stet change any file, and only
   delivery is given a path in published/ to write to. What those paths spell is only tested, and so
   is the refusal of a job folder that overlaps the output folder.

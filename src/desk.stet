@@ -4,11 +4,11 @@
 // 1. The original is held, under a hidden name.
 // 2. It's copied to work/, under the number of the next ledger entry.
 // 3. That entry is written.
-// 4. The original is removed.
-// 5. The copy is delivered.
+// 4. The copy is delivered.
+// 5. The original is removed.
 //
-// After a crash, a copy that has its entry goes on from step 4. Any other copy is discarded, and
-// its original is found again under the hidden name.
+// After a crash, a copy that has its entry is delivered, and any other is discarded. The original
+// is found again under the hidden name, whose ticket tells whether it has an entry already.
 import io
 import logging
 import ./book { Millionths }
@@ -24,10 +24,11 @@ import ./rules
 
 pub type Desk { output: Output, ledger: Ledger, settings: SettingsFile }
 
-// The file couldn't be held or copied. Nothing was recorded, so it can be tried again.
+// The file couldn't be held, copied or removed. It's still in its job folder, and can be tried
+// again.
 pub data NotTaken { cause: io.Error }
 
-pub fn Desk.open(output_path: Path, settings_path: Path, job_folders: [JobFolder]) -> Desk {
+pub fn Desk.open(output_path: Path, settings_path: Path) -> Desk {
   claim before Ledger.open(path) {
     any Output.open returned opened { path == opened.ledger() }
   }
@@ -35,12 +36,6 @@ pub fn Desk.open(output_path: Path, settings_path: Path, job_folders: [JobFolder
   // The only delivery that it finishes is that of the ledger's last entry.
   claim before Output.deliver(_, delivered) {
     any Ledger.open returned opened { identical(opened.last, some(delivered)) }
-  }
-
-  // It only removes a file that's held under that entry's ticket, and whose copy is there.
-  claim before Held.remove(held) {
-    Output.has_copy returned true
-      and any Ledger.open returned opened { opened.last?.entry.receipt()?.ticket == held.ticket }
   }
 
   // A copy that has its entry is delivered before any is discarded, or a later entry is written.
@@ -66,25 +61,19 @@ pub fn Desk.open(output_path: Path, settings_path: Path, job_folders: [JobFolder
     settings: SettingsFile.new(settings_path),
   }
 
-  if desk.ledger.last is some(recorded) { desk.finish_interrupted(recorded, job_folders) }
+  if desk.ledger.last is some(recorded) { desk.finish_interrupted(recorded) }
   desk.output.discard_copies(desk.ledger.next_number())
   desk.update_budgets()
   desk
 }
 
-fn Desk.finish_interrupted(self, recorded: Recorded, job_folders: [JobFolder]) {
+fn Desk.finish_interrupted(self, recorded: Recorded) {
   receipt = recorded.entry.receipt() else return
   if not @output.has_copy(receipt.file) { return }
   logging.log(:info, "finishing an interrupted delivery", numbers: [
     ("entry", recorded.entry.number),
   ])
   report.log_entry(recorded.entry)
-  for jobs in job_folders {
-    for path in jobs.list().files {
-      if job_folder.ticket_of(path) == receipt.ticket { jobs.hold(path).remove() }
-    }
-  }
-
   @output.deliver(recorded)
 }
 
@@ -155,7 +144,9 @@ fn Desk.set_budget(edit self, dataset: Text, wanted: Millionths) {
 // After a failure other than NotTaken, the Desk has to be opened again.
 pub fn Desk.process(edit self, jobs: JobFolder, path: Str) {
   // The original stays until its entry is on the disk.
-  claim before Held.remove(_) { Desk.record returned _ }
+  claim before Held.remove(original) {
+    Desk.record returned _ or Ledger.has_judged(_, original.ticket) returned true
+  }
 
   // It takes one file, and that's the one that it copies, records and removes.
   claim JobFolder.hold.calls.size <= 1 and Output.copy_in.calls.size <= 1
@@ -181,18 +172,26 @@ pub fn Desk.process(edit self, jobs: JobFolder, path: Str) {
       and (any Output.copy_in(_, name) returned _ { delivered.entry.receipt()?.file == name })
   }
 
-  claim if succeeds { Held.remove returned _ and Output.deliver returned _ }
+  claim if succeeds {
+    Held.remove returned _ and (Output.deliver returned _ or Ledger.has_judged returned true)
+  }
+
+  // The watcher goes on after NotTaken, so that never leaves an entry without its delivery.
   claim if fails NotTaken {
-    Desk.record never called and identical(@ledger.journal, old @ledger.journal)
+    Output.deliver returned _
+      or (Desk.record never called and identical(@ledger.journal, old @ledger.journal))
   }
 
   held = jobs.hold(path) catch cause { fail NotTaken { cause } }
-  file = output.delivered_name(@ledger.next_number(), held.name)
-  copied = @output.copy_in(file, add => held.read(add)) catch cause { fail NotTaken { cause } }
-  recorded = @record(copied, Receipt { source: held.source, file, ticket: held.ticket })
-  report.log_entry(recorded.entry)
-  held.remove()
-  @output.deliver(recorded)
+  if not @ledger.has_judged(held.ticket) {
+    file = output.delivered_name(@ledger.next_number(), held.name)
+    copied = @output.copy_in(file, add => held.read(add)) catch cause { fail NotTaken { cause } }
+    recorded = @record(copied, Receipt { source: held.source, file, ticket: held.ticket })
+    report.log_entry(recorded.entry)
+    @output.deliver(recorded)
+  }
+
+  held.remove() catch cause { fail NotTaken { cause } }
 }
 
 fn Desk.record(edit self, copied: Copied, receipt: Receipt) -> Recorded {

@@ -13,9 +13,9 @@ with Fs, Disk, FileInfo, FileControl = new_disk(), Random = FakeRandom.new(), Lo
 
 // Starts afresh, as after a restart, and processes all that's in the job folder.
 fn run() {
-  job_folders = [JobFolder.open("jobs")]
-  var desk = Desk.open("out", "settings.json", job_folders)
-  for path in job_folders[0].list().files { desk.process(job_folders[0], path) }
+  jobs = JobFolder.open("jobs")
+  var desk = Desk.open("out", "settings.json")
+  for path in jobs.list().files { desk.process(jobs, path) }
 }
 
 fn drop(name: Str, contents: Str) { io.save("jobs/{name}", contents) }
@@ -77,7 +77,11 @@ test "each ledger entry is written and synced before its file reaches the publis
     }
   }
 
-  // Removing the original is the next step, and syncs too, so the entry's sync has to precede it.
+  expect before Fs.rename(_, to) {
+    published_name(to) is none
+      or after FileControl.append(_) returned :done { Disk.sync_yielding returned :done }
+  }
+
   expect FileControl.remove_in called
   expect before FileControl.remove_in(_, _) {
     after FileControl.append(_) returned :done { Disk.sync_yielding returned :done }
@@ -186,8 +190,9 @@ test "a power cut during a recovery loses and repeats nothing, whatever the verd
   drop("b", contents)
 
   // The first run stops just after its entry is written.
-  FileControl.remove_in.answer_next(:failed(:denied))
+  Fs.denied = ["out/{folder}/000003-b"]
   expect run() fails io.Error { reason: :denied, .. }
+  Fs.denied = []
   changes = each(0..=30)
   Fs.power_loss_after = changes
   run() catch _ { expect changes < 30 }  // So no change was left out.

@@ -6,6 +6,7 @@ import ./rules
 
 pub type Journal {
   pub readonly book: Book = Book.new(),
+  pub readonly tickets: Set<Text> = Set(),  // those of the files that have been judged
   pub readonly events: ProofOnly<List<Event>> = proof_only([]),
 }
   // Every event has the verdict and the amounts that the earlier ones call for.
@@ -16,6 +17,7 @@ pub type Journal {
   claim every dataset: Text, query: Text, seed: Text {
     @book.paid_by(dataset, query, seed) == rules.paid_by(@events, dataset, query, seed)
   }
+  claim every ticket: Text { @tickets.has(ticket) == rules.has_ticket(@events, ticket) }
 
 pub fn Journal.new() -> Journal { Journal {} }
 
@@ -45,6 +47,7 @@ pub fn Journal.judge(edit self, release: Release, receipt: Receipt) -> Event {
     and judged.receipt.value == receipt
 
   ruling = @book.submit(release)
+  @tickets.add(receipt.ticket)
   event: Event =
     :release(JudgedFile { ruling: Flat(ruling), release: Flat(release), receipt: Flat(receipt) })
   @events = proof_only(@events + [event])
@@ -55,6 +58,7 @@ pub fn Journal.refuse_malformed(edit self, problem: Text, receipt: Receipt) -> E
   claim @events == old @events + [result] and identical(@book, old @book)
   claim result is :malformed(file) and file.problem == problem and file.receipt.value == receipt
 
+  @tickets.add(receipt.ticket)
   event: Event = :malformed(MalformedFile { problem, receipt: Flat(receipt) })
   @events = proof_only(@events + [event])
   event

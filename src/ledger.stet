@@ -101,6 +101,16 @@ pub fn Ledger.open(path: Path, needed: Int) -> Ledger {
 
 pub fn Ledger.next_number(self) -> Int { (@last?.entry.number else 0) + 1 }
 
+// Whether an entry on the disk is about the arrival that has this ticket.
+pub fn Ledger.has_judged(self, ticket: Text) -> Bool {
+  claim if succeeds {
+    not @is_ahead and result == rules.has_ticket(@journal.events, ticket)
+  }
+
+  @check_not_ahead()
+  @journal.tickets.has(ticket)
+}
+
 // Whether this is the one entry that has been added since the ledger was `earlier`.
 pub spec fn Ledger.has_added(self, earlier: Ledger, recorded: Recorded) -> Bool {
   not @is_ahead

@@ -33,7 +33,7 @@ claim never uses Output.set_aside except [Output.deliver]
 claim never uses Output.copy_in except [Desk.process]
 claim never uses Ledger.record_release except [Desk.process]
 claim never uses Ledger.record_malformed except [Desk.process]
-claim never uses Held.remove except [Desk.process, Desk.open]
+claim never uses Held.remove except [Desk.process]
 claim never uses Output.deliver except [Desk.process, Desk.open]
 claim never uses Output.discard_copies except [Desk.open]
 claim never uses Ledger.open except [Desk.open]

@@ -15,7 +15,7 @@ type Watcher { desk: Desk, inboxes: List<Inbox>, settings_problem: Text? = none 
 // Runs until the task is canceled, or the ledger or a folder fails.
 pub fn run(output: Path, settings: Path, job_paths: [Path], settle: Duration) {
   job_folders = job_paths.map(path => JobFolder.open(path))
-  var watcher = Watcher { desk: Desk.open(output, settings, job_folders), inboxes: [] }
+  var watcher = Watcher { desk: Desk.open(output, settings), inboxes: [] }
   for jobs in take job_folders { watcher.inboxes.push(Inbox.open(jobs, settle)) }
   logging.info("watching")
   loop {

@@ -31,6 +31,7 @@ job() {
 
 count_files() { find "$@" -type f ! -name '*.note' | wc -l; }
 is_all_delivered() { test "$(count_files out/published out/quarantine ! -name '.*')" -ge 1000; }
+is_nothing_left() { test "$(count_files jobs out/work)" = 0; }
 
 mkdir jobs
 echo '{"budgets": {"census": 1000000, "tax": 1}}' > settings.json
@@ -51,7 +52,7 @@ done
 
 for id in $job_ids; do wait "$id"; done
 wait_for is_all_delivered
-test "$(count_files jobs out/work)" = 0
+wait_for is_nothing_left
 
 # The budget covers 200 of the releases, and each of those was dropped four times.
 test "$(grep -c '"verdict":"charged"' out/ledger.jsonl)" = 200
