@@ -5,6 +5,13 @@
   whole, header and all, and the ledger has the seed too. Anyone who knows the seed and the noise
   generator can subtract the noise. So if those folders are public, jobs should put a label for the
   seed in the header, such as its hash, and not the seed itself.
+- **Who may read the ledger?** It's readable by all users, unless the umask or the output folder says
+  otherwise, and it has the header and SHA-256 of refused results too. If a result is only a number or
+  two, a reader can find them by trying each, though nobody paid for them. The alternatives are a
+  private ledger, or one without the digests of refused files.
+- **Can one file hold several releases?** Only its first header is read. So if a job appends a rerun
+  to a file that hasn't been taken yet, both are published for the first one's spending. The
+  alternative is to quarantine a file whose body has another header in it.
 - **What if a file repeats a charged dataset, query and seed, but its bytes differ?** The spec says
   that it's charged nothing, but not where it goes. Publishing it would give away numbers that nobody
   paid for, as when a seed is reused on newer data. So it's quarantined. An exact copy is published.
@@ -40,7 +47,8 @@
 - While the settings file is missing or invalid, results wait in their job folders. At startup,
   that's an error.
 - Links, pipes and devices are left where they are, with a warning. A file that can't be read,
-  renamed or copied isn't charged, and is tried again each minute. So is a folder that can't be listed.
+  renamed or copied isn't charged, and is tried again each minute. A folder that can't be listed is
+  tried again too.
 - Linux only says whether a file is open to its owner, to root or with CAP_LEASE. For any other file,
   the watcher goes by the writes and closes that it sees, and leaves an empty one where it is, since
   its job may have yet to write. What's moved in from outside or from a dot name counts as finished.
@@ -57,6 +65,9 @@
   Other files in the output folder are left alone.
 - A ledger line that a crash left unfinished is dropped. Any other damage stops the watcher from
   starting, and so does a file in published/ or quarantine/ that's numbered beyond the last entry.
+  If those folders have been emptied, a ledger that's removed or cut short goes unnoticed, and the
+  charges that it lost are forgotten.
+- A result whose path is longer than about 4,000 bytes may only be found at the next start.
 - The watcher stops if a job folder is removed or replaced, or at its next entry if the ledger is.
 - No job folder may overlap another or the output folder, or hold the settings file. Only one watcher
   can use an output folder.

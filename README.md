@@ -69,10 +69,10 @@ Each of these is about steps that finish. None says that a step succeeds, or wha
 - **Delivery.** A file is only published under a synced entry that names it, and only if that entry
   or an earlier one has charged for the same release and digest. It's only quarantined under an entry
   that charged nothing, and after its note is saved.
-- **The file in hand.** Its entry has the header and the SHA-256 of the bytes that were passed on to
-  its copy, and that's the entry that's delivered. The original isn't removed until the entry is
-  synced. It never gets a second entry, so long as it keeps the hidden name that it was given.
-  A restart only finishes the last entry's delivery, and does so before it discards a copy.
+- **The file in hand.** Its entry has the header and the SHA-256 that were gathered as it was copied,
+  and that's the entry that's delivered. That the copy got the same bytes is only tested. The original
+  isn't removed until the entry is synced, and never gets a second entry while it keeps its hidden
+  name. A restart only finishes the last entry's delivery, and does so before it discards a copy.
 - **Other ways to write.** Only the functions listed in src/main.stet change any file, and only
   delivery is given a path in published/ to write to. What those paths spell is only tested, and so
   is the refusal of a job folder that overlaps the output folder.
@@ -86,15 +86,16 @@ Each of these is about steps that finish. None says that a step succeeds, or wha
 
 ## What's only tested
 Reading headers and settings, noticing that a file or an edit has arrived and is complete, the notes'
-wording, the log, and what a crash or a power cut leaves on the disk. So it's only tested that no
-result is lost, that the watcher can start again after a crash, and that the file in published/ holds
-all of the original's bytes, and just those that were judged.
+wording, the log, which files in work/ a start discards, and what a crash or a power cut leaves on the
+disk. So it's only tested that no result is lost, that the watcher can start again after a crash, and
+that the file in published/ holds all of the original's bytes, and just those that were judged.
 
 - src/model.tests compares the whole program with a plain model, through every verdict, with renames,
   copies, moves back from quarantine, edits of the settings, kills and power cuts.
 - src/desk.tests checks that each entry is written before its file is published, and cuts the power
   at each step, and at each step of a recovery.
 - src/faults.tests runs the program under disk faults, kills, signals and racing jobs.
+- src/inbox.tests keeps another user's file open through restarts, renames and lost changes.
 - The scripts in test/ run the built program on real files. owner.sh does so where Linux won't say
   whether a file is open, as for another user's job. It needs root, and is skipped otherwise. No test
   runs a job as another user, so the permissions that such a setup needs aren't tested.
