@@ -46,6 +46,7 @@ test "jobs that drop results at the same time can't overspend" {
       expect becomes_true(2m, () => delivered().size == 12)
     })
 
+    wait(1s)  // The last original is removed just after its delivery.
     expect audit() == 90 and results_in("out/published").size == 6
     expect_nothing_left()
   })
