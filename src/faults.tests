@@ -3,7 +3,9 @@ import sim
 import tasks
 import server/scenarios { becomes_true, main_host, read_file, wait, write_file }
 import ./samples { result }
-import ./scene { audit, expect_nothing_left, results_in, start_watcher, with_folders }
+import ./scene {
+  are_job_folders_empty, audit, expect_nothing_left, results_in, start_watcher, with_folders,
+}
 
 with scenarios
 
@@ -43,10 +45,9 @@ test "jobs that drop results at the same time can't overspend" {
         write_file("more/{job}", result(job, 30))
       })
 
-      expect becomes_true(2m, () => delivered().size == 12)
+      expect becomes_true(2m, () => delivered().size == 12 and are_job_folders_empty())
     })
 
-    wait(1s)  // The last original is removed just after its delivery.
     expect audit() == 90 and results_in("out/published").size == 6
     expect_nothing_left()
   })

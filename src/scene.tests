@@ -78,7 +78,11 @@ pub fn audit() -> Int {
   totals.values().sum()
 }
 
+pub fn are_job_folders_empty() -> Bool {
+  names_in("jobs") == [".keep"] and names_in("more") == [".keep"]
+}
+
 pub fn expect_nothing_left() {
-  expect names_in("jobs") == [".keep"] and names_in("more") == [".keep"]
+  expect are_job_folders_empty()
   expect names_in("out/work").is_empty()
 }
