@@ -29,12 +29,20 @@ Build it with `stet build -o tmp/budget-watcher`. Then:
 Give `--jobs` once for each job folder. All amounts are whole millionths. To raise a budget, edit the
 settings file while the watcher runs. The log goes to standard error, as lines of JSON.
 
-A result begins with those four header lines, in any order, and then an empty line. It's taken once
-it's closed and has been left alone for 2 seconds, or for the time given by `--settle`. Names that
-begin with a dot are ignored, so the safest way to drop a result is to write it under such a name,
-and then rename it. If jobs run as another user, give the watcher CAP_LEASE, as with
-`setcap cap_lease+ep` or systemd's `AmbientCapabilities`. Without it, Linux won't say whether their
-files are open, and some finished ones wait for an hour.
+A result begins with those four header lines, in any order, and then an empty line. It's published
+whole, seed and all, and the ledger shows the seed too. **A reader who knows the seed may subtract the
+noise,** so a job should give a label from which the seed can't be worked out.
+
+A result is taken once it's closed and has been left alone for 2 seconds, or for the time given by
+`--settle`. Names that begin with a dot are ignored, so the safest way to drop a result is to write it
+under such a name, and then rename it.
+
+If jobs run as another user, give the watcher CAP_LEASE, as with `setcap cap_lease+ep` or systemd's
+`AmbientCapabilities`. Without it, Linux won't say whether their files are open, and some finished
+ones wait for an hour. Half a file can then still be judged, and the rest lost, in two cases:
+- Its job moves it or its folder in while still writing, even from another job folder or a dot name.
+- The watcher may have missed its close, as after a restart (NOTES.md says when), and its job keeps it
+  open but writes nothing for that whole hour.
 
 | In the output folder | What it has |
 |-|-|
