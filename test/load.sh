@@ -1,6 +1,6 @@
 #!/bin/sh
 # Four jobs drop the same 250 releases while the watcher, $PROGRAM, is killed again and again. Then
-# a large file goes through. It runs in an empty folder.
+# large files go through. It runs in an empty folder.
 set -eu
 
 # wait_for TEST...: waits up to two minutes for the test to pass.
@@ -34,7 +34,7 @@ is_all_delivered() { test "$(count_files out/published out/quarantine ! -name '.
 is_nothing_left() { test "$(count_files jobs out/work)" = 0; }
 
 mkdir jobs
-echo '{"budgets": {"census": 1000000, "tax": 1}}' > settings.json
+echo '{"budgets": {"census": 1000000, "tax": 1, "trade": 100}}' > settings.json
 start
 trap 'kill $watcher 2> /dev/null || true' EXIT
 job_ids=
@@ -66,6 +66,18 @@ ls out/published | cmp - recorded
 { header tax 1 1; head -c 200000000 /dev/zero; } > large
 digest=$(sha256sum large | cut -d ' ' -f 1)
 mv large jobs/
-wait_for test -e out/published/001003-large
+wait_for test -e out/published/001004-large
 tail -n 1 out/ledger.jsonl | grep -q "$digest"
-sha256sum out/published/001003-large | grep -q "$digest"
+sha256sum out/published/001004-large | grep -q "$digest"
+
+# A second header is found however far down it is, and the rows before it aren't taken for one.
+{ header trade 1 10; yes Kent,1204 | head -n 3000001; } > rows
+{ cat rows; header trade 2 10; echo Kent,1204; } > rerun
+mv rerun jobs/
+wait_for is_nothing_left
+tail -n 1 out/ledger.jsonl | grep -q '"problem":"the file has more than one header"'
+test -e out/quarantine/001005-rerun
+ln rows jobs/
+wait_for test -e out/published/001006-rows
+tail -n 1 out/ledger.jsonl | grep -q '"verdict":"charged","charge":10,"total":10,'
+cmp rows out/published/001006-rows
