@@ -1,6 +1,6 @@
 import clock { FakeRandom }
 import system { FakeDisk, FakeLog }
-import ./samples { census_budget, result }
+import ./samples { Body, census_budget, has_second_header, result }
 
 fn new_disk() -> FakeDisk {
   var disk = FakeDisk.new()
@@ -207,4 +207,16 @@ test "an output folder that already had a work folder keeps what was in it" {
   Fs.files["out/work/analysis.R"] = "fit <- lm(y ~ x)".bytes
   run()
   expect names_in("work") == "analysis.R"
+}
+
+// A file is read in pieces, so `lead` puts that many bytes of the body before the end of one.
+test "a file is charged and published just if it has no second header" (body: Body, lead: u8?) {
+  padding = lead.map(size => "x".repeat((1 << 16) - result(1, 60).size - size - 1) + "\n") else ""
+  contents = result(1, 60) + padding + body.text()
+  drop("a", contents)
+  run()
+  is_refused = has_second_header(contents)
+  expect io.read_text("out/{if is_refused { "quarantine" } else { "published" }}/000002-a")
+    == contents
+  expect io.read_text("out/ledger.jsonl").contains("charged") != is_refused
 }

@@ -29,6 +29,7 @@ table Flaw    | contents: Str {
   no_seed     | "dataset: census\nquery: count\nspending: 25\n\n"
   two_seeds   | "dataset: census\nquery: count\nseed: 1\nseed: 2\nspending: 25\n\n"
   no_spending | "dataset: census\nquery: count\nseed: 1\nspending: 0\n\n"
+  two_headers | "dataset: census\nquery: count\nseed: 1\nspending: 25\n\nquery: a\nseed: 2\nspending: 25\n"
 }
 
 table Place    | path: Str {

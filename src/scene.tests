@@ -4,7 +4,7 @@ import json
 import sha256
 import server/scenarios { HostProcess, main_host, read_file, start_command }
 import ./main
-import ./samples { census_budget }
+import ./samples { census_budget, has_second_header }
 
 pub fn with_folders(scene: fn()) {
   files = [("settings.json", census_budget(100).bytes), ("jobs/.keep", []), ("more/.keep", [])]
@@ -67,6 +67,7 @@ pub fn audit() -> Int {
     digest = codec.hex(sha256.sha256(contents))
     expect by_file.get(name) is some(entry) and entry.at("sha256").text() == digest
     expect paid_headers.get(digest) is some(header) and contents.starts_with(header)
+    expect not has_second_header(contents)
   }
 
   expect names_in("out/published") == result_names("out/published")
