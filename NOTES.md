@@ -5,9 +5,6 @@
   otherwise, and it has the header and SHA-256 of refused results too. If a result is only a number or
   two, a reader can find them by trying each, though nobody paid for them. The alternatives are a
   private ledger, or one without the digests of refused files.
-- **Can one file hold several releases?** Only its first header is read. So if a job appends a rerun
-  to a file that hasn't been taken yet, both are published for the first one's spending. The
-  alternative is to quarantine a file whose body has another header in it.
 
 ## Rules that must always hold
 1. A dataset's total charge never exceeds its budget, and is the exact sum of its charges.
@@ -17,6 +14,7 @@
 5. A published file always has a ledger entry, which was on the disk first, and it holds the very
    bytes that were judged.
 6. No result file is lost, and no charge is forgotten, even if the power fails.
+7. A file with a second header, by the rule in README.md, is never charged or published.
 
 ## Other rules
 - A file that repeats a charged dataset, query and seed with other bytes is quarantined.
@@ -29,6 +27,10 @@
 - A header's names may be in any case, and lines with other names are skipped. CR LF and a byte-order
   mark are allowed. A field that's empty or repeated makes it malformed, and so does a header that
   doesn't end within the file's first MiB.
+- A file whose own header is malformed gets that problem, even if it has a second header too.
+- A line ends at LF. After a lone CR or a byte-order mark, a name doesn't count toward a second header.
+- An entry stands once it's written. So if an earlier version charged a file with a second header, and
+  crashed before publishing it, the next start finishes that. A later copy of it is malformed.
 - Of the files that are ready at the same time, the one that was modified first is judged first.
 - While the settings file is missing or invalid, results wait in their job folders. At startup,
   that's an error.

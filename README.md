@@ -33,6 +33,12 @@ A result begins with those four header lines, in any order, and then an empty li
 whole, seed and all, and the ledger shows the seed too. **A reader who knows the seed may subtract the
 noise,** so a job should give a label from which the seed can't be worked out.
 
+A file holds one release. Every line after that empty line is looked at, to the end of the file. A
+line counts if it begins with `dataset`, `query`, `seed` or `spending` and then a colon, in any case,
+with any spaces or tabs around the name. If three or more different names are found, together or
+apart, the file has more than one header, and is malformed. **A second release isn't seen if it's
+compressed, or has no header of its own.**
+
 A result is taken once it's closed and has been left alone for 2 seconds, or for the time given by
 `--settle`. Names that begin with a dot are ignored, so the safest way to drop a result is to write it
 under such a name, and then rename it.
@@ -56,7 +62,8 @@ ones wait for an hour. Half a file can then still be judged, and the rest lost, 
 | `charged`: a new dataset, query and seed, within the budget | its spending | published/ |
 | `duplicate`: an exact copy of a charged file | 0 | published/ |
 | `conflict`: a charged dataset, query and seed, with other contents | 0 | quarantine/ |
-| `over_budget`, `unknown_dataset`, or a `malformed` header | 0 | quarantine/ |
+| `over_budget` or `unknown_dataset` | 0 | quarantine/ |
+| `malformed`: a bad header or a second one, which comes before any other verdict | 0 | quarantine/ |
 
 SIGTERM, SIGINT or SIGHUP stops it after the file in hand, with exit code 0. It exits with 2 for a
 wrong command line, and with 1 if it can't go on, as when the ledger can't be written. After that, a
@@ -93,7 +100,7 @@ Each of these is about steps that finish. None says that a step succeeds, or wha
 - At each start, that the ledger adds up, and that no delivered file is numbered beyond its end.
 
 ## What's only tested
-Reading headers and settings, noticing that a file or an edit has arrived and is complete, the notes'
+Reading headers and settings, finding a second header, noticing that a file or an edit has arrived and is complete, the notes'
 wording, the log, which files in work/ a start discards, and what a crash or a power cut leaves on the
 disk. So it's only tested that no result is lost, that the watcher can start again after a crash, and
 that the file in published/ holds all of the original's bytes, and just those that were judged.

@@ -2,12 +2,14 @@
 import codec
 import io
 import sha256 { Sha256 }
+import ./body { Search }
 import ./header
 
 // `bytes` are all that have been written to the copy. The start and the digest are of just those.
 pub type Copied {
   pub readonly start: List<u8> = [],
   digest: Sha256 = Sha256.new(),
+  search: Search = Search.new(),
   pub readonly bytes: ProofOnly<List<u8>> = proof_only([]),
 }
   claim @start == @bytes[..min(@bytes.size, header.max_bytes)]
@@ -26,6 +28,7 @@ pub fn Copied.write(edit self, chunk: [u8], add: fn([u8]) fails io.Error) {
   spec earlier = self
   @start.extend(chunk.first_items(header.max_bytes - @start.size))
   @digest.add(chunk)
+  @search.add(chunk)
   @bytes = proof_only(@bytes + chunk)
   proof if @bytes.size < max_proved_bytes {
     @digest.add_appends_input(earlier.digest, earlier.bytes, chunk)
@@ -36,6 +39,8 @@ pub fn Copied.write(edit self, chunk: [u8], add: fn([u8]) fails io.Error) {
 
 // A claim can name this, but not `add` itself.
 fn call_add(chunk: [u8], add: fn([u8]) fails io.Error) { add(chunk) }
+
+pub fn Copied.has_second_header(self) -> Bool { @search.has_second_header() }
 
 pub spec fn Copied.has_digest(self, hex: Text) -> Bool {
   @bytes.size >= max_proved_bytes or hex == codec.hex_of(sha256.sha256_of(@bytes))

@@ -198,7 +198,7 @@ fn Desk.record(edit self, copied: Copied, receipt: Receipt) -> Recorded {
   // No arrival is judged twice. A second verdict could charge for a file that's in quarantine.
   proved require not rules.has_ticket(@ledger.journal.events, receipt.ticket)
 
-  // It adds one entry, which has the copy's own header and digest, or says that it has no header.
+  // It adds one entry, which has the copy's own header and digest, or says that it's malformed.
   claim if succeeds {
     @ledger.has_added(old @ledger, result) and result.entry.receipt() == receipt
   }
@@ -209,14 +209,19 @@ fn Desk.record(edit self, copied: Copied, receipt: Receipt) -> Recorded {
         start == copied.start
           and copied.has_digest(parsed.sha256)
           and judged.release.value == parsed
+          and not copied.has_second_header()
       }
     } else {
-      any header.parse(start, _) failed _ { start == copied.start }
+      copied.has_second_header() or any header.parse(start, _) failed _ { start == copied.start }
     }
   }
 
   release = header.parse(copied.start, copied.sha256()) catch problem {
     return @ledger.record_malformed(problem.message(), receipt)
+  }
+
+  if copied.has_second_header() {
+    return @ledger.record_malformed(header.Problem.second_header.message(), receipt)
   }
 
   @ledger.record_release(release, receipt)

@@ -18,6 +18,7 @@ pub type Problem =
   | missing(Field)
   | repeated(Field)
   | bad_spending
+  | second_header
 
 pub fn Problem.message(self) -> Text {
   match self {
@@ -26,6 +27,7 @@ pub fn Problem.message(self) -> Text {
     :missing(field) => "the header has no {field.name}"
     :repeated(field) => "the header has more than one {field.name}"
     :bad_spending => "the spending isn't a whole number of millionths from 1 to {Int.max_value()}"
+    :second_header => "the file has more than one header"
   }
 }
 

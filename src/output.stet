@@ -6,6 +6,7 @@ import file_trees
 import io
 import ./copied { Copied }
 import ./entries { Entry }
+import ./header
 import ./ledger { Recorded }
 import ./rules
 
@@ -144,6 +145,8 @@ fn note(entry: Entry) -> Text {
 fn reason(entry: Entry) -> Text {
   match entry.event.value {
     :budget(_) => panic("a change of budget has no file")
+    :malformed(malformed) if malformed.problem == header.Problem.second_header.message() =>
+      "It's malformed: {malformed.problem}. Split it into a file for each release."
     :malformed(malformed) => "Its header can't be read: {malformed.problem}."
     :release(judged) => {
       release = judged.release.value

@@ -3,7 +3,6 @@ import sha256
 import system { FakeDisk }
 import ./book { Release }
 import ./entries { Receipt }
-import ./header
 import ./ledger { Ledger }
 
 with Fs, Disk, FileInfo, FileControl = FakeDisk.new()
