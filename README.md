@@ -88,6 +88,9 @@ Each of these is about steps that finish. None says that a step succeeds, or wha
   and that's the entry that's delivered. That the copy got the same bytes is only tested. The original
   isn't removed until the entry is synced, and never gets a second entry while it keeps its hidden
   name. A restart only finishes the last entry's delivery, and does so before it discards a copy.
+- **Second headers.** The search finds one exactly when the bytes that were gathered have one, by the
+  rule above (src/second_header.stet), however they're cut into pieces. Such a file gets a malformed
+  entry, so it's neither charged nor published. No other file does, unless its header couldn't be read.
 - **Other ways to write.** Only the functions listed in src/main.stet change any file, and only
   delivery is given a path in published/ to write to. What those paths spell is only tested, and so
   is the refusal of a job folder that overlaps the output folder.
@@ -100,7 +103,7 @@ Each of these is about steps that finish. None says that a step succeeds, or wha
 - At each start, that the ledger adds up, and that no delivered file is numbered beyond its end.
 
 ## What's only tested
-Reading headers and settings, finding a second header, noticing that a file or an edit has arrived and is complete, the notes'
+Reading headers and settings, noticing that a file or an edit has arrived and is complete, the notes'
 wording, the log, which files in work/ a start discards, and what a crash or a power cut leaves on the
 disk. So it's only tested that no result is lost, that the watcher can start again after a crash, and
 that the file in published/ holds all of the original's bytes, and just those that were judged.

@@ -23,16 +23,9 @@ test "the body begins just where the header's reader stops" {
 }
 
 test "a line of any length takes no more memory than a name" {
-  blanks = " \t".repeat(50_000)
+  gap = " \t".repeat(50_000)
   var search = Search.new()
-  for piece in [
-    result(1, 60),
-    "seed".repeat(25_000),
-    ":\nquery:\nspending:\n",
-    blanks,
-    "seed",
-    blanks,
-  ] {
+  for piece in [result(1, 60), "seed".repeat(25_000), ":\nquery:\nspending:\n", gap, "seed", gap] {
     search.add(piece)
     expect search.letters.size <= 8 and not search.has_second_header()
   }

@@ -4,8 +4,9 @@ import io
 import sha256 { Sha256 }
 import ./body { Search }
 import ./header
+import ./second_header
 
-// `bytes` are all that have been written to the copy. The start and the digest are of just those.
+// `bytes` are all that have been written to the copy. The rest is known of just those.
 pub type Copied {
   pub readonly start: List<u8> = [],
   digest: Sha256 = Sha256.new(),
@@ -14,6 +15,7 @@ pub type Copied {
 }
   claim @start == @bytes[..min(@bytes.size, header.max_bytes)]
   claim @bytes.size >= max_proved_bytes or @digest.has_input(@bytes)
+  claim @search.bytes == @bytes
 
 // What's proved of SHA-256 stops at this size.
 const max_proved_bytes = 1 << 60
@@ -40,7 +42,11 @@ pub fn Copied.write(edit self, chunk: [u8], add: fn([u8]) fails io.Error) {
 // A claim can name this, but not `add` itself.
 fn call_add(chunk: [u8], add: fn([u8]) fails io.Error) { add(chunk) }
 
-pub fn Copied.has_second_header(self) -> Bool { @search.has_second_header() }
+pub fn Copied.has_second_header(self) -> Bool {
+  claim result == second_header.is_in(@bytes)
+
+  @search.has_second_header()
+}
 
 pub spec fn Copied.has_digest(self, hex: Text) -> Bool {
   @bytes.size >= max_proved_bytes or hex == codec.hex_of(sha256.sha256_of(@bytes))

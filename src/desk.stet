@@ -21,6 +21,7 @@ import ./ledger { Ledger, Recorded }
 import ./output { Output }
 import ./report
 import ./rules
+import ./second_header
 
 pub type Desk { output: Output, ledger: Ledger, settings: SettingsFile }
 
@@ -198,6 +199,9 @@ fn Desk.record(edit self, copied: Copied, receipt: Receipt) -> Recorded {
   // No arrival is judged twice. A second verdict could charge for a file that's in quarantine.
   proved require not rules.has_ticket(@ledger.journal.events, receipt.ticket)
 
+  // A second release would go out free, so such a file never reaches the book.
+  claim before Ledger.record_release(_) { not second_header.is_in(copied.bytes) }
+
   // It adds one entry, which has the copy's own header and digest, or says that it's malformed.
   claim if succeeds {
     @ledger.has_added(old @ledger, result) and result.entry.receipt() == receipt
@@ -209,10 +213,11 @@ fn Desk.record(edit self, copied: Copied, receipt: Receipt) -> Recorded {
         start == copied.start
           and copied.has_digest(parsed.sha256)
           and judged.release.value == parsed
-          and not copied.has_second_header()
+          and not second_header.is_in(copied.bytes)
       }
     } else {
-      copied.has_second_header() or any header.parse(start, _) failed _ { start == copied.start }
+      second_header.is_in(copied.bytes)
+        or any header.parse(start, _) failed _ { start == copied.start }
     }
   }
 
