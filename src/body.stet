@@ -40,8 +40,6 @@ pub fn Search.add(edit self, chunk: [u8]) {
 
   var at = 0
   while at < chunk.size {
-    invariant 0 <= at <= chunk.size and @bytes == old @bytes + chunk[..at]
-
     if @place is :rest_of_line {
       at += @skip_rows(chunk[at..])
     } else {

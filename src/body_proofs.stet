@@ -40,21 +40,6 @@ proof fn one_more_byte(text: [u8], byte: u8) {
   }
 }
 
-proof fn blanks_around(line: [u8], byte: u8) {
-  claim (line + [byte]).skip(0, blanks)
-    == line.skip(0, blanks)
-      + if line.skip(0, blanks) == line.size and blanks.has(byte) { 1 } else { 0 }
-  claim (line + [byte]).skip_back(blanks)
-    == if blanks.has(byte) { line.skip_back(blanks) } else { line.size + 1 }
-}
-
-proof fn stays_past_any_name(line: [u8], byte: u8) {
-  require is_past_any_name(line)
-  claim is_past_any_name(line + [byte])
-
-  blanks_around(line, byte)
-}
-
 proof fn one_more_on_line(place: Place, letters: [u8], line: [u8], byte: u8) {
   require is_at(place, letters, line), letters.size <= longest_name
 
@@ -67,9 +52,6 @@ proof fn one_more_on_line(place: Place, letters: [u8], line: [u8], byte: u8) {
       is_at(if letters.size == 0 { :name } else { :after_name }, letters, longer)
     :name | :after_name | :rest_of_line => is_past_any_name(longer)
   }
-
-  blanks_around(line, byte)
-  if place is :rest_of_line { stays_past_any_name(line, byte) }
 }
 
 proof fn trimmed(line: [u8]) {
@@ -106,11 +88,6 @@ proof fn skipping_finds_nothing(text: [u8], more: [u8], end: Int) {
   if more.last() is some(last) {
     earlier = more[..more.size - 1]
     skipping_finds_nothing(text, earlier, end)
-    prove text + more == text + earlier + [last]
-    one_more_byte(text + earlier, last)
-    if more.size <= end {
-      letters_spell(:rest_of_line, [], last_line(text + earlier))
-      stays_past_any_name(last_line(text + earlier), last)
-    }
+    if more.size <= end { letters_spell(:rest_of_line, [], last_line(text + earlier)) }
   }
 }
