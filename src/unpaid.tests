@@ -1,5 +1,8 @@
 // No numbers get out that nobody paid for. These tests run the real main on a simulated machine.
-import server/scenarios { HostProcess, read_file, wait, write_file }
+import codec
+import sha256
+import server/scenarios { HostProcess, read_file, remove_file, wait, write_file }
+import ./samples { census_budget }
 import ./scene { audit, ledger_entries, results_in, start_watcher, with_folders }
 
 with scenarios
@@ -12,6 +15,11 @@ fn start() -> HostProcess {
   process = start_watcher()
   wait(1s)
   process
+}
+
+fn stop(process: HostProcess) {
+  process.signal(:term)
+  expect process.wait_for_exit(1s) == 0
 }
 
 // Returns the verdict that the ledger gives the file, or its problem if it's malformed.
@@ -69,5 +77,61 @@ test "a second header comes before any verdict but that on the file's own header
 
     expect drop("seed: 5\n" + release(5, 10) + release(4, 10))
       == "the header has more than one seed"
+  })
+}
+
+fn digest(contents: Str) -> Text { codec.hex(sha256.sha256(contents)) }
+
+fn ledger_text() -> Text {
+  read_file("out/ledger.jsonl") else panic("the watcher has made it")
+}
+
+// The last entry's sha256 member, if it has one.
+fn last_digest() -> Text? {
+  (_, some(rest)) =
+    ledger_text().lines().last_items(1).join("").cut_text(`"sha256":`) else return none
+  rest.cut(',').0.replace(`"`, "")
+}
+
+test "only a published file's digest is shown, and a refused file can be charged later" {
+  with_folders(() => {
+    process = start()
+    for verdict in ["charged", "duplicate"] {
+      expect drop(release(1, 60)) == verdict and last_digest() == digest(release(1, 60))
+    }
+
+    for (contents, verdict) in [
+      (release(1, 60).replace("1204", "1205"), "conflict"),
+      (release(2, 60), "over_budget"),
+      (release(3, 10, "tax"), "unknown_dataset"),
+    ] {
+      expect drop(contents) == verdict and last_digest() is none
+      expect not (ledger_text() + process.stderr()).contains(digest(contents))
+    }
+
+    stop(process)
+    _ = start()
+    write_file("settings.json", census_budget(120))
+    wait(1s)
+    expect read_file("out/quarantine/000005-a") == release(2, 60)
+    remove_file("out/quarantine/000005-a")
+    expect drop(release(2, 60)) == "charged" and audit() == 120
+    expect last_digest() == digest(release(2, 60))
+  })
+}
+
+// An earlier version wrote this for the five files of the test above.
+const old_ledger: [u8] = embed "samples/ledger-with-all-digests.jsonl"
+
+test "a ledger that has refused files' digests still opens, and its lines stay" {
+  with_folders(() => {
+    write_file("out/ledger.jsonl", old_ledger)
+    process = start()
+    expect drop(release(1, 60)) == "duplicate"
+    expect drop(release(4, 41)) == "over_budget" and last_digest() is none
+    stop(process)
+    _ = start()
+    expect drop(release(5, 40)) == "charged" and audit() == 100
+    expect ledger_text().starts_with(old_ledger.utf8_lossy())
   })
 }
