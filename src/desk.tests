@@ -220,3 +220,34 @@ test "a file is charged and published just if it has no second header" (body: Bo
     == contents
   expect io.read_text("out/ledger.jsonl").contains("charged") != is_refused
 }
+
+// What anyone can read once a file with this body has been refused, apart from the times.
+fn shown_of_refusal(head: Str, body: [u8]) -> Text {
+  with Fs, Disk, FileInfo, FileControl = new_disk(),
+      Random = FakeRandom.new(),
+      Log = FakeLog.new() {
+    drop("a", result(1, 60))
+    io.save("jobs/b", concat([head, body]))
+    run()
+    expect names_in("quarantine") == "000003-b 000003-b.note"
+    members = io.read_text("out/ledger.jsonl")
+      .split(',')
+      .filter(member => not member.starts_with(`"time":`))
+    members.join(",") + Log.lines.join("\n")
+  }
+}
+
+test "the ledger and the log are the same whatever numbers a refused file has" (
+  numbers: List<Int>,
+) {
+  head = each(
+    result(1, 60) + "Essex,",
+    result(2, 60),
+    result(3, 10, "tax"),
+    result(4, 0),
+    result(5, 10) + result(6, 10),
+    "Kent,",
+  )
+  rows = numbers.map(number => "{number}\n").join("")
+  expect shown_of_refusal(head, "1{rows}\n") == shown_of_refusal(head, "2\n")
+}

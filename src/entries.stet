@@ -68,6 +68,11 @@ pub fn Entry.receipt(self) -> Receipt? {
   }
 }
 
+// The digest that an entry shows, if any.
+pub spec fn Event.sha256(self) -> Text? {
+  if self is :release(judged) { judged.release.value.sha256 } else { none }
+}
+
 pub fn Entry.is_published(self) -> Bool {
   @event.value is :release(judged) and judged.ruling.value.verdict.is_published
 }

@@ -201,6 +201,11 @@ fn Ledger.append(edit self, event: Event) -> Recorded {
   proved require is_saved(@log, @found, @journal.events[..@journal.events.size - 1])
   proved require (@last?.entry.number else 0) == @journal.events.size - 1
 
+  // Anyone may read the ledger, and could find a refused file's numbers by trying each against its
+  // digest. So an entry has one just if its file is published.
+  proved require (event.sha256() is not none)
+    == (event is :release(judged) and judged.ruling.value.verdict.is_published)
+
   // The entry that's returned has been added to the file, and synced.
   claim if succeeds {
     @log.added == (old @log.added) + result.entry.line().bytes and @log.synced_size == @log.size
