@@ -1,10 +1,7 @@
 # Notes
 
 ## Open questions about the spec
-- **Who may read the ledger?** It's readable by all users, unless the umask or the output folder says
-  otherwise, and it has the header and SHA-256 of refused results too. If a result is only a number or
-  two, a reader can find them by trying each, though nobody paid for them. The alternatives are a
-  private ledger, or one without the digests of refused files.
+None.
 
 ## Rules that must always hold
 1. A dataset's total charge never exceeds its budget, and is the exact sum of its charges.
@@ -15,6 +12,8 @@
    bytes that were judged.
 6. No result file is lost, and no charge is forgotten, even if the power fails.
 7. A file with a second header, by the rule in README.md, is never charged or published.
+8. No new ledger line or log line has a digest of a file that it sends to quarantine.
+9. A restart gives the same totals, budgets and later verdicts, on an old ledger or a new one.
 
 ## Other rules
 - A file that repeats a charged dataset, query and seed with other bytes is quarantined.
@@ -52,6 +51,7 @@
   there already, they keep their permissions, with a warning if others can open them.
 - A start removes the watcher's own leftover copies from work/, which it knows by their entry numbers.
   Other files in the output folder are left alone.
+- Versions that kept refused files' digests can't open a ledger that has a refusal without one.
 - A ledger line that a crash left unfinished is dropped. Any other damage stops the watcher from
   starting, and so does a file in published/ or quarantine/ that's numbered beyond the last entry.
   If those folders have been emptied, a ledger that's removed or cut short goes unnoticed, and the

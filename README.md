@@ -65,6 +65,11 @@ ones wait for an hour. Half a file can then still be judged, and the rest lost, 
 | `over_budget` or `unknown_dataset` | 0 | quarantine/ |
 | `malformed`: a bad header or a second one, which comes before any other verdict | 0 | quarantine/ |
 
+Anyone may read the ledger, unless the umask or the output folder says otherwise. A published file's
+entry has its `sha256`. A quarantined file's has no digest, and nor has the log, since a reader could
+try numbers against it. The file's name and header are still shown, so a job shouldn't name a file for
+its contents. **Lines that an earlier version wrote aren't rewritten, and keep their digests.**
+
 SIGTERM, SIGINT or SIGHUP stops it after the file in hand, with exit code 0. It exits with 2 for a
 wrong command line, and with 1 if it can't go on, as when the ledger can't be written. After that, a
 kill or a power cut, start it again, and it finishes what it was doing. NOTES.md has the finer rules.
@@ -84,10 +89,12 @@ Each of these is about steps that finish. None says that a step succeeds, or wha
 - **Delivery.** A file is only published under a synced entry that names it, and only if that entry
   or an earlier one has charged for the same release and digest. It's only quarantined under an entry
   that charged nothing, and after its note is saved.
-- **The file in hand.** Its entry has the header and the SHA-256 that were gathered as it was copied,
+- **The file in hand.** It's judged by the header and the SHA-256 that were gathered as it was copied,
   and that's the entry that's delivered. That the copy got the same bytes is only tested. The original
   isn't removed until the entry is synced, and never gets a second entry while it keeps its hidden
   name. A restart only finishes the last entry's delivery, and does so before it discards a copy.
+- **Digests.** A new entry has a `sha256` exactly when its file is to be published. That nothing else
+  in the ledger or the log depends on a refused file's numbers is only tested.
 - **Second headers.** The search finds one exactly when the bytes that were gathered have one, by the
   rule above (src/second_header.stet), however they're cut into pieces. Such a file gets a malformed
   entry, so it's neither charged nor published. No other file does, unless its header couldn't be read.

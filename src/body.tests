@@ -17,7 +17,7 @@ test "the body begins just where the header's reader stops" {
   start = each("", "\u{feff}", "job: \n")
   end = each("\n", "\r\n", " \t\u{c}\r\n")
   first = start + result(1, 60).replace("\n\nKent,1001\n", "\n" + end)
-  expect header.parse(first, "digest") succeeds
+  expect header.parse(first) succeeds
   expect not finds_in_pieces(first + "seed: 2\nquery: a\n", 1)
   expect finds_in_pieces(first + "seed: 2\nquery: a\nspending: 1\n", 1)
 }

@@ -6,8 +6,8 @@ import json { Json }
 pub type Millionths = Int where it >= 0
 pub type Spending = Int where it >= 1
 
-// What a result file's header says, and a digest of the whole file.
-pub data Release { dataset: Text, query: Text, seed: Text, spending: Spending, sha256: Text }
+// What a result file's header says.
+pub data Release { dataset: Text, query: Text, seed: Text, spending: Spending }
 
 pub table Verdict | is_published: Bool {
   charged         | true
@@ -67,8 +67,9 @@ pub fn Book.set_budget(edit self, dataset: Text, wanted: Millionths) {
   account.budget = budget
 }
 
-// Rules on a release, and charges it if it's new and fits the budget.
-pub fn Book.submit(edit self, release: Release) -> Ruling {
+// Rules on a release whose whole file has this digest, and charges it if it's new and fits the
+// budget.
+pub fn Book.submit(edit self, release: Release, sha256: Text) -> Ruling {
   spec dataset = release.dataset
   spec payer = (old self).paid_by(dataset, release.query, release.seed)
   spec fits = (old self).budget(dataset) is some(limit)
@@ -81,13 +82,13 @@ pub fn Book.submit(edit self, release: Release) -> Ruling {
   claim result.total == @total(dataset) and result.budget == (@budget(dataset) else 0)
 
   // An exact copy is published even when the budget is used up.
-  claim (result.verdict is :duplicate) == (payer == release.sha256)
-  claim (result.verdict is :conflict) == (payer is some(digest) and digest != release.sha256)
+  claim (result.verdict is :duplicate) == (payer == sha256)
+  claim (result.verdict is :conflict) == (payer is some(digest) and digest != sha256)
   claim (result.verdict is :unknown_dataset) == ((old self).budget(dataset) is none)
 
   // The harms: nothing is published that wasn't paid for, and nothing is paid for in vain.
   claim if result.verdict.is_published {
-    @paid_by(dataset, release.query, release.seed) == release.sha256
+    @paid_by(dataset, release.query, release.seed) == sha256
   } else {
     result.charge == 0 and identical(self, old self)
   }
@@ -104,20 +105,30 @@ pub fn Book.submit(edit self, release: Release) -> Ruling {
   claim every name: Text { @budget(name) == (old self).budget(name) }
   claim every other: Text { other == dataset or @total(other) == (old self).total(other) }
 
-  edit account = @accounts.get(release.dataset)
+  ruling = @rule_on(release, sha256)
+  if ruling.verdict is :charged {
+    edit account = @accounts[release.dataset]
+    key = Key { query: release.query, seed: release.seed }
+    account.charges[key] = Charge { amount: release.spending, sha256 }
+    account.total += release.spending
+  }
+
+  ruling
+}
+
+// The ruling that a release would get. Without a digest, it isn't taken for a copy of any file.
+pub fn Book.rule_on(self, release: Release, sha256: Text?) -> Ruling {
+  account = @accounts.get(release.dataset)
     else return Ruling { verdict: :unknown_dataset, charge: 0, total: 0, budget: 0 }
 
-  key = Key { query: release.query, seed: release.seed }
-  if account.charges.get(key) is some(earlier) {
-    return account.ruling(if earlier.sha256 == release.sha256 { :duplicate } else { :conflict }, 0)
+  if account.charges.get(Key { query: release.query, seed: release.seed }) is some(earlier) {
+    return account.ruling(if earlier.sha256 == sha256 { :duplicate } else { :conflict }, 0)
   }
 
   if release.spending > account.budget - account.total { return account.ruling(:over_budget, 0) }
-  account.charges[key] = Charge { amount: release.spending, sha256: release.sha256 }
-  account.total += release.spending
   account.ruling(:charged, release.spending)
 }
 
 fn Account.ruling(self, verdict: Verdict, charge: Millionths) -> Ruling {
-  Ruling { verdict, charge, total: @total, budget: @budget }
+  Ruling { verdict, charge, total: @total + charge, budget: @budget }
 }

@@ -202,26 +202,30 @@ fn Desk.record(edit self, copied: Copied, receipt: Receipt) -> Recorded {
   // A second release would go out free, so such a file never reaches the book.
   claim before Ledger.record_release(_) { not second_header.is_in(copied.bytes) }
 
-  // It adds one entry, which has the copy's own header and digest, or says that it's malformed.
+  // It's judged by the copy's own digest, and that's the only one that its entry can show.
+  claim before Ledger.record_release(_, _, sha256) { copied.has_digest(sha256) }
+  claim if succeeds {
+    result.entry.event.value.sha256() is not some(shown)
+      or any Ledger.record_release(_, _, sha256) returned _ { shown == sha256 }
+  }
+
+  // It adds one entry, which has the copy's own header, or says that it's malformed.
   claim if succeeds {
     @ledger.has_added(old @ledger, result) and result.entry.receipt() == receipt
   }
 
   claim if succeeds {
     if result.entry.event.value is :release(judged) {
-      any header.parse(start, _) returned parsed {
-        start == copied.start
-          and copied.has_digest(parsed.sha256)
-          and judged.release.value == parsed
-          and not second_header.is_in(copied.bytes)
-      }
+      (any header.parse(start) returned parsed {
+        start == copied.start and judged.release.value == parsed
+      }) and not second_header.is_in(copied.bytes)
     } else {
       second_header.is_in(copied.bytes)
-        or any header.parse(start, _) failed _ { start == copied.start }
+        or any header.parse(start) failed _ { start == copied.start }
     }
   }
 
-  release = header.parse(copied.start, copied.sha256()) catch problem {
+  release = header.parse(copied.start) catch problem {
     return @ledger.record_malformed(problem.message(), receipt)
   }
 
@@ -229,5 +233,5 @@ fn Desk.record(edit self, copied: Copied, receipt: Receipt) -> Recorded {
     return @ledger.record_malformed(header.Problem.second_header.message(), receipt)
   }
 
-  @ledger.record_release(release, receipt)
+  @ledger.record_release(release, copied.sha256(), receipt)
 }

@@ -8,8 +8,15 @@ pub data Entry { number: Int, time: Moment, event: Flat<Event> }
 pub type Event = budget(BudgetChange) | release(JudgedFile) | malformed(MalformedFile)
 
 pub data BudgetChange { dataset: Text, total: Millionths, budget: Millionths }
-pub data JudgedFile { ruling: Flat<Ruling>, release: Flat<Release>, receipt: Flat<Receipt> }
 pub data MalformedFile { problem: Text, receipt: Flat<Receipt> }
+
+// A published file has its `sha256`. A quarantined one only does in a line from an earlier version.
+pub data JudgedFile {
+  ruling: Flat<Ruling>,
+  release: Flat<Release>,
+  sha256: Text?,
+  receipt: Flat<Receipt>,
+}
 
 pub data Receipt {
   source: Text,  // where the job dropped the file
@@ -70,7 +77,7 @@ pub fn Entry.receipt(self) -> Receipt? {
 
 // The digest that an entry shows, if any.
 pub spec fn Event.sha256(self) -> Text? {
-  if self is :release(judged) { judged.release.value.sha256 } else { none }
+  if self is :release(judged) { judged.sha256 } else { none }
 }
 
 pub fn Entry.is_published(self) -> Bool {

@@ -31,17 +31,14 @@ pub fn Problem.message(self) -> Text {
   }
 }
 
-// Reads the header in `start`, which is the beginning of a file with this digest.
-pub fn parse(start: [u8], sha256: Str) -> Release {
-  claim if succeeds { result.sha256 == sha256 }
-
+// Reads the header in `start`, which is the beginning of a file.
+pub fn parse(start: [u8]) -> Release {
   values = read_fields(start)
   Release {
     dataset: required(values, :dataset),
     query: required(values, :query),
     seed: required(values, :seed),
     spending: parse_spending(required(values, :spending)) else fail Problem.bad_spending,
-    sha256,
   }
 }
 

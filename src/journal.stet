@@ -40,16 +40,22 @@ pub fn Journal.change_budget(edit self, dataset: Text, wanted: Millionths) -> Ev
   event
 }
 
-pub fn Journal.judge(edit self, release: Release, receipt: Receipt) -> Event {
+pub fn Journal.judge(edit self, release: Release, sha256: Text, receipt: Receipt) -> Event {
   claim @events == old @events + [result]
   claim result is :release(judged)
     and judged.release.value == release
+    and judged.sha256 == (if judged.ruling.value.verdict.is_published { sha256 } else { none })
     and judged.receipt.value == receipt
 
-  ruling = @book.submit(release)
+  ruling = @book.submit(release, sha256)
   @tickets.add(receipt.ticket)
-  event: Event =
-    :release(JudgedFile { ruling: Flat(ruling), release: Flat(release), receipt: Flat(receipt) })
+  event: Event = :release(JudgedFile {
+    ruling: Flat(ruling),
+    release: Flat(release),
+    sha256: if ruling.verdict.is_published { sha256 } else { none },
+    receipt: Flat(receipt),
+  })
+
   @events = proof_only(@events + [event])
   event
 }
@@ -73,9 +79,23 @@ pub fn Journal.replay(edit self, recorded: Event) -> Bool {
 
   again = match recorded {
     :budget(change) => @change_budget(change.dataset, change.budget)
-    :release(judged) => @judge(judged.release.value, judged.receipt.value)
+    :release(judged) if judged.ruling.value.verdict.is_published =>
+      @judge(judged.release.value, judged.sha256 else return false, judged.receipt.value)
+    :release(judged) => return @replay_refusal(judged)
     :malformed(file) => @refuse_malformed(file.problem, file.receipt.value)
   }
 
   again == recorded
+}
+
+// A refusal leaves the book as it was. Its entry is kept as it's written, with a digest or without.
+fn Journal.replay_refusal(edit self, judged: JudgedFile) -> Bool {
+  proved require not judged.ruling.value.verdict.is_published
+  claim result == rules.may_follow(old @events, :release(judged))
+  claim if result { @events == old @events + [:release(judged)] }
+
+  if @book.rule_on(judged.release.value, judged.sha256) != judged.ruling.value { return false }
+  @tickets.add(judged.receipt.value.ticket)
+  @events = proof_only(@events + [:release(judged)])
+  true
 }

@@ -147,13 +147,19 @@ pub fn Ledger.set_budget(edit self, dataset: Text, wanted: Millionths) -> Record
   @append(event)
 }
 
-pub fn Ledger.record_release(edit self, release: Release, receipt: Receipt) -> Recorded {
+pub fn Ledger.record_release(
+  edit self,
+  release: Release,
+  sha256: Text,
+  receipt: Receipt,
+) -> Recorded {
   spec total_before = (old @journal.book).total(release.dataset)
 
   // The entry is about this file, and says just what the book was charged.
   claim if succeeds {
     result.entry.event.value is :release(judged)
       and judged.release.value == release
+      and judged.sha256 == (if result.entry.is_published() { sha256 } else { none })
       and judged.receipt.value == receipt
       and @journal.book.total(release.dataset) == total_before + judged.ruling.value.charge
   }
@@ -161,6 +167,12 @@ pub fn Ledger.record_release(edit self, release: Release, receipt: Receipt) -> R
   // Its verdict, total and budget are those that the earlier entries call for.
   claim if succeeds {
     @has_added(old self, result) and rules.may_follow(old @journal.events, result.entry.event.value)
+  }
+
+  // A conflict doesn't show its digest, but it's known to be another than the one that paid.
+  claim if succeeds {
+    result.entry.event.value is :release(judged)
+      and judged.ruling.value.verdict == rules.verdict(old @journal.events, release, sha256)
   }
 
   // A file that's bound for quarantine has cost nothing.
@@ -172,7 +184,7 @@ pub fn Ledger.record_release(edit self, release: Release, receipt: Receipt) -> R
 
   @check_not_ahead()
   @is_ahead = true
-  event = @journal.judge(release, receipt)
+  event = @journal.judge(release, sha256, receipt)
   @append(event)
 }
 

@@ -5,14 +5,14 @@ with Fs, Disk, FileInfo, FileControl = FakeDisk.new()
 const receipt = Receipt { source: "jobs/a.csv", file: "a.csv", ticket: "01" }
 
 fn census(seed: Str) -> Release {
-  Release { dataset: "census", query: "count", seed, spending: 30, sha256: "ab" }
+  Release { dataset: "census", query: "count", seed, spending: 30 }
 }
 
 // Writes a budget of 100 and two charges of 30, and returns the ledger's text.
 fn write_three_entries() -> Text {
   var ledger = Ledger.open("ledger", 0)
   _ = ledger.set_budget("census", 100)
-  for seed in ["1", "2"] { _ = ledger.record_release(census(seed), receipt) }
+  for seed in ["1", "2"] { _ = ledger.record_release(census(seed), "ab", receipt) }
   io.read_text("ledger")
 }
 
@@ -22,7 +22,7 @@ test "charges outlast a power cut" {
   var ledger = Ledger.open("ledger", 3)
   expect ledger.journal.book.total("census") == 60 and ledger.next_number() == 4
   expect ledger.set_budget("census", 100) is none
-  _ = ledger.record_release(census("1"), receipt)
+  _ = ledger.record_release(census("1"), "ab", receipt)
   expect ledger.journal.book.total("census") == 60
 }
 
@@ -47,6 +47,7 @@ test "a damaged ledger is refused, and left as it is" {
     (whole.replace(`"spending":30`, `"spending":3`), 2),
     (whole.replace(`"number":2`, "\u{0}"), 2),
     (whole.replace(whole.lines()[1] + "\n", ""), 2),
+    (whole.replace(`"sha256":"ab",`, ""), 2),
     (whole + "a remark\n", 4),
   )
   io.save("ledger", damaged)
@@ -74,9 +75,9 @@ test "after a failed write, a second try can't pass for a duplicate" {
   var ledger = Ledger.open("ledger", 0)
   _ = ledger.set_budget("census", 100)
   if each(true, false) { Fs.free_bytes = 0 } else { Fs.failing_syncs = 1 }
-  expect ledger.record_release(census("1"), receipt) fails io.Error { .. }
+  expect ledger.record_release(census("1"), "ab", receipt) fails io.Error { .. }
   Fs.free_bytes = 1_000_000
-  expect ledger.record_release(census("1"), receipt) fails Unusable.write_failed
+  expect ledger.record_release(census("1"), "ab", receipt) fails Unusable.write_failed
 }
 
 test "an entry of any length or characters is read back" {
@@ -84,10 +85,10 @@ test "an entry of any length or characters is read back" {
   {
     var ledger = Ledger.open("ledger", 0)
     _ = ledger.set_budget("census", 100)
-    _ = ledger.record_release(census(seed), receipt)
+    _ = ledger.record_release(census(seed), "ab", receipt)
   }
 
   var ledger = Ledger.open("ledger", 2)
-  _ = ledger.record_release(census(seed), receipt)
+  _ = ledger.record_release(census(seed), "ab", receipt)
   expect ledger.journal.book.total("census") == 30
 }

@@ -88,7 +88,7 @@ pub fn Output.deliver(self, recorded: Recorded) {
   // That entry, or one before it, has paid for a file with the same release and digest.
   claim before Output.publish(_, _) {
     recorded.entry.event.value is :release(judged)
-      and rules.is_paid_for(recorded.events, judged.release.value)
+      and rules.is_paid_for(recorded.events, judged.release.value, judged.sha256)
   }
 
   claim before Output.set_aside(_, name, _) {

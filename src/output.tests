@@ -14,15 +14,9 @@ fn deliver_spending(spending: book.Spending) -> Output {
   _ = records.set_budget("census", 100)
   file = delivered_name(records.next_number(), "a.csv")
   copied = output.copy_in(file, add => add("abc"))
-  release = Release {
-    dataset: "census",
-    query: "count",
-    seed: "1",
-    spending,
-    sha256: copied.sha256(),
-  }
-
-  output.deliver(records.record_release(release, Receipt { source: "a.csv", file, ticket: "01" }))
+  release = Release { dataset: "census", query: "count", seed: "1", spending }
+  receipt = Receipt { source: "a.csv", file, ticket: "01" }
+  output.deliver(records.record_release(release, copied.sha256(), receipt))
   expect not output.has_copy(file)
   output
 }

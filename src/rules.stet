@@ -25,7 +25,7 @@ spec fn payment(event: Event, dataset: Text, query: Text, seed: Text) -> Text? {
   :release(judged) = event else return none
   release = judged.release.value
   is_same = release.dataset == dataset and release.query == query and release.seed == seed
-  if is_same and judged.ruling.value.charge > 0 { release.sha256 } else { none }
+  if is_same and judged.ruling.value.charge > 0 { judged.sha256 } else { none }
 }
 
 pub spec fn paid_by(events: [Event], dataset: Text, query: Text, seed: Text) -> Text? {
@@ -33,10 +33,11 @@ pub spec fn paid_by(events: [Event], dataset: Text, query: Text, seed: Text) -> 
   payment(last, dataset, query, seed) else paid_by(events[..events.size - 1], dataset, query, seed)
 }
 
-spec fn verdict(earlier: [Event], release: Release) -> Verdict {
+// A refusal's entry needn't have a digest, and without one it's never a duplicate.
+pub spec fn verdict(earlier: [Event], release: Release, sha256: Text?) -> Verdict {
   limit = budget(earlier, release.dataset) else return :unknown_dataset
   if paid_by(earlier, release.dataset, release.query, release.seed) is some(digest) {
-    return if digest == release.sha256 { :duplicate } else { :conflict }
+    return if digest == sha256 { :duplicate } else { :conflict }
   }
 
   if total(earlier, release.dataset) + release.spending <= limit { :charged } else { :over_budget }
@@ -49,7 +50,8 @@ pub spec fn may_follow(earlier: [Event], event: Event) -> Bool {
     :release(judged) => {
       release = judged.release.value
       ruling = judged.ruling.value
-      ruling.verdict == verdict(earlier, release)
+      ruling.verdict == verdict(earlier, release, judged.sha256)
+        and (judged.sha256 is not none or ruling.verdict is not :charged | :duplicate)
         and ruling.charge == (if ruling.verdict is :charged { release.spending } else { 0 })
         and ruling.total == total(earlier, release.dataset) + ruling.charge
         and ruling.budget == (budget(earlier, release.dataset) else 0)
@@ -65,9 +67,9 @@ pub spec fn are_kept(events: [Event]) -> Bool {
 }
 
 // Whether an entry has charged for this dataset, query and seed, and for a file with this digest.
-pub spec fn is_paid_for(events: [Event], release: Release) -> Bool {
-  any event in events {
-    payment(event, release.dataset, release.query, release.seed) == release.sha256
+pub spec fn is_paid_for(events: [Event], release: Release, sha256: Text?) -> Bool {
+  sha256 is not none and any event in events {
+    payment(event, release.dataset, release.query, release.seed) == sha256
   }
 }
 
@@ -105,7 +107,7 @@ pub proof fn nothing_is_published_unpaid(events: [Event]) {
   claim if events.last() is some(:release(judged)) {
     release = judged.release.value
     if judged.ruling.value.verdict is :charged | :duplicate {
-      is_paid_for(events, release)
+      is_paid_for(events, release, judged.sha256)
     } else {
       judged.ruling.value.charge == 0
     }
