@@ -15,6 +15,10 @@ pub fn start_watcher(settle: Duration = 0s) -> HostProcess {
   start_command("--settings settings.json --output out --jobs jobs --jobs more --settle {settle}")
 }
 
+pub fn new_ledger_warnings(process: HostProcess) -> Int {
+  process.stderr().count(`"level":"warn","msg":"starting a new ledger, so every total is 0"`)
+}
+
 // The names of the files below a folder.
 fn names_in(folder: Str) -> List<Text> {
   paths = main_host().edit_disk(disk => disk.files.keys())

@@ -3,7 +3,9 @@ import codec
 import sha256
 import server/scenarios { HostProcess, read_file, remove_file, wait, write_file }
 import ./samples { census_budget }
-import ./scene { audit, ledger_entries, results_in, start_watcher, with_folders }
+import ./scene {
+  audit, ledger_entries, new_ledger_warnings, results_in, start_watcher, with_folders,
+}
 
 with scenarios
 
@@ -127,11 +129,28 @@ test "a ledger that has refused files' digests still opens, and its lines stay" 
   with_folders(() => {
     write_file("out/ledger.jsonl", old_ledger)
     process = start()
+    expect new_ledger_warnings(process) == 0
     expect drop(release(1, 60)) == "duplicate"
     expect drop(release(4, 41)) == "over_budget" and last_digest() is none
     stop(process)
     _ = start()
     expect drop(release(5, 40)) == "charged" and audit() == 100
     expect ledger_text().starts_with(old_ledger.utf8_lossy())
+  })
+}
+
+test "a start warns when the budgets begin again, and a restart doesn't" {
+  is_removed = each(true, false)
+  with_folders(() => {
+    first = start()
+    expect drop(release(1, 100)) == "charged" and new_ledger_warnings(first) == 1
+    stop(first)
+    second = start()
+    stop(second)
+    expect new_ledger_warnings(second) == 0
+
+    remove_file("out/published/000002-a")
+    if is_removed { remove_file("out/ledger.jsonl") } else { write_file("out/ledger.jsonl", "") }
+    expect new_ledger_warnings(start()) == 1
   })
 }
