@@ -4,7 +4,8 @@ import tasks
 import server/scenarios { becomes_true, main_host, read_file, wait, write_file }
 import ./samples { result }
 import ./scene {
-  are_job_folders_empty, audit, expect_nothing_left, results_in, start_watcher, with_folders,
+  are_job_folders_empty, audit, expect_nothing_left, ledger_entries, new_ledger_warnings,
+  results_in, start_watcher, with_folders,
 }
 
 with scenarios
@@ -141,5 +142,25 @@ test "whichever call fails once, the watcher either stops or goes on to take eve
     wait(1s)
     expect delivered() == [result(1, 10)] and audit() == 10
     expect_nothing_left()
+  })
+}
+
+test "a new ledger never has an entry before its warning, so no kill can lose that" {
+  with_folders(() => {
+    operation = each(1..=200)
+    (process, was_killed) = sim.pause_at_file_operation(
+      operation,
+      1m,
+      () => {
+        started = start_watcher()
+        wait(100ms)
+        started
+      },
+      caller => sim.kill(caller),
+    )
+
+    // So none was left out.
+    if operation == 200 { expect was_killed is none and ledger_entries().size == 1 }
+    expect ledger_entries().is_empty() or new_ledger_warnings(process) == 1
   })
 }

@@ -154,3 +154,25 @@ test "a start warns when the budgets begin again, and a restart doesn't" {
     expect new_ledger_warnings(start()) == 1
   })
 }
+
+test "a start warns once if it goes on without entries, whatever the ledger and the settings hold" {
+  first_entry = old_ledger.utf8_lossy().cut('\n').0 + "\n"
+  (ledger, has_entries) = each<(Text?, Bool)>(
+    (none, false),
+    ("", false),
+    (first_entry.replace("}\n", ""), false),
+    ("\u{0}\u{0}\n", false),
+    (first_entry, true),
+    (first_entry.replace("\n", ""), true),
+  )
+  (settings, goes_on) = each((census_budget(100), true), (`{"budgets": {}}`, true), ("[", false))
+  with_folders(() => {
+    if ledger is some(text) { write_file("out/ledger.jsonl", text) }
+    write_file("settings.json", settings)
+    process = start()
+    write_file("settings.json", census_budget(120))
+    wait(1s)
+    expect (process.exit_code() is none) == goes_on
+    expect new_ledger_warnings(process) == if goes_on and not has_entries { 1 } else { 0 }
+  })
+}
