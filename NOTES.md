@@ -54,8 +54,10 @@ None.
 - Versions that kept refused files' digests can't open a ledger that has a refusal without one.
 - A ledger line that a crash left unfinished is dropped. Any other damage stops the watcher from
   starting, and so does a file in published/ or quarantine/ that's numbered beyond the last entry.
-  If those folders have been emptied, a ledger that's removed or cut short goes unnoticed, and the
-  charges that it lost are forgotten.
+  If those folders have been emptied, the charges that a ledger has lost are forgotten. One that's cut
+  short but still has an entry then goes unnoticed.
+- The warning of a new ledger comes once the settings have been read, and before the first entry. So a
+  start that's refused for its settings doesn't give it, and the next one does.
 - A result whose path is longer than about 4,000 bytes may only be found at the next start.
 - The watcher stops if a job folder is removed or replaced, or at its next entry if the ledger is.
 - No job folder may overlap another or the output folder, or hold the settings file. Only one watcher

@@ -74,6 +74,10 @@ SIGTERM, SIGINT or SIGHUP stops it after the file in hand, with exit code 0. It 
 wrong command line, and with 1 if it can't go on, as when the ledger can't be written. After that, a
 kill or a power cut, start it again, and it finishes what it was doing. NOTES.md has the finer rules.
 
+A start that finds the ledger missing or without entries, and goes on, logs one warning:
+`starting a new ledger, so every total is 0`. Unless it's the first run, the ledger has been lost, and
+every budget can be spent again.
+
 ## What's proved
 Each of these is about steps that finish. None says that a step succeeds, or what a crash leaves.
 
@@ -120,6 +124,8 @@ that the file in published/ holds all of the original's bytes, and just those th
 - src/desk.tests checks that each entry is written before its file is published, and cuts the power
   at each step, and at each step of a recovery.
 - src/faults.tests runs the program under disk faults, kills, signals and racing jobs.
+- src/unpaid.tests covers second headers, refused files' digests, a ledger from an earlier version,
+  and the warning of a new ledger.
 - src/inbox.tests keeps another user's file open through restarts, renames and lost changes.
 - The scripts in test/ run the built program on real files. owner.sh does so where Linux won't say
   whether a file is open, as for another user's job. It needs root, and is skipped otherwise. No test

@@ -64,7 +64,7 @@ pub fn Desk.open(output_path: Path, settings_path: Path) -> Desk {
 
   if desk.ledger.last is some(recorded) { desk.finish_interrupted(recorded) }
   desk.output.discard_copies(desk.ledger.next_number())
-  desk.update_budgets()
+  desk.update_budgets(is_starting: true)
   desk
 }
 
@@ -79,7 +79,7 @@ fn Desk.finish_interrupted(self, recorded: Recorded) {
 }
 
 // Takes up any edit of the settings.
-pub fn Desk.update_budgets(edit self) {
+pub fn Desk.update_budgets(edit self, is_starting: Bool = false) {
   claim if succeeds { SettingsFile.read_if_changed returned _ }
 
   // Each dataset in the settings gets its budget, or its total if that's more. Any other can spend
@@ -93,6 +93,13 @@ pub fn Desk.update_budgets(edit self) {
   }
 
   settings = @settings.read_if_changed() else return
+
+  // A lost ledger looks like a first run. The warning waits for valid settings, without which the
+  // start ends, but comes before the first entry, after which no start would give it.
+  if is_starting and @ledger.last is none {
+    logging.warn("starting a new ledger, so every total is 0")
+  }
+
   for dataset, wanted in settings.budgets {
     invariant every name: Text {
       if settings.budgets.has(name) and not _rest.has(name) { @follows(settings, name) }

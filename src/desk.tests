@@ -47,6 +47,7 @@ test "every charge, duplicate and refusal is delivered and logged" {
   }
 
   expect Log.lines.join("\n") == """
+    warn: starting a new ledger, so every total is 0
     info: budget set dataset="census" entry=1 total=0 budget=100
     info: charged dataset="census" source="jobs/a" entry=2 spending=60 charge=60 total=60 budget=100
     info: duplicate dataset="census" source="jobs/b" entry=3 spending=60 charge=0 total=60 budget=100
