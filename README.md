@@ -47,8 +47,8 @@ If jobs run as another user, give the watcher CAP_LEASE, as with `setcap cap_lea
 `AmbientCapabilities`. Without it, Linux won't say whether their files are open, and some finished
 ones wait for an hour. Half a file can then still be judged, and the rest lost, in two cases:
 - Its job moves it or its folder in while still writing, even from another job folder or a dot name.
-- The watcher may have missed its close, as after a restart (NOTES.md says when), and its job keeps it
-  open but writes nothing for that whole hour.
+- It's one of those that wait for an hour (NOTES.md says which), and its job keeps it open but writes
+  nothing for all that time.
 
 | In the output folder | What it has |
 |-|-|
@@ -94,7 +94,7 @@ Each of these is about steps that finish. None says that a step succeeds, or wha
   or an earlier one has charged for the same release and digest. It's only quarantined under an entry
   that charged nothing, and after its note is saved.
 - **The file in hand.** It's judged by the header and the SHA-256 that were gathered as it was copied,
-  and that's the entry that's delivered. That the copy got the same bytes is only tested. The original
+  and it's delivered under that entry. That the copy got the same bytes is only tested. The original
   isn't removed until the entry is synced, and never gets a second entry while it keeps its hidden
   name. A restart only finishes the last entry's delivery, and does so before it discards a copy.
 - **Digests.** A new entry has a `sha256` exactly when its file is to be published. That nothing else

@@ -3,6 +3,7 @@ import codec
 import io
 import sha256 { Sha256 }
 import ./body { Search }
+import ./book { Release }
 import ./header
 import ./second_header
 
@@ -42,10 +43,20 @@ pub fn Copied.write(edit self, chunk: [u8], add: fn([u8]) fails io.Error) {
 // A claim can name this, but not `add` itself.
 fn call_add(chunk: [u8], add: fn([u8]) fails io.Error) { add(chunk) }
 
-pub fn Copied.has_second_header(self) -> Bool {
-  claim result == second_header.is_in(@bytes)
+// The one release that the file holds.
+pub fn Copied.release(self) -> Release {
+  claim if succeeds { not second_header.is_in(@bytes) }
+  claim if succeeds {
+    any header.parse(start) returned parsed { start == @start and parsed == result }
+  }
 
-  @search.has_second_header()
+  claim if fails {
+    second_header.is_in(@bytes) or any header.parse(start) failed _ { start == @start }
+  }
+
+  release = header.parse(@start)
+  if @search.has_second_header() { fail header.Problem.second_header }
+  release
 }
 
 pub spec fn Copied.has_digest(self, hex: Text) -> Bool {

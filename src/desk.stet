@@ -15,7 +15,6 @@ import ./book { Millionths }
 import ./budgets { Settings, SettingsFile }
 import ./copied { Copied }
 import ./entries { Receipt }
-import ./header
 import ./job_folder { Held, JobFolder }
 import ./ledger { Ledger, Recorded }
 import ./output { Output }
@@ -209,35 +208,28 @@ fn Desk.record(edit self, copied: Copied, receipt: Receipt) -> Recorded {
   // A second release would go out free, so such a file never reaches the book.
   claim before Ledger.record_release(_) { not second_header.is_in(copied.bytes) }
 
-  // It's judged by the copy's own digest, and that's the only one that its entry can show.
-  claim before Ledger.record_release(_, _, sha256) { copied.has_digest(sha256) }
-  claim if succeeds {
-    result.entry.event.value.sha256() is not some(shown)
-      or any Ledger.record_release(_, _, sha256) returned _ { shown == sha256 }
+  // It's judged by the copy's own header and digest, and is only malformed if the copy says so.
+  claim before Ledger.record_release(_, release, sha256) {
+    copied.has_digest(sha256)
+      and any Copied.release(read) returned found { identical(read, copied) and found == release }
   }
 
-  // It adds one entry, which has the copy's own header, or says that it's malformed.
+  claim before Ledger.record_malformed(_) {
+    any Copied.release(read) failed _ { identical(read, copied) }
+  }
+
+  // It adds one entry, which is the one that it returns.
   claim if succeeds {
     @ledger.has_added(old @ledger, result) and result.entry.receipt() == receipt
   }
 
   claim if succeeds {
-    if result.entry.event.value is :release(judged) {
-      (any header.parse(start) returned parsed {
-        start == copied.start and judged.release.value == parsed
-      }) and not second_header.is_in(copied.bytes)
-    } else {
-      second_header.is_in(copied.bytes)
-        or any header.parse(start) failed _ { start == copied.start }
-    }
+    (any Ledger.record_release returned recorded { identical(recorded, result) })
+      or (any Ledger.record_malformed returned recorded { identical(recorded, result) })
   }
 
-  release = header.parse(copied.start) catch problem {
+  release = copied.release() catch problem {
     return @ledger.record_malformed(problem.message(), receipt)
-  }
-
-  if copied.has_second_header() {
-    return @ledger.record_malformed(header.Problem.second_header.message(), receipt)
   }
 
   @ledger.record_release(release, copied.sha256(), receipt)

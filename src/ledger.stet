@@ -190,7 +190,10 @@ pub fn Ledger.record_release(
 
 pub fn Ledger.record_malformed(edit self, problem: Text, receipt: Receipt) -> Recorded {
   claim identical(@journal.book, old @journal.book)
-  claim if succeeds { not result.entry.is_published() }
+  claim if succeeds {
+    result.entry.event.value is :malformed(_) and not result.entry.is_published()
+  }
+
   claim if succeeds {
     @has_added(old self, result) and result.entry.receipt() == receipt
   }
