@@ -88,6 +88,5 @@ proof fn skipping_finds_nothing(text: [u8], more: [u8], end: Int) {
   if more.last() is some(last) {
     earlier = more[..more.size - 1]
     skipping_finds_nothing(text, earlier, end)
-    if more.size <= end { letters_spell(:rest_of_line, [], last_line(text + earlier)) }
   }
 }
