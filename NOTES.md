@@ -14,6 +14,10 @@ None.
 7. A file with a second header, by the rule in README.md, is never charged or published.
 8. No new ledger line or log line has a digest of a file that it sends to quarantine.
 9. A restart gives the same totals, budgets and later verdicts, on an old ledger or a new one.
+10. A raise goes to waiting files first: no file from a job folder is judged while one is due.
+11. A waiting file costs nothing, and its numbers and digest stay private, until an entry publishes it.
+12. Each `waiting` entry is ended by one later entry at most. No kill or power cut loses a waiting
+    file, withdraws it, reorders it or delivers it twice.
 
 ## Other rules
 - A file that repeats a charged dataset, query and seed with other bytes is quarantined.
@@ -31,8 +35,21 @@ None.
 - An entry stands once it's written. So if an earlier version charged a file with a second header, and
   crashed before publishing it, the next start finishes that. A later copy of it is malformed.
 - Of the files that are ready at the same time, the one that was modified first is judged first.
-- While the settings file is missing or invalid, results wait in their job folders. At startup,
-  that's an error.
+- While the settings file is missing or invalid, results stay in their job folders or in waiting/,
+  though withdrawals are still recorded. At startup, that's an error.
+- A due file that can't be read or copied, or is open for writing, holds up every other file. It's
+  logged once, and tried again every 2 seconds until it's taken, withdrawn or no longer due.
+- A due file that has been edited may get `waiting` again. It then waits under its new entry, behind
+  the others. Each of a file's entries has the same `ticket`.
+- A due file is renamed to .budget-watcher-NUMBER in waiting/ while it's judged, and it's then too late
+  to withdraw it. If a crash leaves it so, the next start finishes with it or gives it its name back.
+- waiting/ is looked over each second, so a file that's back before it's missed goes on waiting. One
+  that's replaced by a link, a pipe or a folder is withdrawn, and so are all if waiting/ itself goes.
+- A name in waiting/ never stops a start, whatever its number, so files that a lost ledger had as
+  waiting just stay there. If one has the name that a new entry would give its file, the new name gets
+  another leading zero.
+- `--status` counts a last entry that only lacks its newline, as a start does. For a ledger with no
+  entries, it prints nothing and exits with 0.
 - Links, pipes and devices are left where they are, with a warning. A file that can't be read,
   renamed or copied isn't charged, and is tried again each minute. A folder that can't be listed is
   tried again too.
@@ -47,11 +64,12 @@ None.
   name is still to be finished, so don't remove it. If the ledger already has its ticket, it isn't
   judged again, and the watcher tries each minute to remove it.
 - What's delivered is a copy that belongs to the watcher's user, with the last 220 bytes of the
-  original's name. It makes quarantine/ and work/ so that only that user can open them. If they were
-  there already, they keep their permissions, with a warning if others can open them.
+  original's name. It makes quarantine/, waiting/ and work/ so that only that user can open them. If
+  they were there already, they keep their permissions, with a warning if others can open them.
 - A start removes the watcher's own leftover copies from work/, which it knows by their entry numbers.
   Other files in the output folder are left alone.
-- Versions that kept refused files' digests can't open a ledger that has a refusal without one.
+- Versions that kept refused files' digests can't open a ledger that has a refusal without one, and
+  versions without `wait` can't open one that has a `waiting` entry.
 - A ledger line that a crash left unfinished is dropped. Any other damage stops the watcher from
   starting, and so does a file in published/ or quarantine/ that's numbered beyond the last entry.
   If those folders have been emptied, the charges that a ledger has lost are forgotten. One that's cut
