@@ -15,6 +15,7 @@ pub table Verdict | is_published: Bool {
   conflict        | false  // Its query and seed were charged, but for other contents.
   over_budget     | false
   unknown_dataset | false
+  waiting         | false  // It's over budget, but its dataset is on the wait list.
 }
 
 // What became of a release. `total` and `budget` are its dataset's, afterward.
@@ -68,8 +69,8 @@ pub fn Book.set_budget(edit self, dataset: Text, wanted: Millionths) {
 }
 
 // Rules on a release whose whole file has this digest, and charges it if it's new and fits the
-// budget.
-pub fn Book.submit(edit self, release: Release, sha256: Text) -> Ruling {
+// budget. `may_wait` says whether its dataset is on the wait list.
+pub fn Book.submit(edit self, release: Release, sha256: Text, may_wait: Bool = false) -> Ruling {
   spec dataset = release.dataset
   spec payer = (old self).paid_by(dataset, release.query, release.seed)
   spec fits = (old self).budget(dataset) is some(limit)
@@ -85,6 +86,10 @@ pub fn Book.submit(edit self, release: Release, sha256: Text) -> Ruling {
   claim (result.verdict is :duplicate) == (payer == sha256)
   claim (result.verdict is :conflict) == (payer is some(digest) and digest != sha256)
   claim (result.verdict is :unknown_dataset) == ((old self).budget(dataset) is none)
+
+  // It waits just where it would be over budget.
+  claim (result.verdict is :waiting)
+    == (may_wait and payer is none and (old self).budget(dataset) is not none and not fits)
 
   // The harms: nothing is published that wasn't paid for, and nothing is paid for in vain.
   claim if result.verdict.is_published {
@@ -105,7 +110,7 @@ pub fn Book.submit(edit self, release: Release, sha256: Text) -> Ruling {
   claim every name: Text { @budget(name) == (old self).budget(name) }
   claim every other: Text { other == dataset or @total(other) == (old self).total(other) }
 
-  ruling = @rule_on(release, sha256)
+  ruling = @rule_on(release, sha256, may_wait)
   if ruling.verdict is :charged {
     edit account = @accounts[release.dataset]
     key = Key { query: release.query, seed: release.seed }
@@ -117,7 +122,7 @@ pub fn Book.submit(edit self, release: Release, sha256: Text) -> Ruling {
 }
 
 // The ruling that a release would get. Without a digest, it isn't taken for a copy of any file.
-pub fn Book.rule_on(self, release: Release, sha256: Text?) -> Ruling {
+pub fn Book.rule_on(self, release: Release, sha256: Text?, may_wait: Bool) -> Ruling {
   account = @accounts.get(release.dataset)
     else return Ruling { verdict: :unknown_dataset, charge: 0, total: 0, budget: 0 }
 
@@ -125,7 +130,10 @@ pub fn Book.rule_on(self, release: Release, sha256: Text?) -> Ruling {
     return account.ruling(if earlier.sha256 == sha256 { :duplicate } else { :conflict }, 0)
   }
 
-  if release.spending > account.budget - account.total { return account.ruling(:over_budget, 0) }
+  if release.spending > account.budget - account.total {
+    return account.ruling(if may_wait { :waiting } else { :over_budget }, 0)
+  }
+
   account.ruling(:charged, release.spending)
 }
 

@@ -3,7 +3,8 @@ import io
 import json { Json }
 import ./book { Millionths }
 
-pub data Settings { budgets: Map<Text, Millionths> }
+// `wait` lists the datasets whose releases wait for a raise if they don't fit.
+pub data Settings { budgets: Map<Text, Millionths>, wait: List<Text> = [] }
 
 Settings is Json
 
@@ -24,6 +25,10 @@ pub fn SettingsFile.read_if_changed(edit self) -> Settings? {
   bytes = io.read(@path) catch e { fail InvalidSettings { reason: "{e}" } }
   if @accepted == bytes { return none }
   settings = json.decode_strict<Settings>(bytes) catch e { fail InvalidSettings { reason: "{e}" } }
+  if settings.wait.first_where(dataset => not settings.budgets.has(dataset)) is some(unknown) {
+    fail InvalidSettings { reason: "wait lists {unknown}, which isn't in budgets" }
+  }
+
   @accepted = bytes
   settings
 }

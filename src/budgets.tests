@@ -25,7 +25,17 @@ test "settings that are missing, half saved or unclear are refused every time" {
       `{"budgets": {"census": 9223372036854775808}}`,
       `{"budgets": {"census": 1, "census": 2}}`,
       `{"budget": {"census": 1}}`,
+      `{"budgets": {"census": 1}, "wait": "census"}`,
+      `{"budgets": {"census": 1}, "wait": ["census", "Census"]}`,
     ),
   )
   for _ in 0..2 { expect file.read_if_changed() fails InvalidSettings { .. } }
+}
+
+test "the wait list may repeat a dataset, and one without a budget is named" {
+  var file = SettingsFile.new("settings.json")
+  io.save("settings.json", `{"budgets": {"census": 0}, "wait": ["census", "census"]}`)
+  expect file.read_if_changed() is some(settings) and settings.wait.has("census")
+  io.save("settings.json", `{"budgets": {"census": 0}, "wait": ["census", "health"]}`)
+  expect file.read_if_changed() fails e and "{e}".contains("health")
 }

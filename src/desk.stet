@@ -1,4 +1,4 @@
-// Takes a result from a job folder to the published folder or to quarantine, in five steps. Each is
+// Takes a result from a job folder to published/, quarantine/ or waiting/, in five steps. Each is
 // on the disk before the next begins:
 //
 // 1. The original is held, under a hidden name.
@@ -99,6 +99,7 @@ pub fn Desk.update_budgets(edit self, is_starting: Bool = false) {
     logging.warn("starting a new ledger, so every total is 0")
   }
 
+  @ledger.set_wait_list(settings.wait)
   for dataset, wanted in settings.budgets {
     invariant every name: Text {
       if settings.budgets.has(name) and not _rest.has(name) { @follows(settings, name) }
@@ -191,7 +192,7 @@ pub fn Desk.process(edit self, jobs: JobFolder, path: Str) {
 
   held = jobs.hold(path) catch cause { fail NotTaken { cause } }
   if not @ledger.has_judged(held.ticket) {
-    file = output.delivered_name(@ledger.next_number(), held.name)
+    file = @output.name_for(@ledger.next_number(), held.name)
     copied = @output.copy_in(file, add => held.read(add)) catch cause { fail NotTaken { cause } }
     recorded = @record(copied, Receipt { source: held.source, file, ticket: held.ticket })
     report.log_entry(recorded.entry)

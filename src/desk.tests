@@ -1,6 +1,6 @@
 import clock { FakeRandom }
 import system { FakeDisk, FakeLog }
-import ./samples { Body, census_budget, has_second_header, result }
+import ./samples { Body, census_budget, census_waits, has_second_header, result }
 
 fn new_disk() -> FakeDisk {
   var disk = FakeDisk.new()
@@ -222,7 +222,13 @@ test "a file is charged and published just if it has no second header" (body: Bo
   expect io.read_text("out/ledger.jsonl").contains("charged") != is_refused
 }
 
-// What anyone can read once a file with this body has been refused, apart from the times.
+// What anyone can read, apart from the times.
+fn shown() -> Text {
+  members =
+    io.read_text("out/ledger.jsonl").split(',').filter(member => not member.starts_with(`"time":`))
+  members.join(",") + Log.lines.join("\n")
+}
+
 fn shown_of_refusal(head: Str, body: [u8]) -> Text {
   with Fs, Disk, FileInfo, FileControl = new_disk(),
       Random = FakeRandom.new(),
@@ -231,10 +237,7 @@ fn shown_of_refusal(head: Str, body: [u8]) -> Text {
     io.save("jobs/b", concat([head, body]))
     run()
     expect names_in("quarantine") == "000003-b 000003-b.note"
-    members = io.read_text("out/ledger.jsonl")
-      .split(',')
-      .filter(member => not member.starts_with(`"time":`))
-    members.join(",") + Log.lines.join("\n")
+    shown()
   }
 }
 
@@ -251,4 +254,22 @@ test "the ledger and the log are the same whatever numbers a refused file has" (
   )
   rows = numbers.map(number => "{number}\n").join("")
   expect shown_of_refusal(head, "1{rows}\n") == shown_of_refusal(head, "2\n")
+}
+
+fn shown_of_waiting(rows: Str) -> Text {
+  with Fs, Disk, FileInfo, FileControl = new_disk(),
+      Random = FakeRandom.new(),
+      Log = FakeLog.new() {
+    io.save("settings.json", census_waits(100))
+    drop("a", result(1, 150) + rows)
+    run()
+    expect names_in("waiting") == "000003-a"
+    shown()
+  }
+}
+
+test "the ledger and the log are the same whatever numbers a waiting file has" (
+  numbers: List<Int>,
+) {
+  expect shown_of_waiting(numbers.map(number => "{number}\n").join("")) == shown_of_waiting("2\n")
 }

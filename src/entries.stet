@@ -10,7 +10,8 @@ pub type Event = budget(BudgetChange) | release(JudgedFile) | malformed(Malforme
 pub data BudgetChange { dataset: Text, total: Millionths, budget: Millionths }
 pub data MalformedFile { problem: Text, receipt: Flat<Receipt> }
 
-// A published file has its `sha256`. A quarantined one only does in a line from an earlier version.
+// Only a published file has its `sha256`, apart from a quarantined one in an earlier version's
+// line.
 pub data JudgedFile {
   ruling: Flat<Ruling>,
   release: Flat<Release>,
@@ -20,7 +21,7 @@ pub data JudgedFile {
 
 pub data Receipt {
   source: Text,  // where the job dropped the file
-  file: Text,    // its name in the published or the quarantine folder
+  file: Text,    // its name in the folder that it's delivered to
   ticket: Text,  // tells this arrival from any other of the same name
 }
 
@@ -82,4 +83,8 @@ pub spec fn Event.sha256(self) -> Text? {
 
 pub fn Entry.is_published(self) -> Bool {
   @event.value is :release(judged) and judged.ruling.value.verdict.is_published
+}
+
+pub fn Entry.is_waiting(self) -> Bool {
+  @event.value is :release(judged) and judged.ruling.value.verdict is :waiting
 }

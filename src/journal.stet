@@ -6,7 +6,8 @@ import ./rules
 
 pub type Journal {
   pub readonly book: Book = Book.new(),
-  pub readonly tickets: Set<Text> = Set(),  // those of the files that have been judged
+  pub readonly tickets: Set<Text> = Set(),    // those of the files that have been judged
+  pub readonly wait_list: Set<Text> = Set(),  // This comes from the settings, and has no event.
   pub readonly events: ProofOnly<List<Event>> = proof_only([]),
 }
   // Every event has the verdict and the amounts that the earlier ones call for.
@@ -26,6 +27,8 @@ pub spec fn Journal.ends_with(self, last: Entry?) -> Bool {
   entry = last else return @events.is_empty()
   entry.number == @events.size and @events.last() == entry.event.value
 }
+
+pub fn Journal.set_wait_list(edit self, datasets: [Text]) { @wait_list = Set.of(datasets) }
 
 pub fn Journal.change_budget(edit self, dataset: Text, wanted: Millionths) -> Event {
   claim @events == old @events + [result]
@@ -47,7 +50,7 @@ pub fn Journal.judge(edit self, release: Release, sha256: Text, receipt: Receipt
     and judged.sha256 == (if judged.ruling.value.verdict.is_published { sha256 } else { none })
     and judged.receipt.value == receipt
 
-  ruling = @book.submit(release, sha256)
+  ruling = @book.submit(release, sha256, @wait_list.has(release.dataset))
   @tickets.add(receipt.ticket)
   event: Event = :release(JudgedFile {
     ruling: Flat(ruling),
@@ -94,7 +97,9 @@ fn Journal.replay_refusal(edit self, judged: JudgedFile) -> Bool {
   claim result == rules.may_follow(old @events, :release(judged))
   claim if result { @events == old @events + [:release(judged)] }
 
-  if @book.rule_on(judged.release.value, judged.sha256) != judged.ruling.value { return false }
+  ruling = judged.ruling.value
+  may_wait = ruling.verdict is :waiting
+  if @book.rule_on(judged.release.value, judged.sha256, may_wait) != ruling { return false }
   @tickets.add(judged.receipt.value.ticket)
   @events = proof_only(@events + [:release(judged)])
   true

@@ -119,6 +119,8 @@ pub spec fn Ledger.has_added(self, earlier: Ledger, recorded: Recorded) -> Bool 
     and recorded.entry.number == @journal.events.size
 }
 
+pub fn Ledger.set_wait_list(edit self, datasets: [Text]) { @journal.set_wait_list(datasets) }
+
 // Returns none if the budget stays as it is.
 pub fn Ledger.set_budget(edit self, dataset: Text, wanted: Millionths) -> Recorded? {
   spec earlier = (old self).journal
@@ -154,6 +156,7 @@ pub fn Ledger.record_release(
   receipt: Receipt,
 ) -> Recorded {
   spec total_before = (old @journal.book).total(release.dataset)
+  spec may_wait = (old @journal.wait_list).has(release.dataset)
 
   // The entry is about this file, and says just what the book was charged.
   claim if succeeds {
@@ -172,10 +175,11 @@ pub fn Ledger.record_release(
   // A conflict doesn't show its digest, but it's known to be another than the one that paid.
   claim if succeeds {
     result.entry.event.value is :release(judged)
-      and judged.ruling.value.verdict == rules.verdict(old @journal.events, release, sha256)
+      and judged.ruling.value.verdict
+        == rules.verdict(old @journal.events, release, sha256, may_wait)
   }
 
-  // A file that's bound for quarantine has cost nothing.
+  // A file that's bound for quarantine or waiting/ has cost nothing.
   claim if succeeds {
     result.entry.is_published() or @journal.book.total(release.dataset) == total_before
   }

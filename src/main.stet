@@ -23,11 +23,13 @@ claim never uses files except [
   Output.discard_copies,
   Output.publish,
   Output.set_aside,
+  Output.keep_waiting,
 ]
 
 // A file is only published by way of `deliver`, which needs an entry that's on the disk.
 claim never uses Output.publish except [Output.deliver]
 claim never uses Output.set_aside except [Output.deliver]
+claim never uses Output.keep_waiting except [Output.deliver]
 
 // A result is only copied, judged, removed or delivered under the claims of these two.
 claim never uses Output.copy_in except [Desk.process]
@@ -40,12 +42,13 @@ claim never uses Ledger.open except [Desk.open]
 
 // Budgets only come from the settings, and files are only judged while those are valid.
 claim never uses Ledger.set_budget except [Desk.update_budgets]
+claim never uses Ledger.set_wait_list except [Desk.update_budgets]
 claim never uses Desk.process except [watcher.Watcher.process_arrivals]
 
 // Charges the result files that jobs drop to their datasets' budgets, and publishes those that fit.
 data Options {
   settings: cli.File,       // the budgets in millionths, as in {"budgets": {"census": 1000000}}
-  output: cli.File,         // where to keep ledger.jsonl, published/ and quarantine/
+  output: cli.File,         // where to keep ledger.jsonl, published/, quarantine/ and waiting/
   settle: Settle = 2s,      // how long a file has to be left alone before it's taken
   job_folders: JobFolders,  // a folder that jobs drop results into
 }

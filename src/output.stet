@@ -1,4 +1,4 @@
-// The output folder, which has the ledger, published/, quarantine/ and work/.
+// The output folder, which has the ledger, published/, quarantine/, waiting/ and work/.
 //
 // What's delivered is the watcher's own copy of a result. A job that still has the original, open
 // or by a hard link, then can't change it after it has been judged.
@@ -20,34 +20,44 @@ pub fn Output.open(top: Path) -> Output {
 
   // These hold results that haven't been paid for.
   io.make_private_folders(output.quarantine())
+  io.make_private_folders(output.waiting())
   io.make_private_folders(output.work())
 
   // A run that was killed may not have synced its last delivery.
-  io.sync_all([output.published(), output.quarantine(), output.work()])
+  io.sync_all([output.published(), output.quarantine(), output.waiting(), output.work()])
   output
 }
 
 pub fn Output.ledger(self) -> Path { "{@top}/ledger.jsonl" }
 fn Output.published(self) -> Path { "{@top}/published" }
 fn Output.quarantine(self) -> Path { "{@top}/quarantine" }
+fn Output.waiting(self) -> Path { "{@top}/waiting" }
 fn Output.work(self) -> Path { "{@top}/work" }
 
 fn Output.in_published(self, name: Str) -> Path { "{@published()}/{name}" }
 fn Output.in_quarantine(self, name: Str) -> Path { "{@quarantine()}/{name}" }
 fn Output.note_path(self, name: Str) -> Path { "{@quarantine()}/{name}.note" }
+fn Output.in_waiting(self, name: Str) -> Path { "{@waiting()}/{name}" }
 fn Output.in_work(self, name: Str) -> Path { "{@work()}/{name}" }
 
 const number_digits = 6
 
 // The entry's number keeps results of the same name apart, and leads from a file to its entry.
-pub fn delivered_name(number: Int, name: Str) -> Text { "{number.zero_pad(number_digits)}-{name}" }
+fn delivered_name(number: Int, name: Str) -> Text { "{number.zero_pad(number_digits)}-{name}" }
+
+// A file in waiting/ mustn't be replaced, and one that an operator put there may have any name.
+pub fn Output.name_for(self, number: Int, name: Str) -> Text {
+  var file = delivered_name(number, name)
+  while io.stat_no_follow(@in_waiting(file)) is not none { file = "0{file}" }
+  file
+}
 
 fn entry_number(name: Str) -> Int? {
   (digits, some(_)) = name.cut('-') else return none
   if digits.size < number_digits { none } else { digits.parse_digits(10) }
 }
 
-// The number of the latest entry that a delivered file was named for, or 0.
+// The number of the latest entry that a published or quarantined file was named for, or 0.
 pub fn Output.latest_delivered(self) -> Int {
   names = io.list_names(@published()) + io.list_names(@quarantine())
   names.filter_map(name => entry_number(name)).max() else 0
@@ -92,7 +102,13 @@ pub fn Output.deliver(self, recorded: Recorded) {
   }
 
   claim before Output.set_aside(_, name, _) {
-    not recorded.entry.is_published() and recorded.entry.receipt()?.file == name
+    not recorded.entry.is_published()
+      and not recorded.entry.is_waiting()
+      and recorded.entry.receipt()?.file == name
+  }
+
+  claim before Output.keep_waiting(_, name) {
+    recorded.entry.is_waiting() and recorded.entry.receipt()?.file == name
   }
 
   // Any other entry has charged nothing.
@@ -100,12 +116,20 @@ pub fn Output.deliver(self, recorded: Recorded) {
     recorded.entry.event.value is not :release(judged) or judged.ruling.value.charge == 0
   }
 
-  claim if succeeds { Output.publish returned _ or Output.set_aside returned _ }
+  claim before Output.keep_waiting(_, _) {
+    recorded.entry.event.value is :release(judged) and judged.ruling.value.charge == 0
+  }
+
+  claim if succeeds {
+    Output.publish returned _ or Output.set_aside returned _ or Output.keep_waiting returned _
+  }
 
   proof rules.nothing_is_published_unpaid(recorded.events)
   receipt = recorded.entry.receipt() else panic("only an entry about a file is delivered")
   if recorded.entry.is_published() {
     @publish(receipt.file)
+  } else if recorded.entry.is_waiting() {
+    @keep_waiting(receipt.file)
   } else {
     @set_aside(receipt.file, note(recorded.entry))
   }
@@ -116,6 +140,13 @@ fn Output.publish(self, name: Str) {
   claim before io.rename(from, to) { from == @in_work(name) and to == @in_published(name) }
 
   io.rename(@in_work(name), @in_published(name))
+}
+
+fn Output.keep_waiting(self, name: Str) {
+  claim never uses files except [io.rename]
+  claim before io.rename(from, to) { from == @in_work(name) and to == @in_waiting(name) }
+
+  io.rename(@in_work(name), @in_waiting(name))
 }
 
 fn Output.set_aside(self, name: Str, note_text: Str) {
@@ -157,7 +188,7 @@ fn reason(entry: Entry) -> Text {
         :unknown_dataset => "The settings gave no budget for {release.dataset}."
         :conflict =>
           "Its dataset, query and seed were already charged, for a file with other contents."
-        :charged | :duplicate => panic("a published file has no note")
+        :charged | :duplicate | :waiting => panic("only a quarantined file has a note")
       }
     }
   }

@@ -42,4 +42,5 @@ table message(verdict: Verdict) -> LogLine {
   :conflict        => "refused: same seed with other contents"
   :over_budget     => "refused: over budget"
   :unknown_dataset => "refused: unknown dataset"
+  :waiting         => "waiting for a raise"
 }

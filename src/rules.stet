@@ -34,15 +34,17 @@ pub spec fn paid_by(events: [Event], dataset: Text, query: Text, seed: Text) -> 
 }
 
 // A refusal's entry needn't have a digest, and without one it's never a duplicate.
-pub spec fn verdict(earlier: [Event], release: Release, sha256: Text?) -> Verdict {
+pub spec fn verdict(earlier: [Event], release: Release, sha256: Text?, may_wait: Bool) -> Verdict {
   limit = budget(earlier, release.dataset) else return :unknown_dataset
   if paid_by(earlier, release.dataset, release.query, release.seed) is some(digest) {
     return if digest == sha256 { :duplicate } else { :conflict }
   }
 
-  if total(earlier, release.dataset) + release.spending <= limit { :charged } else { :over_budget }
+  if total(earlier, release.dataset) + release.spending <= limit { return :charged }
+  if may_wait { :waiting } else { :over_budget }
 }
 
+// The ledger doesn't have the wait list, so a release that doesn't fit may have either verdict.
 pub spec fn may_follow(earlier: [Event], event: Event) -> Bool {
   match event {
     :budget(change) =>
@@ -50,7 +52,7 @@ pub spec fn may_follow(earlier: [Event], event: Event) -> Bool {
     :release(judged) => {
       release = judged.release.value
       ruling = judged.ruling.value
-      ruling.verdict == verdict(earlier, release, judged.sha256)
+      ruling.verdict == verdict(earlier, release, judged.sha256, ruling.verdict is :waiting)
         and (judged.sha256 is not none or ruling.verdict is not :charged | :duplicate)
         and ruling.charge == (if ruling.verdict is :charged { release.spending } else { 0 })
         and ruling.total == total(earlier, release.dataset) + ruling.charge

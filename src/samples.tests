@@ -6,6 +6,11 @@ pub fn result(seed: Int, spending: Int, dataset: Str = "census") -> Text {
 
 pub fn census_budget(budget: Int) -> Text { `{"budgets": {"census": ` + "{budget}}}" }
 
+// Settings in which census is on the wait list, and tax isn't.
+pub fn census_waits(budget: Int) -> Text {
+  `{"budgets": {"census": ` + "{budget}" + `, "tax": 100}, "wait": ["census"]}`
+}
+
 // The rule on second headers, for a file that's all in memory.
 pub fn has_second_header(contents: Str) -> Bool {
   lines = contents.split('\n').list()

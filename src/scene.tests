@@ -20,7 +20,7 @@ pub fn new_ledger_warnings(process: HostProcess) -> Int {
 }
 
 // The names of the files below a folder.
-fn names_in(folder: Str) -> List<Text> {
+pub fn names_in(folder: Str) -> List<Text> {
   paths = main_host().edit_disk(disk => disk.files.keys())
   paths.filter_map(path => path.strip_prefix("{folder}/").map(name => "{name}")).sorted()
 }
@@ -78,6 +78,12 @@ pub fn audit() -> Int {
   for name in result_names("out/quarantine") {
     expect by_file.get(name) is some(entry) and (entry.at("charge").opt_int() else 0) == 0
     expect read_file("out/quarantine/{name}.note") is some(note) and note.contains(name)
+  }
+
+  for name in result_names("out/waiting") {
+    entry = by_file.get(name) else continue
+    expect entry.at("verdict").text() == "waiting" and entry.at("charge").int() == 0
+    expect entry.at("sha256").opt_text() is none
   }
 
   totals.values().sum()

@@ -70,6 +70,7 @@ refused=out/quarantine/000005-$(printf '%0216d' 0).csv
 wait_for test -e "$refused"
 grep -q 'census had 20 left of its budget of 100' "$refused.note"
 test "$(stat -c %a out/quarantine)" = 700
+test "$(stat -c %a out/waiting)" = 700
 test "$(stat -c %a out/work)" = 700
 
 # After a raise, the operator sends it through again.

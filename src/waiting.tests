@@ -1,0 +1,100 @@
+// Releases that wait for a raise. These tests run the real main on a simulated machine.
+import codec
+import json
+import sha256
+import server/scenarios { HostProcess, read_file, wait, write_file }
+import ./samples { census_waits }
+import ./scene { audit, ledger_entries, names_in, results_in, start_watcher, with_folders }
+
+with scenarios
+
+fn release(seed: Int, spending: Int, dataset: Str = "census") -> Text {
+  "dataset: {dataset}\nquery: q\nseed: {seed}\nspending: {spending}\n\nKent,1204\n"
+}
+
+fn digest(contents: Str) -> Text { codec.hex(sha256.sha256(contents)) }
+
+fn start() -> HostProcess {
+  process = start_watcher()
+  wait(1s)
+  process
+}
+
+fn stop(process: HostProcess) {
+  process.signal(:term)
+  expect process.wait_for_exit(1s) == 0
+}
+
+// Its first two entries are the budgets of census and tax.
+fn with_watcher(scene: fn(HostProcess)) {
+  with_folders(() => {
+    write_file("settings.json", census_waits(100))
+    scene(start())
+  })
+}
+
+fn drop(name: Str, contents: Str) {
+  write_file("jobs/{name}", contents)
+  wait(1s)
+}
+
+fn ledger_text() -> Text {
+  read_file("out/ledger.jsonl") else panic("the watcher has made it")
+}
+
+// A line for each entry about a file, such as "7 charged 000007-a, waited 3".
+fn story() -> List<Text> {
+  ledger_entries().filter_map(entry => {
+    what = entry.at("verdict").opt_text() else entry.at("event").text()
+    if what == "budget" { return none }
+    file = entry.at("file").opt_text() else entry.at("dataset").text()
+    waited = entry.at("waited").opt_int().map(number => ", waited {number}") else ""
+    "{entry.at("number").int()} {what} {file}{waited}"
+  })
+}
+
+fn member_names(entry: json.Doc) -> List<Text> {
+  entry.root().entries().map(member => "{member.name}")
+}
+
+fn drop_five() {
+  drop("a.csv", release(1, 60))
+  drop("b.csv", release(2, 70))
+  drop("c.csv", release(3, 50))
+  drop("d.csv", release(4, 30))
+  drop("e.csv", release(1, 101, "tax"))
+}
+
+const story_of_five: List<Text> = [
+  "3 charged 000003-a.csv",
+  "4 waiting 000004-b.csv",
+  "5 waiting 000005-c.csv",
+  "6 charged 000006-d.csv",
+  "7 over_budget 000007-e.csv",
+]
+
+test "a listed dataset's release waits if it doesn't fit, in private and at no cost" {
+  with_watcher(process => {
+    drop_five()
+    expect story() == story_of_five and audit() == 90
+    expect names_in("out/waiting") == ["000004-b.csv", "000005-c.csv"]
+    expect results_in("out/waiting") == [release(2, 70), release(3, 50)]
+    expect member_names(ledger_entries()[3]) == member_names(ledger_entries()[6])
+    expect process.stderr().count(`"msg":"waiting for a raise"`) == 2
+    for contents in results_in("out/waiting") {
+      expect not (ledger_text() + process.stderr()).contains(digest(contents))
+    }
+
+    stop(process)
+    expect start().exit_code() is none and story() == story_of_five
+  })
+}
+
+test "a file in waiting/ isn't replaced by one whose entry calls for the same name" {
+  with_watcher(_ => {
+    for name in ["000003-a", "0000003-a"] { write_file("out/waiting/{name}", "mine") }
+    drop("a", release(1, 150))
+    expect story() == ["3 waiting 00000003-a"]
+    expect results_in("out/waiting") == [release(1, 150), "mine", "mine"]
+  })
+}
