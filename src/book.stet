@@ -9,6 +9,13 @@ pub type Spending = Int where it >= 1
 // What a result file's header says.
 pub data Release { dataset: Text, query: Text, seed: Text, spending: Spending }
 
+// A release is charged once for each of these.
+pub data Identity { dataset: Text, query: Text, seed: Text }
+
+pub fn Release.identity(self) -> Identity {
+  Identity { dataset: @dataset, query: @query, seed: @seed }
+}
+
 pub table Verdict | is_published: Bool {
   charged         | true
   duplicate       | true   // It's an exact copy of a file that was charged.
@@ -44,6 +51,13 @@ pub spec fn Book.paid_by(self, dataset: Text, query: Text, seed: Text) -> Text? 
   account = try @accounts.get(dataset)
   charge = try account.charges.get(Key { query, seed })
   charge.sha256
+}
+
+pub fn Book.has_charged(self, release: Release) -> Bool {
+  claim result == (@paid_by(release.dataset, release.query, release.seed) is not none)
+
+  account = @accounts.get(release.dataset) else return false
+  account.charges.has(Key { query: release.query, seed: release.seed })
 }
 
 // A charge can't be undone, so a budget can't go below the total.

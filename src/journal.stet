@@ -1,11 +1,13 @@
 // Makes the events that the ledger records, and keeps the book that they add up to.
 import format { Flat }
+import ./backlog { Backlog }
 import ./book { Book, Millionths, Release }
 import ./entries { BudgetChange, Entry, Event, JudgedFile, MalformedFile, Receipt }
 import ./rules
 
 pub type Journal {
   pub readonly book: Book = Book.new(),
+  pub readonly backlog: Backlog = Backlog.new(),
   pub readonly tickets: Set<Text> = Set(),    // those of the files that have been judged
   pub readonly wait_list: Set<Text> = Set(),  // This comes from the settings, and has no event.
   pub readonly events: ProofOnly<List<Event>> = proof_only([]),
@@ -39,6 +41,7 @@ pub fn Journal.change_budget(edit self, dataset: Text, wanted: Millionths) -> Ev
   budget = @book.allowed_budget(dataset, wanted)
   @book.set_budget(dataset, wanted)
   event: Event = :budget(BudgetChange { dataset, total: @book.total(dataset), budget })
+  @backlog.note(event)
   @events = proof_only(@events + [event])
   event
 }
@@ -59,6 +62,7 @@ pub fn Journal.judge(edit self, release: Release, sha256: Text, receipt: Receipt
     receipt: Flat(receipt),
   })
 
+  @backlog.note(event)
   @events = proof_only(@events + [event])
   event
 }
@@ -69,6 +73,7 @@ pub fn Journal.refuse_malformed(edit self, problem: Text, receipt: Receipt) -> E
 
   @tickets.add(receipt.ticket)
   event: Event = :malformed(MalformedFile { problem, receipt: Flat(receipt) })
+  @backlog.note(event)
   @events = proof_only(@events + [event])
   event
 }
@@ -101,6 +106,7 @@ fn Journal.replay_refusal(edit self, judged: JudgedFile) -> Bool {
   may_wait = ruling.verdict is :waiting
   if @book.rule_on(judged.release.value, judged.sha256, may_wait) != ruling { return false }
   @tickets.add(judged.receipt.value.ticket)
+  @backlog.note(:release(judged))
   @events = proof_only(@events + [:release(judged)])
   true
 }

@@ -1,4 +1,5 @@
 // budget-watcher --settings FILE --output FOLDER --jobs FOLDER... [--settle DURATION]
+// budget-watcher --status FOLDER
 import cli
 import io
 import logging
@@ -7,6 +8,7 @@ import ./desk { Desk }
 import ./job_folder { Held, JobFolder }
 import ./ledger { Ledger }
 import ./output { Output }
+import ./status
 import ./watcher
 
 // Only these functions change any file. Each claims what it may touch, and only `publish` puts
@@ -46,11 +48,13 @@ claim never uses Ledger.set_wait_list except [Desk.update_budgets]
 claim never uses Desk.process except [watcher.Watcher.process_arrivals]
 
 // Charges the result files that jobs drop to their datasets' budgets, and publishes those that fit.
+// That needs --settings, --output and --jobs.
 data Options {
-  settings: cli.File,       // the budgets in millionths, as in {"budgets": {"census": 1000000}}
-  output: cli.File,         // where to keep ledger.jsonl, published/, quarantine/ and waiting/
-  settle: Settle = 2s,      // how long a file has to be left alone before it's taken
-  job_folders: JobFolders,  // a folder that jobs drop results into
+  settings: cli.File?,          // the budgets in millionths, as in {"budgets": {"census": 1000000}}
+  output: cli.File?,            // where to keep ledger.jsonl, published/, quarantine/ and waiting/
+  settle: Settle?,              // how long a file has to be left alone first (2s by default)
+  job_folders: List<cli.File>,  // a folder that jobs drop results into
+  status: cli.File?,            // only print an output folder's budgets, and what's waiting
 }
 
 Options is cli.Cli {
@@ -58,23 +62,24 @@ Options is cli.Cli {
   output as "--output FOLDER"
   settle as "--settle DURATION"
   job_folders as "--jobs FOLDER"
+  status as "--status FOLDER"
 }
 
 type Settle = Duration where it >= 0s
-type JobFolders = List<cli.File> where it.size > 0
 
 const program = "budget-watcher"
+const default_settle = 2s
 
 // How long a signal waits for the file in hand. If that isn't enough, the next run finishes it.
 const grace = 30s
 
 // The watcher takes whatever is in a job folder, so none may hold its own files or another's.
-fn overlap(options: Options) -> LogLine? {
-  for index, folder in options.job_folders {
+fn overlap(output_path: Path, settings: Path, job_folders: [cli.File]) -> LogLine? {
+  for index, folder in job_folders {
     jobs = folder.path()
-    if are_nested(jobs, options.output.path()) { return "{folder} and the output folder overlap" }
-    if io.is_within(options.settings.path(), jobs) { return "the settings file is in {folder}" }
-    for other in options.job_folders[..index] {
+    if are_nested(jobs, output_path) { return "{folder} and the output folder overlap" }
+    if io.is_within(settings, jobs) { return "the settings file is in {folder}" }
+    for other in job_folders[..index] {
       if are_nested(jobs, other.path()) { return "{other} and {folder} overlap" }
     }
   }
@@ -84,9 +89,9 @@ fn overlap(options: Options) -> LogLine? {
 
 fn are_nested(a: Path, b: Path) -> Bool { io.is_within(a, b) or io.is_within(b, a) }
 
-fn watch(options: Options) -> u8 {
+fn watch(output_path: Path, settings: Path, options: Options) -> u8 {
   job_paths = options.job_folders.map(folder => folder.path())
-  watcher.run(options.output.path(), options.settings.path(), job_paths, options.settle) catch e {
+  watcher.run(output_path, settings, job_paths, options.settle else default_settle) catch e {
     if e is not io.Error { reason: :canceled, .. } {
       logging.error("stopped", [("error", "{e}")])
       return 1
@@ -97,13 +102,38 @@ fn watch(options: Options) -> u8 {
   0
 }
 
+fn print_status(output_path: Path) -> u8 {
+  io.write_stdout(status.read(output.ledger_in(output_path))) catch e {
+    return io.report(1, "{program}: {e}")
+  }
+
+  0
+}
+
+fn refuse(message: LogLine) -> u8 { cli.report(cli.invalid(program, message)) }
+
 fn main() -> u8 {
   options = cli.read<Options>(program) catch e { return cli.report(e) }
-  problem = overlap(options) catch e { return io.report(1, "{program}: {e}") }
-  if problem is some(message) { return cli.report(cli.invalid(program, message)) }
+  if options.status?.path() is some(folder) {
+    is_alone = options.settings is none
+      and options.output is none
+      and options.settle is none
+      and options.job_folders.is_empty()
+    return if is_alone { print_status(folder) } else { refuse("--status takes no other option") }
+  }
+
+  settings = options.settings?.path() else return refuse("--settings is needed")
+  output_path = options.output?.path() else return refuse("--output is needed")
+  if options.job_folders.is_empty() { return refuse("--jobs is needed") }
+  problem = overlap(output_path, settings, options.job_folders) catch e {
+    return io.report(1, "{program}: {e}")
+  }
+
+  if problem is some(message) { return refuse(message) }
 
   with Log = logging.JsonLogger.new() {
-    (exit_code, _) = sockets.until_signal([:int, :term, :hup], grace, () => watch(options))
+    (exit_code, _) =
+      sockets.until_signal([:int, :term, :hup], grace, () => watch(output_path, settings, options))
     exit_code
   }
 }

@@ -99,6 +99,18 @@ test "folders that overlap, or are missing, are refused" {
   })
 }
 
+test "the status takes no other option, and the watcher needs its three" {
+  with_folders(() => {
+    for other in ["--jobs jobs", "--settings settings.json", "--output out", "--settle 2s"] {
+      expect_refusal("--status out {other}", 2, "--status takes no other option")
+    }
+
+    expect_refusal("--output out --jobs jobs", 2, "--settings is needed")
+    expect_refusal("--settings settings.json --jobs jobs", 2, "--output is needed")
+    expect_refusal("{arguments} --settle=-1s", 2, "--settle")
+  })
+}
+
 test "a second watcher is refused" {
   with_folders(() => {
     _ = start_watcher()

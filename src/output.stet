@@ -28,7 +28,8 @@ pub fn Output.open(top: Path) -> Output {
   output
 }
 
-pub fn Output.ledger(self) -> Path { "{@top}/ledger.jsonl" }
+pub fn ledger_in(top: Path) -> Path { "{top}/ledger.jsonl" }
+pub fn Output.ledger(self) -> Path { ledger_in(@top) }
 fn Output.published(self) -> Path { "{@top}/published" }
 fn Output.quarantine(self) -> Path { "{@top}/quarantine" }
 fn Output.waiting(self) -> Path { "{@top}/waiting" }

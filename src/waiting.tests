@@ -2,7 +2,9 @@
 import codec
 import json
 import sha256
-import server/scenarios { HostProcess, read_file, wait, write_file }
+import server/scenarios {
+  CommandResult, HostProcess, main_host, read_file, run_command, wait, write_file,
+}
 import ./samples { census_waits }
 import ./scene { audit, ledger_entries, names_in, results_in, start_watcher, with_folders }
 
@@ -53,6 +55,17 @@ fn story() -> List<Text> {
   })
 }
 
+fn status() -> List<Text> {
+  printed = run_command("--status out")
+  expect printed.exit_code == 0 and printed.stderr == ""
+  printed.stdout.lines().map(line => "{line}")
+}
+
+// What the status says of census, after its name.
+fn census_status() -> Text {
+  status()[0].trim_prefix(`{"dataset":"census",`).trim_suffix("}")
+}
+
 fn member_names(entry: json.Doc) -> List<Text> {
   entry.root().entries().map(member => "{member.name}")
 }
@@ -85,6 +98,11 @@ test "a listed dataset's release waits if it doesn't fit, in private and at no c
       expect not (ledger_text() + process.stderr()).contains(digest(contents))
     }
 
+    expect status() == [
+      `{"dataset":"census","budget":100,"total":90,"left":10,"waiting":2,"needs":210}`,
+      `{"dataset":"tax","budget":100,"total":0,"left":100,"waiting":0,"needs":0}`,
+    ]
+
     stop(process)
     expect start().exit_code() is none and story() == story_of_five
   })
@@ -96,5 +114,52 @@ test "a file in waiting/ isn't replaced by one whose entry calls for the same na
     drop("a", release(1, 150))
     expect story() == ["3 waiting 00000003-a"]
     expect results_in("out/waiting") == [release(1, 150), "mine", "mine"]
+  })
+}
+
+test "the status is exact however large, ignores an unfinished line and changes nothing" {
+  with_watcher(process => {
+    for seed in [1, 2] { drop("a", release(seed, Int.max_value())) }
+    expect census_status()
+      == `"budget":100,"total":0,"left":100,"waiting":2,"needs":18446744073709551614`
+    (whole, torn) = (status(), ledger_text() + `{"event":"rel`)
+    stop(process)
+    write_file("out/ledger.jsonl", torn)
+    expect status() == whole and ledger_text() == torn
+  })
+}
+
+test "a query and seed count once toward what's needed, by their first file" {
+  with_watcher(_ => {
+    for spending in [150, 120, 190] { drop("a", release(1, spending)) }
+    drop("a", release(1, 101).replace("query: q", "query: r"))
+    expect census_status() == `"budget":100,"total":0,"left":100,"waiting":4,"needs":251`
+  })
+}
+
+test "the status has each dataset that ever had a budget, in byte order" {
+  with_watcher(_ => {
+    write_file("settings.json", `{"budgets": {"é": 1, "a\"b": 2, "Z": 3}}`)
+    drop("a", release(1, 10, "health"))
+    expect status().map(line => "{line.cut_text(`,"total"`).0}") == [
+      `{"dataset":"Z","budget":3`,
+      `{"dataset":"a\"b","budget":2`,
+      `{"dataset":"census","budget":0`,
+      `{"dataset":"tax","budget":0`,
+      `{"dataset":"é","budget":1`,
+    ]
+  })
+}
+
+test "the status of a missing or damaged ledger is only a message" {
+  with_watcher(process => {
+    stop(process)
+    write_file("out/ledger.jsonl", ledger_text() + "a remark\n")
+    for (folder, message) in [("out", "line 3 of the ledger is damaged"), ("new", "no such file")] {
+      expect run_command("--status {folder}") is CommandResult { exit_code: 1, stdout: "", stderr }
+        and stderr.contains(message)
+    }
+
+    expect not main_host().edit_disk(disk => disk.is_folder("new"))
   })
 }
