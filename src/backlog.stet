@@ -10,6 +10,7 @@ pub fn Backlog.new() -> Backlog { Backlog {} }
 
 // Takes in the ledger's next event.
 pub fn Backlog.note(edit self, event: Event) {
+  if event.waited() is some(number) { @files.swap_remove(number) }
   @last_number += 1
   if event is :release(judged) and judged.ruling.value.verdict is :waiting {
     @files[@last_number] = judged

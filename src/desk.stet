@@ -149,6 +149,31 @@ fn Desk.set_budget(edit self, dataset: Text, wanted: Millionths) {
   if @ledger.set_budget(dataset, wanted) is some(recorded) { report.log_entry(recorded.entry) }
 }
 
+// The entry numbers of the waiting files that a listing doesn't show, in order.
+pub fn Desk.unlisted_files(self) -> List<Int> {
+  files = @ledger.journal.backlog.files
+  if files.is_empty() { return [] }
+  names = @output.list_waiting()
+  files
+    .filter_map((number, waiting) => if names.has(waiting.receipt.value.file) {
+      none
+    } else {
+      number
+    })
+    .sorted()
+}
+
+// A listing can miss a file that's being saved, so this looks for it by name.
+pub fn Desk.withdraw_if_gone(edit self, number: Int) {
+  claim before Ledger.record_withdrawal(_, withdrawn) {
+    withdrawn == number and last Output.has_waiting returned false
+  }
+
+  waiting = @ledger.journal.backlog.files.get(number) else return
+  if @output.has_waiting(waiting.receipt.value.file) { return }
+  report.log_entry(@ledger.record_withdrawal(number).entry)
+}
+
 // After a failure other than NotTaken, the Desk has to be opened again.
 pub fn Desk.process(edit self, jobs: JobFolder, path: Str) {
   // The original stays until its entry is on the disk.

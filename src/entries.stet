@@ -5,10 +5,15 @@ import ./book { Millionths, Release, Ruling }
 
 pub data Entry { number: Int, time: Moment, event: Flat<Event> }
 
-pub type Event = budget(BudgetChange) | release(JudgedFile) | malformed(MalformedFile)
+pub type Event =
+  | budget(BudgetChange)
+  | release(JudgedFile)
+  | malformed(MalformedFile)
+  | withdrawn(Withdrawal)
 
 pub data BudgetChange { dataset: Text, total: Millionths, budget: Millionths }
 pub data MalformedFile { problem: Text, receipt: Flat<Receipt> }
+pub data Withdrawal { dataset: Text, waited: Int }
 
 // Only a published file has its `sha256`, apart from a quarantined one in an earlier version's
 // line.
@@ -70,10 +75,15 @@ pub proof fn another_line(text: [u8], line: [u8]) {
 
 pub fn Entry.receipt(self) -> Receipt? {
   match @event.value {
-    :budget(_) => none
+    :budget(_) | :withdrawn(_) => none
     :release(judged) => judged.receipt.value
     :malformed(malformed) => malformed.receipt.value
   }
+}
+
+// The number of the `waiting` entry that this one ends, if any.
+pub fn Event.waited(self) -> Int? {
+  if self is :withdrawn(withdrawal) { withdrawal.waited } else { none }
 }
 
 // The digest that an entry shows, if any.

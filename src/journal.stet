@@ -2,7 +2,7 @@
 import format { Flat }
 import ./backlog { Backlog }
 import ./book { Book, Millionths, Release }
-import ./entries { BudgetChange, Entry, Event, JudgedFile, MalformedFile, Receipt }
+import ./entries { BudgetChange, Entry, Event, JudgedFile, MalformedFile, Receipt, Withdrawal }
 import ./rules
 
 pub type Journal {
@@ -21,6 +21,8 @@ pub type Journal {
     @book.paid_by(dataset, query, seed) == rules.paid_by(@events, dataset, query, seed)
   }
   claim every ticket: Text { @tickets.has(ticket) == rules.has_ticket(@events, ticket) }
+  claim every number: Int { @backlog.files.get(number) == rules.waiting(@events, number) }
+  claim @backlog.last_number == @events.size
 
 pub fn Journal.new() -> Journal { Journal {} }
 
@@ -78,6 +80,18 @@ pub fn Journal.refuse_malformed(edit self, problem: Text, receipt: Receipt) -> E
   event
 }
 
+pub fn Journal.withdraw(edit self, number: Int) -> Event {
+  require @backlog.files.has(number)
+  claim @events == old @events + [result] and identical(@book, old @book)
+  claim result is :withdrawn(withdrawal) and withdrawal.waited == number
+
+  dataset = @backlog.files[number].release.value.dataset
+  event: Event = :withdrawn(Withdrawal { dataset, waited: number })
+  @backlog.note(event)
+  @events = proof_only(@events + [event])
+  event
+}
+
 // Does again what an earlier run did, and returns whether it came out as that run recorded. So a
 // ledger whose amounts don't add up is noticed.
 pub fn Journal.replay(edit self, recorded: Event) -> Bool {
@@ -85,12 +99,14 @@ pub fn Journal.replay(edit self, recorded: Event) -> Bool {
   claim result == rules.may_follow(old @events, recorded)
   claim if result { @events == old @events + [recorded] }
 
+  if recorded.waited() is some(number) and not @backlog.files.has(number) { return false }
   again = match recorded {
     :budget(change) => @change_budget(change.dataset, change.budget)
     :release(judged) if judged.ruling.value.verdict.is_published =>
       @judge(judged.release.value, judged.sha256 else return false, judged.receipt.value)
     :release(judged) => return @replay_refusal(judged)
     :malformed(file) => @refuse_malformed(file.problem, file.receipt.value)
+    :withdrawn(withdrawal) => @withdraw(withdrawal.waited)
   }
 
   again == recorded

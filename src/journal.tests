@@ -29,3 +29,13 @@ test "a replay takes a refusal with its digest or without, but only if it was ca
   expect second_run.replay(charge) and second_run.replay(recorded)
   expect not second_run.replay(:release(JudgedFile { ..conflict, sha256: "ab" }))
 }
+
+test "a replay notices an entry that ends no wait, or ends one again" {
+  var first_run = funded(), second_run = funded()
+  first_run.set_wait_list(["census"])
+  waiting = first_run.judge(Release { ..release, spending: 101 }, "ab", receipt)
+  ending = first_run.withdraw(2)
+  expect not second_run.replay(ending)
+  expect second_run.replay(waiting) and second_run.replay(ending)
+  expect not second_run.replay(ending)
+}

@@ -210,6 +210,23 @@ pub fn Ledger.record_malformed(edit self, problem: Text, receipt: Receipt) -> Re
   @append(event)
 }
 
+pub fn Ledger.record_withdrawal(edit self, number: Int) -> Recorded {
+  proved require @journal.backlog.files.has(number)
+  claim identical(@journal.book, old @journal.book)
+  claim if succeeds {
+    @has_added(old self, result)
+      and result.entry.event.value is :withdrawn(withdrawal)
+      and withdrawal.waited == number
+  }
+
+  claim if fails { @is_ahead }
+
+  @check_not_ahead()
+  @is_ahead = true
+  event = @journal.withdraw(number)
+  @append(event)
+}
+
 fn Ledger.check_not_ahead(self) {
   if @is_ahead { fail Unusable.write_failed }
 }

@@ -37,6 +37,7 @@ claim never uses Output.keep_waiting except [Output.deliver]
 claim never uses Output.copy_in except [Desk.process]
 claim never uses Ledger.record_release except [Desk.process]
 claim never uses Ledger.record_malformed except [Desk.process]
+claim never uses Ledger.record_withdrawal except [Desk.withdraw_if_gone]
 claim never uses Held.remove except [Desk.process]
 claim never uses Output.deliver except [Desk.process, Desk.open]
 claim never uses Output.discard_copies except [Desk.open]

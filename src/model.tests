@@ -1,9 +1,8 @@
 // The real main, compared after each step with a plain model of the spec.
-import io
-import system
-import server/scenarios { HostProcess, main_host, power_loss, wait, write_file }
+import server/scenarios { HostProcess, power_loss, wait, write_file }
 import ./scene {
-  audit, expect_nothing_left, ledger_entries, result_names, results_in, start_watcher, with_folders,
+  audit, expect_nothing_left, ledger_entries, move_file, result_names, results_in, start_watcher,
+  with_folders,
 }
 
 with scenarios
@@ -102,18 +101,6 @@ fn rulings_in_ledger() -> List<Text> {
     "malformed" => "malformed"
     else => none
   })
-}
-
-fn move_file(from: Str, to: Str) {
-  main_host()
-    .run_function(
-      () => {
-        io.make_folders(system.any_path(to.cut_last('/').0))
-        io.rename(system.any_path(from), system.any_path(to))
-      } catch e {
-        panic("{e}")
-      }
-    )
 }
 
 fn stop(process: HostProcess) {

@@ -76,6 +76,16 @@ pub fn Output.copy_in(self, name: Str, read: fn(fn([u8]) fails io.Error) fails i
 
 pub fn Output.has_copy(self, name: Str) -> Bool { io.exists(@in_work(name)) }
 
+// The names of the regular files in waiting/.
+pub fn Output.list_waiting(self) -> Set<Text> {
+  listed = io.list(@waiting()) catch io.Error { reason: :missing, .. } { [] }
+  Set.of(listed.filter_map(entry => if entry.stat.kind is :file { entry.name } else { none }))
+}
+
+pub fn Output.has_waiting(self, name: Str) -> Bool {
+  io.stat_no_follow(@in_waiting(name))?.kind == :file
+}
+
 // Removes the copies that were made for entries up to `next_number`, and any that's unfinished. The
 // folder may be older than the watcher, so whatever else is in it stays.
 pub fn Output.discard_copies(self, next_number: Int) {
@@ -144,9 +154,11 @@ fn Output.publish(self, name: Str) {
 }
 
 fn Output.keep_waiting(self, name: Str) {
-  claim never uses files except [io.rename]
+  claim never uses files except [files.read, io.make_private_folders, io.rename]
   claim before io.rename(from, to) { from == @in_work(name) and to == @in_waiting(name) }
 
+  // An operator may have withdrawn every file by removing the folder.
+  if not io.exists(@waiting()) { io.make_private_folders(@waiting()) }
   io.rename(@in_work(name), @in_waiting(name))
 }
 
@@ -176,7 +188,7 @@ fn note(entry: Entry) -> Text {
 
 fn reason(entry: Entry) -> Text {
   match entry.event.value {
-    :budget(_) => panic("a change of budget has no file")
+    :budget(_) | :withdrawn(_) => panic("only an entry about a file has a note")
     :malformed(malformed) if malformed.problem == header.Problem.second_header.message() =>
       "It's malformed: {malformed.problem}. Split it into a file for each release."
     :malformed(malformed) => "Its header can't be read: {malformed.problem}."

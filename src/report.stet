@@ -33,6 +33,12 @@ pub fn log_entry(entry: Entry) {
       fields: [("problem", "{malformed.problem}"), ("source", "{malformed.receipt.value.source}")],
       numbers: [("entry", entry.number)],
     )
+    :withdrawn(withdrawal) => logging.log(
+      :info,
+      "withdrawn",
+      fields: [("dataset", "{withdrawal.dataset}")],
+      numbers: [("entry", entry.number), ("waited", withdrawal.waited)],
+    )
   }
 }
 

@@ -1,7 +1,7 @@
 // What a ledger's entries may say, in terms of the entries before them alone. This is only for
 // proofs, and shares no code with the book that it judges.
 import ./book { Release, Verdict }
-import ./entries { Event }
+import ./entries { Event, JudgedFile }
 
 // What an entry charges to a dataset.
 spec fn charge_to(event: Event, dataset: Text) -> Int {
@@ -44,6 +44,17 @@ pub spec fn verdict(earlier: [Event], release: Release, sha256: Text?, may_wait:
   if may_wait { :waiting } else { :over_budget }
 }
 
+// The file that waits under the entry with this number, unless a later entry has ended that.
+pub spec fn waiting(events: [Event], number: Int) -> JudgedFile? {
+  last = try events.last()
+  if number == events.size {
+    :release(judged) = last else return none
+    return if judged.ruling.value.verdict is :waiting { judged } else { none }
+  }
+
+  if last.waited() == number { none } else { waiting(events[..events.size - 1], number) }
+}
+
 // The ledger doesn't have the wait list, so a release that doesn't fit may have either verdict.
 pub spec fn may_follow(earlier: [Event], event: Event) -> Bool {
   match event {
@@ -59,6 +70,8 @@ pub spec fn may_follow(earlier: [Event], event: Event) -> Bool {
         and ruling.budget == (budget(earlier, release.dataset) else 0)
     }
     :malformed(_) => true
+    :withdrawn(withdrawal) =>
+      waiting(earlier, withdrawal.waited)?.release.value.dataset == withdrawal.dataset
   }
 }
 
@@ -79,7 +92,7 @@ pub spec fn is_paid_for(events: [Event], release: Release, sha256: Text?) -> Boo
 pub spec fn has_ticket(events: [Event], ticket: Text) -> Bool {
   last = events.last() else return false
   is_about_it = match last {
-    :budget(_) => false
+    :budget(_) | :withdrawn(_) => false
     :release(judged) => judged.receipt.value.ticket == ticket
     :malformed(file) => file.receipt.value.ticket == ticket
   }

@@ -1,7 +1,9 @@
 // Runs the real main on a simulated machine, and looks over what it leaves there.
 import codec
+import io
 import json
 import sha256
+import system
 import server/scenarios { HostProcess, main_host, read_file, start_command }
 import ./main
 import ./samples { census_budget, has_second_header }
@@ -17,6 +19,18 @@ pub fn start_watcher(settle: Duration = 0s) -> HostProcess {
 
 pub fn new_ledger_warnings(process: HostProcess) -> Int {
   process.stderr().count(`"level":"warn","msg":"starting a new ledger, so every total is 0"`)
+}
+
+pub fn move_file(from: Str, to: Str) {
+  main_host()
+    .run_function(
+      () => {
+        io.make_folders(system.any_path(to.cut_last('/').0))
+        io.rename(system.any_path(from), system.any_path(to))
+      } catch e {
+        panic("{e}")
+      }
+    )
 }
 
 // The names of the files below a folder.
@@ -52,7 +66,11 @@ fn header_of(entry: json.Doc) -> Text {
 pub fn audit() -> Int {
   var totals = Map<Text, Int>(), by_file = Map<Text, json.Doc>()
   var paid_headers = Map<Text, Text>(), charged = Set<List<Text>>()  // The headers are by digest.
+  var still_waiting = Set<Int>()
   for entry in ledger_entries() {
+    if entry.at("waited").opt_int() is some(number) { expect still_waiting.swap_remove(number) }
+    if entry.at("verdict").opt_text() == "waiting" { still_waiting.add(entry.at("number").int()) }
+    if entry.at("event").text() == "withdrawn" { continue }
     if entry.at("file").opt_text() is some(file) { by_file[file] = entry }
     dataset = entry.at("dataset").opt_text() else continue
     charge = entry.at("charge").opt_int() else 0

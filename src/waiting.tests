@@ -1,12 +1,15 @@
 // Releases that wait for a raise. These tests run the real main on a simulated machine.
 import codec
+import file_details
 import json
 import sha256
 import server/scenarios {
-  CommandResult, HostProcess, main_host, read_file, run_command, wait, write_file,
+  CommandResult, HostProcess, main_host, read_file, remove_file, run_command, wait, write_file,
 }
 import ./samples { census_waits }
-import ./scene { audit, ledger_entries, names_in, results_in, start_watcher, with_folders }
+import ./scene {
+  audit, ledger_entries, move_file, names_in, results_in, start_watcher, with_folders,
+}
 
 with scenarios
 
@@ -161,5 +164,62 @@ test "the status of a missing or damaged ledger is only a message" {
     }
 
     expect not main_host().edit_disk(disk => disk.is_folder("new"))
+  })
+}
+
+table Removal {
+  removed
+  renamed
+  folder_moved
+  replaced_by_link
+  replaced_by_folder
+}
+
+fn take_away(how: Removal) {
+  match how {
+    :removed => remove_file("out/waiting/000003-a")
+    :renamed => move_file("out/waiting/000003-a", "out/waiting/later")
+    :folder_moved => move_file("out/waiting", "kept/waiting")
+    :replaced_by_link => {
+      move_file("out/waiting/000003-a", "kept/a")
+      main_host().run_function(() => {
+        file_details.make_symlink("../../kept/a", "out/waiting/000003-a") catch e { panic("{e}") }
+      })
+    }
+    :replaced_by_folder => {
+      remove_file("out/waiting/000003-a")
+      write_file("out/waiting/000003-a/b", "")
+    }
+  }
+}
+
+test "a file that's taken away is withdrawn once, within seconds or at the next start" {
+  with_watcher(first => {
+    drop("a", release(1, 150))
+    is_stopped = each(true, false)
+    if is_stopped { stop(first) }
+    take_away(each(Removal.all))
+    process = if is_stopped { start() } else { first }
+    wait(2s)
+    expect story() == ["3 waiting 000003-a", "4 withdrawn census, waited 3"]
+    expect member_names(ledger_entries()[3]) == ["event", "number", "time", "dataset", "waited"]
+    expect process.stderr().contains(`"msg":"withdrawn","dataset":"census","entry":4,"waited":3`)
+    expect census_status() == `"budget":100,"total":0,"left":100,"waiting":0,"needs":0`
+
+    drop("b", release(2, 150))
+    stop(process)
+    _ = start()
+    expect story()[2..] == ["5 waiting 000005-b"]
+    expect read_file("out/waiting/000005-b") == release(2, 150)
+  })
+}
+
+test "a withdrawal is recorded even while the settings are broken" {
+  with_watcher(_ => {
+    drop("a", release(1, 150))
+    write_file("settings.json", "[")
+    take_away(:removed)
+    wait(2s)
+    expect story() == ["3 waiting 000003-a", "4 withdrawn census, waited 3"]
   })
 }

@@ -7,15 +7,28 @@ import ./desk { Desk, NotTaken }
 import ./inbox { Inbox }
 import ./job_folder { JobFolder }
 
-// How often the settings and the waiting files are looked at.
+// How often the settings and the job folders' files are looked at.
 const round_time = 250ms
 
-type Watcher { desk: Desk, inboxes: List<Inbox>, settings_problem: Text? = none }
+// How often waiting/ is listed, which takes too long to do for each arrival.
+const listing_interval = 1s
+
+type Watcher {
+  desk: Desk,
+  inboxes: List<Inbox>,
+  next_listing: MonotonicTime,
+  settings_problem: Text? = none,
+}
 
 // Runs until the task is canceled, or the ledger or a folder fails.
 pub fn run(output: Path, settings: Path, job_paths: [Path], settle: Duration) {
   job_folders = job_paths.map(path => JobFolder.open(path))
-  var watcher = Watcher { desk: Desk.open(output, settings), inboxes: [] }
+  var watcher = Watcher {
+    desk: Desk.open(output, settings),
+    inboxes: [],
+    next_listing: Clock.monotonic(),
+  }
+
   for jobs in take job_folders { watcher.inboxes.push(Inbox.open(jobs, settle)) }
   logging.info("watching")
   loop {
@@ -37,6 +50,7 @@ fn Watcher.process_arrivals(edit self) {
       and after Desk.process(_) returned _ { Desk.update_budgets returned _ }
   }
 
+  @record_withdrawals()
   if not @has_current_budgets() { return }
   var arrivals = List<(Int, inbox.Arrival)>()
   for index, inbox in @inboxes {
@@ -46,11 +60,22 @@ fn Watcher.process_arrivals(edit self) {
   // When a budget can't cover them all, the oldest results get it.
   arrivals.sort_by(((_, arrival)) => (arrival.modified, arrival.path[..]))
   for (index, arrival) in arrivals {
+    @record_withdrawals()
     if tasks.is_canceled() or not @has_current_budgets() { return }
 
     // A signal lets the file in hand reach its destination.
     tasks.uncanceled(forever, () => @process(index, arrival.path))
   }
+}
+
+fn Watcher.record_withdrawals(edit self) {
+  if Clock.monotonic() < @next_listing { return }
+  for number in @desk.unlisted_files() {
+    if tasks.is_canceled() { return }
+    tasks.uncanceled(forever, () => @desk.withdraw_if_gone(number))
+  }
+
+  @next_listing = Clock.monotonic() + listing_interval
 }
 
 // While the settings are broken, no file is judged. The edit may have been meant to lower a budget,
