@@ -8,8 +8,7 @@ import ./rules
 pub type Journal {
   pub readonly book: Book = Book.new(),
   pub readonly backlog: Backlog = Backlog.new(),
-  pub readonly tickets: Set<Text> = Set(),    // those of the files that have been judged
-  pub readonly wait_list: Set<Text> = Set(),  // This comes from the settings, and has no event.
+  pub readonly tickets: Set<Text> = Set(),  // those of the files that have been judged
   pub readonly events: ProofOnly<List<Event>> = proof_only([]),
 }
   // Every event has the verdict and the amounts that the earlier ones call for.
@@ -32,7 +31,8 @@ pub spec fn Journal.ends_with(self, last: Entry?) -> Bool {
   entry.number == @events.size and @events.last() == entry.event.value
 }
 
-pub fn Journal.set_wait_list(edit self, datasets: [Text]) { @wait_list = Set.of(datasets) }
+pub fn Journal.set_wait_list(edit self, datasets: [Text]) { @backlog.set_wait_list(datasets) }
+pub fn Journal.next_due(edit self) -> Int? { @backlog.next_due(@book) }
 
 pub fn Journal.change_budget(edit self, dataset: Text, wanted: Millionths) -> Event {
   claim @events == old @events + [result]
@@ -55,7 +55,7 @@ pub fn Journal.judge(edit self, release: Release, sha256: Text, receipt: Receipt
     and judged.sha256 == (if judged.ruling.value.verdict.is_published { sha256 } else { none })
     and judged.receipt.value == receipt
 
-  ruling = @book.submit(release, sha256, @wait_list.has(release.dataset))
+  ruling = @book.submit(release, sha256, @backlog.wait_list.has(release.dataset))
   @tickets.add(receipt.ticket)
   event: Event = :release(JudgedFile {
     ruling: Flat(ruling),

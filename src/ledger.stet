@@ -156,7 +156,7 @@ pub fn Ledger.record_release(
   receipt: Receipt,
 ) -> Recorded {
   spec total_before = (old @journal.book).total(release.dataset)
-  spec may_wait = (old @journal.wait_list).has(release.dataset)
+  spec may_wait = (old @journal.backlog.wait_list).has(release.dataset)
 
   // The entry is about this file, and says just what the book was charged.
   claim if succeeds {
