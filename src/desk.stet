@@ -9,6 +9,9 @@
 //
 // After a crash, a copy that has its entry is delivered, and any other is discarded. The original
 // is found again under the hidden name, whose ticket tells whether it has an entry already.
+//
+// A waiting file that's due takes the same steps, as the original. After a crash, one that's still
+// held is removed if the last entry is about it, and otherwise gets its name back.
 import io
 import logging
 import ./book { Millionths }
@@ -24,8 +27,7 @@ import ./second_header
 
 pub type Desk { output: Output, ledger: Ledger, settings: SettingsFile }
 
-// The file couldn't be held, copied or removed. It's still in its job folder, and can be tried
-// again.
+// The file couldn't be held, copied or removed. It's still where it was, and can be tried again.
 pub data NotTaken { cause: io.Error }
 
 pub fn Desk.open(output_path: Path, settings_path: Path) -> Desk {
@@ -69,12 +71,15 @@ pub fn Desk.open(output_path: Path, settings_path: Path) -> Desk {
 
 fn Desk.finish_interrupted(self, recorded: Recorded) {
   receipt = recorded.entry.receipt() else return
-  if not @output.has_copy(receipt.file) { return }
-  logging.log(:info, "finishing an interrupted delivery", numbers: [
-    ("entry", recorded.entry.number),
-  ])
-  report.log_entry(recorded.entry)
-  @output.deliver(recorded)
+  if @output.has_copy(receipt.file) {
+    logging.log(:info, "finishing an interrupted delivery", numbers: [
+      ("entry", recorded.entry.number),
+    ])
+    report.log_entry(recorded.entry)
+    @output.deliver(recorded)
+  }
+
+  if receipt.waited is some(number) { @output.remove_held(number) }
 }
 
 // Takes up any edit of the settings.
@@ -163,13 +168,14 @@ pub fn Desk.unlisted_files(self) -> List<Int> {
     .sorted()
 }
 
-// A listing can miss a file that's being saved, so this looks for it by name.
+// A listing can miss a file that's being saved, or that a crash left held, so this looks again.
 pub fn Desk.withdraw_if_gone(edit self, number: Int) {
   claim before Ledger.record_withdrawal(_, withdrawn) {
     withdrawn == number and last Output.has_waiting returned false
   }
 
   waiting = @ledger.journal.backlog.files.get(number) else return
+  @output.put_back(number, waiting.receipt.value.file)
   if @output.has_waiting(waiting.receipt.value.file) { return }
   report.log_entry(@ledger.record_withdrawal(number).entry)
 }
@@ -225,6 +231,29 @@ pub fn Desk.process(edit self, jobs: JobFolder, path: Str) {
   }
 
   held.remove() catch cause { fail NotTaken { cause } }
+}
+
+pub fn Desk.next_due(edit self) -> Int? { @ledger.next_due() }
+
+// Judges the file that waits under this entry, unless it turns out to have been withdrawn. After a
+// failure other than NotTaken, the Desk has to be opened again.
+pub fn Desk.process_due(edit self, number: Int) {
+  @withdraw_if_gone(number)
+  first = @ledger.journal.backlog.files.get(number)?.receipt.value else return
+  file = @output.name_for(@ledger.next_number(), output.original_name(first.file))
+  @output.hold(number, first.file) catch io.Error { reason: :missing, .. } {
+    return @withdraw_if_gone(number)
+  }
+
+  copied = @output.copy_in(file, add => @output.read_held(number, add)) catch cause {
+    @output.put_back(number, first.file)
+    fail NotTaken { cause }
+  }
+
+  recorded = @record(copied, Receipt { ..first, file, waited: number })
+  report.log_entry(recorded.entry)
+  @output.deliver(recorded)
+  @output.remove_held(number)
 }
 
 fn Desk.record(edit self, copied: Copied, receipt: Receipt) -> Recorded {

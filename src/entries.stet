@@ -25,9 +25,10 @@ pub data JudgedFile {
 }
 
 pub data Receipt {
-  source: Text,  // where the job dropped the file
-  file: Text,    // its name in the folder that it's delivered to
-  ticket: Text,  // tells this arrival from any other of the same name
+  source: Text,         // where the job dropped the file
+  file: Text,           // its name in the folder that it's delivered to
+  ticket: Text,         // tells this arrival from any other of the same name
+  waited: Int? = none,  // the number of the entry under which it waited
 }
 
 pub Entry is Json { is_saved = true }
@@ -83,7 +84,12 @@ pub fn Entry.receipt(self) -> Receipt? {
 
 // The number of the `waiting` entry that this one ends, if any.
 pub fn Event.waited(self) -> Int? {
-  if self is :withdrawn(withdrawal) { withdrawal.waited } else { none }
+  match self {
+    :budget(_) => none
+    :release(judged) => judged.receipt.value.waited
+    :malformed(malformed) => malformed.receipt.value.waited
+    :withdrawn(withdrawal) => withdrawal.waited
+  }
 }
 
 // The digest that an entry shows, if any.

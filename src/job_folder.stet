@@ -17,7 +17,7 @@ pub type Held {
   pub readonly source: Text,
 }
 
-const held_prefix = ".budget-watcher-"
+pub const held_prefix = ".budget-watcher-"
 
 // Linux allows a name 255 bytes, and a ticket or an entry's number needs some of them.
 const max_kept_name_bytes = 220
@@ -131,12 +131,14 @@ pub fn JobFolder.hold(self, path: Str) -> Held {
 
 fn Held.hidden_name(self) -> Text { "{held_prefix}{@ticket}-{@name}" }
 
-// Passes the file's bytes to `add`. Fails if a job turns out to be still writing it.
-pub fn Held.read(self, add: fn([u8]) fails io.Error) {
-  file = @parent.open(@hidden_name())
+pub fn Held.read(self, add: fn([u8]) fails io.Error) { read_finished(@parent, @hidden_name(), add) }
+
+// Passes a file's bytes to `add`. Fails if someone turns out to be still writing it.
+pub fn read_finished(folder: io.Folder, name: Str, add: fn([u8]) fails io.Error) {
+  file = folder.open(name)
   file.fail_if_changed(() => {
     file.read_with(chunk => add(chunk))
-    if @parent.is_open_for_writing(@hidden_name()) == true { fail file.error(:busy) }
+    if folder.is_open_for_writing(name) == true { fail file.error(:busy) }
   })
 }
 

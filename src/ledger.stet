@@ -121,6 +121,9 @@ pub spec fn Ledger.has_added(self, earlier: Ledger, recorded: Recorded) -> Bool 
 
 pub fn Ledger.set_wait_list(edit self, datasets: [Text]) { @journal.set_wait_list(datasets) }
 
+// The entry number of the waiting file that has to be judged before any other, if one is due.
+pub fn Ledger.next_due(edit self) -> Int? { @journal.next_due() }
+
 // Returns none if the budget stays as it is.
 pub fn Ledger.set_budget(edit self, dataset: Text, wanted: Millionths) -> Recorded? {
   spec earlier = (old self).journal

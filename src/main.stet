@@ -26,6 +26,9 @@ claim never uses files except [
   Output.publish,
   Output.set_aside,
   Output.keep_waiting,
+  Output.hold,
+  Output.put_back,
+  Output.remove_held,
 ]
 
 // A file is only published by way of `deliver`, which needs an entry that's on the disk.
@@ -33,13 +36,15 @@ claim never uses Output.publish except [Output.deliver]
 claim never uses Output.set_aside except [Output.deliver]
 claim never uses Output.keep_waiting except [Output.deliver]
 
-// A result is only copied, judged, removed or delivered under the claims of these two.
-claim never uses Output.copy_in except [Desk.process]
-claim never uses Ledger.record_release except [Desk.process]
-claim never uses Ledger.record_malformed except [Desk.process]
+// A result is only copied, judged, removed or delivered under the claims of these.
+claim never uses Output.copy_in except [Desk.process, Desk.process_due]
+claim never uses Ledger.record_release except [Desk.process, Desk.process_due]
+claim never uses Ledger.record_malformed except [Desk.process, Desk.process_due]
 claim never uses Ledger.record_withdrawal except [Desk.withdraw_if_gone]
 claim never uses Held.remove except [Desk.process]
-claim never uses Output.deliver except [Desk.process, Desk.open]
+claim never uses Output.hold except [Desk.process_due]
+claim never uses Output.remove_held except [Desk.process_due, Desk.open]
+claim never uses Output.deliver except [Desk.process, Desk.process_due, Desk.open]
 claim never uses Output.discard_copies except [Desk.open]
 claim never uses Ledger.open except [Desk.open]
 
@@ -47,6 +52,7 @@ claim never uses Ledger.open except [Desk.open]
 claim never uses Ledger.set_budget except [Desk.update_budgets]
 claim never uses Ledger.set_wait_list except [Desk.update_budgets]
 claim never uses Desk.process except [watcher.Watcher.process_arrivals]
+claim never uses Desk.process_due except [watcher.Watcher.clear_backlog]
 
 // Charges the result files that jobs drop to their datasets' budgets, and publishes those that fit.
 // That needs --settings, --output and --jobs.

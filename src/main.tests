@@ -1,12 +1,9 @@
 // These tests run the real main on a simulated machine.
-import file_details
-import system
 import server/scenarios {
-  HostProcess, becomes_true, main_host, read_file, remove_file, run_command, start_command, wait,
-  write_file,
+  HostProcess, becomes_true, read_file, remove_file, run_command, start_command, wait, write_file,
 }
 import ./samples { census_budget, result }
-import ./scene { audit, result_names }
+import ./scene { audit, result_names, set_mode }
 
 with scenarios
 
@@ -152,11 +149,6 @@ test "what the watcher didn't put in its output folder outlasts a run and a rest
     expect again.exit_code() == if folder is "out" | "out/work" { none } else { 1 }
     for name in other_names { expect read_file("{folder}/{name}") == name }
   })
-}
-
-fn set_mode(folder: Str, mode: Int) {
-  main_host()
-    .run_function(() => file_details.chmod(system.any_path(folder), mode) catch e { panic("{e}") })
 }
 
 // It's as if the job had locked its folder while the watcher was copying this file.

@@ -7,6 +7,7 @@ import io
 import ./copied { Copied }
 import ./entries { Entry }
 import ./header
+import ./job_folder
 import ./ledger { Recorded }
 import ./rules
 
@@ -53,6 +54,9 @@ pub fn Output.name_for(self, number: Int, name: Str) -> Text {
   file
 }
 
+// The name that a delivered file had in its job folder.
+pub fn original_name(file: Str) -> Str { file.cut('-').1 else file }
+
 fn entry_number(name: Str) -> Int? {
   (digits, some(_)) = name.cut('-') else return none
   if digits.size < number_digits { none } else { digits.parse_digits(10) }
@@ -84,6 +88,42 @@ pub fn Output.list_waiting(self) -> Set<Text> {
 
 pub fn Output.has_waiting(self, name: Str) -> Bool {
   io.stat_no_follow(@in_waiting(name))?.kind == :file
+}
+
+// A due file is held under this name while it's judged. An operator's removal or rename then either
+// comes in time to withdraw it, or fails.
+fn held_name(number: Int) -> Text { "{job_folder.held_prefix}{number}" }
+
+pub fn Output.hold(self, number: Int, name: Str) {
+  claim never uses files except [io.rename]
+  claim before io.rename(from, to) {
+    from == @in_waiting(name) and to == @in_waiting(held_name(number))
+  }
+
+  io.rename(@in_waiting(name), @in_waiting(held_name(number)))
+}
+
+pub fn Output.read_held(self, number: Int, add: fn([u8]) fails io.Error) {
+  job_folder.read_finished(io.Folder.open_to_read(@waiting()), held_name(number), add)
+}
+
+// Gives a file its name back if it's held, unless someone has saved another under that name.
+pub fn Output.put_back(self, number: Int, name: Str) {
+  claim never uses files except [files.read, io.rename]
+  claim before io.rename(from, to) {
+    from == @in_waiting(held_name(number)) and to == @in_waiting(name)
+  }
+
+  if @has_waiting(held_name(number)) and io.stat_no_follow(@in_waiting(name)) is none {
+    io.rename(@in_waiting(held_name(number)), @in_waiting(name))
+  }
+}
+
+pub fn Output.remove_held(self, number: Int) {
+  claim never uses files except [io.remove]
+  claim before io.remove(path) { path == @in_waiting(held_name(number)) }
+
+  io.remove(@in_waiting(held_name(number)))
 }
 
 // Removes the copies that were made for entries up to `next_number`, and any that's unfinished. The

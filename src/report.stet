@@ -24,22 +24,26 @@ pub fn log_entry(entry: Entry) {
           ("charge", ruling.charge),
           ("total", ruling.total),
           ("budget", ruling.budget),
-        ],
+        ] + waited(entry),
       )
     }
     :malformed(malformed) => logging.log(
       :warn,
       "refused: malformed",
       fields: [("problem", "{malformed.problem}"), ("source", "{malformed.receipt.value.source}")],
-      numbers: [("entry", entry.number)],
+      numbers: [("entry", entry.number)] + waited(entry),
     )
     :withdrawn(withdrawal) => logging.log(
       :info,
       "withdrawn",
       fields: [("dataset", "{withdrawal.dataset}")],
-      numbers: [("entry", entry.number), ("waited", withdrawal.waited)],
+      numbers: [("entry", entry.number)] + waited(entry),
     )
   }
+}
+
+fn waited(entry: Entry) -> List<(LogLine, Int)> {
+  if entry.event.value.waited() is some(number) { [("waited", number)] } else { [] }
 }
 
 table message(verdict: Verdict) -> LogLine {

@@ -57,6 +57,7 @@ pub spec fn waiting(events: [Event], number: Int) -> JudgedFile? {
 
 // The ledger doesn't have the wait list, so a release that doesn't fit may have either verdict.
 pub spec fn may_follow(earlier: [Event], event: Event) -> Bool {
+  if event.waited() is some(number) and waiting(earlier, number) is none { return false }
   match event {
     :budget(change) =>
       change.total == total(earlier, change.dataset) and change.total <= change.budget

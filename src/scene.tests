@@ -1,5 +1,6 @@
 // Runs the real main on a simulated machine, and looks over what it leaves there.
 import codec
+import file_details
 import io
 import json
 import sha256
@@ -31,6 +32,11 @@ pub fn move_file(from: Str, to: Str) {
         panic("{e}")
       }
     )
+}
+
+pub fn set_mode(path: Str, mode: Int) {
+  main_host()
+    .run_function(() => file_details.chmod(system.any_path(path), mode) catch e { panic("{e}") })
 }
 
 // The names of the files below a folder.

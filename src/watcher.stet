@@ -13,10 +13,16 @@ const round_time = 250ms
 // How often waiting/ is listed, which takes too long to do for each arrival.
 const listing_interval = 1s
 
+// A due file holds up all the others, so one that couldn't be taken is soon tried again.
+const due_retry_delay = 2s
+
+data Stuck { number: Int, retry_at: MonotonicTime }
+
 type Watcher {
   desk: Desk,
   inboxes: List<Inbox>,
   next_listing: MonotonicTime,
+  stuck: Stuck? = none,
   settings_problem: Text? = none,
 }
 
@@ -50,8 +56,7 @@ fn Watcher.process_arrivals(edit self) {
       and after Desk.process(_) returned _ { Desk.update_budgets returned _ }
   }
 
-  @record_withdrawals()
-  if not @has_current_budgets() { return }
+  if not @clear_backlog() { return }
   var arrivals = List<(Int, inbox.Arrival)>()
   for index, inbox in @inboxes {
     for arrival in inbox.arrivals() { arrivals.push((index, arrival)) }
@@ -60,11 +65,42 @@ fn Watcher.process_arrivals(edit self) {
   // When a budget can't cover them all, the oldest results get it.
   arrivals.sort_by(((_, arrival)) => (arrival.modified, arrival.path[..]))
   for (index, arrival) in arrivals {
-    @record_withdrawals()
-    if tasks.is_canceled() or not @has_current_budgets() { return }
+    if not @clear_backlog() { return }
 
     // A signal lets the file in hand reach its destination.
     tasks.uncanceled(forever, () => @process(index, arrival.path))
+  }
+}
+
+// Judges waiting files until none is due. Returns whether a file from a job folder may come next.
+fn Watcher.clear_backlog(edit self) -> Bool {
+  loop {
+    @record_withdrawals()
+    if tasks.is_canceled() or not @has_current_budgets() { return false }
+    number = @desk.next_due() else break
+    if @stuck is some(stuck) and stuck.number == number and Clock.monotonic() < stuck.retry_at {
+      return false
+    }
+
+    tasks.uncanceled(forever, () => @process_due(number))
+  }
+
+  @stuck = none
+  true
+}
+
+fn Watcher.process_due(edit self, number: Int) {
+  @desk.process_due(number) catch NotTaken(e) {
+    if @stuck?.number != number {
+      logging.log(
+        :error,
+        "can't take a due file yet, so no other is judged",
+        fields: [("error", "{e.cause}")],
+        numbers: [("waited", number)],
+      )
+    }
+
+    @stuck = Stuck { number, retry_at: Clock.monotonic() + due_retry_delay }
   }
 }
 
