@@ -1,5 +1,5 @@
 // The real main, compared after each step with a plain model of the spec.
-import server/scenarios { HostProcess, power_loss, wait, write_file }
+import server/scenarios { HostProcess, power_loss, remove_file, run_command, wait, write_file }
 import ./scene {
   audit, expect_nothing_left, ledger_entries, move_file, result_names, results_in, start_watcher,
   with_folders,
@@ -45,6 +45,9 @@ type Step =
   | copy_published(index: u8, Place, Way)
   | move_back(index: u8, Place)
   | save_settings(census: Budget?, tax: Budget?)
+  | list(census: Bool, tax: Bool)
+  | withdraw(index: u8)
+  | edit_waiting(index: u8, File)
   | restart
   | cut_power
 
@@ -61,11 +64,17 @@ fn File.contents(self) -> Text {
   }
 }
 
+// `header` is what the file's entry says, and `file` is what it holds now.
+data Waiter { header: Result, file: File }
+
 type Model {
+  wanted: Map<Dataset, Int> = Map.of_pairs([(Dataset.census, 100)]),  // what the settings give
+  listed: List<Dataset> = [],
   budgets: Map<Dataset, Int> = Map.of_pairs([(Dataset.census, 100)]),
   charged: List<Result> = [],
   published: List<File> = [],
   quarantined: List<File> = [],
+  waiting: List<Waiter> = [],
   rulings: List<Text> = [],  // what the ledger should say of each file
 }
 
@@ -74,24 +83,67 @@ fn Model.total(self, dataset: Dataset) -> Int {
 }
 
 fn Model.set_budget(edit self, dataset: Dataset, wanted: Int?) {
+  if wanted is some(amount) { @wanted[dataset] = amount } else { @wanted.swap_remove(dataset) }
   if wanted is none and not @budgets.has(dataset) { return }
   @budgets[dataset] = max(wanted else 0, @total(dataset))
+}
+
+// Settings that list a dataset without a budget would be invalid.
+fn Model.waits(self, dataset: Dataset) -> Bool { @listed.has(dataset) and @wanted.has(dataset) }
+
+fn Model.settings(self) -> Text {
+  budgets = @wanted.map((dataset, amount) => "\"{dataset.name}\": {amount}").join(", ")
+  names = Dataset.all.filter(dataset => @waits(dataset)).map(dataset => "\"{dataset.name}\"")
+  wait_list = if names.is_empty() { "" } else { ", \"wait\": [{names.join(", ")}]" }
+  `{"budgets": {` + "{budgets}}{wait_list}}"
+}
+
+fn Result.is_same_release(self, other: Result) -> Bool {
+  Result { ..self, amount: other.amount } == other
 }
 
 fn Model.verdict(self, file: File) -> Text {
   :result(result, _) = file else return "malformed"
   budget = @budgets.get(result.dataset) else return "unknown_dataset"
   if @published.has(file) { return "duplicate" }
-  if @charged.any(paid => Result { ..paid, amount: result.amount } == result) { return "conflict" }
-  if @total(result.dataset) + result.spending() > budget { "over_budget" } else { "charged" }
+  if @charged.any(paid => paid.is_same_release(result)) { return "conflict" }
+  if @total(result.dataset) + result.spending() <= budget { return "charged" }
+  if @waits(result.dataset) { "waiting" } else { "over_budget" }
 }
 
 fn Model.receive(edit self, file: File) {
   verdict = @verdict(file)
-  if verdict is "charged" | "duplicate" { @published.push(file) } else { @quarantined.push(file) }
+  if verdict is "charged" | "duplicate" { @published.push(file) }
+  if verdict is not "charged" | "duplicate" | "waiting" { @quarantined.push(file) }
   :result(result, _) = file else return @rulings.push(verdict)
   if verdict == "charged" { @charged.push(result) }
+  if verdict == "waiting" { @waiting.push(Waiter { header: result, file }) }
   @rulings.push("{verdict}, {@total(result.dataset)} of {@budgets.get(result.dataset) else 0}")
+}
+
+fn Model.judge_due_files(edit self) {
+  while @waiting.find_where(w => @verdict(:result(w.header, false)) != "waiting") is some(at) {
+    waiter = @waiting.remove(at)
+    @receive(waiter.file)
+  }
+}
+
+fn Model.status(self) -> Text {
+  var text = ""
+  for dataset in Dataset.all {
+    budget = @budgets.get(dataset) else continue
+    headers = @waiting.map(waiter => waiter.header).filter(header => header.dataset == dataset)
+    var paid = copy @charged, needs = @total(dataset)
+    for header in headers {
+      if not paid.any(other => other.is_same_release(header)) { needs += header.spending() }
+      paid.push(header)
+    }
+
+    text.add("\{\"dataset\":\"{dataset.name}\",\"budget\":{budget},\"total\":{@total(dataset)},")
+    text.add("\"left\":{budget - @total(dataset)},\"waiting\":{headers.size},\"needs\":{needs}}\n")
+  }
+
+  text
 }
 
 fn rulings_in_ledger() -> List<Text> {
@@ -99,6 +151,7 @@ fn rulings_in_ledger() -> List<Text> {
     "release" =>
       "{entry.at("verdict").text()}, {entry.at("total").int()} of {entry.at("budget").int()}"
     "malformed" => "malformed"
+    "withdrawn" => "withdrawn"
     else => none
   })
 }
@@ -148,14 +201,24 @@ fn Trial.take_step(edit self, step: Step) {
       @model.receive(file)
     }
     :save_settings(census, tax) => {
-      var listed = List<Text>()
-      for (dataset, budget) in [(Dataset.census, census), (Dataset.tax, tax)] {
-        wanted = budget.map(units => units * 50)
-        @model.set_budget(dataset, wanted)
-        if wanted is some(amount) { listed.push("\"{dataset.name}\": {amount}") }
-      }
-
-      write_file("settings.json", `{"budgets": {` + listed.join(", ") + "}}")
+      @model.set_budget(:census, census.map(units => units * 50))
+      @model.set_budget(:tax, tax.map(units => units * 50))
+      write_file("settings.json", @model.settings())
+    }
+    :list(census, tax) => {
+      @model.listed = Dataset.all.filter(dataset => if dataset is :census { census } else { tax })
+      write_file("settings.json", @model.settings())
+    }
+    :withdraw(index) => if not @model.waiting.is_empty() {
+      at = Int(index) % @model.waiting.size
+      remove_file("out/waiting/{result_names("out/waiting")[at]}")
+      @model.waiting.remove(at)
+      @model.rulings.push("withdrawn")
+    }
+    :edit_waiting(index, file) => if not @model.waiting.is_empty() {
+      at = Int(index) % @model.waiting.size
+      write_file("out/waiting/{result_names("out/waiting")[at]}", file.contents())
+      @model.waiting[at].file = file
     }
     :restart | :cut_power => {
       if step is :restart { stop(@process) } else { power_loss() }
@@ -172,11 +235,14 @@ fn compare_with_model(steps: [Step]) -> List<Text> {
     wait(2s)
     for step in steps {
       trial.take_step(step)
+      trial.model.judge_due_files()
       wait(2s)
       model = trial.model
       expect rulings_in_ledger() == model.rulings
       expect results_in("out/published") == model.published.map(file => file.contents())
       expect results_in("out/quarantine") == model.quarantined.map(file => file.contents())
+      expect results_in("out/waiting") == model.waiting.map(waiter => waiter.file.contents())
+      expect run_command("--status out").stdout == model.status()
       expect audit() == model.total(:census) + model.total(:tax)
       expect_nothing_left()
       expect trial.process.exit_code() is none
@@ -189,6 +255,12 @@ fn compare_with_model(steps: [Step]) -> List<Text> {
 }
 
 test "matches a plain model of the spec" (steps: Steps) { _ = compare_with_model(steps) }
+
+// Few generated steps would leave several files waiting, so these runs begin with some.
+test "matches the model from a backlog" (backlog: [Result; 4], steps: Steps) {
+  drops = backlog.map(result => Step.drop(:result(result, false), :plain, :written))
+  _ = compare_with_model([Step.save_settings(1, 0), :list(true, true)] + drops + steps)
+}
 
 // Generated steps may miss a verdict, so this reaches them all, however the files arrive.
 test "matches the model through every verdict, with a restart after any kind of entry" {
@@ -221,5 +293,42 @@ test "matches the model through every verdict, with a restart after any kind of 
     "over_budget, 75 of 75",
     "charged, 150 of 150",
     "conflict, 150 of 150",
+  ]
+}
+
+test "matches the model through every way out of waiting/, with a restart after each step" {
+  first = Result { dataset: :census, query: :count, seed: 1, amount: 3 }
+  second = Result { ..first, seed: 2 }
+  third = Result { ..first, query: :mean }
+  steps: List<Step> = [
+    :save_settings(1, none),
+    :list(true, false),
+    :drop(:result(first, false), :plain, :written),
+    :drop(:result(first, false), :plain, :written),
+    :drop(:result(first, true), :plain, :written),
+    :drop(:result(second, false), :plain, :written),
+    :drop(:result(second, false), :plain, :written),
+    :drop(:result(second, false), :plain, :written),
+    :drop(:result(second, false), :plain, :written),
+    :save_settings(2, none),
+    :withdraw(0),
+    :edit_waiting(0, :malformed(:two_headers)),
+    :edit_waiting(1, :result(Result { ..first, dataset: :tax }, false)),
+    :edit_waiting(2, :result(third, false)),
+    :drop(:result(Result { ..second, amount: 1 }, false), :plain, :written),
+    :list(false, false),
+  ]
+
+  interruption = each(Step.restart, Step.cut_power)
+  expect compare_with_model(steps.flat_map(step => [step, interruption]))[7..] == [
+    "charged, 75 of 100",
+    "duplicate, 75 of 100",
+    "conflict, 75 of 100",
+    "withdrawn",
+    "charged, 100 of 100",
+    "malformed",
+    "unknown_dataset, 0 of 0",
+    "waiting, 100 of 100",
+    "over_budget, 100 of 100",
   ]
 }
