@@ -11,11 +11,20 @@ fn new_disk() -> FakeDisk {
 
 with Fs, Disk, FileInfo, FileControl = new_disk(), Random = FakeRandom.new(), Log = FakeLog.new()
 
-// Starts afresh, as after a restart, and processes all that's in the job folder.
+// Starts afresh, as after a restart, and processes all that's due or in the job folder.
 fn run() {
   jobs = JobFolder.open("jobs")
   var desk = Desk.open("out", "settings.json")
-  for path in jobs.list().files { desk.process(jobs, path) }
+  for number in desk.unlisted_files() { desk.withdraw_if_gone(number) }
+  process_all_due(edit desk)
+  for path in jobs.list().files {
+    desk.process(jobs, path)
+    process_all_due(edit desk)
+  }
+}
+
+fn process_all_due(edit desk: Desk) {
+  while desk.next_due() is some(number) { desk.process_due(number) }
 }
 
 fn drop(name: Str, contents: Str) { io.save("jobs/{name}", contents) }
@@ -272,4 +281,55 @@ test "the ledger and the log are the same whatever numbers a waiting file has" (
   numbers: List<Int>,
 ) {
   expect shown_of_waiting(numbers.map(number => "{number}\n").join("")) == shown_of_waiting("2\n")
+}
+
+// Cuts the power after this many changes to the disk. `most` is more than the run makes.
+fn run_until_cut(changes: Int, most: Int, seed: Int) {
+  Fs.power_loss_after = changes
+  run() catch _ { expect changes < most }  // So no change was left out.
+  Disk.restart(seed)
+}
+
+fn ledger_size() -> Int { io.read_text("out/ledger.jsonl").lines().size }
+
+test "whenever the power fails, a file that has to wait does so once" {
+  io.save("settings.json", census_waits(100))
+  drop("a", result(1, 150))
+  run_until_cut(each(0..=60), 60, each(0..4))
+  run()
+  expect ledger_size() == 3 and names_in("waiting") == "000003-a"
+  expect io.read_text("out/waiting/000003-a") == result(1, 150)
+  expect io.list_names("jobs").is_empty() and names_in("work") == ""
+}
+
+test "whenever the power fails, due files leave once and in order, whatever their verdicts" {
+  io.save("settings.json", census_waits(100))
+  for name in ["a", "b", "c"] { drop(name, result(1, 150) + name) }
+  run()
+  io.save("out/waiting/000005-c", result(2, 150))
+  io.save("settings.json", census_waits(150))
+  run_until_cut(each(0..=90), 90, each(0..4))
+  run()
+  expect ledger_size() == 9 and names_in("work") == ""
+  expect names_in("published") == "000007-a" and names_in("waiting") == "000009-c"
+  expect names_in("quarantine") == "000008-b 000008-b.note"
+  expect io.read_text("out/published/000007-a") == result(1, 150) + "a"
+  expect io.read_text("out/quarantine/000008-b") == result(1, 150) + "b"
+  expect io.read_text("out/waiting/000009-c") == result(2, 150)
+}
+
+test "a file that was in hand at two power cuts goes on waiting if the raise is taken back" {
+  io.save("settings.json", census_waits(100))
+  drop("a", result(1, 150))
+  run()
+  io.save("settings.json", census_waits(150))
+  seed = each(0..2)
+  run_until_cut(each(0..=30), 30, seed)
+  io.save("settings.json", census_waits(100))
+  run_until_cut(each(0..=20), 20, seed)
+  run()
+  ledger_text = io.read_text("out/ledger.jsonl")
+  expect not ledger_text.contains("withdrawn") and names_in("work") == ""
+  expect (names_in("waiting"), names_in("published"))
+    == if ledger_text.contains("charged") { ("", "000005-a") } else { ("000003-a", "") }
 }

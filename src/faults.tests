@@ -1,10 +1,10 @@
 // The rules, checked on the real main under crashes and under races.
 import sim
 import tasks
-import server/scenarios { becomes_true, main_host, read_file, wait, write_file }
-import ./samples { result }
+import server/scenarios { HostProcess, becomes_true, main_host, read_file, wait, write_file }
+import ./samples { census_waits, result }
 import ./scene {
-  are_job_folders_empty, audit, expect_nothing_left, ledger_entries, new_ledger_warnings,
+  are_job_folders_empty, audit, expect_nothing_left, ledger_entries, names_in, new_ledger_warnings,
   results_in, start_watcher, with_folders,
 }
 
@@ -162,5 +162,117 @@ test "a new ledger never has an entry before its warning, so no kill can lose th
     // So none was left out.
     if operation == 200 { expect was_killed is none and ledger_entries().size == 1 }
     expect ledger_entries().is_empty() or new_ledger_warnings(process) == 1
+  })
+}
+
+fn kill(process: HostProcess) {
+  process.signal(:kill)
+  _ = process.wait_for_exit(1s)
+}
+
+// Leaves these seeds waiting to spend 101 each, from entry 3 on, with the watcher stopped.
+fn leave_waiting(seeds: [Int]) {
+  write_file("settings.json", census_waits(100))
+  for seed in seeds { write_file("jobs/{seed}", result(seed, 101)) }
+  process = start_watcher()
+  wait(1s)
+  kill(process)
+}
+
+fn count_withdrawals() -> Int {
+  ledger_entries().count(entry => entry.at("event").text() == "withdrawn")
+}
+
+// Seed 4 is in a job folder, and would fit if it came first.
+fn raise_for_two_of_three() {
+  leave_waiting([1, 2, 3])
+  write_file("jobs/4", result(4, 1))
+  write_file("settings.json", census_waits(202))
+}
+
+fn expect_two_of_three_released() {
+  expect audit() == 202 and count_withdrawals() == 0
+  expect delivered() == [result(1, 101), result(2, 101)]
+  expect names_in("out/published") == ["000007-1", "000008-2"]
+  expect names_in("out/waiting") == ["000005-3", "000009-4"]
+  expect results_in("out/waiting") == [result(3, 101), result(4, 1)]
+  expect_nothing_left()
+}
+
+test "whatever fails, a raise goes to the waiting files once and in order" {
+  with_folders(() => {
+    raise_for_two_of_three()
+    kill(simulate(() => {
+      process = start_watcher()
+      wait(1s)
+      process
+    }))
+
+    _ = audit()
+    _ = start_watcher()
+    wait(2s)
+    expect_two_of_three_released()
+  })
+}
+
+test "no single failed call withdraws a waiting file, or lets another go before it" {
+  with_folders(() => {
+    raise_for_two_of_three()
+    call = each(0..=500)
+    main_host().edit_disk(disk => { disk.failing_calls = [call] })
+    process = start_watcher()
+    wait(300ms)
+    has_failed = main_host().edit_disk(disk => disk.failing_calls.is_empty())
+    if call == 500 { expect not has_failed }  // So no call was left out.
+    main_host().edit_disk(disk => disk.failing_calls.clear())
+    if process.exit_code() is some(code) {
+      expect code == 1
+      _ = start_watcher()
+    }
+
+    expect becomes_true(65s, () => are_job_folders_empty())
+    expect_two_of_three_released()
+  })
+}
+
+test "an operator who moves a due file away either withdraws it or finds it gone" {
+  with_folders(() => {
+    leave_waiting([1])
+    process = start_watcher()
+    wait(1s)
+    write_file("settings.json", census_waits(101))
+    operation = each(1..=150)
+    (_, was_moved) = sim.pause_at_file_operation(
+      operation,
+      1m,
+      () => wait(300ms),
+      _ => main_host()
+        .edit_disk(disk => disk.files.swap_remove("out/waiting/000003-1") is not none),
+    )
+
+    if operation == 150 { expect was_moved is none }  // So no operation was left out.
+    wait(2s)
+    expect (count_withdrawals(), audit(), delivered().size)
+      == if was_moved == true { (1, 0, 0) } else { (0, 101, 1) }
+    expect names_in("out/waiting").is_empty() and process.exit_code() is none
+  })
+}
+
+test "a raise that comes amid racing jobs goes to the waiting file before any later arrival" {
+  with_folders(() => {
+    leave_waiting([1])
+    _ = start_watcher()
+    simulate(only: [], () => {
+      _ = tasks.map_index(7, job => {
+        wait(100ms * job)
+        if job == 3 { write_file("settings.json", census_waits(107)) }
+        if job != 3 { write_file("jobs/{job}", result(10 + job, 1)) }
+      })
+
+      expect becomes_true(2m, () => delivered().size == 7 and are_job_folders_empty())
+    })
+
+    raised = ledger_entries().filter(entry => entry.at("budget").int() == 107)
+    expect raised[1].at("waited").opt_int() == 3 and audit() == 107
   })
 }
