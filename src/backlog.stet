@@ -33,9 +33,8 @@ pub fn Backlog.note(edit self, event: Event) {
       add_candidates(edit @candidates, [@last_number])
     }
     // A charge leaves less for the others, so it only frees files with its own query and seed.
-    :release(judged) if judged.ruling.value.verdict is :charged => if @by_identity.get(
-      judged.release.value.identity()
-    ) is some(numbers) {
+    :release(judged) if judged.ruling.value.verdict is :charged => {
+      numbers = @by_identity.get(judged.release.value.identity()) else return
       add_candidates(edit @candidates, numbers)
     }
     :release(_) | :malformed(_) | :withdrawn(_) => {}

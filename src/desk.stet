@@ -51,6 +51,11 @@ pub fn Desk.open(output_path: Path, settings_path: Path) -> Desk {
       or any Ledger.open returned opened { opened.last?.entry.receipt() is none }
   }
 
+  // The only held file that it removes is the one whose wait the last entry ended.
+  claim before Output.remove_held(_, number) {
+    any Ledger.open returned opened { opened.last?.entry.receipt()?.waited == number }
+  }
+
   claim before Ledger.append(_) { Output.discard_copies returned _ }
   claim if succeeds {
     Output.discard_copies returned _ and Desk.update_budgets returned _
@@ -159,19 +164,21 @@ pub fn Desk.unlisted_files(self) -> List<Int> {
   files = @ledger.journal.backlog.files
   if files.is_empty() { return [] }
   names = @output.list_waiting()
-  files
-    .filter_map((number, waiting) => if names.has(waiting.receipt.value.file) {
-      none
-    } else {
-      number
-    })
-    .sorted()
+  unlisted = files.filter_map((number, waiting) => {
+    if names.has(waiting.receipt.value.file) { none } else { number }
+  })
+
+  unlisted.sorted()
 }
 
 // A listing can miss a file that's being saved, or that a crash left held, so this looks again.
 pub fn Desk.withdraw_if_gone(edit self, number: Int) {
+  spec file = (old self).ledger.journal.backlog.files.get(number)?.receipt.value.file
   claim before Ledger.record_withdrawal(_, withdrawn) {
-    withdrawn == number and last Output.has_waiting returned false
+    withdrawn == number
+      and Output.put_back(_, number) returned _
+      and last Output.has_waiting(_, name) returned false
+      and name == file
   }
 
   waiting = @ledger.journal.backlog.files.get(number) else return
@@ -238,6 +245,36 @@ pub fn Desk.next_due(edit self) -> Int? { @ledger.next_due() }
 // Judges the file that waits under this entry, unless it turns out to have been withdrawn. After a
 // failure other than NotTaken, the Desk has to be opened again.
 pub fn Desk.process_due(edit self, number: Int) {
+  spec waited = (old self).ledger.journal.backlog.files.get(number)?.receipt.value
+
+  // It takes one file, which is this entry's, and keeps that until its copy has been delivered.
+  claim Output.hold.calls.size <= 1 and Output.copy_in.calls.size <= 1
+  claim Desk.record.calls.size <= 1 and Output.deliver.calls.size <= 1
+  claim before Output.hold(_, held, name) { held == number and name == waited?.file }
+  claim before Output.read_held(_, held) { held == number and Output.hold returned _ }
+  claim before Output.remove_held(_, held) { held == number and Output.deliver returned _ }
+
+  // What's judged is the copy that it has just made, and the receipt names that copy.
+  claim before Desk.record(_, judged, receipt) {
+    (any Output.copy_in(_, name) returned made { identical(made, judged) and name == receipt.file })
+      and receipt.waited == number
+      and receipt.source == waited?.source
+  }
+
+  // What's delivered is the entry that it has just recorded for that copy.
+  claim before Output.deliver(_, delivered) {
+    (last Desk.record returned recorded and identical(recorded, delivered))
+      and (any Output.copy_in(_, name) returned _ { delivered.entry.receipt()?.file == name })
+  }
+
+  // The watcher goes on after this returns or fails with NotTaken, so neither leaves a file in
+  // hand.
+  claim if succeeds {
+    Output.hold never returned _ or Output.remove_held returned _
+  }
+
+  claim if fails NotTaken { Desk.record never called and Output.put_back returned _ }
+
   @withdraw_if_gone(number)
   first = @ledger.journal.backlog.files.get(number)?.receipt.value else return
   file = @output.name_for(@ledger.next_number(), output.original_name(first.file))
@@ -257,8 +294,13 @@ pub fn Desk.process_due(edit self, number: Int) {
 }
 
 fn Desk.record(edit self, copied: Copied, receipt: Receipt) -> Recorded {
-  // No arrival is judged twice. A second verdict could charge for a file that's in quarantine.
-  proved require not rules.has_ticket(@ledger.journal.events, receipt.ticket)
+  // No arrival is judged again unless it's still waiting. A second verdict could charge for a file
+  // that's in quarantine.
+  proved require if receipt.waited is some(number) {
+    rules.waiting(@ledger.journal.events, number)?.receipt.value.ticket == receipt.ticket
+  } else {
+    not rules.has_ticket(@ledger.journal.events, receipt.ticket)
+  }
 
   // A second release would go out free, so such a file never reaches the book.
   claim before Ledger.record_release(_) { not second_header.is_in(copied.bytes) }

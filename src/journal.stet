@@ -49,6 +49,7 @@ pub fn Journal.change_budget(edit self, dataset: Text, wanted: Millionths) -> Ev
 }
 
 pub fn Journal.judge(edit self, release: Release, sha256: Text, receipt: Receipt) -> Event {
+  proved require rules.may_end(@events, receipt.waited)
   claim @events == old @events + [result]
   claim result is :release(judged)
     and judged.release.value == release
@@ -70,6 +71,7 @@ pub fn Journal.judge(edit self, release: Release, sha256: Text, receipt: Receipt
 }
 
 pub fn Journal.refuse_malformed(edit self, problem: Text, receipt: Receipt) -> Event {
+  proved require rules.may_end(@events, receipt.waited)
   claim @events == old @events + [result] and identical(@book, old @book)
   claim result is :malformed(file) and file.problem == problem and file.receipt.value == receipt
 
@@ -115,6 +117,7 @@ pub fn Journal.replay(edit self, recorded: Event) -> Bool {
 // A refusal leaves the book as it was. Its entry is kept as it's written, with a digest or without.
 fn Journal.replay_refusal(edit self, judged: JudgedFile) -> Bool {
   proved require not judged.ruling.value.verdict.is_published
+  proved require rules.may_end(@events, judged.receipt.value.waited)
   claim result == rules.may_follow(old @events, :release(judged))
   claim if result { @events == old @events + [:release(judged)] }
 

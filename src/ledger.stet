@@ -158,6 +158,7 @@ pub fn Ledger.record_release(
   sha256: Text,
   receipt: Receipt,
 ) -> Recorded {
+  proved require rules.may_end(@journal.events, receipt.waited)
   spec total_before = (old @journal.book).total(release.dataset)
   spec may_wait = (old @journal.backlog.wait_list).has(release.dataset)
 
@@ -196,6 +197,7 @@ pub fn Ledger.record_release(
 }
 
 pub fn Ledger.record_malformed(edit self, problem: Text, receipt: Receipt) -> Recorded {
+  proved require rules.may_end(@journal.events, receipt.waited)
   claim identical(@journal.book, old @journal.book)
   claim if succeeds {
     result.entry.event.value is :malformed(_) and not result.entry.is_published()

@@ -46,6 +46,8 @@ pub spec fn verdict(earlier: [Event], release: Release, sha256: Text?, may_wait:
 
 // The file that waits under the entry with this number, unless a later entry has ended that.
 pub spec fn waiting(events: [Event], number: Int) -> JudgedFile? {
+  claim result is none or 1 <= number <= events.size
+
   last = try events.last()
   if number == events.size {
     :release(judged) = last else return none
@@ -55,9 +57,15 @@ pub spec fn waiting(events: [Event], number: Int) -> JudgedFile? {
   if last.waited() == number { none } else { waiting(events[..events.size - 1], number) }
 }
 
+// An entry can only end a wait that's still going on.
+pub spec fn may_end(earlier: [Event], waited: Int?) -> Bool {
+  number = waited else return true
+  waiting(earlier, number) is not none
+}
+
 // The ledger doesn't have the wait list, so a release that doesn't fit may have either verdict.
 pub spec fn may_follow(earlier: [Event], event: Event) -> Bool {
-  if event.waited() is some(number) and waiting(earlier, number) is none { return false }
+  if not may_end(earlier, event.waited()) { return false }
   match event {
     :budget(change) =>
       change.total == total(earlier, change.dataset) and change.total <= change.budget
@@ -114,6 +122,13 @@ pub proof fn nothing_is_charged_twice(events: [Event], dataset: Text, query: Tex
   require are_kept(events)
   claim events.count(event => payment(event, dataset, query, seed) is not none)
     == if paid_by(events, dataset, query, seed) is none { 0 } else { 1 }
+}
+
+// At most one entry ends the wait under a number, and none has while that file is waiting.
+pub proof fn no_wait_ends_twice(events: [Event], number: Int) {
+  require are_kept(events)
+  claim events.count(event => event.waited() == number)
+    <= if number <= events.size and waiting(events, number) is none { 1 } else { 0 }
 }
 
 // If the latest entry publishes a file, then it or an earlier one has charged for the same release
