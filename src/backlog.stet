@@ -11,6 +11,23 @@ pub type Backlog {
   by_identity: Map<Identity, List<Int>> = Map(),  // the numbers of all that have ever waited
   candidates: Heap<Int>? = none,
 }
+  claim @candidates is not some(heap) or is_heap(heap.items(), is_lower)
+  claim every number: Int {
+    if @files.get(number) is some(file) {
+      @by_identity.get(file.release.value.identity()) is some(numbers) and numbers.has(number)
+    }
+  }
+
+// Whether no file that's due by this book would be overlooked.
+pub spec fn Backlog.covers(self, book: Book) -> Bool {
+  every number: Int {
+    if @is_due(number, book) { is_candidate(@candidates, number) }
+  }
+}
+
+spec fn is_candidate(candidates: Heap<Int>?, number: Int) -> Bool {
+  candidates is not some(heap) or heap.items().has(number)
+}
 
 fn is_lower(a: Int, b: Int) -> Bool { a < b }
 
@@ -42,18 +59,35 @@ pub fn Backlog.note(edit self, event: Event) {
 }
 
 fn add_candidates(edit candidates: Heap<Int>?, numbers: [Int]) {
+  proved require candidates is not some(heap) or is_heap(heap.items(), is_lower)
+  claim candidates is not some(heap) or is_heap(heap.items(), is_lower)
+  claim every number: Int {
+    if is_candidate(old candidates, number) or numbers.has(number) {
+      is_candidate(candidates, number)
+    }
+  }
+
   edit heap = candidates else return
   for number in numbers { heap.push(number, is_lower) }
 }
 
 // Whether a file waits under this number, and its header wouldn't if it arrived now.
-fn Backlog.is_due(self, number: Int, book: Book) -> Bool {
+pub fn Backlog.is_due(self, number: Int, book: Book) -> Bool {
   release = @files.get(number)?.release.value else return false
   book.rule_on(release, none, @wait_list.has(release.dataset)).verdict is not :waiting
 }
 
 // The lowest entry number among the files that are due.
 pub fn Backlog.next_due(edit self, book: Book) -> Int? {
+  proved require @covers(book)
+  claim @covers(book)
+  claim result is not some(number) or @is_due(number, book)
+  claim every other: Int {
+    if @is_due(other, book) { result is some(first) and first <= other }
+  }
+
+  claim identical(self, Backlog { ..old self, candidates: @candidates })
+
   var heap = @candidates.take() else Heap.of(@files.keys(), is_lower)
   while heap.peek() is some(number) and not @is_due(number, book) { heap.pop(is_lower) }
   next: Int? = heap.peek()

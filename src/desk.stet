@@ -101,6 +101,20 @@ pub fn Desk.update_budgets(edit self, is_starting: Bool = false) {
     }
   }
 
+  // The datasets that wait are those that the settings list.
+  claim if succeeds {
+    every SettingsFile.read_if_changed(_) returned read {
+      every dataset: Text {
+        @ledger.journal.backlog.wait_list.has(dataset)
+          == if read is some(settings) {
+            settings.wait.has(dataset)
+          } else {
+            (old self).ledger.journal.backlog.wait_list.has(dataset)
+          }
+      }
+    }
+  }
+
   settings = @settings.read_if_changed() else return
 
   // A lost ledger looks like a first run. The warning waits for valid settings, without which the
@@ -109,7 +123,6 @@ pub fn Desk.update_budgets(edit self, is_starting: Bool = false) {
     logging.warn("starting a new ledger, so every total is 0")
   }
 
-  @ledger.set_wait_list(settings.wait)
   for dataset, wanted in settings.budgets {
     invariant every name: Text {
       if settings.budgets.has(name) and not _rest.has(name) { @follows(settings, name) }
@@ -126,6 +139,8 @@ pub fn Desk.update_budgets(edit self, is_starting: Bool = false) {
 
     if not settings.budgets.has(dataset) { @set_budget(dataset, 0) }
   }
+
+  @ledger.set_wait_list(settings.wait)
 }
 
 spec fn Desk.follows(self, settings: Settings, dataset: Text) -> Bool {
@@ -181,6 +196,10 @@ pub fn Desk.withdraw_if_gone(edit self, number: Int) {
       and name == file
   }
 
+  claim if succeeds {
+    identical(@ledger.journal, old @ledger.journal) or not @ledger.journal.backlog.files.has(number)
+  }
+
   waiting = @ledger.journal.backlog.files.get(number) else return
   @output.put_back(number, waiting.receipt.value.file)
   if @output.has_waiting(waiting.receipt.value.file) { return }
@@ -189,6 +208,8 @@ pub fn Desk.withdraw_if_gone(edit self, number: Int) {
 
 // After a failure other than NotTaken, the Desk has to be opened again.
 pub fn Desk.process(edit self, jobs: JobFolder, path: Str) {
+  proved require @is_next(none)
+
   // The original stays until its entry is on the disk.
   claim before Held.remove(original) {
     Desk.record returned _ or Ledger.has_judged(_, original.ticket) returned true
@@ -240,11 +261,18 @@ pub fn Desk.process(edit self, jobs: JobFolder, path: Str) {
   held.remove() catch cause { fail NotTaken { cause } }
 }
 
-pub fn Desk.next_due(edit self) -> Int? { @ledger.next_due() }
+pub spec fn Desk.is_next(self, waited: Int?) -> Bool { @ledger.journal.is_next(waited) }
+
+pub fn Desk.next_due(edit self) -> Int? {
+  claim @is_next(result)
+
+  @ledger.next_due()
+}
 
 // Judges the file that waits under this entry, unless it turns out to have been withdrawn. After a
 // failure other than NotTaken, the Desk has to be opened again.
 pub fn Desk.process_due(edit self, number: Int) {
+  proved require @is_next(number)
   spec waited = (old self).ledger.journal.backlog.files.get(number)?.receipt.value
 
   // It takes one file, which is this entry's, and keeps that until its copy has been delivered.
@@ -294,6 +322,8 @@ pub fn Desk.process_due(edit self, number: Int) {
 }
 
 fn Desk.record(edit self, copied: Copied, receipt: Receipt) -> Recorded {
+  proved require @is_next(receipt.waited)
+
   // No arrival is judged again unless it's still waiting. A second verdict could charge for a file
   // that's in quarantine.
   proved require if receipt.waited is some(number) {

@@ -21,7 +21,7 @@ pub type Journal {
   }
   claim every ticket: Text { @tickets.has(ticket) == rules.has_ticket(@events, ticket) }
   claim every number: Int { @backlog.files.get(number) == rules.waiting(@events, number) }
-  claim @backlog.last_number == @events.size
+  claim @backlog.last_number == @events.size and @backlog.covers(@book)
 
 pub fn Journal.new() -> Journal { Journal {} }
 
@@ -31,8 +31,18 @@ pub spec fn Journal.ends_with(self, last: Entry?) -> Bool {
   entry.number == @events.size and @events.last() == entry.event.value
 }
 
+pub spec fn Journal.is_next(self, waited: Int?) -> Bool {
+  rules.is_next(@events, @backlog.wait_list, waited)
+}
+
 pub fn Journal.set_wait_list(edit self, datasets: [Text]) { @backlog.set_wait_list(datasets) }
-pub fn Journal.next_due(edit self) -> Int? { @backlog.next_due(@book) }
+
+pub fn Journal.next_due(edit self) -> Int? {
+  claim @is_next(result)
+  claim @events == old @events and identical(@backlog.wait_list, old @backlog.wait_list)
+
+  @backlog.next_due(@book)
+}
 
 pub fn Journal.change_budget(edit self, dataset: Text, wanted: Millionths) -> Event {
   claim @events == old @events + [result]

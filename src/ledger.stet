@@ -158,7 +158,8 @@ pub fn Ledger.record_release(
   sha256: Text,
   receipt: Receipt,
 ) -> Recorded {
-  proved require rules.may_end(@journal.events, receipt.waited)
+  // A raise goes to waiting files first, and to those in the order of their entries.
+  proved require @journal.is_next(receipt.waited)
   spec total_before = (old @journal.book).total(release.dataset)
   spec may_wait = (old @journal.backlog.wait_list).has(release.dataset)
 
@@ -197,7 +198,7 @@ pub fn Ledger.record_release(
 }
 
 pub fn Ledger.record_malformed(edit self, problem: Text, receipt: Receipt) -> Recorded {
-  proved require rules.may_end(@journal.events, receipt.waited)
+  proved require @journal.is_next(receipt.waited)
   claim identical(@journal.book, old @journal.book)
   claim if succeeds {
     result.entry.event.value is :malformed(_) and not result.entry.is_published()

@@ -57,6 +57,19 @@ pub spec fn waiting(events: [Event], number: Int) -> JudgedFile? {
   if last.waited() == number { none } else { waiting(events[..events.size - 1], number) }
 }
 
+// A waiting file is due when its header, arriving now, would get any verdict but `waiting`.
+pub spec fn is_due(events: [Event], wait_list: Set<Text>, number: Int) -> Bool {
+  release = waiting(events, number)?.release.value else return false
+  verdict(events, release, none, wait_list.has(release.dataset)) is not :waiting
+}
+
+// Whether it's the turn of the file that waits under this number, or with none, of a new arrival.
+pub spec fn is_next(events: [Event], wait_list: Set<Text>, waited: Int?) -> Bool {
+  (waited is not some(number) or is_due(events, wait_list, number)) and every other: Int {
+    if is_due(events, wait_list, other) { waited is some(first) and first <= other }
+  }
+}
+
 // An entry can only end a wait that's still going on.
 pub spec fn may_end(earlier: [Event], waited: Int?) -> Bool {
   number = waited else return true

@@ -74,6 +74,14 @@ fn Watcher.process_arrivals(edit self) {
 
 // Judges waiting files until none is due. Returns whether a file from a job folder may come next.
 fn Watcher.clear_backlog(edit self) -> Bool {
+  claim if succeeds and result { @desk.is_next(none) }
+
+  // A waiting file is only judged if the settings were read since the last one.
+  claim before Desk.process_due(_) {
+    last Desk.update_budgets returned _
+      and after Desk.process_due(_) returned _ { Desk.update_budgets returned _ }
+  }
+
   loop {
     @record_withdrawals()
     if tasks.is_canceled() or not @has_current_budgets() { return false }
@@ -90,6 +98,8 @@ fn Watcher.clear_backlog(edit self) -> Bool {
 }
 
 fn Watcher.process_due(edit self, number: Int) {
+  proved require @desk.is_next(number)
+
   @desk.process_due(number) catch NotTaken(e) {
     if @stuck?.number != number {
       logging.log(
@@ -129,6 +139,8 @@ fn Watcher.has_current_budgets(edit self) -> Bool {
 }
 
 fn Watcher.process(edit self, index: Int, path: Text) {
+  proved require @desk.is_next(none)
+
   edit inbox = @inboxes[index]
   is_complete = inbox.confirm(path) catch cause { return inbox.retry_later(path, cause) }
   if not is_complete { return }
