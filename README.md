@@ -1,9 +1,9 @@
 # Release folder budget watcher
 
 Watches the folders where jobs drop noisy results, and charges each release to its dataset's privacy
-budget. A release that fits is published, and one that would overspend is quarantined with a note.
-A copy costs nothing, whatever it's called, and a rerun with a fresh seed is charged again. It runs
-on Linux.
+budget. A release that fits is published, and one that would overspend is quarantined with a note,
+or waits for a raise. A copy costs nothing, whatever it's called, and a rerun with a fresh seed is
+charged again. It runs on Linux.
 
 ## Running it
 Build it with `stet build -o tmp/budget-watcher`. Then:
@@ -52,9 +52,10 @@ ones wait for an hour. Half a file can then still be judged, and the rest lost, 
 
 | In the output folder | What it has |
 |-|-|
-| ledger.jsonl | A line for each file and each change of budget, with the dataset's running `total` and `budget`. Follow it with `tail -f`, and don't edit or rotate it |
+| ledger.jsonl | A line for each verdict and each change of budget, with the dataset's running `total` and `budget`, and for each withdrawal. Follow it with `tail -f`, and don't edit or rotate it |
 | published/ | Results, named for their ledger entries, as in 000002-counts.csv |
 | quarantine/ | Refused results, each beside a .note that says why. To have one judged again, move it back to a job folder |
+| waiting/ | Results that wait for a raise, named for their entries. It's as private as quarantine/ |
 | work/ | The watcher's copy of the file in hand |
 
 | Verdict | Charge | Goes to |
@@ -63,12 +64,14 @@ ones wait for an hour. Half a file can then still be judged, and the rest lost, 
 | `duplicate`: an exact copy of a charged file | 0 | published/ |
 | `conflict`: a charged dataset, query and seed, with other contents | 0 | quarantine/ |
 | `over_budget` or `unknown_dataset` | 0 | quarantine/ |
+| `waiting`: it would be `over_budget`, but its dataset is on the wait list | 0 | waiting/ |
 | `malformed`: a bad header or a second one, which comes before any other verdict | 0 | quarantine/ |
 
 Anyone may read the ledger, unless the umask or the output folder says otherwise. A published file's
-entry has its `sha256`. A quarantined file's has no digest, and nor has the log, since a reader could
-try numbers against it. The file's name and header are still shown, so a job shouldn't name a file for
-its contents. **Lines that an earlier version wrote aren't rewritten, and keep their digests.**
+entry has its `sha256`. A quarantined or waiting file's has no digest, and nor has the log, since a
+reader could try numbers against it. The file's name and header are still shown, so a job shouldn't
+name a file for its contents. **Lines that an earlier version wrote aren't rewritten, and keep their
+digests.**
 
 SIGTERM, SIGINT or SIGHUP stops it after the file in hand, with exit code 0. It exits with 2 for a
 wrong command line, and with 1 if it can't go on, as when the ledger can't be written. After that, a
@@ -78,6 +81,46 @@ A start that finds the ledger missing or without entries, and goes on, logs one 
 `starting a new ledger, so every total is 0`. Unless it's the first run, the ledger has been lost, and
 every budget can be spent again.
 
+## Waiting for a raise
+List a dataset under `wait`, and its releases that don't fit go to waiting/, at no cost. Each name in
+the list needs a budget. In tmp/ again:
+
+    mkdir -p round/jobs && cd round
+    echo '{"budgets": {"census": 100}, "wait": ["census"]}' > settings.json
+    ../budget-watcher --settings settings.json --output releases --jobs jobs &
+
+    printf 'dataset: census\nquery: q\nseed: 1\nspending: 150\n\nKent,1204\n' > jobs/a.csv
+    sleep 3
+    ls releases/waiting
+    # 000002-a.csv
+    ../budget-watcher --status releases
+    # {"dataset":"census","budget":100,"total":0,"left":100,"waiting":1,"needs":150}
+
+    echo '{"budgets": {"census": 150}, "wait": ["census"]}' > settings.json
+    sleep 1
+    ls releases/published
+    # 000004-a.csv
+    kill $!
+
+`--status` prints a line for each dataset that has ever had a budget. `waiting` counts files, and
+`needs` is a budget that would clear them: the total, plus each waiting query and seed that isn't
+charged yet, by its first file. It only reads the ledger, whether or not a watcher is running, and
+exits with 1 if that's missing or damaged.
+
+A waiting file is *due* once the header in its entry fits, once its dataset, query and seed have been
+charged for another file, or once its dataset is off the list. Due files are judged before any file in
+a job folder, lowest entry number first, on the bytes that they then hold. The new entry keeps the
+`source`, and its `waited` is the number of the entry under which the file waited.
+- A release that fits is charged even while larger ones wait, so raise a budget in one step.
+- Taking a dataset off the list sends its waiting files that don't fit to quarantine, and nothing
+  leaves there by itself.
+- **A due file that can't be read or copied holds up all the others,** until it's mended or withdrawn.
+  The log says so.
+
+To withdraw a waiting file, remove or rename it. Within seconds, or at the next start, it gets a
+`withdrawn` entry. It then no longer waits, even if it's put back, but it can be dropped in a job
+folder again. Other files in waiting/ are left alone.
+
 ## What's proved
 Each of these is about steps that finish. None says that a step succeeds, or what a crash leaves.
 
@@ -85,20 +128,29 @@ Each of these is about steps that finish. None says that a step succeeds, or wha
   ledger. A release is charged exactly when its dataset, query and seed are new and it fits the
   budget, and then in full. No later release or change of budget forgets or refunds a charge.
 - **Entries.** Every entry has the verdict, charge, total and budget that the entries before it call
-  for (src/rules.stet). So no two entries charge for the same dataset, query and seed.
+  for (src/rules.stet). So no two entries charge for the same dataset, query and seed. A new entry
+  says `waiting` in place of `over_budget` exactly when its dataset is on the wait list.
+- **Waiting.** A file from a job folder only gets an entry if no waiting file is due, and a waiting
+  file only gets a verdict if it's the due one with the lowest number. At most one later entry ends a
+  `waiting` one. A due file isn't removed until its copy is delivered, and its new entry has the same
+  `source`. A file is only withdrawn after a look for it by name has found none. That due files are
+  then taken, and that missing ones are noticed, is only tested.
 - **Restarts.** After each successful write, the ledger file is synced and has just the entries that
   the budgets in memory come from. A start that succeeds rebuilds them from every entry in the file,
-  so it has the same budgets, totals and paid releases. That supposes that the file keeps what was
-  synced and nobody else changes it, and it relies on the first check in the next section.
+  so it has the same budgets, totals, paid releases and waiting files. That supposes that the file
+  keeps what was synced and nobody else changes it, and it relies on the first check in the next
+  section.
 - **Delivery.** A file is only published under a synced entry that names it, and only if that entry
   or an earlier one has charged for the same release and digest. It's only quarantined under an entry
-  that charged nothing, and after its note is saved.
+  that charged nothing, and after its note is saved. It's only delivered to waiting/ under a `waiting`
+  entry, which charges nothing.
 - **The file in hand.** It's judged by the header and the SHA-256 that were gathered as it was copied,
   and it's delivered under that entry. That the copy got the same bytes is only tested. The original
-  isn't removed until the entry is synced, and never gets a second entry while it keeps its hidden
-  name. A restart only finishes the last entry's delivery, and does so before it discards a copy.
+  isn't removed until the entry is synced, and is never taken from its job folder a second time while
+  it keeps its hidden name. A restart only finishes the last entry's delivery, and does so before it
+  discards a copy.
 - **Digests.** A new entry has a `sha256` exactly when its file is to be published. That nothing else
-  in the ledger or the log depends on a refused file's numbers is only tested.
+  in the ledger or the log depends on a refused or waiting file's numbers is only tested.
 - **Second headers.** The search finds one exactly when the bytes that were gathered have one, by the
   rule above (src/second_header.stet), however they're cut into pieces. Such a file gets a malformed
   entry, so it's neither charged nor published. No other file does, unless its header couldn't be read.
@@ -106,7 +158,8 @@ Each of these is about steps that finish. None says that a step succeeds, or wha
   delivery is given a path in published/ to write to. What those paths spell is only tested, and so
   is the refusal of a job folder that overlaps the output folder.
 - **Settings.** When an edit is taken up, each dataset gets its budget, or its total if that's more,
-  and one that's left out can spend no more. No file is judged if the latest try at that failed.
+  and one that's left out can spend no more. The wait list becomes the one in the settings. No file is
+  judged if the latest try at that failed.
 
 ## What's checked as it runs
 - Before an entry is written, that it's one line and reads back the same.
@@ -115,17 +168,21 @@ Each of these is about steps that finish. None says that a step succeeds, or wha
 
 ## What's only tested
 Reading headers and settings, noticing that a file or an edit has arrived and is complete, the notes'
-wording, the log, which files in work/ a start discards, and what a crash or a power cut leaves on the
-disk. So it's only tested that no result is lost, that the watcher can start again after a crash, and
-that the file in published/ holds all of the original's bytes, and just those that were judged.
+wording, the log, what `--status` prints, the folders' permissions, which files in work/ a start
+discards, and what a crash or a power cut leaves on the disk. So it's only tested that no result is
+lost, that no crash withdraws a waiting file, that the watcher can start again after a crash, and that
+the file in published/ holds all of the original's bytes, and just those that were judged.
 
 - src/model.tests compares the whole program with a plain model, through every verdict, with renames,
-  copies, moves back from quarantine, edits of the settings, kills and power cuts.
+  copies, moves back from quarantine, withdrawals, edits of the settings and of waiting files, kills
+  and power cuts.
 - src/desk.tests checks that each entry is written before its file is published, and cuts the power
   at each step, and at each step of a recovery.
 - src/faults.tests runs the program under disk faults, kills, signals and racing jobs.
 - src/unpaid.tests covers second headers, refused files' digests, a ledger from an earlier version,
   and the warning of a new ledger.
+- src/waiting.tests covers waiting, raises, withdrawals and the status, and test/waiting.sh kills the
+  built program again and again as a raise lets 1,500 files through.
 - src/inbox.tests keeps another user's file open through restarts, renames and lost changes.
 - The scripts in test/ run the built program on real files. owner.sh does so where Linux won't say
   whether a file is open, as for another user's job. It needs root, and is skipped otherwise. No test
