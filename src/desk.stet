@@ -51,9 +51,11 @@ pub fn Desk.open(output_path: Path, settings_path: Path) -> Desk {
       or any Ledger.open returned opened { opened.last?.entry.receipt() is none }
   }
 
-  // The only held file that it removes is the one whose wait the last entry ended.
+  // The only held file that it removes is the one whose wait the last entry ended, once its copy
+  // has been delivered.
   claim before Output.remove_held(_, number) {
-    any Ledger.open returned opened { opened.last?.entry.receipt()?.waited == number }
+    (any Ledger.open returned opened { opened.last?.entry.receipt()?.waited == number })
+      and (Output.deliver returned _ or Output.has_copy returned false)
   }
 
   claim before Ledger.append(_) { Output.discard_copies returned _ }

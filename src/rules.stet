@@ -44,6 +44,13 @@ pub spec fn verdict(earlier: [Event], release: Release, sha256: Text?, may_wait:
   if may_wait { :waiting } else { :over_budget }
 }
 
+// The number of the entry whose wait this one ends.
+spec fn ended_by(event: Event) -> Int? {
+  if event is :release(judged) { return judged.receipt.value.waited }
+  if event is :malformed(file) { return file.receipt.value.waited }
+  if event is :withdrawn(withdrawal) { withdrawal.waited } else { none }
+}
+
 // The file that waits under the entry with this number, unless a later entry has ended that.
 pub spec fn waiting(events: [Event], number: Int) -> JudgedFile? {
   claim result is none or 1 <= number <= events.size
@@ -54,7 +61,7 @@ pub spec fn waiting(events: [Event], number: Int) -> JudgedFile? {
     return if judged.ruling.value.verdict is :waiting { judged } else { none }
   }
 
-  if last.waited() == number { none } else { waiting(events[..events.size - 1], number) }
+  if ended_by(last) == number { none } else { waiting(events[..events.size - 1], number) }
 }
 
 // A waiting file is due when its header, arriving now, would get any verdict but `waiting`.
@@ -78,7 +85,7 @@ pub spec fn may_end(earlier: [Event], waited: Int?) -> Bool {
 
 // The ledger doesn't have the wait list, so a release that doesn't fit may have either verdict.
 pub spec fn may_follow(earlier: [Event], event: Event) -> Bool {
-  if not may_end(earlier, event.waited()) { return false }
+  if not may_end(earlier, ended_by(event)) { return false }
   match event {
     :budget(change) =>
       change.total == total(earlier, change.dataset) and change.total <= change.budget
@@ -140,7 +147,7 @@ pub proof fn nothing_is_charged_twice(events: [Event], dataset: Text, query: Tex
 // At most one entry ends the wait under a number, and none has while that file is waiting.
 pub proof fn no_wait_ends_twice(events: [Event], number: Int) {
   require are_kept(events)
-  claim events.count(event => event.waited() == number)
+  claim events.count(event => ended_by(event) == number)
     <= if number <= events.size and waiting(events, number) is none { 1 } else { 0 }
 }
 
