@@ -111,7 +111,7 @@ fn watch(output_path: Path, settings: Path, options: Options) -> u8 {
 
 fn print_status(output_path: Path) -> u8 {
   io.write_stdout(status.read(output.ledger_in(output_path))) catch e {
-    return io.report(1, "{program}: {e}")
+    return io.report(1, "budget-watcher: {e}")
   }
 
   0

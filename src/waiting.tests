@@ -165,6 +165,7 @@ test "the status of a missing or damaged ledger is only a message" {
     write_file("out/ledger.jsonl", ledger_text() + "a remark\n")
     for (folder, message) in [("out", "line 3 of the ledger is damaged"), ("new", "no such file")] {
       expect run_command("--status {folder}") is CommandResult { exit_code: 1, stdout: "", stderr }
+        and stderr.starts_with("budget-watcher: ")
         and stderr.contains(message)
     }
 
