@@ -1,7 +1,10 @@
 # Notes
 
 ## Open questions about the spec
-None.
+- With `--plain-names`, what should a result be called if published/ already has another file of its
+  name? The ticket gives it that name, but replacing the file would break rules 5 and 6, and refusing
+  the result would change a verdict. So for now it keeps its number, and the log warns of that. The
+  announced name then still has the earlier file.
 
 ## Rules that must always hold
 1. A dataset's total charge never exceeds its budget, and is the exact sum of its charges.
@@ -18,6 +21,9 @@ None.
 11. A waiting file costs nothing, and its numbers and digest stay private, until an entry publishes it.
 12. Each `waiting` entry is ended by one later entry at most. No kill or power cut loses a waiting
     file, withdraws it, reorders it or delivers it twice.
+13. `--plain-names` changes no verdict, charge or total.
+14. An entry's `file` is the name under which its result was delivered, whatever options the run that
+    finishes the delivery has.
 
 ## Other rules
 - A file that repeats a charged dataset, query and seed with other bytes is quarantined.
@@ -48,6 +54,13 @@ None.
 - A name in waiting/ never stops a start, whatever its number, so files that a lost ledger had as
   waiting just stay there. If one has the name that a new entry would give its file, the new name gets
   another leading zero.
+- A name in published/ is taken by whatever has it now: a result, or anyone's file, folder or link.
+  It's free again once that's removed, so several entries may have the same `file`.
+- With `--plain-names`, a `duplicate` still gets its name if the file that has it holds the same bytes.
+  The two entries then share that file.
+- A numbered name that's taken in published/ gets another leading zero, with the option or without.
+- If other bytes are put under a name in published/ after its entry is written, and before its result
+  is delivered, the watcher stops. It delivers the result at the first start after they're moved away.
 - `--status` counts a last entry that only lacks its newline, as a start does. For a ledger with no
   entries, it prints nothing and exits with 0.
 - Links, pipes and devices are left where they are, with a warning. A file that can't be read,
@@ -71,7 +84,9 @@ None.
 - Versions that kept refused files' digests can't open a ledger that has a refusal without one, and
   versions without `wait` can't open one that has a `waiting` entry.
 - A ledger line that a crash left unfinished is dropped. Any other damage stops the watcher from
-  starting, and so does a file in published/ or quarantine/ that's numbered beyond the last entry.
+  starting, and so does a file in published/ or quarantine/ that's numbered beyond the last entry,
+  unless an entry published it under that name, as with 20270107-counts.csv. So does a number beyond
+  the last entry in the file last-plain-entry, while published/ has anything in it.
   If those folders have been emptied, the charges that a ledger has lost are forgotten. One that's cut
   short but still has an entry then goes unnoticed.
 - The warning of a new ledger comes once the settings have been read, and before the first entry. So a
