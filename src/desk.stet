@@ -20,6 +20,7 @@ import ./copied { Copied }
 import ./entries { Receipt }
 import ./job_folder { Held, JobFolder }
 import ./ledger { Ledger, Recorded }
+import ./naming
 import ./output { Output }
 import ./report
 import ./rules
@@ -307,7 +308,7 @@ pub fn Desk.process_due(edit self, number: Int) {
 
   @withdraw_if_gone(number)
   first = @ledger.journal.backlog.files.get(number)?.receipt.value else return
-  file = @output.name_for(@ledger.next_number(), output.original_name(first.file))
+  file = @output.name_for(@ledger.next_number(), naming.original_name(first.file))
   @output.hold(number, first.file) catch io.Error { reason: :missing, .. } {
     return @withdraw_if_gone(number)
   }

@@ -9,6 +9,7 @@ import ./entries { Entry }
 import ./header
 import ./job_folder
 import ./ledger { Recorded }
+import ./naming
 import ./rules
 
 pub type Output { top: Path }
@@ -42,30 +43,17 @@ fn Output.note_path(self, name: Str) -> Path { "{@quarantine()}/{name}.note" }
 fn Output.in_waiting(self, name: Str) -> Path { "{@waiting()}/{name}" }
 fn Output.in_work(self, name: Str) -> Path { "{@work()}/{name}" }
 
-const number_digits = 6
-
-// The entry's number keeps results of the same name apart, and leads from a file to its entry.
-fn delivered_name(number: Int, name: Str) -> Text { "{number.zero_pad(number_digits)}-{name}" }
-
 // A file in waiting/ mustn't be replaced, and one that an operator put there may have any name.
 pub fn Output.name_for(self, number: Int, name: Str) -> Text {
-  var file = delivered_name(number, name)
+  var file = naming.delivered_name(number, name)
   while io.stat_no_follow(@in_waiting(file)) is not none { file = "0{file}" }
   file
-}
-
-// The name that a delivered file had in its job folder.
-pub fn original_name(file: Str) -> Str { file.cut('-').1 else file }
-
-fn entry_number(name: Str) -> Int? {
-  (digits, some(_)) = name.cut('-') else return none
-  if digits.size < number_digits { none } else { digits.parse_digits(10) }
 }
 
 // The number of the latest entry that a published or quarantined file was named for, or 0.
 pub fn Output.latest_delivered(self) -> Int {
   names = io.list_names(@published()) + io.list_names(@quarantine())
-  names.filter_map(name => entry_number(name)).max() else 0
+  names.filter_map(name => naming.entry_number(name)).max() else 0
 }
 
 // Copies what `read` passes on into work/. If that fails, no copy is left.
@@ -135,7 +123,7 @@ pub fn Output.discard_copies(self, next_number: Int) {
   }
 
   for name in io.list_names(@work()) {
-    is_copy = entry_number(name) is some(number) and number <= next_number
+    is_copy = naming.entry_number(name) is some(number) and number <= next_number
     if is_copy or file_trees.is_unfinished(name) { io.remove(@in_work(name)) }
   }
 }

@@ -4,6 +4,7 @@ import system { FakeDisk }
 import ./book { Release }
 import ./entries { Receipt }
 import ./ledger { Ledger }
+import ./naming
 
 with Fs, Disk, FileInfo, FileControl = FakeDisk.new()
 
@@ -12,7 +13,7 @@ fn deliver_spending(spending: book.Spending) -> Output {
   output = Output.open("out")
   var records = Ledger.open(output.ledger(), 0)
   _ = records.set_budget("census", 100)
-  file = delivered_name(records.next_number(), "a.csv")
+  file = naming.delivered_name(records.next_number(), "a.csv")
   copied = output.copy_in(file, add => add("abc"))
   release = Release { dataset: "census", query: "count", seed: "1", spending }
   receipt = Receipt { source: "a.csv", file, ticket: "01" }
@@ -43,6 +44,3 @@ test "a copy's digest covers all of it, and only its start is kept in memory" {
   expect copied.sha256() == codec.hex(sha256.sha256(concat([chunk, chunk, chunk])))
   expect io.read("out/work/large") == concat([chunk, chunk, chunk])
 }
-
-expect entry_number(delivered_name(1_234_567, "2-b.csv")) == 1_234_567
-expect entry_number("2027-index.html") is none
