@@ -362,5 +362,13 @@ fn Desk.record(edit self, copied: Copied, receipt: Receipt) -> Recorded {
     return @ledger.record_malformed(problem.message(), receipt)
   }
 
-  @ledger.record_release(release, copied.sha256(), receipt)
+  // A published file's name may differ from its copy's, and has to be in the entry.
+  sha256 = copied.sha256()
+  if not @ledger.journal.book.rule_on(release, sha256, may_wait: false).verdict.is_published {
+    return @ledger.record_release(release, sha256, receipt)
+  }
+
+  file = @output.name_to_publish(receipt.file)
+  @output.rename_copy(receipt.file, file)
+  @ledger.record_release(release, sha256, Receipt { ..receipt, file })
 }

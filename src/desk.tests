@@ -77,19 +77,19 @@ fn published_name(to: system.At) -> Text? {
 test "each ledger entry is written and synced before its file reaches the published folder" {
   drop_one_of_each()
   run()
-  expect Fs.rename.calls.filter_map(call => published_name(call.args.to)).join(" ")
+
+  // Each gets there by a rename that can't replace anything.
+  expect Fs.rename.calls.all(call => published_name(call.args.to) is none)
+  expect FileControl.rename_new_in.calls.map(call => call.args.to.utf8_lossy()).join(" ")
     == names_in("published")
-  expect before Fs.rename(_, to) {
-    if published_name(to) is some(name) {
-      any FileControl.append(data: line) returned :done {
-        entries.parse(line)?.receipt()?.file == name
-      }
+  expect before FileControl.rename_new_in(_, _, _, name) {
+    any FileControl.append(data: line) returned :done {
+      entries.parse(line)?.receipt()?.file == name.utf8_lossy()
     }
   }
 
-  expect before Fs.rename(_, to) {
-    published_name(to) is none
-      or after FileControl.append(_) returned :done { Disk.sync_yielding returned :done }
+  expect before FileControl.rename_new_in(_) {
+    after FileControl.append(_) returned :done { Disk.sync_yielding returned :done }
   }
 
   expect FileControl.remove_in called
@@ -188,6 +188,8 @@ test "a delivery that a killed run didn't sync outlasts a later entry and a powe
   expect io.read_text("out/published/000002-a") == result(1, 60)
 }
 
+fn deny_publishing() { FileControl.rename_new_in.answer_next(:failed(:denied)) }
+
 test "a power cut during a recovery loses and repeats nothing, whatever the verdict" {
   drop("a", result(1, 60))
   run()
@@ -200,8 +202,8 @@ test "a power cut during a recovery loses and repeats nothing, whatever the verd
   drop("b", contents)
 
   // The first run stops just after its entry is written.
-  Fs.denied = ["out/{folder}/000003-b"]
-  expect run() fails io.Error { reason: :denied, .. }
+  if folder == "published" { deny_publishing() } else { Fs.denied = ["out/{folder}/000003-b"] }
+  expect run() fails io.Error { reason: :denied, .. } and ledger_size() == 3
   Fs.denied = []
   changes = each(0..=30)
   Fs.power_loss_after = changes
@@ -332,4 +334,24 @@ test "a file that was in hand at two power cuts goes on waiting if the raise is 
   expect not ledger_text.contains("withdrawn") and names_in("work") == ""
   expect (names_in("waiting"), names_in("published"))
     == if ledger_text.contains("charged") { ("", "000005-a") } else { ("000003-a", "") }
+}
+
+test "an interrupted delivery waits for other bytes to be moved from its name" {
+  drop("a", result(1, 60))
+  deny_publishing()
+  expect run() fails io.Error { reason: :denied, .. }
+  io.save("out/published/000002-a", "mine")
+  expect run() fails io.Error { reason: :exists, .. }
+  expect io.read_text("out/published/000002-a") == "mine"
+
+  // The same bytes aren't in its way.
+  if each(true, false) {
+    io.remove("out/published/000002-a")
+  } else {
+    io.save("out/published/000002-a", result(1, 60))
+  }
+
+  run()
+  expect io.read_text("out/published/000002-a") == result(1, 60)
+  expect ledger_size() == 2 and io.list_names("jobs").is_empty() and names_in("work") == ""
 }

@@ -93,7 +93,7 @@ pub fn Event.waited(self) -> Int? {
 }
 
 // The digest that an entry shows, if any.
-pub spec fn Event.sha256(self) -> Text? {
+pub fn Event.sha256(self) -> Text? {
   if self is :release(judged) { judged.sha256 } else { none }
 }
 

@@ -22,6 +22,7 @@ claim never uses files except [
   Ledger.append,
   Output.open,
   Output.copy_in,
+  Output.rename_copy,
   Output.discard_copies,
   Output.publish,
   Output.set_aside,
@@ -38,6 +39,7 @@ claim never uses Output.keep_waiting except [Output.deliver]
 
 // A result is only copied, judged, removed or delivered under the claims of these.
 claim never uses Output.copy_in except [Desk.process, Desk.process_due]
+claim never uses Output.rename_copy except [Desk.process, Desk.process_due]
 claim never uses Ledger.record_release except [Desk.process, Desk.process_due]
 claim never uses Ledger.record_malformed except [Desk.process, Desk.process_due]
 claim never uses Ledger.record_withdrawal except [Desk.withdraw_if_gone]

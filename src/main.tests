@@ -3,7 +3,7 @@ import server/scenarios {
   HostProcess, becomes_true, read_file, remove_file, run_command, start_command, wait, write_file,
 }
 import ./samples { census_budget, result }
-import ./scene { audit, result_names, set_mode }
+import ./scene { audit, ledger_entries, result_names, set_mode }
 
 with scenarios
 
@@ -186,5 +186,19 @@ test "a quarantined file isn't charged because a restart couldn't see its origin
     wait(2m)
     expect result_names("out/quarantine") == ["000002-a"] and audit() == 0
     expect read_file(locked_file) is none
+  })
+}
+
+test "a file in published/ isn't replaced by one whose entry calls for the same name" {
+  with_folders(() => {
+    _ = start_watcher()
+    strays = ["000002-a", "0000002-a", "000003-b"]
+    for name in strays { write_file("out/published/{name}", "mine") }
+    drop("jobs/a", result(1, 60))
+    drop("jobs/b", result(2, 60))
+    for name in strays { expect read_file("out/published/{name}") == "mine" }
+    expect read_file("out/published/00000002-a") == result(1, 60)
+    expect ledger_entries()[1].at("file").text() == "00000002-a"
+    expect result_names("out/quarantine") == ["000003-b"]
   })
 }

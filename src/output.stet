@@ -2,8 +2,10 @@
 //
 // What's delivered is the watcher's own copy of a result. A job that still has the original, open
 // or by a hard link, then can't change it after it has been judged.
+import codec
 import file_trees
 import io
+import sha256 { Sha256 }
 import ./copied { Copied }
 import ./entries { Entry }
 import ./header
@@ -50,6 +52,25 @@ pub fn Output.name_for(self, number: Int, name: Str) -> Text {
   file
 }
 
+// The name to publish the copy called `numbered` under, which no other file there has.
+pub fn Output.name_to_publish(self, numbered: Str) -> Text {
+  var file: Text = numbered
+  while io.stat_no_follow(@in_published(file)) is not none { file = "0{file}" }
+  file
+}
+
+// Whether published/ is known to have a regular file with this name and digest.
+fn Output.has_published(self, name: Str, sha256: Text?) -> Bool {
+  {
+    if io.stat_no_follow(@in_published(name))?.kind != :file { return false }
+    var digest = Sha256.new()
+    io.open(@in_published(name)).read_with(chunk => digest.add(chunk))
+    codec.hex(digest.digest()) == sha256
+  } catch _ {
+    false  // One that can't be read may hold anything.
+  }
+}
+
 // The number of the latest entry that a published or quarantined file was named for, or 0.
 pub fn Output.latest_delivered(self) -> Int {
   names = io.list_names(@published()) + io.list_names(@quarantine())
@@ -64,6 +85,13 @@ pub fn Output.copy_in(self, name: Str, read: fn(fn([u8]) fails io.Error) fails i
   var copied = Copied.new()
   io.save_with(@in_work(name), add => read(chunk => copied.write(chunk, add)))
   copied
+}
+
+pub fn Output.rename_copy(self, name: Str, new_name: Str) {
+  claim never uses files except [io.rename]
+  claim before io.rename(from, to) { from == @in_work(name) and to == @in_work(new_name) }
+
+  if name != new_name { io.rename(@in_work(name), @in_work(new_name)) }
 }
 
 pub fn Output.has_copy(self, name: Str) -> Bool { io.exists(@in_work(name)) }
@@ -130,12 +158,12 @@ pub fn Output.discard_copies(self, next_number: Int) {
 
 // Moves the copy that an entry is about to the folder that its verdict calls for.
 pub fn Output.deliver(self, recorded: Recorded) {
-  claim before Output.publish(_, name) {
+  claim before Output.publish(_, name, _) {
     recorded.entry.is_published() and recorded.entry.receipt()?.file == name
   }
 
   // That entry, or one before it, has paid for a file with the same release and digest.
-  claim before Output.publish(_, _) {
+  claim before Output.publish(_, _, _) {
     recorded.entry.event.value is :release(judged)
       and rules.is_paid_for(recorded.events, judged.release.value, judged.sha256)
   }
@@ -166,7 +194,7 @@ pub fn Output.deliver(self, recorded: Recorded) {
   proof rules.nothing_is_published_unpaid(recorded.events)
   receipt = recorded.entry.receipt() else panic("only an entry about a file is delivered")
   if recorded.entry.is_published() {
-    @publish(receipt.file)
+    @publish(receipt.file, recorded.entry.event.value.sha256())
   } else if recorded.entry.is_waiting() {
     @keep_waiting(receipt.file)
   } else {
@@ -174,11 +202,18 @@ pub fn Output.deliver(self, recorded: Recorded) {
   }
 }
 
-fn Output.publish(self, name: Str) {
-  claim never uses files except [io.rename]
+// Fails if a file with other bytes has taken the name since it was chosen.
+fn Output.publish(self, name: Str, sha256: Text?) {
+  claim never uses files except [files.read, io.rename, io.rename_new]
   claim before io.rename(from, to) { from == @in_work(name) and to == @in_published(name) }
+  claim before io.rename_new(from, to) { from == @in_work(name) and to == @in_published(name) }
 
-  io.rename(@in_work(name), @in_published(name))
+  // A power cut may have left the copy in both folders.
+  if @has_published(name, sha256) {
+    io.rename(@in_work(name), @in_published(name))
+  } else {
+    io.rename_new(@in_work(name), @in_published(name))
+  }
 }
 
 fn Output.keep_waiting(self, name: Str) {
