@@ -31,7 +31,7 @@ pub type Desk { output: Output, ledger: Ledger, settings: SettingsFile }
 // The file couldn't be held, copied or removed. It's still where it was, and can be tried again.
 pub data NotTaken { cause: io.Error }
 
-pub fn Desk.open(output_path: Path, settings_path: Path) -> Desk {
+pub fn Desk.open(output_path: Path, settings_path: Path, plain_names: Bool = false) -> Desk {
   claim before Ledger.open(path) {
     any Output.open returned opened { path == opened.ledger() }
   }
@@ -64,7 +64,7 @@ pub fn Desk.open(output_path: Path, settings_path: Path) -> Desk {
     Output.discard_copies returned _ and Desk.update_budgets returned _
   }
 
-  out = Output.open(output_path)
+  out = Output.open(output_path, plain_names)
   var desk = Desk {
     ledger: Ledger.open(out.ledger(), needed: out.latest_delivered()),
     output: out,
@@ -79,7 +79,7 @@ pub fn Desk.open(output_path: Path, settings_path: Path) -> Desk {
 
 fn Desk.finish_interrupted(self, recorded: Recorded) {
   receipt = recorded.entry.receipt() else return
-  if @output.has_copy(receipt.file) {
+  if @output.has_copy(naming.copy_name(recorded.entry.number, receipt.file)) {
     logging.log(:info, "finishing an interrupted delivery", numbers: [
       ("entry", recorded.entry.number),
     ])
@@ -368,7 +368,7 @@ fn Desk.record(edit self, copied: Copied, receipt: Receipt) -> Recorded {
     return @ledger.record_release(release, sha256, receipt)
   }
 
-  file = @output.name_to_publish(receipt.file)
-  @output.rename_copy(receipt.file, file)
+  file = @output.name_to_publish(receipt.file, sha256)
+  @output.rename_copy(receipt.file, naming.copy_name(@ledger.next_number(), file))
   @ledger.record_release(release, sha256, Receipt { ..receipt, file })
 }

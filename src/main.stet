@@ -1,4 +1,5 @@
 // budget-watcher --settings FILE --output FOLDER --jobs FOLDER... [--settle DURATION]
+//                [--plain-names]
 // budget-watcher --status FOLDER
 import cli
 import io
@@ -62,6 +63,7 @@ data Options {
   settings: cli.File?,          // the budgets in millionths, as in {"budgets": {"census": 1000000}}
   output: cli.File?,            // where to keep ledger.jsonl, published/, quarantine/ and waiting/
   settle: Settle?,              // how long a file has to be left alone first (2s by default)
+  plain_names: Bool,            // publish each result under its own name, unless that's taken
   job_folders: List<cli.File>,  // a folder that jobs drop results into
   status: cli.File?,            // only print an output folder's budgets, and what's waiting
 }
@@ -100,7 +102,8 @@ fn are_nested(a: Path, b: Path) -> Bool { io.is_within(a, b) or io.is_within(b, 
 
 fn watch(output_path: Path, settings: Path, options: Options) -> u8 {
   job_paths = options.job_folders.map(folder => folder.path())
-  watcher.run(output_path, settings, job_paths, options.settle else default_settle) catch e {
+  settle = options.settle else default_settle
+  watcher.run(output_path, settings, job_paths, settle, options.plain_names) catch e {
     if e is not io.Error { reason: :canceled, .. } {
       logging.error("stopped", [("error", "{e}")])
       return 1
@@ -127,6 +130,7 @@ fn main() -> u8 {
     is_alone = options.settings is none
       and options.output is none
       and options.settle is none
+      and not options.plain_names
       and options.job_folders.is_empty()
     return if is_alone { print_status(folder) } else { refuse("--status takes no other option") }
   }

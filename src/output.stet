@@ -5,6 +5,7 @@
 import codec
 import file_trees
 import io
+import logging
 import sha256 { Sha256 }
 import ./copied { Copied }
 import ./entries { Entry }
@@ -14,12 +15,12 @@ import ./ledger { Recorded }
 import ./naming
 import ./rules
 
-pub type Output { top: Path }
+pub type Output { top: Path, plain_names: Bool }
 
-pub fn Output.open(top: Path) -> Output {
+pub fn Output.open(top: Path, plain_names: Bool = false) -> Output {
   claim never uses files except [files.read, io.make_folders, io.make_private_folders, io.sync_all]
 
-  output = Output { top }
+  output = Output { top, plain_names }
   io.make_folders(output.published())
 
   // These hold results that haven't been paid for.
@@ -52,17 +53,29 @@ pub fn Output.name_for(self, number: Int, name: Str) -> Text {
   file
 }
 
-// The name to publish the copy called `numbered` under, which no other file there has.
-pub fn Output.name_to_publish(self, numbered: Str) -> Text {
-  var file: Text = numbered
-  while io.stat_no_follow(@in_published(file)) is not none { file = "0{file}" }
+// The name to publish a copy under. It's never one that has other bytes, since those would be lost.
+pub fn Output.name_to_publish(self, copy_name: Str, sha256: Text) -> Text {
+  if @plain_names {
+    name = naming.original_name(copy_name)
+    if @is_free(name) or @has_same_bytes(name, copy_name, sha256) { return name }
+    logging.warn("a result's name is taken, so it keeps its number", [("name", "{name}")])
+  }
+
+  var file: Text = copy_name
+  while not @is_free(file) { file = "0{file}" }
   file
 }
 
-// Whether published/ is known to have a regular file with this name and digest.
-fn Output.has_published(self, name: Str, sha256: Text?) -> Bool {
+// A job can give a result a name that no file can have, by dropping it as if it were held.
+fn Output.is_free(self, name: Str) -> Bool {
+  name is not "" | "." | ".." and io.stat_no_follow(@in_published(name)) is none
+}
+
+// Whether a name in published/ is known to be a regular file with the same bytes as a copy.
+fn Output.has_same_bytes(self, name: Str, copy_name: Str, sha256: Text?) -> Bool {
   {
-    if io.stat_no_follow(@in_published(name))?.kind != :file { return false }
+    stat = io.stat_no_follow(@in_published(name)) else return false
+    if stat.kind is not :file or stat.size != io.stat(@in_work(copy_name))?.size { return false }
     var digest = Sha256.new()
     io.open(@in_published(name)).read_with(chunk => digest.add(chunk))
     codec.hex(digest.digest()) == sha256
@@ -158,12 +171,14 @@ pub fn Output.discard_copies(self, next_number: Int) {
 
 // Moves the copy that an entry is about to the folder that its verdict calls for.
 pub fn Output.deliver(self, recorded: Recorded) {
-  claim before Output.publish(_, name, _) {
-    recorded.entry.is_published() and recorded.entry.receipt()?.file == name
+  claim before Output.publish(_, copy_name, name, _) {
+    recorded.entry.is_published()
+      and recorded.entry.receipt()?.file == name
+      and copy_name == naming.copy_name(recorded.entry.number, name)
   }
 
   // That entry, or one before it, has paid for a file with the same release and digest.
-  claim before Output.publish(_, _, _) {
+  claim before Output.publish(_, _, _, _) {
     recorded.entry.event.value is :release(judged)
       and rules.is_paid_for(recorded.events, judged.release.value, judged.sha256)
   }
@@ -194,7 +209,8 @@ pub fn Output.deliver(self, recorded: Recorded) {
   proof rules.nothing_is_published_unpaid(recorded.events)
   receipt = recorded.entry.receipt() else panic("only an entry about a file is delivered")
   if recorded.entry.is_published() {
-    @publish(receipt.file, recorded.entry.event.value.sha256())
+    copy_name = naming.copy_name(recorded.entry.number, receipt.file)
+    @publish(copy_name, receipt.file, recorded.entry.event.value.sha256())
   } else if recorded.entry.is_waiting() {
     @keep_waiting(receipt.file)
   } else {
@@ -203,16 +219,16 @@ pub fn Output.deliver(self, recorded: Recorded) {
 }
 
 // Fails if a file with other bytes has taken the name since it was chosen.
-fn Output.publish(self, name: Str, sha256: Text?) {
+fn Output.publish(self, copy_name: Str, name: Str, sha256: Text?) {
   claim never uses files except [files.read, io.rename, io.rename_new]
-  claim before io.rename(from, to) { from == @in_work(name) and to == @in_published(name) }
-  claim before io.rename_new(from, to) { from == @in_work(name) and to == @in_published(name) }
+  claim before io.rename(from, to) { from == @in_work(copy_name) and to == @in_published(name) }
+  claim before io.rename_new(from, to) { from == @in_work(copy_name) and to == @in_published(name) }
 
-  // A power cut may have left the copy in both folders.
-  if @has_published(name, sha256) {
-    io.rename(@in_work(name), @in_published(name))
+  // It may be a duplicate of the same name, or a power cut may have left it in both folders.
+  if @has_same_bytes(name, copy_name, sha256) {
+    io.rename(@in_work(copy_name), @in_published(name))
   } else {
-    io.rename_new(@in_work(name), @in_published(name))
+    io.rename_new(@in_work(copy_name), @in_published(name))
   }
 }
 

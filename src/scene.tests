@@ -14,8 +14,9 @@ pub fn with_folders(scene: fn()) {
   scenarios.run(main.main, autostart: false, files: files, scene)
 }
 
-pub fn start_watcher(settle: Duration = 0s) -> HostProcess {
-  start_command("--settings settings.json --output out --jobs jobs --jobs more --settle {settle}")
+pub fn start_watcher(settle: Duration = 0s, plain_names: Bool = false) -> HostProcess {
+  options = "--settle {settle}{if plain_names { " --plain-names" } else { "" }}"
+  start_command("--settings settings.json --output out --jobs jobs --jobs more {options}")
 }
 
 pub fn new_ledger_warnings(process: HostProcess) -> Int {

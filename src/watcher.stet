@@ -27,10 +27,10 @@ type Watcher {
 }
 
 // Runs until the task is canceled, or the ledger or a folder fails.
-pub fn run(output: Path, settings: Path, job_paths: [Path], settle: Duration) {
+pub fn run(output: Path, settings: Path, job_paths: [Path], settle: Duration, plain_names: Bool) {
   job_folders = job_paths.map(path => JobFolder.open(path))
   var watcher = Watcher {
-    desk: Desk.open(output, settings),
+    desk: Desk.open(output, settings, plain_names),
     inboxes: [],
     next_listing: Clock.monotonic(),
   }
