@@ -66,7 +66,7 @@ pub fn Desk.open(output_path: Path, settings_path: Path, plain_names: Bool = fal
 
   out = Output.open(output_path, plain_names)
   var desk = Desk {
-    ledger: Ledger.open(out.ledger(), needed: out.latest_delivered()),
+    ledger: Ledger.open(out.ledger(), lookalikes => out.latest_delivered(lookalikes)),
     output: out,
     settings: SettingsFile.new(settings_path),
   }

@@ -4,13 +4,16 @@ import system
 import ./entries { Entry, events_in, is_whole_lines }
 import ./journal { Journal }
 import ./ledger { Unusable }
+import ./naming
 
-// `size` leaves out a torn last line. `text` is all that was read.
+// `size` leaves out a torn last line. `text` is all that was read. `lookalikes` are the plain names
+// that look like another entry's, such as 20270107-counts.csv.
 pub data History {
   journal: Journal = Journal.new(),
   last: Entry? = none,
   size: Size = 0,
   lacks_newline: Bool = false,
+  lookalikes: Set<Text> = Set(),
   text: ProofOnly<List<u8>> = proof_only([]),
 }
 
@@ -67,6 +70,12 @@ pub fn read(file: io.File) -> History {
 
     if entry.number != number or not history.journal.replay(entry.event.value) {
       fail Unusable.damaged(number)
+    }
+
+    if entry.receipt()?.file is some(name)
+        and naming.entry_number(name) is some(seeming)
+        and seeming != number {
+      history.lookalikes.add(name)
     }
 
     history.last = entry

@@ -55,9 +55,10 @@ Unusable is Shown {
   }
 }
 
-// Reads the ledger, which has to reach at least to entry `needed`. One that was removed or restored
-// from an old backup would otherwise give the datasets their allowances again.
-pub fn Ledger.open(path: Path, needed: Int) -> Ledger {
+// Reads the ledger, which has to reach at least to the latest entry under which a file was
+// delivered. One that was removed or restored from an old backup would otherwise give the datasets
+// their allowances again. `latest_delivered` is given the plain names that only look numbered.
+pub fn Ledger.open(path: Path, latest_delivered: fn(Set<Text>) -> Int fails io.Error) -> Ledger {
   // A run that was killed may have written its last entry without syncing it.
   claim if succeeds { result.log.synced_size == result.log.size }
   claim if succeeds { not result.is_ahead }
@@ -91,6 +92,7 @@ pub fn Ledger.open(path: Path, needed: Int) -> Ledger {
 
   past = history.read(log.file)
   count = past.last?.number else 0
+  needed = latest_delivered(past.lookalikes)
   if count < needed { fail Unusable.ends_early(count, needed) }
   log.cut_to(past.size)
   if past.lacks_newline { log.add("\n") }

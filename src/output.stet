@@ -85,8 +85,10 @@ fn Output.has_same_bytes(self, name: Str, copy_name: Str, sha256: Text?) -> Bool
 }
 
 // The number of the latest entry that a published or quarantined file was named for, or 0.
-pub fn Output.latest_delivered(self) -> Int {
-  names = io.list_names(@published()) + io.list_names(@quarantine())
+// `lookalikes` are plain names that the ledger has, whose digits aren't an entry's number.
+pub fn Output.latest_delivered(self, lookalikes: Set<Text>) -> Int {
+  names = io.list_names(@published()).filter(name => not lookalikes.has(name))
+    + io.list_names(@quarantine())
   names.filter_map(name => naming.entry_number(name)).max() else 0
 }
 

@@ -200,3 +200,19 @@ test "a result that's dropped as if it were held, with a name that no file can h
     expect_nothing_left()
   })
 }
+
+test "a name that begins with a date isn't taken for an entry's number, unless no entry has it" {
+  with_folders(() => {
+    first = start()
+    drop("20270107-counts.csv", release(1, 10))
+    drop("000004-a", release(2, 10))
+    second = restart(first, plain_names: false)
+    drop("a", release(3, 10))
+    third = restart(second)
+    expect story() == ["2 charged 20270107-counts.csv", "3 charged 000004-a", "4 charged 0000004-a"]
+    expect third.exit_code() is none and audit() == 30
+
+    write_file("out/published/202701-counts.csv", "mine")
+    expect restart(third).exit_code() == 1
+  })
+}
