@@ -71,6 +71,7 @@ pub fn Desk.open(output_path: Path, settings_path: Path, plain_names: Bool = fal
     settings: SettingsFile.new(settings_path),
   }
 
+  desk.output.discard_lost_mark(desk.ledger.next_number())
   if desk.ledger.last is some(recorded) { desk.finish_interrupted(recorded) }
   desk.output.discard_copies(desk.ledger.next_number())
   desk.update_budgets(is_starting: true)

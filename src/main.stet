@@ -25,6 +25,8 @@ claim never uses files except [
   Output.copy_in,
   Output.rename_copy,
   Output.discard_copies,
+  Output.mark,
+  Output.discard_lost_mark,
   Output.publish,
   Output.set_aside,
   Output.keep_waiting,
@@ -35,6 +37,7 @@ claim never uses files except [
 
 // A file is only published by way of `deliver`, which needs an entry that's on the disk.
 claim never uses Output.publish except [Output.deliver]
+claim never uses Output.mark except [Output.deliver]
 claim never uses Output.set_aside except [Output.deliver]
 claim never uses Output.keep_waiting except [Output.deliver]
 
@@ -49,6 +52,7 @@ claim never uses Output.hold except [Desk.process_due]
 claim never uses Output.remove_held except [Desk.process_due, Desk.open]
 claim never uses Output.deliver except [Desk.process, Desk.process_due, Desk.open]
 claim never uses Output.discard_copies except [Desk.open]
+claim never uses Output.discard_lost_mark except [Desk.open]
 claim never uses Ledger.open except [Desk.open]
 
 // Budgets only come from the settings, and files are only judged while those are valid.

@@ -1,4 +1,5 @@
-// The output folder, which has the ledger, published/, quarantine/, waiting/ and work/.
+// The output folder, which has the ledger, published/, quarantine/, waiting/ and work/, and
+// last-plain-entry/ once a result has been published under its own name.
 //
 // What's delivered is the watcher's own copy of a result. A job that still has the original, open
 // or by a hard link, then can't change it after it has been judged.
@@ -39,12 +40,14 @@ fn Output.published(self) -> Path { "{@top}/published" }
 fn Output.quarantine(self) -> Path { "{@top}/quarantine" }
 fn Output.waiting(self) -> Path { "{@top}/waiting" }
 fn Output.work(self) -> Path { "{@top}/work" }
+fn Output.marks(self) -> Path { "{@top}/last-plain-entry" }
 
 fn Output.in_published(self, name: Str) -> Path { "{@published()}/{name}" }
 fn Output.in_quarantine(self, name: Str) -> Path { "{@quarantine()}/{name}" }
 fn Output.note_path(self, name: Str) -> Path { "{@quarantine()}/{name}.note" }
 fn Output.in_waiting(self, name: Str) -> Path { "{@waiting()}/{name}" }
 fn Output.in_work(self, name: Str) -> Path { "{@work()}/{name}" }
+fn Output.mark_path(self, number: Int) -> Path { "{@marks()}/{number}" }
 
 // A file in waiting/ mustn't be replaced, and one that an operator put there may have any name.
 pub fn Output.name_for(self, number: Int, name: Str) -> Text {
@@ -84,12 +87,47 @@ fn Output.has_same_bytes(self, name: Str, copy_name: Str, sha256: Text?) -> Bool
   }
 }
 
-// The number of the latest entry that a published or quarantined file was named for, or 0.
+// The latest entry under which a file is known to have been published or quarantined, or 0.
 // `lookalikes` are plain names that the ledger has, whose digits aren't an entry's number.
 pub fn Output.latest_delivered(self, lookalikes: Set<Text>) -> Int {
-  names = io.list_names(@published()).filter(name => not lookalikes.has(name))
-    + io.list_names(@quarantine())
-  names.filter_map(name => naming.entry_number(name)).max() else 0
+  published = io.list_names(@published())
+  names = published.filter(name => not lookalikes.has(name)) + io.list_names(@quarantine())
+  numbered = names.filter_map(name => naming.entry_number(name)).max() else 0
+  if published.is_empty() { numbered } else { max(numbered, @marked_entry() else 0) }
+}
+
+// A plain name doesn't show that the ledger has lost its entry. So the latest one's number is kept
+// as the name of an empty file, the mark.
+fn Output.marked_entry(self) -> Int? {
+  names = io.list_names(@marks()) catch io.Error { reason: :missing, .. } { [] }
+  names.filter_map(name => name.parse_digits(10)).max()
+}
+
+fn Output.mark(self, number: Int) {
+  claim never uses files except [files.read, io.make_folders, io.save, io.rename]
+  claim before io.save(path) { path == @mark_path(number) }
+  claim before io.rename(from, to) {
+    to == @mark_path(number) and any earlier: Int { from == @mark_path(earlier) }
+  }
+
+  if @marked_entry() is some(earlier) {
+    // A sync would slow every result, and a power cut can only leave the mark at an earlier entry.
+    io.rename(@mark_path(earlier), @mark_path(number), durable: false)
+  } else {
+    io.make_folders(@marks())
+    io.save(@mark_path(number), "")
+  }
+}
+
+// A ledger may begin again once published/ has been emptied, and a lost one's mark mustn't be held
+// against it.
+pub fn Output.discard_lost_mark(self, next_number: Int) {
+  claim never uses files except [files.read, io.remove]
+  claim before io.remove(path) {
+    any number: Int { number >= next_number and path == @mark_path(number) }
+  }
+
+  if @marked_entry() is some(number) and number >= next_number { io.remove(@mark_path(number)) }
 }
 
 // Copies what `read` passes on into work/. If that fails, no copy is left.
@@ -212,6 +250,7 @@ pub fn Output.deliver(self, recorded: Recorded) {
   receipt = recorded.entry.receipt() else panic("only an entry about a file is delivered")
   if recorded.entry.is_published() {
     copy_name = naming.copy_name(recorded.entry.number, receipt.file)
+    if copy_name != receipt.file { @mark(recorded.entry.number) }
     @publish(copy_name, receipt.file, recorded.entry.event.value.sha256())
   } else if recorded.entry.is_waiting() {
     @keep_waiting(receipt.file)

@@ -5,7 +5,8 @@ import server/scenarios {
   CommandResult, HostProcess, main_host, read_file, remove_file, run_command, wait, write_file,
 }
 import ./scene {
-  audit, expect_nothing_left, ledger_entries, names_in, set_mode, start_watcher, with_folders,
+  audit, expect_nothing_left, ledger_entries, names_in, new_ledger_warnings, set_mode,
+  start_watcher, with_folders,
 }
 
 with scenarios
@@ -20,9 +21,13 @@ fn start(plain_names: Bool = true) -> HostProcess {
   process
 }
 
-fn restart(process: HostProcess, plain_names: Bool = true) -> HostProcess {
+fn stop(process: HostProcess) {
   process.signal(:term)
   expect process.wait_for_exit(1s) == 0
+}
+
+fn restart(process: HostProcess, plain_names: Bool = true) -> HostProcess {
+  stop(process)
   start(plain_names)
 }
 
@@ -214,5 +219,38 @@ test "a name that begins with a date isn't taken for an entry's number, unless n
 
     write_file("out/published/202701-counts.csv", "mine")
     expect restart(third).exit_code() == 1
+  })
+}
+
+test "a ledger that has lost a plain name's entry doesn't renew the budgets" {
+  with_folders(() => {
+    process = start()
+    drop("a", release(1, 50))
+    drop("b", release(2, 50))
+    stop(process)
+    kept = each(0..3)
+    lines = (read_file("out/ledger.jsonl") else panic("the watcher has made it")).lines()
+    remove_file("out/ledger.jsonl")
+    if kept > 0 {
+      write_file("out/ledger.jsonl", lines[..kept].join("\n") + "\n")
+    }
+
+    again = start(plain_names: each(true, false))
+    expect again.exit_code() == 1
+    expect again.stderr().contains("ends at entry {kept}, but a file was delivered under entry 3")
+  })
+}
+
+test "a new ledger may begin once published/ has been emptied" {
+  with_folders(() => {
+    first = start()
+    drop("a", release(1, 50))
+    drop("b", release(2, 50))
+    stop(first)
+    for name in ["ledger.jsonl", "published/a", "published/b"] { remove_file("out/{name}") }
+    second = start(plain_names: false)
+    drop("c", release(3, 50))
+    expect new_ledger_warnings(second) == 1 and story() == ["2 charged 000002-c"]
+    expect restart(second).exit_code() is none
   })
 }
