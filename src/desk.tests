@@ -1,5 +1,6 @@
 import clock { FakeRandom }
 import system { FakeDisk, FakeLog }
+import ./history
 import ./samples { Body, census_budget, census_waits, has_second_header, result }
 
 fn new_disk() -> FakeDisk {
@@ -12,9 +13,9 @@ fn new_disk() -> FakeDisk {
 with Fs, Disk, FileInfo, FileControl = new_disk(), Random = FakeRandom.new(), Log = FakeLog.new()
 
 // Starts afresh, as after a restart, and processes all that's due or in the job folder.
-fn run() {
+fn run(plain_names: Bool = false) {
   jobs = JobFolder.open("jobs")
-  var desk = Desk.open("out", "settings.json")
+  var desk = Desk.open("out", "settings.json", plain_names)
   for number in desk.unlisted_files() { desk.withdraw_if_gone(number) }
   process_all_due(edit desk)
   for path in jobs.list().files {
@@ -286,9 +287,9 @@ test "the ledger and the log are the same whatever numbers a waiting file has" (
 }
 
 // Cuts the power after this many changes to the disk. `most` is more than the run makes.
-fn run_until_cut(changes: Int, most: Int, seed: Int) {
+fn run_until_cut(changes: Int, most: Int, seed: Int, plain_names: Bool = false) {
   Fs.power_loss_after = changes
-  run() catch _ { expect changes < most }  // So no change was left out.
+  run(plain_names) catch _ { expect changes < most }  // So no change was left out.
   Disk.restart(seed)
 }
 
@@ -354,4 +355,67 @@ test "an interrupted delivery waits for other bytes to be moved from its name" {
   run()
   expect io.read_text("out/published/000002-a") == result(1, 60)
   expect ledger_size() == 2 and io.list_names("jobs").is_empty() and names_in("work") == ""
+}
+
+// What each published entry names, and what that file holds.
+fn published_by_entry() -> List<(Text, Text)> {
+  io.read_text("out/ledger.jsonl").lines().filter_map(line => {
+    entry = entries.parse(line) else panic("a start has read it")
+    name = (try entry.receipt()).file
+    if entry.is_published() { (name, io.read_text("out/published/{name}")) } else { none }
+  })
+}
+
+test "whenever the power fails, a plain name holds its entry's bytes, whatever the next run's option" {
+  name = each("a", "000002-a")
+  drop(name, result(1, 60))
+  run_until_cut(each(0..=60), 60, each(0..4), plain_names: true)
+  has_entry = io.exists("out/ledger.jsonl") and entries_survived() == 2
+  plain_names = each(true, false)
+  run(plain_names)
+  file = if has_entry or plain_names { "{name}" } else { "000002-{name}" }
+  expect published_by_entry() == [(file, result(1, 60))] and names_in("published") == file
+  expect io.list_names("jobs").is_empty() and names_in("work") == ""
+}
+
+fn entries_survived() -> Int {
+  history.read(io.open("out/ledger.jsonl")).last?.number else 0
+}
+
+test "whenever the power fails, a second result of a name neither replaces the first nor passes for it" {
+  drop("a", result(1, 60))
+  run(plain_names: true)
+  (contents, file) =
+    each<(Text, Text?)>((result(1, 60), "a"), (result(2, 40), "000003-a"), (result(2, 41), none))
+  drop("a", contents)
+  run_until_cut(each(0..=50), 50, each(0..4), plain_names: true)
+  run(plain_names: true)
+  published = published_by_entry()
+  expect published[0] == ("a", result(1, 60)) and ledger_size() == 3
+  expect published.get(1) == file.map(name => (name, contents))
+  expect Set.of(io.list_names("out/published")) == Set.of(published.map(pair => pair.0))
+  expect io.list_names("jobs").is_empty() and names_in("work") == ""
+}
+
+test "whenever the power fails, due files of one name are each published once" {
+  io.save("settings.json", census_waits(100))
+  for seed in [1, 2] {
+    drop("a", result(seed, 150))
+    run()
+  }
+
+  io.save("settings.json", census_waits(300))
+  run_until_cut(each(0..=80), 80, each(0..4), plain_names: true)
+  run(plain_names: true)
+  expect published_by_entry() == [("a", result(1, 150)), ("000007-a", result(2, 150))]
+  expect names_in("published") == "000007-a a" and names_in("waiting") + names_in("work") == ""
+}
+
+test "a start doesn't take a file in work/ for the copy of a plain name" {
+  Fs.files["out/work/a"] = "mine".bytes
+  drop("a", result(1, 60))
+  run(plain_names: true)
+  io.remove("out/published/a")
+  run(plain_names: true)
+  expect names_in("published") == "" and io.read_text("out/work/a") == "mine"
 }

@@ -1,7 +1,9 @@
 // The rules, checked on the real main under crashes and under races.
 import sim
 import tasks
-import server/scenarios { HostProcess, becomes_true, main_host, read_file, wait, write_file }
+import server/scenarios {
+  HostProcess, becomes_true, main_host, read_file, remove_file, wait, write_file,
+}
 import ./samples { census_waits, result }
 import ./scene {
   are_job_folders_empty, audit, expect_nothing_left, ledger_entries, names_in, new_ledger_warnings,
@@ -274,5 +276,79 @@ test "a raise that comes amid racing jobs goes to the waiting file before any la
 
     raised = ledger_entries().filter(entry => entry.at("budget").int() == 107)
     expect raised[1].at("waited").opt_int() == 3 and audit() == 107
+  })
+}
+
+test "whatever fails, results with plain names are each delivered once, and none replaces another" {
+  with_folders(() => {
+    write_file("jobs/a", result(1, 40))
+    write_file("jobs/20270107-b", result(1, 40))
+    write_file("more/a", result(2, 40))
+    kill(simulate(() => {
+      process = start_watcher(plain_names: true)
+      wait(1s)
+      process
+    }))
+
+    _ = audit()
+    _ = start_watcher(plain_names: true)
+    wait(2s)
+    expect audit() == 80 and delivered() == [result(1, 40), result(1, 40), result(2, 40)]
+    expect names_in("out/published")[1..] == ["20270107-b", "a"]
+    expect_nothing_left()
+  })
+}
+
+test "jobs that race for one plain name lose nothing" {
+  with_folders(() => {
+    _ = start_watcher(plain_names: true)
+    simulate(only: [], () => {
+      _ = tasks.map_index(6, job => {
+        wait(100ms * job)
+        write_file("jobs/{job}/a", result(job, 30))
+      })
+
+      expect becomes_true(2m, () => delivered().size == 6 and are_job_folders_empty())
+    })
+
+    expect audit() == 90 and results_in("out/published").size == 3
+    expect read_file("out/published/a") is not none
+    expect_nothing_left()
+  })
+}
+
+test "a file that an operator saves under a result's name is never replaced, whenever it arrives" {
+  with_folders(() => {
+    process = start_watcher(plain_names: true)
+    wait(1s)
+    write_file("jobs/a", result(1, 10))
+    operation = each(1..=200)
+    (_, was_saved) = sim.pause_at_file_operation(
+      operation,
+      1m,
+      () => wait(300ms),
+      _ => main_host().edit_disk(disk => {
+        is_free = not disk.files.has("out/published/a")
+        if is_free { disk.write_file("out/published/a", "mine") }
+        is_free
+      }),
+    )
+
+    if operation == 200 { expect was_saved is none }  // So no operation was left out.
+    wait(1s)
+    if was_saved == true {
+      expect read_file("out/published/a") == "mine"
+      remove_file("out/published/a")
+    }
+
+    // It only stops if the name was taken after it was chosen.
+    if process.exit_code() is some(code) {
+      expect code == 1 and was_saved == true
+      _ = start_watcher()
+      wait(1s)
+    }
+
+    expect audit() == 10 and delivered() == [result(1, 10)]
+    expect_nothing_left()
   })
 }

@@ -1,8 +1,10 @@
 // The real main, compared after each step with a plain model of the spec.
-import server/scenarios { HostProcess, power_loss, remove_file, run_command, wait, write_file }
+import server/scenarios {
+  HostProcess, power_loss, read_file, remove_file, run_command, wait, write_file,
+}
 import ./scene {
-  audit, expect_nothing_left, ledger_entries, move_file, result_names, results_in, start_watcher,
-  with_folders,
+  audit, expect_nothing_left, ledger_entries, move_file, names_in, result_names, results_in,
+  start_watcher, with_folders,
 }
 
 with scenarios
@@ -38,6 +40,8 @@ table Place    | path: Str {
   deep         | "more/x/y/result.csv"
 }
 
+fn Place.file_name(self) -> Text { @path.cut_last('/').1 else panic("it's in a job folder") }
+
 type Way = written | renamed | renamed_from_hidden | in_moved_folder | while_stopped
 
 type Step =
@@ -49,6 +53,7 @@ type Step =
   | withdraw(index: u8)
   | edit_waiting(index: u8, File)
   | restart
+  | switch_plain_names
   | cut_power
 
 type Steps = List<Step> where it.size <= 16
@@ -65,14 +70,16 @@ fn File.contents(self) -> Text {
 }
 
 // `header` is what the file's entry says, and `file` is what it holds now.
-data Waiter { header: Result, file: File }
+data Waiter { header: Result, file: File, name: Text }
 
 type Model {
   wanted: Map<Dataset, Int> = Map.of_pairs([(Dataset.census, 100)]),  // what the settings give
   listed: List<Dataset> = [],
   budgets: Map<Dataset, Int> = Map.of_pairs([(Dataset.census, 100)]),
   charged: List<Result> = [],
+  plain_names: Bool = false,
   published: List<File> = [],
+  published_as: List<Text> = [],  // their names, with # for the entry's number
   quarantined: List<File> = [],
   waiting: List<Waiter> = [],
   rulings: List<Text> = [],  // what the ledger should say of each file
@@ -111,20 +118,26 @@ fn Model.verdict(self, file: File) -> Text {
   if @waits(result.dataset) { "waiting" } else { "over_budget" }
 }
 
-fn Model.receive(edit self, file: File) {
+fn Model.publish(edit self, file: File, name: Text) {
+  is_taken = @published_as.find(name) is some(at) and @published[at] != file
+  @published_as.push(if @plain_names and not is_taken { name } else { "#-{name}" })
+  @published.push(file)
+}
+
+fn Model.receive(edit self, file: File, name: Text) {
   verdict = @verdict(file)
-  if verdict is "charged" | "duplicate" { @published.push(file) }
+  if verdict is "charged" | "duplicate" { @publish(file, name) }
   if verdict is not "charged" | "duplicate" | "waiting" { @quarantined.push(file) }
   :result(result, _) = file else return @rulings.push(verdict)
   if verdict == "charged" { @charged.push(result) }
-  if verdict == "waiting" { @waiting.push(Waiter { header: result, file }) }
+  if verdict == "waiting" { @waiting.push(Waiter { header: result, file, name }) }
   @rulings.push("{verdict}, {@total(result.dataset)} of {@budgets.get(result.dataset) else 0}")
 }
 
 fn Model.judge_due_files(edit self) {
   while @waiting.find_where(w => @verdict(:result(w.header, false)) != "waiting") is some(at) {
     waiter = @waiting.remove(at)
-    @receive(waiter.file)
+    @receive(waiter.file, waiter.name)
   }
 }
 
@@ -156,6 +169,19 @@ fn rulings_in_ledger() -> List<Text> {
   })
 }
 
+// published/ has just the files that the entries name, and those are as the model has them.
+fn expect_published(model: Model) {
+  recorded = ledger_entries().filter(entry => entry.at("sha256").opt_text() is not none)
+  names = recorded.map(entry => entry.at("file").text())
+  expect recorded.size == model.published.size
+  expect Set.of(names_in("out/published")) == Set.of(names)
+  for at, name in names {
+    number = recorded[at].at("number").int().zero_pad(6)
+    expect name == model.published_as[at].replace("#", number)
+    expect read_file("out/published/{name}") == model.published[at].contents()
+  }
+}
+
 fn stop(process: HostProcess) {
   process.signal(:kill)
   _ = process.wait_for_exit(1s)
@@ -180,11 +206,11 @@ fn Trial.drop(edit self, file: File, place: Place, way: Way) {
     :while_stopped => {
       stop(@process)
       write_file(place.path, file.contents())
-      @process = start_watcher(settle)
+      @process = start_watcher(settle, @model.plain_names)
     }
   }
 
-  @model.receive(file)
+  @model.receive(file, place.file_name())
 }
 
 fn Trial.take_step(edit self, step: Step) {
@@ -198,7 +224,7 @@ fn Trial.take_step(edit self, step: Step) {
       at = Int(index) % @model.quarantined.size
       move_file("out/quarantine/{result_names("out/quarantine")[at]}", place.path)
       file = @model.quarantined.remove(at)
-      @model.receive(file)
+      @model.receive(file, place.file_name())
     }
     :save_settings(census, tax) => {
       @model.set_budget(:census, census.map(units => units * 50))
@@ -220,9 +246,10 @@ fn Trial.take_step(edit self, step: Step) {
       write_file("out/waiting/{result_names("out/waiting")[at]}", file.contents())
       @model.waiting[at].file = file
     }
-    :restart | :cut_power => {
-      if step is :restart { stop(@process) } else { power_loss() }
-      @process = start_watcher(settle)
+    :restart | :cut_power | :switch_plain_names => {
+      if step is :cut_power { power_loss() } else { stop(@process) }
+      if step is :switch_plain_names { @model.plain_names = not @model.plain_names }
+      @process = start_watcher(settle, @model.plain_names)
     }
   }
 }
@@ -239,7 +266,7 @@ fn compare_with_model(steps: [Step]) -> List<Text> {
       wait(2s)
       model = trial.model
       expect rulings_in_ledger() == model.rulings
-      expect results_in("out/published") == model.published.map(file => file.contents())
+      expect_published(model)
       expect results_in("out/quarantine") == model.quarantined.map(file => file.contents())
       expect results_in("out/waiting") == model.waiting.map(waiter => waiter.file.contents())
       expect run_command("--status out").stdout == model.status()
@@ -262,6 +289,11 @@ test "matches the model from a backlog" (backlog: [Result; 4], steps: Steps) {
   _ = compare_with_model([Step.save_settings(1, 0), :list(true, true)] + drops + steps)
 }
 
+test "matches the model with plain names" (backlog: [Result; 2], steps: Steps) {
+  drops = backlog.map(result => Step.drop(:result(result, false), :plain, :written))
+  _ = compare_with_model([Step.switch_plain_names, :list(true, true)] + drops + steps)
+}
+
 // Generated steps may miss a verdict, so this reaches them all, however the files arrive.
 test "matches the model through every verdict, with a restart after any kind of entry" {
   way = each(Way.all)
@@ -281,7 +313,7 @@ test "matches the model through every verdict, with a restart after any kind of 
     :move_back(0, :plain),
   ]
 
-  interruption = each(Step.restart, Step.cut_power)
+  interruption = each(Step.restart, Step.cut_power, Step.switch_plain_names)
   expect compare_with_model(steps.flat_map(step => [step, interruption])) == [
     "charged, 75 of 100",
     "conflict, 75 of 100",
@@ -319,7 +351,7 @@ test "matches the model through every way out of waiting/, with a restart after 
     :list(false, false),
   ]
 
-  interruption = each(Step.restart, Step.cut_power)
+  interruption = each(Step.restart, Step.cut_power, Step.switch_plain_names)
   expect compare_with_model(steps.flat_map(step => [step, interruption]))[7..] == [
     "charged, 75 of 100",
     "duplicate, 75 of 100",
