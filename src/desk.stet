@@ -3,7 +3,7 @@
 //
 // 1. The original is held, under a hidden name.
 // 2. It's copied to work/, under the number of the next ledger entry.
-// 3. That entry is written.
+// 3. That entry is written, with the name that the copy is to be delivered under.
 // 4. The copy is delivered.
 // 5. The original is removed.
 //
@@ -43,7 +43,11 @@ pub fn Desk.open(output_path: Path, settings_path: Path, plain_names: Bool = fal
 
   // A copy that has its entry is delivered before any is discarded, or a later entry is written.
   claim before Output.has_copy(_, name) {
-    any Ledger.open returned opened { opened.last?.entry.receipt()?.file == name }
+    any Ledger.open returned opened {
+      opened.last is some(recorded)
+        and recorded.entry.receipt() is some(receipt)
+        and name == naming.copy_name(recorded.entry.number, receipt.file)
+    }
   }
 
   claim before Output.discard_copies(_) {
@@ -240,7 +244,16 @@ pub fn Desk.process(edit self, jobs: JobFolder, path: Str) {
   // What's delivered is the entry that it has just recorded for that copy.
   claim before Output.deliver(_, delivered) {
     (last Desk.record returned recorded and identical(recorded, delivered))
-      and (any Output.copy_in(_, name) returned _ { delivered.entry.receipt()?.file == name })
+      and (any Output.copy_in(_, name) returned _ {
+        delivered.entry.receipt() is some(receipt)
+          and if delivered.entry.is_published() {
+            any Output.rename_copy(_, from, to) returned _ {
+              from == name and to == naming.copy_name(delivered.entry.number, receipt.file)
+            }
+          } else {
+            receipt.file == name
+          }
+      })
   }
 
   claim if succeeds {
@@ -296,7 +309,16 @@ pub fn Desk.process_due(edit self, number: Int) {
   // What's delivered is the entry that it has just recorded for that copy.
   claim before Output.deliver(_, delivered) {
     (last Desk.record returned recorded and identical(recorded, delivered))
-      and (any Output.copy_in(_, name) returned _ { delivered.entry.receipt()?.file == name })
+      and (any Output.copy_in(_, name) returned _ {
+        delivered.entry.receipt() is some(receipt)
+          and if delivered.entry.is_published() {
+            any Output.rename_copy(_, from, to) returned _ {
+              from == name and to == naming.copy_name(delivered.entry.number, receipt.file)
+            }
+          } else {
+            receipt.file == name
+          }
+      })
   }
 
   // The watcher goes on after this returns or fails with NotTaken, so neither leaves a file in
@@ -351,7 +373,25 @@ fn Desk.record(edit self, copied: Copied, receipt: Receipt) -> Recorded {
 
   // It adds one entry, which is the one that it returns.
   claim if succeeds {
-    @ledger.has_added(old @ledger, result) and result.entry.receipt() == receipt
+    @ledger.has_added(old @ledger, result)
+      and result.entry.receipt() is some(written)
+      and written == Receipt { ..receipt, file: written.file }
+  }
+
+  // Only a published file gets another name, and its copy is then where a delivery will look.
+  claim Output.rename_copy.calls.size <= 1
+  claim if succeeds {
+    result.entry.receipt() is some(written)
+      and if result.entry.is_published() {
+        (any Output.name_to_publish(_, name, _) returned chosen {
+          name == receipt.file and chosen == written.file
+        })
+          and (any Output.rename_copy(_, from, to) returned _ {
+            from == receipt.file and to == naming.copy_name(result.entry.number, written.file)
+          })
+      } else {
+        written.file == receipt.file and Output.rename_copy never called
+      }
   }
 
   claim if succeeds {

@@ -58,6 +58,19 @@ pub fn Output.name_for(self, number: Int, name: Str) -> Text {
 
 // The name to publish a copy under. It's never one that has other bytes, since those would be lost.
 pub fn Output.name_to_publish(self, copy_name: Str, sha256: Text) -> Text {
+  claim if succeeds {
+    (any Output.is_free(_, name) returned true { name == result })
+      or (any Output.has_same_bytes(_, name, _, digest) returned true {
+        name == result and digest == sha256
+      })
+  }
+
+  // A result only goes without the name that's called for if that was found taken.
+  claim if succeeds {
+    wanted = if @plain_names { naming.original_name(copy_name) } else { copy_name }
+    result == wanted or any Output.is_free(_, name) returned false { name == wanted }
+  }
+
   if @plain_names {
     name = naming.original_name(copy_name)
     if @is_free(name) or @has_same_bytes(name, copy_name, sha256) { return name }
@@ -211,10 +224,17 @@ pub fn Output.discard_copies(self, next_number: Int) {
 
 // Moves the copy that an entry is about to the folder that its verdict calls for.
 pub fn Output.deliver(self, recorded: Recorded) {
-  claim before Output.publish(_, copy_name, name, _) {
+  claim before Output.publish(_, copy_name, name, sha256) {
     recorded.entry.is_published()
       and recorded.entry.receipt()?.file == name
       and copy_name == naming.copy_name(recorded.entry.number, name)
+      and sha256 == recorded.entry.event.value.sha256()
+  }
+
+  // A file whose name doesn't show its entry's number is only published once the mark does.
+  claim before Output.publish(_, _, name, _) {
+    naming.entry_number(name) == recorded.entry.number
+      or Output.mark(_, recorded.entry.number) returned _
   }
 
   // That entry, or one before it, has paid for a file with the same release and digest.
@@ -250,7 +270,7 @@ pub fn Output.deliver(self, recorded: Recorded) {
   receipt = recorded.entry.receipt() else panic("only an entry about a file is delivered")
   if recorded.entry.is_published() {
     copy_name = naming.copy_name(recorded.entry.number, receipt.file)
-    if copy_name != receipt.file { @mark(recorded.entry.number) }
+    if naming.entry_number(receipt.file) != recorded.entry.number { @mark(recorded.entry.number) }
     @publish(copy_name, receipt.file, recorded.entry.event.value.sha256())
   } else if recorded.entry.is_waiting() {
     @keep_waiting(receipt.file)
@@ -264,6 +284,13 @@ fn Output.publish(self, copy_name: Str, name: Str, sha256: Text?) {
   claim never uses files except [files.read, io.rename, io.rename_new]
   claim before io.rename(from, to) { from == @in_work(copy_name) and to == @in_published(name) }
   claim before io.rename_new(from, to) { from == @in_work(copy_name) and to == @in_published(name) }
+
+  // It only replaces a file that it has just found to have the same bytes.
+  claim before io.rename(_) {
+    any Output.has_same_bytes(_, found, _, digest) returned true {
+      found == name and digest == sha256
+    }
+  }
 
   // It may be a duplicate of the same name, or a power cut may have left it in both folders.
   if @has_same_bytes(name, copy_name, sha256) {
