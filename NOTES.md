@@ -56,8 +56,8 @@
   another leading zero.
 - A name in published/ is taken by whatever has it now: a result, or anyone's file, folder or link.
   It's free again once that's removed, so several entries may have the same `file`.
-- With `--plain-names`, a `duplicate` still gets its name if the file that has it holds the same bytes.
-  The two entries then share that file.
+- With `--plain-names`, a result still gets its name if a regular file with the same bytes has it, as
+  a `duplicate` may find. The two entries then share that file.
 - A numbered name that's taken in published/ gets another leading zero, with the option or without.
 - If other bytes are put under a name in published/ after its entry is written, and before its result
   is delivered, the watcher stops. It delivers the result at the first start after they're moved away.

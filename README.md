@@ -53,10 +53,11 @@ ones wait for an hour. Half a file can then still be judged, and the rest lost, 
 | In the output folder | What it has |
 |-|-|
 | ledger.jsonl | A line for each verdict and each change of budget, with the dataset's running `total` and `budget`, and for each withdrawal. Follow it with `tail -f`, and don't edit or rotate it |
-| published/ | Results, named for their ledger entries, as in 000002-counts.csv |
+| published/ | Results, named for their ledger entries, as in 000002-counts.csv, unless `--plain-names` is given |
 | quarantine/ | Refused results, each beside a .note that says why. To have one judged again, move it back to a job folder |
 | waiting/ | Results that wait for a raise, named for their entries. It's as private as quarantine/ |
 | work/ | The watcher's copy of the file in hand |
+| last-plain-entry/ | Only after `--plain-names`: an empty file named for the last entry that published a plain name, by which a start notices a lost ledger |
 
 | Verdict | Charge | Goes to |
 |-|-|-|
@@ -80,6 +81,20 @@ kill or a power cut, start it again, and it finishes what it was doing. NOTES.md
 A start that finds the ledger missing or without entries, and goes on, logs one warning:
 `starting a new ledger, so every total is 0`. Unless it's the first run, the ledger has been lost, and
 every budget can be spent again.
+
+## Publishing results under their own names
+With `--plain-names`, a `charged` or `duplicate` result is published under the name that it had in its
+job folder, so jobs/north/counts-jan.csv becomes published/counts-jan.csv. That goes for a file that
+has waited too. A long name is cut to its last 220 bytes. The entry's `file` is the name that the
+result got. Files in quarantine/ and waiting/ keep their numbers.
+
+**A result never replaces other bytes.** If published/ already has something else of that name, the
+result keeps its number, as in 000007-counts-jan.csv, and the log warns:
+`a result's name is taken, so it keeps its number`. So to put a rerun under an announced name, move
+the earlier file out of published/ first. An exact copy of the file that has the name just shares it.
+
+The option changes no verdict, charge or total. It may be given on one run and left out on the next,
+and files that are already published, or already have their entries, keep their names.
 
 ## Waiting for a raise
 List a dataset under `wait`, and its releases that don't fit go to waiting/, at no cost. Each name in
@@ -144,6 +159,11 @@ Each of these is about steps that finish. None says that a step succeeds, or wha
   or an earlier one has charged for the same release and digest. It's only quarantined under an entry
   that charged nothing, and after its note is saved. It's only delivered to waiting/ under a `waiting`
   entry, which charges nothing.
+- **Names.** A verdict doesn't depend on the name that a file gets, so `--plain-names` can't change
+  it. Only a published file gets a name other than its numbered one, and it's published under its
+  entry's `file`. That's its own name with the option, and its numbered one without, unless a look
+  found that name taken. Delivery only replaces a file in published/ after a look has found the same
+  bytes there. Those looks, and how the names are spelled, are only tested.
 - **The file in hand.** It's judged by the header and the SHA-256 that were gathered as it was copied,
   and it's delivered under that entry. That the copy got the same bytes is only tested. The original
   isn't removed until the entry is synced, and is never taken from its job folder a second time while
@@ -164,7 +184,8 @@ Each of these is about steps that finish. None says that a step succeeds, or wha
 ## What's checked as it runs
 - Before an entry is written, that it's one line and reads back the same.
 - After a failed write to the ledger, that nothing more is recorded.
-- At each start, that the ledger adds up, and that no delivered file is numbered beyond its end.
+- At each start, that the ledger adds up, and that neither a delivered file nor last-plain-entry/ is
+  numbered beyond its end. A plain name that the ledger has doesn't count, though it begins with digits.
 
 ## What's only tested
 Reading headers and settings, noticing that a file or an edit has arrived and is complete, the notes'
@@ -174,8 +195,8 @@ lost, that no crash withdraws a waiting file, that the watcher can start again a
 the file in published/ holds all of the original's bytes, and just those that were judged.
 
 - src/model.tests compares the whole program with a plain model, through every verdict, with renames,
-  copies, moves back from quarantine, withdrawals, edits of the settings and of waiting files, kills
-  and power cuts.
+  copies, moves back from quarantine, withdrawals, edits of the settings and of waiting files, kills,
+  power cuts, and runs with and without `--plain-names`.
 - src/desk.tests checks that each entry is written before its file is published, and cuts the power
   at each step, and at each step of a recovery.
 - src/faults.tests runs the program under disk faults, kills, signals and racing jobs.
@@ -183,6 +204,8 @@ the file in published/ holds all of the original's bytes, and just those that we
   and the warning of a new ledger.
 - src/waiting.tests covers waiting, raises, withdrawals and the status, and test/waiting.sh kills the
   built program again and again as a raise lets 1,500 files through.
+- src/plain_names.tests covers plain names, those that are taken or look numbered, and a ledger that
+  has lost one. test/plain_names.sh kills the built program as it publishes 1,000 of them.
 - src/inbox.tests keeps another user's file open through restarts, renames and lost changes.
 - The scripts in test/ run the built program on real files. owner.sh does so where Linux won't say
   whether a file is open, as for another user's job. It needs root, and is skipped otherwise. No test
