@@ -163,7 +163,7 @@ Each of these is about steps that finish. None says that a step succeeds, or wha
   it. Only a published file gets a name other than its numbered one, and it's published under its
   entry's `file`. That's its own name with the option, and its numbered one without, unless a look
   found that name taken. Delivery only replaces a file in published/ after a look has found the same
-  bytes there. Those looks, and how the names are spelled, are only tested.
+  bytes there. Those looks, how the names are spelled and reading the option are only tested.
 - **The file in hand.** It's judged by the header and the SHA-256 that were gathered as it was copied,
   and it's delivered under that entry. That the copy got the same bytes is only tested. The original
   isn't removed until the entry is synced, and is never taken from its job folder a second time while
