@@ -137,55 +137,60 @@ To withdraw a waiting file, remove or rename it. Within seconds, or at the next 
 folder again. Other files in waiting/ are left alone.
 
 ## What's proved
-Each of these is about steps that finish. None says that a step succeeds, or what a crash leaves.
+These rules share some gaps:
+- They're about steps that finish. None says that a step succeeds, or what a crash leaves.
+- They suppose that the ledger keeps what was synced to the disk, and that nobody else changes it.
+- Where a rule says that a file was *found* to be missing, or to have the same bytes, it's proved that
+  the watcher checked first. That the check gives the right answer is only tested.
+- How names and paths are spelled is only tested, and so is reading the command line.
 
-- **Amounts.** A dataset's total never exceeds its budget, and is the exact sum of the charges in the
-  ledger. A release is charged exactly when its dataset, query and seed are new and it fits the
+The rules:
+- **Amounts.** A dataset's total never exceeds its budget in the ledger, and is the exact sum of its
+  charges there. A release is charged exactly when its dataset, query and seed are new and it fits the
   budget, and then in full. No later release or change of budget forgets or refunds a charge.
 - **Entries.** Every entry has the verdict, charge, total and budget that the entries before it call
   for (src/rules.stet). So no two entries charge for the same dataset, query and seed. A new entry
   says `waiting` in place of `over_budget` exactly when its dataset is on the wait list.
-- **Waiting.** A file from a job folder only gets an entry if no waiting file is due, and a waiting
-  file only gets a verdict if it's the due one with the lowest number. At most one later entry ends a
-  `waiting` one. A due file isn't removed until its copy is delivered, and its new entry has the same
-  `source`. A file is only withdrawn after a look for it by name has found none. That due files are
-  then taken, and that missing ones are noticed, is only tested.
-- **Restarts.** After each successful write, the ledger file is synced and has just the entries that
-  the budgets in memory come from. A start that succeeds rebuilds them from every entry in the file,
-  so it has the same budgets, totals, paid releases and waiting files. That supposes that the file
-  keeps what was synced and nobody else changes it, and it relies on the first check in the next
-  section.
+- **Waiting.** No file from a job folder gets an entry while a waiting file is due, and due files are
+  judged lowest number first. No wait is ended twice. A due file isn't removed until its copy is
+  delivered, and its new entry has the same `source`. A file is only withdrawn if it was found to be
+  missing. That the watcher gets round to due files and missing ones is only tested.
+- **Restarts.** A restart gives the same budgets, totals, paid releases and waiting files. Each write
+  leaves the ledger synced and in step with the watcher's memory, and a start reads every entry. That
+  an entry reads back as it was written is checked on every write.
 - **Delivery.** A file is only published under a synced entry that names it, and only if that entry
   or an earlier one has charged for the same release and digest. It's only quarantined under an entry
   that charged nothing, and after its note is saved. It's only delivered to waiting/ under a `waiting`
   entry, which charges nothing.
-- **Names.** A verdict doesn't depend on the name that a file gets, so `--plain-names` can't change
-  it. Only a published file gets a name other than its numbered one, and it's published under its
-  entry's `file`. That's its own name with the option, and its numbered one without, unless a look
-  found that name taken. Delivery only replaces a file in published/ after a look has found the same
-  bytes there. Those looks, how the names are spelled and reading the option are only tested.
-- **The file in hand.** It's judged by the header and the SHA-256 that were gathered as it was copied,
-  and it's delivered under that entry. That the copy got the same bytes is only tested. The original
-  isn't removed until the entry is synced, and is never taken from its job folder a second time while
-  it keeps its hidden name. A restart only finishes the last entry's delivery, and does so before it
-  discards a copy.
+- **Names.** `--plain-names` can't change a verdict, or the name of a file that isn't published. A
+  result is published under its entry's `file`. That name has a number in front without the option,
+  and none with it, unless it was found to be taken. A file in published/ is only replaced if it was
+  found to have the same bytes. That the rest of the name is the one that the job gave is only tested.
+- **The file in hand.** A file is judged by the header and the SHA-256 of the bytes that were read as
+  it was copied, and the copy is delivered under that entry. That the copy holds those bytes, and that
+  the job had finished writing them, is only tested. A restart only finishes the last entry's delivery,
+  and does so before it discards any copy.
+- **Once each.** A file taken from a job folder is judged just once, and isn't removed until its entry
+  is synced. That's proved of its `ticket`, a tag that's put in the file's name when it's taken. That
+  each file gets its own ticket, and is known by it after a restart, is only tested.
 - **Digests.** A new entry has a `sha256` exactly when its file is to be published. That nothing else
   in the ledger or the log depends on a refused or waiting file's numbers is only tested.
-- **Second headers.** The search finds one exactly when the bytes that were gathered have one, by the
-  rule above (src/second_header.stet), however they're cut into pieces. Such a file gets a malformed
-  entry, so it's neither charged nor published. No other file does, unless its header couldn't be read.
+- **Second headers.** If the bytes that were read have a second header, by the rule above
+  (src/second_header.stet), the file is malformed, so it's neither charged nor published. No other
+  file is malformed, unless its own header couldn't be read.
 - **Other ways to write.** Only the functions listed in src/main.stet change any file, and only
-  delivery is given a path in published/ to write to. What those paths spell is only tested, and so
-  is the refusal of a job folder that overlaps the output folder.
+  delivery writes to published/. The refusal of a job folder that overlaps the output folder is only
+  tested.
 - **Settings.** When an edit is taken up, each dataset gets its budget, or its total if that's more,
   and one that's left out can spend no more. The wait list becomes the one in the settings. No file is
-  judged if the latest try at that failed.
+  judged if the latest try at reading the settings failed.
 
 ## What's checked as it runs
 - Before an entry is written, that it's one line and reads back the same.
 - After a failed write to the ledger, that nothing more is recorded.
-- At each start, that the ledger adds up, and that neither a delivered file nor last-plain-entry/ is
-  numbered beyond its end. A plain name that the ledger has doesn't count, though it begins with digits.
+- At each start, that the ledger adds up, and that no file in published/ or quarantine/ is numbered
+  beyond its end. A plain name that the ledger has doesn't count, though it begins with digits. The
+  number in last-plain-entry/ is checked too, but only while published/ has something in it.
 
 ## What's only tested
 Reading headers and settings, noticing that a file or an edit has arrived and is complete, the notes'
