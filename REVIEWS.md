@@ -61,3 +61,84 @@ Everything here was seen on the built program.
   raise and a withdrawal.
 - Restarts: three runs of 900 results and 60 kills each, mixing waits, raises, clashing names, and
   `--plain-names` on and off. Every entry and every delivered byte was right.
+
+## 2027-01-07, a second review, of 90802e1
+The code is the same as above, so those two bugs are still open. Everything here was seen on the built
+program, with a budget of 100 and the default `--settle` for the bugs. Below, `header SEED SPENDING`
+prints a census header and its empty line.
+
+### Bugs, worst first
+**1. A few busy jobs stop every other result from being judged, for as long as they write.**
+- Input: on four cores, four jobs write their rows unbuffered, and then a finished result arrives.
+
+      for i in 1 2 3 4; do
+        timeout 180 bash -c 'while :; do echo Kent,1204; done' > jobs/big$i.csv &
+      done
+      sleep 2; { header 1 60; echo Kent,1204; } > jobs/a.csv
+
+- Right answer: a.csv is published in about 2 seconds. README.md says that a result is taken once it's
+  closed and has been left alone for that long. It is, if the same four jobs write outside jobs/.
+- What it did: it took 180 seconds, until the others stopped, and logged nothing meanwhile. Four
+  `python3 -u` jobs did the same, and so did jobs that wrote under dot names. Two shell loops were
+  enough with 5,000 empty folders in jobs/, once a batch of 200 results had been dropped. Two jobs at
+  25,000 rows a second each did no harm.
+
+**2. A result that takes the name of a large one is judged before it has settled, even with CAP_LEASE.**
+- Input:
+
+      { header 1 1; yes Kent,1204 | head -c 500M; } > jobs/r.csv
+      sleep 2.3
+      header 2 60 > jobs/.new; mv jobs/.new jobs/r.csv; sleep 1.5; echo Kent,1204 >> jobs/r.csv
+
+- Right answer: the second result is published whole, since it was never left alone for 2 seconds
+  before its last row. That happens if the first sleep is 2.6 seconds.
+- What it did: it charged 60 and published the header alone. The row became a file of its own, and was
+  quarantined as `malformed`. That happened with each of 2.1, 2.2, 2.3 and 2.4 seconds. With a first
+  result of 2 GB, it happened from 2.3 to 2.6, the longest that I tried.
+
+**3. A result whose own name begins with `budget-watcher-` can be lost, if it's dropped the safest way.**
+- Input: write a result as jobs/.budget-watcher-test-jan.csv, and after 3 seconds rename it without
+  the dot, as README.md advises. Do the same with a fresh seed as .budget-watcher-test-feb.csv.
+- Right answer: both are charged and published after their renames. README.md says that names that
+  begin with a dot are ignored, and rule 6 that no result is lost.
+- What it did: both renames failed. The first file had been published as 000002-jan.csv, and the
+  second had been deleted, with no entry and no log line. This is the last gap in the review above, but
+  the job needn't know any ticket.
+
+**4. Renaming the output folder withdraws a waiting file that nobody touched.**
+- Input: with census on the wait list, drop a.csv and b.csv, which spend 150 each and wait. Run
+  `mv out out2`, and the watcher soon stops. Raise the budget to 1000, and start it on out2.
+- Right answer: it stops without an entry, and both files are then published. By README.md, a file is
+  withdrawn when it's removed or renamed, but these stayed in the waiting/ beside their ledger.
+- What it did: as it stopped, it added a `withdrawn` entry for a.csv to the moved ledger, and didn't
+  log that. Only b.csv was published. 000002-a.csv stayed in waiting/, and `--status` said `"waiting":0`.
+  Moving the folder back before the restart leaves the file withdrawn too.
+
+**5. Without CAP_LEASE, a finished result isn't taken if its time is then set.** This is minor.
+- Input: as in test/owner.sh, write and close another user's result, and straight away run
+  `touch -c -m` on it. Trimming it by its path, as Python's `os.truncate` does, has the same effect.
+- Right answer: it's taken after 2 seconds, or at worst after the hour that README.md gives.
+- What it did: it logged `waiting for a job to close its file`, though nobody had it open. Both files
+  were still there after 61 minutes, when one that was there at the start had been taken.
+
+### Gaps that could hurt, for the owner to decide
+- **Clearing work/ after a stop loses a charged result.** With published/ moved away, the next result
+  is charged, and the watcher stops with `"out/work/000002-a.csv": no such file or folder`, though
+  that file is there. If the operator then empties work/, the next start deletes the original too, and
+  says nothing. No page says that work/ has to be kept.
+- A budget that's lowered while a file is being copied doesn't apply to that file. One of 1 GB was
+  charged and published 1.7 seconds after its budget was set to 0.
+- Two watchers with different output folders can share a job folder, with no warning. They split 500
+  results about evenly, so each ledger had half of the dataset's charges.
+
+### Tried, with nothing wrong
+- Settings whose link or folder is swapped during a run, odd command lines, the log in a job folder, and
+  every byte in a name, through a wait, a restart and `--plain-names`.
+- quarantine/ removed, the ledger touched or hard-linked, a limit on file size, and files and folders
+  that can't be read or changed until later. A published/ or a ledger that links out of the output
+  folder is refused at the start.
+- Ten runs of about 1,500 results, some still open, while folders were renamed, swapped, hidden and
+  moved between two job folders. Every result was there once and whole, and none was overlooked.
+- A kill, and one or two SIGTERMs, during the copy of a large file, and a SIGTERM during a start.
+- Size: a ledger of a million entries opens in 5 seconds and 250 MB. 20,000 datasets, 200 MB bodies of
+  colons or blanks, and a backlog of 30,000 results in as many folders were all in good time.
