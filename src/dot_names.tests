@@ -26,3 +26,53 @@ test "results whose dot names begin like the watcher's are left alone until they
     expect audit() == 20
   })
 }
+
+// The form that README.md gives.
+fn has_own_form(name: Str) -> Bool {
+  name.size >= 33
+    and name.bytes[..16] == ".budget-watcher-".bytes
+    and name.bytes[16..32].all(byte => "0123456789abcdef".has(byte))
+    and name.bytes[32] == '-'
+}
+
+table Filling | text: Str {
+  nothing     | ""
+  digit       | "7"
+  hex_letter  | "f"
+  capital     | "F"
+  letter      | "g"
+  dash        | "-"
+  sign        | "+"
+  not_ascii   | "é"
+}
+
+type Position = Int where 1 <= it <= 33
+
+// Changes one of the watcher's own names, anywhere after its dot.
+data Slip { at: Position, replaces: Bool, filling: Filling }
+
+fn Slip.name(self) -> Text {
+  own = ".budget-watcher-0123456789abcdef-a.csv".bytes
+  rest = own[@at + if @replaces { 1 } else { 0 }..]
+  concat([own[..@at], @filling.text, rest]).utf8_lossy()
+}
+
+test "a dot name is only touched if it's a file's, and has the watcher's own form" (
+  slip: Slip,
+  is_folder: Bool,
+  is_there_first: Bool,
+) {
+  with_folders(() => {
+    path = "jobs/run/{slip.name()}{if is_folder { "/b.csv" } else { "" }}"
+    if is_there_first { write_file(path, result(1, 10)) }
+    _ = start_watcher()
+    wait(1s)
+    if not is_there_first { write_file(path, result(1, 10)) }
+    wait(1s)
+    if has_own_form(slip.name()) and not is_folder {
+      expect read_file(path) is none and audit() == 10
+    } else {
+      expect read_file(path) == result(1, 10) and ledger_entries().size == 1
+    }
+  })
+}
