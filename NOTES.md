@@ -24,6 +24,7 @@
 13. `--plain-names` changes no verdict, charge or total.
 14. An entry's `file` is the name under which its result was delivered, whatever options the run that
     finishes the delivery has.
+15. A dot name in a job folder is left alone, unless it has the watcher's own form.
 
 ## Other rules
 - A file that repeats a charged dataset, query and seed with other bytes is quarantined.
@@ -73,9 +74,8 @@
   or had its folder renamed, or if Linux dropped some changes, as it does in a backlog of thousands.
   It's then taken once it's seen to be closed, or after an hour with no sign of its job, even if it was
   finished all along.
-- A file is renamed to .budget-watcher-TICKET-NAME while it's judged. One that's left under such a
-  name is still to be finished, so don't remove it. If the ledger already has its ticket, it isn't
-  judged again, and the watcher tries each minute to remove it.
+- A file that's left as .budget-watcher-TICKET-NAME is still to be finished. If the ledger already has
+  its ticket, it isn't judged again, and the watcher tries each minute to remove it.
 - What's delivered is a copy that belongs to the watcher's user, with the last 220 bytes of the
   original's name. It makes quarantine/, waiting/ and work/ so that only that user can open them. If
   they were there already, they keep their permissions, with a warning if others can open them.

@@ -43,6 +43,11 @@ A result is taken once it's closed and has been left alone for 2 seconds, or for
 `--settle`. Names that begin with a dot are ignored, so the safest way to drop a result is to write it
 under such a name, and then rename it.
 
+The watcher keeps one form of name in a job folder for itself: `.budget-watcher-TICKET-NAME`, where
+TICKET is exactly 16 characters from `0123456789abcdef`, and NAME is anything. It's the name of a file
+in hand, so don't make one or remove one. Every other dot name is left alone, and so is any folder
+whose name begins with a dot. In waiting/, the file in hand is `.budget-watcher-NUMBER`.
+
 If jobs run as another user, give the watcher CAP_LEASE, as with `setcap cap_lease+ep` or systemd's
 `AmbientCapabilities`. Without it, Linux won't say whether their files are open, and some finished
 ones wait for an hour. Half a file can then still be judged, and the rest lost, in two cases:
@@ -211,6 +216,7 @@ the file in published/ holds all of the original's bytes, and just those that we
   built program again and again as a raise lets 1,500 files through.
 - src/plain_names.tests covers plain names, those that are taken or look numbered, and a ledger that
   has lost one. test/plain_names.sh kills the built program as it publishes 1,000 of them.
+- src/dot_names.tests draws dot names that are nearly the watcher's own.
 - src/inbox.tests keeps another user's file open through restarts, renames and lost changes.
 - The scripts in test/ run the built program on real files. owner.sh does so where Linux won't say
   whether a file is open, as for another user's job. It needs root, and is skipped otherwise. No test

@@ -35,7 +35,7 @@ pub fn Inbox.open(take jobs: JobFolder, settle: Duration) -> Inbox {
 // Gathers changes until the task's time limit. They're looked into by `catch_up`, where that limit
 // can't cut a listing short.
 pub fn Inbox.listen(edit self) {
-  while @watch.next_skipping((path, _) => job_folder.is_skipped(path)) is some(changes) {
+  while @watch.next_skipping(job_folder.is_skipped) is some(changes) {
     if changes.any(change => change.kind is :watch_ended) { fail io.error(@jobs.path, :missing) }
     @changes.append(changes)
   }

@@ -192,15 +192,15 @@ test "another user's half-written file waits in a folder that its job has just m
 }
 
 test "another user's finished file that was there first waits for an hour, unless it's held" {
-  for name in ["a", ".budget-watcher-01-b"] {
+  for name in ["a", ".budget-watcher-0123456789abcdef-b"] {
     Fs.files["jobs/{name}"] = "all".bytes
     file_details.chown("jobs/{name}", 2000, 2000)
   }
 
   Fs.user = 1000
   var inbox = new_inbox()
-  expect inbox.complete_after(59m) == ".budget-watcher-01-b"
-  expect inbox.complete_after(2m) == ".budget-watcher-01-b a"
+  expect inbox.complete_after(59m) == ".budget-watcher-0123456789abcdef-b"
+  expect inbox.complete_after(2m) == ".budget-watcher-0123456789abcdef-b a"
 }
 
 test "another user's folders that are moved in don't wait, but a new folder in one does" {

@@ -19,6 +19,9 @@ pub type Held {
 
 pub const held_prefix = ".budget-watcher-"
 
+const ticket_bytes = 8
+const hex_digits = ascii_set("0123456789abcdef")
+
 // Linux allows a name 255 bytes, and a ticket or an entry's number needs some of them.
 const max_kept_name_bytes = 220
 
@@ -28,9 +31,7 @@ pub fn JobFolder.open(path: Path) -> JobFolder {
   JobFolder { path, folder: io.Folder.open_to_edit(path) }
 }
 
-pub fn JobFolder.watch(self) -> TreeWatch {
-  file_watch.watch_tree_filtered(@path, [], (path, _) => is_skipped(path))
-}
+pub fn JobFolder.watch(self) -> TreeWatch { file_watch.watch_tree_filtered(@path, [], is_skipped) }
 
 pub fn JobFolder.name_of(self, path: Str) -> Text { @folder.name_of(path) }
 pub fn JobFolder.stat(self, path: Str) -> io.Stat? { @folder.stat(path) }
@@ -49,10 +50,16 @@ pub fn JobFolder.check_in_place(self) {
 
 // Jobs and tools such as rsync give a file a hidden name until it's complete. The folders above
 // `path` have been asked about already.
-pub fn is_skipped(path: [u8]) -> Bool {
+pub fn is_skipped(path: [u8], is_folder: Bool) -> Bool {
   (before, after) = path.cut_last('/')
   name = after else before
-  name.starts_with(".") and not name.starts_with(held_prefix)
+  name.starts_with(".") and (is_folder or not is_held_name(name))
+}
+
+// A job's own hidden name may begin with the prefix too, so only a whole ticket counts.
+fn is_held_name(name: [u8]) -> Bool {
+  (ticket, some(_)) = (name.strip_prefix(held_prefix) else return false).cut('-') else return false
+  ticket.size == 2 * ticket_bytes and ticket.all(digit => hex_digits.has(digit))
 }
 
 // Returns the folder and the last name of a path.
@@ -63,7 +70,8 @@ fn split(path: Str) -> (Str, Str) {
 
 // Returns the ticket and the earlier name of a file that's held.
 fn parse_held(name: Str) -> (Str, Str)? {
-  (ticket, earlier_name) = (try name.strip_prefix(held_prefix)).cut('-')
+  if not is_held_name(name) { return none }
+  (ticket, earlier_name) = name.trim_prefix(held_prefix).cut('-')
   (ticket, try earlier_name)
 }
 
@@ -79,14 +87,14 @@ pub fn JobFolder.list(self, folder: Str = "") -> Listing {
   var listing = Listing {}
   entries = @folder.walk(
     folder,
-    enter: below => not is_skipped(below),
+    enter: below => not is_skipped(below, is_folder: true),
     on_failure: (below, cause) => listing.failures.push((prefix + below, cause)),
   ) catch cause {
     return Listing { failures: [(folder, cause)] }
   }
 
   for entry in entries {
-    if entry.stat.kind is :folder or is_skipped(entry.name) { continue }
+    if entry.stat.kind is :folder or is_skipped(entry.name, is_folder: false) { continue }
     listing.files.push(prefix + entry.name)
   }
 
@@ -120,7 +128,7 @@ pub fn JobFolder.hold(self, path: Str) -> Held {
   _ = parent.open(name)  // A file that can't be read stays where its owner will see it.
   held = Held {
     parent,
-    ticket: codec.hex(Random.bytes(8)),
+    ticket: codec.hex(Random.bytes(ticket_bytes)),
     name: name.last_bytes(max_kept_name_bytes),
     source: @name_of(path),
   }

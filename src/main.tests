@@ -152,7 +152,7 @@ test "what the watcher didn't put in its output folder outlasts a run and a rest
 }
 
 // It's as if the job had locked its folder while the watcher was copying this file.
-const locked_file = "jobs/run/.budget-watcher-01-a"
+const locked_file = "jobs/run/.budget-watcher-0123456789abcdef-a"
 
 test "an original that can't be removed doesn't stop the watcher, and isn't judged again" {
   with_folders(() => {

@@ -200,7 +200,7 @@ test "a result that's dropped as if it were held, with a name that no file can h
   name = each("", ".", "..")
   with_folders(() => {
     _ = start()
-    drop(".budget-watcher-01-{name}", release(1, 10))
+    drop(".budget-watcher-0123456789abcdef-{name}", release(1, 10))
     expect story() == ["2 charged 000002-{name}"] and audit() == 10
     expect_nothing_left()
   })
