@@ -5,7 +5,7 @@ import server/scenarios {
   CommandResult, HostProcess, main_host, read_file, remove_file, run_command, wait, write_file,
 }
 import ./scene {
-  audit, expect_nothing_left, ledger_entries, names_in, new_ledger_warnings, set_mode,
+  audit, expect_nothing_left, ledger_entries, move_file, names_in, new_ledger_warnings, set_mode,
   start_watcher, with_folders,
 }
 
@@ -252,5 +252,30 @@ test "a new ledger may begin once published/ has been emptied" {
     drop("c", release(3, 50))
     expect new_ledger_warnings(second) == 1 and story() == ["2 charged 000002-c"]
     expect restart(second).exit_code() is none
+  })
+}
+
+test "dated files beside a published result don't stop a start, and a lost ledger still does" {
+  with_folders(() => {
+    first = start()
+    drop("20270107-counts.csv", release(1, 10))
+    stop(first)
+    write_file("out/published/20270107-counts.csv.sha256", "mine")
+    move_file("out/published/20270107-counts.csv", "out/published/20270107-counts.csv.old")
+    second = start()
+    expect second.exit_code() is none
+    expect published("20270107-counts.csv.sha256") == "mine"
+    expect published("20270107-counts.csv.old") == release(1, 10)
+    stop(second)
+
+    write_file("out/published/000009-x.csv", "mine")
+    third = start()
+    expect third.exit_code() == 1 and third.stderr().contains("out/published/000009-x.csv")
+
+    remove_file("out/published/000009-x.csv")
+    ledger_text = read_file("out/ledger.jsonl") else panic("the watcher has made it")
+    write_file("out/ledger.jsonl", ledger_text.lines()[0] + "\n")
+    fourth = start()
+    expect fourth.exit_code() == 1 and fourth.stderr().contains("out/last-plain-entry/2")
   })
 }
