@@ -202,3 +202,35 @@ test "a file in published/ isn't replaced by one whose entry calls for the same 
     expect result_names("out/quarantine") == ["000003-b"]
   })
 }
+
+type Zeros = Int where 0 <= it <= 6
+type Digits = List<Digit> where it.size <= 10
+type Digit = Int where 0 <= it <= 9
+
+test "a name only stops a start if it could be a lost entry's, and the error then has its path" (
+  zeros: Zeros?,
+  digits: Digits,
+  is_quarantined: Bool,
+) {
+  number = "0".repeat(zeros else 0) + digits.map(digit => "{digit}").join("")
+  path = "out/{if is_quarantined { "quarantine" } else { "published" }}/{number}-a.csv"
+  with_folders(() => {
+    first = start_watcher()
+    drop("jobs/a", result(1, 60))
+    first.signal(:term)
+    expect first.wait_for_exit(1s) == 0
+    write_file(path, "mine")
+    again = start_command(arguments)
+    wait(1s)
+
+    // An entry's number has six digits or more, and gets more zeros if its name is taken.
+    could_be_number = number.size is 6 | 7 or (number.size >= 8 and number.starts_with("0"))
+    if could_be_number and number.to_int() is some(entry) and entry > 2 {
+      expect again.exit_code() == 1 and again.stderr().contains(path)
+    } else {
+      expect again.exit_code() is none
+    }
+
+    expect read_file(path) == "mine"
+  })
+}
