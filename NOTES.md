@@ -85,7 +85,7 @@
   versions without `wait` can't open one that has a `waiting` entry.
 - A ledger line that a crash left unfinished is dropped. Any other damage stops the watcher from
   starting, and so does a file in published/ or quarantine/ that's numbered beyond the last entry,
-  unless an entry published it under that name, as with 20270107-counts.csv. So does a number beyond
+  unless it's taken for a date, or an entry published it under that name. So does a number beyond
   the last entry in last-plain-entry/, while published/ has anything in it. That number isn't synced,
   so a power cut may leave it at an earlier entry until the next plain name is published.
   If those folders have been emptied, the charges that a ledger has lost are forgotten. One that's cut

@@ -87,6 +87,11 @@ A start that finds the ledger missing or without entries, and goes on, logs one 
 `starting a new ledger, so every total is 0`. Unless it's the first run, the ledger has been lost, and
 every budget can be spent again.
 
+A start stops if a name in published/ or quarantine/ is numbered beyond the ledger's last entry, as
+000009-x.csv may be, and the error gives its path. A name that begins with eight or more digits, the
+first not 0, is taken for a date and never counts. So **numbered names don't show the loss of entries
+from 10,000,000 on,** and a name of your own such as 202701-counts.csv can still stop a start.
+
 ## Publishing results under their own names
 With `--plain-names`, a `charged` or `duplicate` result is published under the name that it had in its
 job folder, so jobs/north/counts-jan.csv becomes published/counts-jan.csv. That goes for a file that
@@ -194,8 +199,9 @@ The rules:
 - Before an entry is written, that it's one line and reads back the same.
 - After a failed write to the ledger, that nothing more is recorded.
 - At each start, that the ledger adds up, and that no file in published/ or quarantine/ is numbered
-  beyond its end. A plain name that the ledger has doesn't count, though it begins with digits. The
-  number in last-plain-entry/ is checked too, but only while published/ has something in it.
+  beyond its end. A name that's taken for a date doesn't count, and nor does a plain name that the
+  ledger has. The number in last-plain-entry/ is checked too, but only while published/ has something
+  in it.
 
 ## What's only tested
 Reading headers and settings, noticing that a file or an edit has arrived and is complete, the notes'

@@ -41,15 +41,18 @@ spec fn is_saved(log: io.Appender, found: [u8], events: [Event]) -> Bool {
 pub type Recorded { pub readonly entry: Entry, pub readonly events: ProofOnly<List<Event>> }
   claim rules.are_kept(@events) and @events.last() == @entry.event.value
 
-pub type Unusable = in_use | damaged(line: Int) | ends_early(line: Int, needed: Int) | write_failed
+// A file whose name shows that something was delivered under the entry with this number.
+pub data Evidence { number: Int, path: Text }
+
+pub type Unusable = in_use | damaged(line: Int) | ends_early(line: Int, Evidence) | write_failed
 
 Unusable is Shown {
   fn text(self) -> LogLine {
     match self {
       :in_use => "another watcher is using the ledger"
       :damaged(line) => "line {line} of the ledger is damaged, or doesn't add up"
-      :ends_early(line, needed) =>
-        "the ledger ends at entry {line}, but a file was delivered under entry {needed}"
+      :ends_early(line, Evidence { number, path }) =>
+        "the ledger ends at entry {line}, but a file was delivered under entry {number}: {path}"
       :write_failed => "an earlier write to the ledger failed"
     }
   }
@@ -58,7 +61,10 @@ Unusable is Shown {
 // Reads the ledger, which has to reach at least to the latest entry under which a file was
 // delivered. One that was removed or restored from an old backup would otherwise give the datasets
 // their allowances again. `latest_delivered` is given the plain names that only look numbered.
-pub fn Ledger.open(path: Path, latest_delivered: fn(Set<Text>) -> Int fails io.Error) -> Ledger {
+pub fn Ledger.open(
+  path: Path,
+  latest_delivered: fn(Set<Text>) -> Evidence? fails io.Error,
+) -> Ledger {
   // A run that was killed may have written its last entry without syncing it.
   claim if succeeds { result.log.synced_size == result.log.size }
   claim if succeeds { not result.is_ahead }
@@ -92,8 +98,10 @@ pub fn Ledger.open(path: Path, latest_delivered: fn(Set<Text>) -> Int fails io.E
 
   past = history.read(log.file)
   count = past.last?.number else 0
-  needed = latest_delivered(past.lookalikes)
-  if count < needed { fail Unusable.ends_early(count, needed) }
+  if latest_delivered(past.lookalikes) is some(latest) and count < latest.number {
+    fail Unusable.ends_early(count, latest)
+  }
+
   log.cut_to(past.size)
   if past.lacks_newline { log.add("\n") }
   log.sync()

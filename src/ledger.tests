@@ -8,9 +8,11 @@ fn census(seed: Str) -> Release {
   Release { dataset: "census", query: "count", seed, spending: 30 }
 }
 
+fn delivered(number: Int) -> Evidence { Evidence { number, path: "published/a.csv" } }
+
 // Writes a budget of 100 and two charges of 30, and returns the ledger's text.
 fn write_three_entries() -> Text {
-  var ledger = Ledger.open("ledger", _ => 0)
+  var ledger = Ledger.open("ledger", _ => none)
   _ = ledger.set_budget("census", 100)
   for seed in ["1", "2"] { _ = ledger.record_release(census(seed), "ab", receipt) }
   io.read_text("ledger")
@@ -19,7 +21,7 @@ fn write_three_entries() -> Text {
 test "charges outlast a power cut" {
   _ = write_three_entries()
   Disk.restart(each(0..5))
-  var ledger = Ledger.open("ledger", _ => 3)
+  var ledger = Ledger.open("ledger", _ => delivered(3))
   expect ledger.journal.book.total("census") == 60 and ledger.next_number() == 4
   expect ledger.set_budget("census", 100) is none
   _ = ledger.record_release(census("1"), "ab", receipt)
@@ -29,14 +31,14 @@ test "charges outlast a power cut" {
 test "a torn last line is dropped" {
   whole = write_three_entries()
   io.save("ledger", whole + each(`{"event":"rel`, "\u{0}\u{0}", "\u{0}\u{0}ket\":\"01\"}\n"))
-  expect Ledger.open("ledger", _ => 3).next_number() == 4
+  expect Ledger.open("ledger", _ => delivered(3)).next_number() == 4
   expect io.read_text("ledger") == whole
 }
 
 test "a last entry that only lacks its newline is kept" {
   whole = write_three_entries()
   io.save("ledger", whole.trim_end())
-  expect Ledger.open("ledger", _ => 0).journal.book.total("census") == 60
+  expect Ledger.open("ledger", _ => none).journal.book.total("census") == 60
   expect io.read_text("ledger") == whole
 }
 
@@ -51,28 +53,28 @@ test "a damaged ledger is refused, and left as it is" {
     (whole + "a remark\n", 4),
   )
   io.save("ledger", damaged)
-  expect Ledger.open("ledger", _ => 0) fails e and e is Unusable(:damaged(at)) and at == line
+  expect Ledger.open("ledger", _ => none) fails e and e is Unusable(:damaged(at)) and at == line
   expect io.read_text("ledger") == damaged
 }
 
 test "a ledger that has lost entries is refused" {
   _ = write_three_entries()
-  expect Ledger.open("ledger", _ => 4) fails Unusable.ends_early(3, 4)
+  expect Ledger.open("ledger", _ => delivered(4)) fails Unusable.ends_early(3, delivered(4))
 }
 
 test "only one watcher can have the ledger" {
-  _first = Ledger.open("ledger", _ => 0)
-  expect Ledger.open("ledger", _ => 0) fails Unusable.in_use
+  _first = Ledger.open("ledger", _ => none)
+  expect Ledger.open("ledger", _ => none) fails Unusable.in_use
 }
 
 test "nothing is recorded once someone has replaced the file" {
-  var ledger = Ledger.open("ledger", _ => 0)
+  var ledger = Ledger.open("ledger", _ => none)
   io.save("ledger", "")
   expect ledger.set_budget("census", 100) fails io.Error { reason: :changed, .. }
 }
 
 test "after a failed write, a second try can't pass for a duplicate" {
-  var ledger = Ledger.open("ledger", _ => 0)
+  var ledger = Ledger.open("ledger", _ => none)
   _ = ledger.set_budget("census", 100)
   if each(true, false) { Fs.free_bytes = 0 } else { Fs.failing_syncs = 1 }
   expect ledger.record_release(census("1"), "ab", receipt) fails io.Error { .. }
@@ -83,12 +85,12 @@ test "after a failed write, a second try can't pass for a duplicate" {
 test "an entry of any length or characters is read back" {
   seed = each("\u{1}".repeat(1 << 20), "a\nb\r\n\u{0}\"\\", "\u{feff}\u{2028}\u{ffff}\u{10ffff}")
   {
-    var ledger = Ledger.open("ledger", _ => 0)
+    var ledger = Ledger.open("ledger", _ => none)
     _ = ledger.set_budget("census", 100)
     _ = ledger.record_release(census(seed), "ab", receipt)
   }
 
-  var ledger = Ledger.open("ledger", _ => 2)
+  var ledger = Ledger.open("ledger", _ => delivered(2))
   _ = ledger.record_release(census(seed), "ab", receipt)
   expect ledger.journal.book.total("census") == 30
 }

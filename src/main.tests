@@ -131,7 +131,9 @@ test "removing the ledger stops the watcher, and doesn't renew the budgets" {
 }
 
 // Some of these look a little like the watcher's own.
-const other_names: List<Text> = ["a", ".hidden", "1-intro", "20270107-notes", "old/000002-a"]
+const other_names: List<Text> = [
+  "a", ".hidden", "1-intro", "202701-notes", "20270107-notes", "old/000002-a",
+]
 
 test "what the watcher didn't put in its output folder outlasts a run and a restart" {
   folder = each("out", "out/work", "out/published", "out/quarantine")

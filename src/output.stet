@@ -12,7 +12,7 @@ import ./copied { Copied }
 import ./entries { Entry }
 import ./header
 import ./job_folder
-import ./ledger { Recorded }
+import ./ledger { Evidence, Recorded }
 import ./naming
 import ./rules
 
@@ -100,13 +100,27 @@ fn Output.has_same_bytes(self, name: Str, copy_name: Str, sha256: Text?) -> Bool
   }
 }
 
-// The latest entry under which a file is known to have been published or quarantined, or 0.
+// The latest entry under which a file is known to have been published or quarantined.
 // `lookalikes` are plain names that the ledger has, whose digits aren't an entry's number.
-pub fn Output.latest_delivered(self, lookalikes: Set<Text>) -> Int {
+pub fn Output.latest_delivered(self, lookalikes: Set<Text>) -> Evidence? {
   published = io.list_names(@published())
-  names = published.filter(name => not lookalikes.has(name)) + io.list_names(@quarantine())
-  numbered = names.filter_map(name => naming.entry_number(name)).max() else 0
-  if published.is_empty() { numbered } else { max(numbered, @marked_entry() else 0) }
+  found = [
+    latest_in(@published(), published.filter(name => not lookalikes.has(name))),
+    latest_in(@quarantine(), io.list_names(@quarantine())),
+    if published.is_empty() { none } else { @latest_marked() },
+  ]
+
+  found.filter_map(evidence => evidence).max_by(evidence => evidence.number)
+}
+
+fn latest_in(folder: Path, names: [Text]) -> Evidence? {
+  name = try names.max_by(name => naming.likely_entry_number(name) else 0)
+  path: Path = "{folder}/{name}"
+  Evidence { number: try naming.likely_entry_number(name), path: path.display() }
+}
+
+fn Output.latest_marked(self) -> Evidence? {
+  @marked_entry().map(number => Evidence { number, path: @mark_path(number).display() })
 }
 
 // A plain name doesn't show that the ledger has lost its entry. So the latest one's number is kept
