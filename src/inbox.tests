@@ -263,3 +263,75 @@ test "whatever happens meanwhile, another user's file is taken after it's closed
   _ = inbox.complete_after(1h)  // The close may go unreported.
   expect inbox.complete_after(3s) == "{folder}/{name}"
 }
+
+// How a file first gets its name in the job folder.
+type Origin = made | linked | moved_in | unhidden
+
+// What its jobs may do next. Each append is by a writer of its own, which then closes the file.
+type Act =
+  | append
+  | append_by_outside_link
+  | open_and_close
+  | rename
+  | hide_and_unhide
+  | restart
+  | lose_changes
+  | pause
+  | long_pause
+
+type Acts = List<Act> where it.size <= 8
+
+test "another user's file is only taken if it's as it was moved in, or an hour after any write" (
+  origin: Origin,
+  acts: Acts,
+) {
+  var inbox = new_inbox(), name = 0
+  Fs.files["outside"] = "half".bytes
+  file_details.chown("outside", 2000, 2000)
+  first: Path = if origin is :moved_in {
+    "new"
+  } else if origin is :unhidden {
+    "jobs/.0"
+  } else {
+    "jobs/0"
+  }
+
+  if origin is :made {
+    open_as_other_user(inbox, "0").add("half")
+  } else {
+    file_details.make_hard_link("outside", first)
+    if origin is not :linked { io.rename(first, "jobs/0") }
+  }
+
+  Fs.user = 1000
+  var written_at = Clock.monotonic(), is_as_moved_in = origin is :moved_in | :unhidden
+  for act in [Act.pause] + acts + [Act.pause] {
+    match act {
+      :append | :append_by_outside_link => {
+        io.append_lines(
+          if act is :append or origin is :made { "jobs/{name}" } else { "outside" },
+          "x\n",
+        )
+        written_at = Clock.monotonic()
+        is_as_moved_in = false
+      }
+      :open_and_close => io.open_to_write("jobs/{name}").close()
+      :rename => {
+        io.rename("jobs/{name}", "jobs/{name + 1}")
+        name += 1
+      }
+      :hide_and_unhide => {
+        io.rename("jobs/{name}", "jobs/.hidden")
+        io.rename("jobs/.hidden", "jobs/{name}")
+        is_as_moved_in = true
+      }
+      :restart => inbox = new_inbox()
+      :lose_changes => inbox.watch.rescan()
+      :pause | :long_pause => if inbox.complete_after(if act is :pause { 3s } else { 40m }) != "" {
+        expect is_as_moved_in or Clock.monotonic() - written_at >= 1h
+      }
+    }
+  }
+
+  expect inbox.complete_after(61m) == "{name}"
+}
