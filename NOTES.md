@@ -25,6 +25,8 @@
 14. An entry's `file` is the name under which its result was delivered, whatever options the run that
     finishes the delivery has.
 15. A dot name in a job folder is left alone, unless it has the watcher's own form.
+16. Where Linux won't say whether a file is open, it's only taken as it was moved in, or after it has
+    been left alone for an hour.
 
 ## Other rules
 - A file that repeats a charged dataset, query and seed with other bytes is quarantined.
@@ -67,13 +69,9 @@
 - Links, pipes and devices are left where they are, with a warning. A file that can't be read,
   renamed or copied isn't charged, and is tried again each minute. A folder that can't be listed is
   tried again too.
-- Linux only says whether a file is open to its owner, to root or with CAP_LEASE. For any other file,
-  the watcher goes by the writes and closes that it sees, and leaves an empty one where it is, since
-  its job may have yet to write. What's moved in from outside or from a dot name counts as finished.
-- Such a file is in doubt if it was there at startup, was in a new folder before the watcher looked,
-  or had its folder renamed, or if Linux dropped some changes, as it does in a backlog of thousands.
-  It's then taken once it's seen to be closed, or after an hour with no sign of its job, even if it was
-  finished all along.
+- Linux only says whether a file is open to its owner, to root or with CAP_LEASE. Any other file's hour
+  begins again at each change that's seen, even a close, a rename or a new mode. A hard link that's made
+  in a job folder wasn't moved in, so it waits. A file that's renamed as it waits is warned of again.
 - A file that's left as .budget-watcher-TICKET-NAME is still to be finished. If the ledger already has
   its ticket, it isn't judged again, and the watcher tries each minute to remove it.
 - What's delivered is a copy that belongs to the watcher's user, with the last 220 bytes of the

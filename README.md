@@ -49,11 +49,17 @@ in hand, so don't make one or remove one. Every other dot name is left alone, an
 whose name begins with a dot. In waiting/, the file in hand is `.budget-watcher-NUMBER`.
 
 If jobs run as another user, give the watcher CAP_LEASE, as with `setcap cap_lease+ep` or systemd's
-`AmbientCapabilities`. Without it, Linux won't say whether their files are open, and some finished
-ones wait for an hour. Half a file can then still be judged, and the rest lost, in two cases:
-- Its job moves it or its folder in while still writing, even from another job folder or a dot name.
-- It's one of those that wait for an hour (NOTES.md says which), and its job keeps it open but writes
-  nothing for all that time.
+`AmbientCapabilities`. Without it, Linux won't say whether their files are open, and a close doesn't
+show that one is finished. **Such a file then waits until it has been left alone for an hour, unless it
+was moved in from outside or from a dot name, and hasn't been written to since.** The log warns once of
+each such wait. The rule has limits:
+- Half a file is still judged, and the rest lost, if its job moves it or its folder in while still
+  writing, even from another job folder or a dot name.
+- So it is if a job pauses for the whole hour, unless it's seen to have written since the last close.
+- A file that's seen to have been written and not closed waits for that close, and then for the hour.
+  `touch -c -m` or a truncate by path looks like such a write. An empty file waits until it isn't.
+- The watcher has to see the move. So a file waits for the hour if it was there at the start, or in a
+  new folder before the watcher looked, or if its folder is renamed or Linux drops some changes.
 
 | In the output folder | What it has |
 |-|-|
@@ -223,7 +229,8 @@ the file in published/ holds all of the original's bytes, and just those that we
 - src/plain_names.tests covers plain names, those that are taken or look numbered, and a ledger that
   has lost one. test/plain_names.sh kills the built program as it publishes 1,000 of them.
 - src/dot_names.tests draws dot names that are nearly the watcher's own.
-- src/inbox.tests keeps another user's file open through restarts, renames and lost changes.
+- src/inbox.tests keeps another user's file open through restarts, renames and lost changes, and draws
+  what its writers may do. src/other_users.tests runs the whole program on such files.
 - The scripts in test/ run the built program on real files. owner.sh does so where Linux won't say
   whether a file is open, as for another user's job. It needs root, and is skipped otherwise. No test
   runs a job as another user, so the permissions that such a setup needs aren't tested.

@@ -18,11 +18,20 @@ pub type Inbox {
 }
 
 // A file is taken at `due` if it still looks as it did when it was seen.
-data Waiting { due: MonotonicTime, seen: io.Stat, was_open: Bool = false }
+data Waiting {
+  due: MonotonicTime,
+  seen: io.Stat,
+  quiet_since: MonotonicTime,
+  was_open: Bool = false,
+  was_warned_of: Bool = false,
+}
 
 pub data Arrival { path: Text, modified: system.FileTime }
 
 const retry_delay = 1m
+
+// How long a file has to be left alone if nothing shows that it's finished.
+const wait_in_doubt = 1h
 
 pub fn Inbox.open(take jobs: JobFolder, settle: Duration) -> Inbox {
   // The watch begins before the first listing, so that no file can arrive unseen between the two.
@@ -43,6 +52,7 @@ pub fn Inbox.listen(edit self) {
 
 pub fn Inbox.catch_up(edit self) {
   @jobs.check_in_place()
+  @writers.begin_round()
   var changed = Set<Text>(), were_lost = false
   for change in replace(edit @changes, []) {
     path = system.decode_file_name(change.name)
@@ -66,18 +76,23 @@ fn Inbox.notice_below(edit self, folder: Str) {
   listing = @jobs.list(folder)
   for (path, cause) in listing.failures { @look_later(path, cause) }
   for path in listing.files {
-    // A file that's held was found complete before.
-    if job_folder.ticket_of(path) is none { @writers.doubt(path) }
+    @writers.doubt(path)
+    @writers.trust_if_held(path)
     @notice(path)
   }
 }
 
 // Starts the file's settling time again, or forgets the file if it's gone.
 fn Inbox.notice(edit self, path: Text) {
-  @waiting.swap_remove(path)
+  earlier = @waiting.swap_remove(path)
   stat = (@jobs.stat(path) catch e { return @look_later(path, e) }) else return
   match stat.kind {
-    :file => @waiting[path] = Waiting { due: Clock.monotonic() + @settle, seen: stat }
+    :file => {
+      @writers.compare(path, stat)
+      now = Clock.monotonic()
+      was_warned_of = earlier is some(was) and was.was_warned_of and was.seen.is_same_file(stat)
+      @waiting[path] = Waiting { due: now + @settle, seen: stat, quiet_since: now, was_warned_of }
+    }
     :folder => @notice_below(path)
     else => @warn_left(path, "it isn't a regular file")
   }
@@ -119,15 +134,35 @@ pub fn Inbox.confirm(edit self, path: Text) -> Bool {
     return false
   }
 
+  is_open = @jobs.is_open_for_writing(path)
+  sign = @writers.sign_of(path)
+  now = Clock.monotonic()
+
   // A job that has yet to write, as in `job > result.csv`, shows itself only by an empty file.
-  seems_open = @writers.has(path) or waiting.seen.size == 0
-  if not (@jobs.is_open_for_writing(path) else seems_open) { return true }
-  if not waiting.was_open {
+  seems_open = is_open else (sign is :unclosed or waiting.seen.size == 0)
+  is_too_soon =
+    is_open is none and sign is not :moved_in(_) and now < waiting.quiet_since + wait_in_doubt
+  if not seems_open and not is_too_soon { return true }
+  if seems_open and not waiting.was_open {
     logging.info("waiting for a job to close its file", [("source", "{@jobs.name_of(path)}")])
   }
 
-  @waiting[path] = Waiting { ..waiting, due: Clock.monotonic() + @settle, was_open: true }
+  if is_too_soon and not waiting.was_warned_of { @warn_of_wait(path) }
+  @waiting[path] = Waiting {
+    ..waiting,
+    due: now + @settle,
+    was_open: waiting.was_open or seems_open,
+    was_warned_of: waiting.was_warned_of or is_too_soon,
+  }
+
   false
+}
+
+fn Inbox.warn_of_wait(self, path: Str) {
+  logging.warn("Linux won't say if a file is open, so it has to be left alone for an hour", [
+    ("source", "{@jobs.name_of(path)}"),
+    ("remedy", "give the watcher CAP_LEASE, or write under a dot name and then rename"),
+  ])
 }
 
 pub fn Inbox.forget(edit self, path: Text) { @waiting.swap_remove(path) }

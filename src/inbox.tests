@@ -32,6 +32,11 @@ fn Inbox.complete_after(edit self, time: Duration) -> Text {
   paths.sorted().join(" ")
 }
 
+fn Inbox.expect_in_an_hour(edit self, path: Str) {
+  expect @complete_after(3s) == "" and @complete_after(59m + 50s) == ""
+  expect @complete_after(10s) == path
+}
+
 test "files are noticed whether they were there first, or are written, renamed, copied or linked" {
   Fs.files["jobs/early"] = []
   Fs.files["elsewhere/deep/moved"] = []
@@ -74,7 +79,7 @@ test "a file waits until it's closed, whoever owns it, and even if it's renamed"
   io.rename("jobs/a", "jobs/b")
   expect inbox.complete_after(1m) == ""
   writer.close()
-  expect inbox.complete_after(3s) == "b"
+  if Fs.user == 0 { expect inbox.complete_after(3s) == "b" } else { inbox.expect_in_an_hour("b") }
 }
 
 // Opens a file as another user's job would, so that only the watch can tell when it's closed.
@@ -93,7 +98,7 @@ test "another user's file waits while its job has yet to write" {
   expect inbox.complete_after(1m) == ""
   writer.add("all")
   writer.close()
-  expect inbox.complete_after(3s) == "a"
+  inbox.expect_in_an_hour("a")
 }
 
 test "another user's open file still waits when a folder above it is renamed" {
@@ -105,7 +110,7 @@ test "another user's open file still waits when a folder above it is renamed" {
   io.rename("jobs/run", "jobs/done")
   expect inbox.complete_after(1m) == ""
   writer.close()
-  expect inbox.complete_after(3s) == "done/deep/a"
+  inbox.expect_in_an_hour("done/deep/a")
 }
 
 test "a file whose close may have been missed waits for an hour, unless it's written to again" {
@@ -178,7 +183,7 @@ test "another user's half-written file waits when the watcher starts, or changes
   if each(true, false) { inbox = new_inbox() } else { inbox.watch.rescan() }
   expect inbox.complete_after(1m) == ""
   writer.close()
-  expect inbox.complete_after(3s) == "a"
+  inbox.expect_in_an_hour("a")
 }
 
 test "another user's half-written file waits in a folder that its job has just made" {
@@ -188,7 +193,7 @@ test "another user's half-written file waits in a folder that its job has just m
   writer.add("half")
   expect inbox.complete_after(1m) == ""
   writer.close()
-  expect inbox.complete_after(3s) == "run/a"
+  inbox.expect_in_an_hour("run/a")
 }
 
 test "another user's finished file that was there first waits for an hour, unless it's held" {
@@ -284,7 +289,9 @@ type Acts = List<Act> where it.size <= 8
 test "another user's file is only taken if it's as it was moved in, or an hour after any write" (
   origin: Origin,
   acts: Acts,
+  keeps_link: Bool,
 ) {
+  has_link = keeps_link and origin is not :made
   var inbox = new_inbox(), name = 0
   Fs.files["outside"] = "half".bytes
   file_details.chown("outside", 2000, 2000)
@@ -303,13 +310,14 @@ test "another user's file is only taken if it's as it was moved in, or an hour a
     if origin is not :linked { io.rename(first, "jobs/0") }
   }
 
+  if not has_link { io.remove("outside") }
   Fs.user = 1000
   var written_at = Clock.monotonic(), is_as_moved_in = origin is :moved_in | :unhidden
   for act in [Act.pause] + acts + [Act.pause] {
     match act {
       :append | :append_by_outside_link => {
         io.append_lines(
-          if act is :append or origin is :made { "jobs/{name}" } else { "outside" },
+          if act is :append or not has_link { "jobs/{name}" } else { "outside" },
           "x\n",
         )
         written_at = Clock.monotonic()
@@ -324,6 +332,9 @@ test "another user's file is only taken if it's as it was moved in, or an hour a
         io.rename("jobs/{name}", "jobs/.hidden")
         io.rename("jobs/.hidden", "jobs/{name}")
         is_as_moved_in = true
+
+        // An unreported write before the watcher's first look is just like one before the move.
+        if has_link { _ = inbox.complete_after(1s) }
       }
       :restart => inbox = new_inbox()
       :lose_changes => inbox.watch.rescan()
@@ -334,4 +345,51 @@ test "another user's file is only taken if it's as it was moved in, or an hour a
   }
 
   expect inbox.complete_after(61m) == "{name}"
+}
+
+test "a file isn't taken for one that was moved in if its rename is mixed up with another" {
+  var inbox = new_inbox()
+  for name in ["a", "b"] {
+    open_as_other_user(inbox, name).add("half")
+    Fs.user = 0
+  }
+
+  Fs.user = 1000
+  expect inbox.complete_after(3s) == ""
+  io.rename("jobs/a", "jobs/c")
+  io.rename("jobs/b", "jobs/d")
+  tasks.limit_waits(100ms, () => inbox.listen())
+  inbox.changes.sort_by(change => change.kind is :moved_here)
+  if each(true, false) {
+    second_halves = inbox.changes.split_off(2)
+    inbox.catch_up()
+    inbox.changes = second_halves
+  }
+
+  expect inbox.complete_after(3s) == ""
+}
+
+test "a file that was moved in doesn't wait because it's then closed, touched or renamed" {
+  var inbox = new_inbox()
+  writer = open_as_other_user(inbox, ".a")
+  writer.add("all")
+  io.rename("jobs/.a", "jobs/a")
+  expect inbox.complete_after(1s) == ""
+  writer.close()
+  Fs.user = 0
+  io.save("new", "")
+  later = io.stat("new")?.modified else panic("it's there")
+  file_details.set_times("jobs/a", later, later)
+  Fs.user = 1000
+  expect inbox.complete_after(1s) == ""
+  io.rename("jobs/a", "jobs/b")
+  expect inbox.complete_after(3s) == "b"
+}
+
+test "a file that has had its hour doesn't wait another once it's held" {
+  var inbox = new_inbox()
+  open_as_other_user(inbox, "a").add("all")
+  inbox.expect_in_an_hour("a")
+  io.rename("jobs/a", "jobs/.budget-watcher-0123456789abcdef-a")
+  expect inbox.complete_after(3s) == ".budget-watcher-0123456789abcdef-a"
 }

@@ -1,78 +1,94 @@
-// The files in a job folder that may not have been closed. Linux won't say whether another user's
-// file is open, so the changes that a watch reports are all there is to go by then.
+// What the changes in a job folder show of its files' writers. Linux won't say whether another
+// user's file is open, so that's all there is to go by then.
+//
+// A close doesn't show that a file is finished, since a job may open it again, or may be one of two
+// writers. Only moving it in does.
+import io
 import unix
+import ./job_folder
 
-// `unclosed` has the time until which each file counts as open, unless its close is seen first.
+pub type Sign =
+  | moved_in(first_seen: io.Stat?)  // from outside or from a hidden name, and not written to since
+  | unclosed                        // written to since its last close
+  | in_doubt
+
+// `moves` has the first halves of this round's renames, by their ids. The second half may come
+// after other changes, or in the next round.
 pub type Writers {
-  unclosed: Map<Text, MonotonicTime> = Map(),
-  last_move: Move? = none,
+  signs: Map<Text, Sign> = Map(),  // A file that has none is in doubt.
+  moves: Map<Int, Sign> = Map(),
+  earlier_moves: Map<Int, Sign> = Map(),
   moved_in: Text? = none,  // the folder being listed, if it came from outside or from a hidden name
 }
 
-// The first half of a rename of a folder or of an unclosed file. `files` has the unclosed ones'
-// paths after the name that moved: "" for a file itself, or such as "/a.csv" for one in a folder.
-data Move { id: Int, files: List<(Text, MonotonicTime)> }
-
-// How long a file counts as open if its close may have gone unseen, unless it's written to again.
-const wait_in_doubt = 1h
-
 pub fn Writers.new() -> Writers { Writers {} }
 
-pub fn Writers.has(self, path: Str) -> Bool {
-  @unclosed.get(path) is some(until) and Clock.monotonic() < until
+pub fn Writers.sign_of(self, path: Str) -> Sign { @signs.get(path) else :in_doubt }
+
+pub fn Writers.begin_round(edit self) { @earlier_moves = replace(edit @moves, Map()) }
+
+// For a file that was found by a listing, which doesn't show how it got there.
+pub fn Writers.doubt(edit self, path: Text) {
+  if @sign_of(path) is not :unclosed { @signs[path] = :in_doubt }
 }
 
-// For a file that was found by a listing, which doesn't show whether it's open.
-pub fn Writers.doubt(edit self, path: Text) {
-  if not @has(path) { @unclosed[path] = Clock.monotonic() + wait_in_doubt }
+// A file that's held was found complete before.
+pub fn Writers.trust_if_held(edit self, path: Text) {
+  if job_folder.ticket_of(path) is not none and @sign_of(path) is :in_doubt {
+    @signs[path] = :moved_in(none)
+  }
+}
+
+// A write isn't reported if it's made through a mapping, or a link that's outside the folder.
+pub fn Writers.compare(edit self, path: Text, stat: io.Stat) {
+  :moved_in(first_seen) = @sign_of(path) else return
+  if (first_seen else stat) == stat { @signs[path] = :moved_in(stat) } else { @doubt(path) }
 }
 
 pub fn Writers.track(edit self, path: Text, change: unix.Change) {
   // The watch lists a folder straight after the change that brought it, and reports each file as
   // written and closed, even if it's still open. But a job only moves in what it has finished.
   if change.was_listed {
+    if change.kind is not :written { return }
     is_finished = @moved_in is some(folder) and path.starts_with("{folder}/")
-    if change.kind is :written and not is_finished { @doubt(path) }
+    if is_finished { @signs[path] = :moved_in(none) } else { @doubt(path) }
     return
   }
 
   @moved_in = none
   match change.kind {
-    :written => @unclosed[path] = Clock.monotonic() + forever
+    :written => @signs[path] = :unclosed
+    :closed_after_write => if @sign_of(path) is :unclosed { @signs.swap_remove(path) }
+
+    // Setting a file's time doesn't write to it.
+    :metadata_changed => if @sign_of(path) is :moved_in(_) { @signs[path] = :moved_in(none) }
     :moved_away => {
-      files = @forget(path, change.is_folder)
-      if change.is_folder or not files.is_empty() {
-        @last_move = Move { id: change.move_id, files }
+      @moves[change.move_id] = @sign_of(path)
+      @signs.swap_remove(path)
+
+      // Its files are in doubt under their new paths, since the watch misses what comes next.
+      if change.is_folder {
+        for file in @files_below(path) { @signs.swap_remove(file) }
       }
     }
     :moved_here => {
-      _ = @forget(path, change.is_folder)
-      if @last_move is some(move) and move.id == change.move_id {
-        // The watch misses a close that comes just after the file's folder is renamed.
-        limit = Clock.monotonic() + if change.is_folder { wait_in_doubt } else { forever }
-        for (ending, until) in move.files { @unclosed[path + ending] = min(until, limit) }
-      } else if change.is_folder {
+      carried = @moves.get(change.move_id) else @earlier_moves.get(change.move_id)
+      if not change.is_folder {
+        @signs[path] = carried else :moved_in(none)
+        @trust_if_held(path)
+      } else if carried is none {
+        // If it has taken the place of another, it has been listed already.
+        for file in @files_below(path) { @signs[file] = :moved_in(none) }
         @moved_in = path
       }
     }
-    :closed_after_write | :created | :removed => @unclosed.swap_remove(path)
-    :events_lost => @unclosed.clear()  // The listing that follows puts every file in doubt.
-    :metadata_changed | :watch_ended | :unreadable => {}
+    :created | :removed => @signs.swap_remove(path)
+    :events_lost => @signs.clear()
+    :watch_ended | :unreadable => {}
   }
 }
 
-// Removes the unclosed files at or below `path`, and returns them as a Move has them.
-fn Writers.forget(edit self, path: Text, is_folder: Bool) -> List<(Text, MonotonicTime)> {
-  if not is_folder {
-    until = @unclosed.swap_remove(path) else return []
-    return [("", until)]
-  }
-
-  files = @unclosed.filter_map((file, until) => {
-    ending = try file.strip_prefix(path)
-    if ending.starts_with("/") { ("{ending}", until) } else { none }
-  })
-
-  for (ending, _) in files { @unclosed.swap_remove(path + ending) }
-  files
+fn Writers.files_below(self, folder: Str) -> List<Text> {
+  prefix = "{folder}/"
+  @signs.filter_map((file, _) => if file.starts_with(prefix) { file } else { none })
 }

@@ -33,18 +33,30 @@ start() {
 
 header() { printf 'dataset: census\nquery: count\nseed: %s\nspending: 1\n\n' "$1"; }
 
-# expect_left PATH: the watcher has looked at the file, and left it where it is.
+# expect_left PATH: the watcher has looked at the file, and left it for its job to close.
 expect_left() {
   wait_for grep -qs "waiting for a job to close its file.*\"$1\"" log
   test -f "$1"
 }
 
-# finish SEED NAME: the job writes its last row and closes its file, which is then published whole.
+# expect_wait PATH: the watcher has left the file for an hour, and has said so once.
+expect_wait() {
+  wait_for grep -qs "\"warn\".*an hour.*\"$1\".*CAP_LEASE.*dot name" log
+  test "$(grep -c "\"warn\".*\"$1\"" log)" = 1
+  test -f "$1"
+}
+
+# finish SEED PATH NAME: the job writes its last row and closes its file. That's only published
+# once it's been renamed from a dot name, and it's then whole.
 finish() {
   echo Essex,7 >&3
   exec 3>&-
-  wait_for test -e "out/published/$2"
-  { header "$1"; echo Essex,7; } | cmp - "out/published/$2"
+  sleep 1
+  expect_wait "$2"
+  mv "$2" jobs/.finished
+  mv jobs/.finished "$2"
+  wait_for test -e "out/published/$3"
+  { header "$1"; echo Essex,7; } | cmp - "out/published/$3"
 }
 
 mkdir -p jobs/running
@@ -57,7 +69,7 @@ start
 trap 'kill $watcher 2> /dev/null || true' EXIT
 expect_left jobs/early
 header 1 >&3
-finish 1 000002-early
+finish 1 jobs/early 000002-early
 
 # A job pauses halfway, and its file and then its folder are renamed.
 exec 3> jobs/running/a
@@ -67,8 +79,8 @@ expect_left jobs/running/a
 mv jobs/running/a jobs/running/b
 expect_left jobs/running/b
 mv jobs/running jobs/done
-expect_left jobs/done/b
-finish 2 000003-b
+expect_wait jobs/done/b
+finish 2 jobs/done/b 000003-b
 
 # A finished file is taken, though the watcher never saw it closed.
 header 3 > finished
@@ -91,8 +103,8 @@ exec 3> jobs/new/c
 give_away jobs/new/c
 header 4 >&3
 kill -CONT $watcher
-expect_left jobs/new/c
-finish 4 000006-c
+expect_wait jobs/new/c
+finish 4 jobs/new/c 000006-c
 
 # A finished folder is taken at once if it's renamed from a dot name.
 mkdir jobs/.staging
@@ -108,5 +120,13 @@ exec 3> jobs/e
 give_away jobs/e
 header 6 >&3
 start
-expect_left jobs/e
-finish 6 000008-e
+expect_wait jobs/e
+finish 6 jobs/e 000008-e
+
+# A job closes its file after the header, and opens it again for the rows.
+: > jobs/f
+give_away jobs/f
+header 7 >> jobs/f
+exec 3>> jobs/f
+expect_wait jobs/f
+finish 7 jobs/f 000009-f
