@@ -393,3 +393,37 @@ test "a file that has had its hour doesn't wait another once it's held" {
   io.rename("jobs/a", "jobs/.budget-watcher-0123456789abcdef-a")
   expect inbox.complete_after(3s) == ".budget-watcher-0123456789abcdef-a"
 }
+
+// What other jobs do in one round. They repeat their rounds for as long as the test lasts.
+data Noise { writes: Bool, writes_hidden: Bool, makes_folder: Bool, loses_changes: Bool }
+type Noises = List<Noise> where 1 <= it.size <= 4
+
+test "whatever other jobs do, a finished file is taken on time, and the log says nothing twice" (
+  noises: Noises,
+  is_another_users: Bool,
+) {
+  var inbox = new_inbox()
+  file_details.make_pipe("jobs/pipe", 0o600)
+  if is_another_users {
+    open_as_other_user(inbox, "a").add("all")
+  } else {
+    io.save("jobs/a", "all")
+  }
+
+  _busy = [io.open_to_write("jobs/big"), io.open_to_write("jobs/.big")]
+  (needed, round) = if is_another_users { (1h, 5m) } else { (2s, 250ms) }
+  finished_at = Clock.monotonic()
+  var count = 0
+  while not inbox.complete_after(round).words().has("a") {
+    expect Clock.monotonic() - finished_at < needed + 2 * round
+    noise = noises[count % noises.size]
+    if noise.writes { io.append_lines("jobs/big", "x\n") }
+    if noise.writes_hidden { io.append_lines("jobs/.big", "x\n") }
+    if noise.makes_folder { io.make_folders("jobs/{count}") }
+    if noise.loses_changes { inbox.watch.rescan() }
+    count += 1
+  }
+
+  expect Clock.monotonic() - finished_at >= needed
+  for path in ["jobs/a", "jobs/pipe"] { expect Log.lines.count(line => line.contains(path)) <= 1 }
+}
