@@ -1,10 +1,10 @@
 # Notes
 
 ## Open questions about the spec
-- With `--plain-names`, what should a result be called if published/ already has another file of its
-  name? The ticket gives it that name, but replacing the file would break rules 5 and 6, and refusing
-  the result would change a verdict. So for now it keeps its number, and the log warns of that. The
-  announced name then still has the earlier file.
+- Without CAP_LEASE, should a file that was moved in be taken promptly even if Linux has since dropped
+  some changes, as it does beside busy jobs? The ticket wants results to get past such jobs, but also
+  says that no file is taken sooner than before, and a dropped change may be the move or a write. So it
+  waits for the hour, once, however long those jobs go on. With CAP_LEASE it isn't held up.
 
 ## Rules that must always hold
 1. A dataset's total charge never exceeds its budget, and is the exact sum of its charges.
@@ -27,6 +27,7 @@
 15. A dot name in a job folder is left alone, unless it has the watcher's own form.
 16. Where Linux won't say whether a file is open, it's only taken as it was moved in, or after it has
     been left alone for an hour.
+17. However long other jobs go on writing, a finished result is taken soon after it has settled.
 
 ## Other rules
 - A file that repeats a charged dataset, query and seed with other bytes is quarantined.
@@ -72,6 +73,8 @@
 - Linux only says whether a file is open to its owner, to root or with CAP_LEASE. Any other file's hour
   begins again at each change that's seen, even a close, a rename or a new mode. A hard link that's made
   in a job folder wasn't moved in, so it waits. A file that's renamed as it waits is warned of again.
+- When Linux drops changes, the job folder is listed again. A file with the same size and time goes on
+  with its settling, and with its hour if that had begun.
 - A file that's left as .budget-watcher-TICKET-NAME is still to be finished. If the ledger already has
   its ticket, it isn't judged again, and the watcher tries each minute to remove it.
 - What's delivered is a copy that belongs to the watcher's user, with the last 220 bytes of the

@@ -40,8 +40,8 @@ apart, the file has more than one header, and is malformed. **A second release i
 compressed, or has no header of its own.**
 
 A result is taken once it's closed and has been left alone for 2 seconds, or for the time given by
-`--settle`. Names that begin with a dot are ignored, so the safest way to drop a result is to write it
-under such a name, and then rename it.
+`--settle`, however long other jobs go on writing. Names that begin with a dot are ignored, so the
+safest way to drop a result is to write it under such a name, and then rename it.
 
 The watcher keeps one form of name in a job folder for itself: `.budget-watcher-TICKET-NAME`, where
 TICKET is exactly 16 characters from `0123456789abcdef`, and NAME is anything. It's the name of a file
@@ -60,6 +60,7 @@ each such wait. The rule has limits:
   `touch -c -m` or a truncate by path looks like such a write. An empty file waits until it isn't.
 - The watcher has to see the move. So a file waits for the hour if it was there at the start, or in a
   new folder before the watcher looked, or if its folder is renamed or Linux drops some changes.
+  **A few jobs that write unbuffered into the same job folder are enough for that.**
 
 | In the output folder | What it has |
 |-|-|
@@ -231,6 +232,7 @@ the file in published/ holds all of the original's bytes, and just those that we
 - src/dot_names.tests draws dot names that are nearly the watcher's own.
 - src/inbox.tests keeps another user's file open through restarts, renames and lost changes, and draws
   what its writers may do. src/other_users.tests runs the whole program on such files.
-- The scripts in test/ run the built program on real files. owner.sh does so where Linux won't say
-  whether a file is open, as for another user's job. It needs root, and is skipped otherwise. No test
-  runs a job as another user, so the permissions that such a setup needs aren't tested.
+- The scripts in test/ run the built program on real files. busy.sh does so beside four busy jobs, and
+  owner.sh where Linux won't say whether a file is open, as for another user's job. That needs root,
+  and is skipped otherwise. No test runs a job as another user, so the permissions that such a setup
+  needs aren't tested.

@@ -14,6 +14,7 @@ pub type Inbox {
   changes: List<unix.Change> = [],
   waiting: Map<Text, Waiting> = Map(),
   unseen: Map<Text, MonotonicTime> = Map(),  // what couldn't be looked at, and when to try again
+  left: Set<Text> = Set(),  // the links, pipes and devices that have been warned of
   writers: Writers = Writers.new(),
 }
 
@@ -56,37 +57,49 @@ pub fn Inbox.catch_up(edit self) {
   var changed = Set<Text>(), were_lost = false
   for change in replace(edit @changes, []) {
     path = system.decode_file_name(change.name)
-    @writers.track(path, change)
     if change.kind is :events_lost {
       were_lost = true
+      @begin_doubts()
     } else if change.kind is :unreadable {
       logging.warn("can't look in a folder", [("folder", "{@jobs.name_of(path)}")])
     } else if not change.is_folder {
       changed.add(path)
     }
+
+    @writers.track(path, change)
   }
 
   // This comes last, since the other changes are older than the listing and mustn't end a doubt.
-  if were_lost { @notice_below("") }
+  if were_lost { @notice_below("", may_be_unchanged: true) }
   for path in changed { @notice(path) }
   @look_again()
 }
 
-fn Inbox.notice_below(edit self, folder: Str) {
+// Lost changes put every file in doubt. The hour goes on for one that's in doubt already.
+fn Inbox.begin_doubts(edit self) {
+  for path, edit waiting in @waiting {
+    if @writers.sign_of(path) is not :in_doubt { waiting.quiet_since = Clock.monotonic() }
+  }
+}
+
+fn Inbox.notice_below(edit self, folder: Str, may_be_unchanged: Bool = false) {
   listing = @jobs.list(folder)
   for (path, cause) in listing.failures { @look_later(path, cause) }
   for path in listing.files {
     @writers.doubt(path)
     @writers.trust_if_held(path)
-    @notice(path)
+    @notice(path, may_be_unchanged)
   }
 }
 
-// Starts the file's settling time again, or forgets the file if it's gone.
-fn Inbox.notice(edit self, path: Text) {
+// Starts the file's settling time again, or forgets the file if it's gone. Busy jobs make Linux
+// drop changes in every round, so a file that may be unchanged keeps its time if it looks the same.
+fn Inbox.notice(edit self, path: Text, may_be_unchanged: Bool = false) {
   earlier = @waiting.swap_remove(path)
+  was_left = @left.swap_remove(path)
   stat = (@jobs.stat(path) catch e { return @look_later(path, e) }) else return
   match stat.kind {
+    :file if may_be_unchanged and earlier is some(was) and was.seen == stat => @waiting[path] = was
     :file => {
       @writers.compare(path, stat)
       now = Clock.monotonic()
@@ -94,7 +107,10 @@ fn Inbox.notice(edit self, path: Text) {
       @waiting[path] = Waiting { due: now + @settle, seen: stat, quiet_since: now, was_warned_of }
     }
     :folder => @notice_below(path)
-    else => @warn_left(path, "it isn't a regular file")
+    else => {
+      if not (may_be_unchanged and was_left) { @warn_left(path, "it isn't a regular file") }
+      @left.add(path)
+    }
   }
 }
 

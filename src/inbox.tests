@@ -427,3 +427,22 @@ test "whatever other jobs do, a finished file is taken on time, and the log says
   expect Clock.monotonic() - finished_at >= needed
   for path in ["jobs/a", "jobs/pipe"] { expect Log.lines.count(line => line.contains(path)) <= 1 }
 }
+
+test "a file that's been open for hours gets its whole hour once its close may have been lost" {
+  var inbox = new_inbox()
+  writer = open_as_other_user(inbox, "a")
+  writer.add("half")
+  expect inbox.complete_after(2h) == ""
+  inbox.watch.rescan()
+  inbox.expect_in_an_hour("a")
+  writer.close()
+}
+
+test "a file that changed while changes were lost has to settle again" {
+  var inbox = new_inbox()
+  io.save("jobs/a", "half")
+  expect inbox.complete_after(1.5s) == ""
+  Fs.files["jobs/a"] = "longer".bytes
+  inbox.watch.rescan()
+  expect inbox.complete_after(1.5s) == "" and inbox.complete_after(1s) == "a"
+}
