@@ -1,0 +1,131 @@
+// Deliveries that are interrupted, and whose copies in work/ are then lost. These tests run the
+// real main on a simulated machine.
+import server/scenarios { HostProcess, read_file, remove_file, wait, write_file }
+import ./samples { census_budget, result }
+import ./scene {
+  audit, expect_nothing_left, ledger_entries, move_file, names_in, start_watcher, with_folders,
+}
+
+with scenarios
+
+fn start(plain_names: Bool = false) -> HostProcess {
+  process = start_watcher(settle: 2s, plain_names)
+  wait(1s)
+  process
+}
+
+fn save(path: Str, contents: Str) {
+  write_file(path, contents)
+  wait(3s)
+}
+
+fn move_away(folder: Str) { move_file("out/{folder}", "kept/{folder}") }
+
+fn empty_work() {
+  for name in names_in("out/work") { remove_file("out/work/{name}") }
+}
+
+fn waits(budget: Int) -> Text { `{"wait": ["census"], "budgets": {"census": ` + "{budget}}}" }
+
+// What each entry is, such as "budget" or "charged".
+fn story() -> List<Text> {
+  ledger_entries().map(entry => "{entry.at("verdict").opt_text() else entry.at("event").text()}")
+}
+
+fn expect_stopped(process: HostProcess, path: Str) {
+  expect process.exit_code() == 1
+  expect process.stderr().contains(`"msg":"stopped","error":"\"` + path + `\"`)
+}
+
+fn held_original() -> Text {
+  name = names_in("jobs").first_where(name => name != ".keep") else panic("the original is gone")
+  "jobs/{name}"
+}
+
+// Leaves a.csv charged under entry 2, with its original in hand and no copy.
+fn lose_charged_copy() {
+  _ = start()
+  move_away("published")
+  save("jobs/a.csv", result(1, 60))
+  expect story() == ["budget", "charged"]
+  empty_work()
+}
+
+test "the error names the folder that's missing" {
+  (folder, spending) = each(("published", 60), ("quarantine", 150))
+  with_folders(() => {
+    process = start()
+    move_away(folder)
+    save("jobs/a.csv", result(1, spending))
+    expect_stopped(process, "out/{folder}")
+  })
+}
+
+test "the warning names work/ if that's missing" {
+  with_folders(() => {
+    process = start()
+    move_away("work")
+    save("jobs/a.csv", result(1, 60))
+    expect process.stderr().contains(`"error":"\"out/work\": no such file or folder"`)
+    expect process.exit_code() is none and audit() == 0
+  })
+}
+
+test "a start publishes a charged result from its original" {
+  with_folders(() => {
+    lose_charged_copy()
+    _ = start()
+    wait(3s)
+    expect read_file("out/published/000002-a.csv") == result(1, 60)
+    expect story() == ["budget", "charged"] and audit() == 60
+    expect_nothing_left()
+  })
+}
+
+test "an original that has changed since it was charged is kept, and stops each start" {
+  with_folders(() => {
+    lose_charged_copy()
+    original = held_original()
+    write_file(original, result(1, 60) + "Essex,7\n")
+    for _ in 0..2 {
+      process = start()
+      wait(3s)
+      expect_stopped(process, original)
+      expect read_file(original) == result(1, 60) + "Essex,7\n"
+      expect names_in("out/published") + names_in("out/work") == []
+    }
+  })
+}
+
+test "a start publishes a result that has waited from its original, under its entry's name" {
+  with_folders(() => {
+    write_file("settings.json", waits(100))
+    first = start(plain_names: true)
+    save("jobs/a.csv", result(1, 150))
+    move_away("published")
+    save("settings.json", waits(150))
+    expect first.exit_code() == 1
+    empty_work()
+    _ = start()
+    expect read_file("out/published/a.csv") == result(1, 150) and audit() == 150
+    expect story() == ["budget", "waiting", "budget", "charged"] and names_in("out/waiting") == []
+  })
+}
+
+test "a start quarantines a refused result from its original, even after a raise" {
+  with_folders(() => {
+    first = start()
+    move_away("quarantine")
+    save("jobs/a.csv", result(1, 150))
+    expect first.exit_code() == 1
+    empty_work()
+    write_file("settings.json", census_budget(200))
+    _ = start()
+    wait(3s)
+    expect names_in("out/quarantine") == ["000002-a.csv", "000002-a.csv.note"]
+    expect read_file("out/quarantine/000002-a.csv") == result(1, 150)
+    expect story() == ["budget", "over_budget", "budget"] and audit() == 0
+    expect names_in("out/published") == []
+    expect_nothing_left()
+  })
+}
