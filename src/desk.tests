@@ -419,3 +419,88 @@ test "a start doesn't take a file in work/ for the copy of a plain name" {
   run(plain_names: true)
   expect names_in("published") == "" and io.read_text("out/work/a") == "mine"
 }
+
+table Route       | folder: Str  | has_waited: Bool {
+  charged         | "published"  | false
+  plain           | "published"  | false
+  over_budget     | "quarantine" | false
+  malformed       | "quarantine" | false
+  waiting         | "waiting"    | false
+  due             | "published"  | true
+  due_and_refused | "quarantine" | true
+  due_and_waiting | "waiting"    | true
+}
+
+// Leaves a result for the next run to take by this route, and returns it.
+fn Route.prepare(self) -> Text {
+  contents = match self {
+    :charged | :plain | :due => result(1, 60)
+    :over_budget => result(1, 150, "tax")
+    :malformed | :due_and_refused => "Kent,12\n"
+    :waiting | :due_and_waiting => result(1, 150)
+  }
+
+  io.save("settings.json", census_waits(0))
+  if @has_waited { drop("a", result(1, 60)) }
+  run()
+  if @has_waited { io.save("out/waiting/000003-a", contents) } else { drop("a", contents) }
+  io.save("settings.json", census_waits(100))
+  _ = Desk.open("out", "settings.json")
+  contents
+}
+
+// What an operator may do to the output folder while the watcher is stopped.
+type Mishap = work_emptied | copies_changed | folders_emptied
+
+fn Mishap.happen(self) {
+  for name in io.list_names("out/work") {
+    if self is :copies_changed {
+      io.save("out/work/{name}", io.read_text("out/work/{name}").replace("1001", "1002"))
+    } else {
+      io.remove("out/work/{name}")
+    }
+  }
+
+  if self is :folders_emptied {
+    for folder in ["published", "quarantine"] { io.rename("out/{folder}", "kept-{folder}") }
+  }
+}
+
+// What the results in a folder hold, if it's there.
+fn results_in(folder: Path) -> List<Text> {
+  if not io.exists(folder) { return [] }
+  names = io.list_names(folder).filter(name => not name.ends_with(".note"))
+  names.map(name => io.read_text("{folder}/{name}"))
+}
+
+test "wherever a delivery stops, and whatever becomes of its copy, the result is delivered or withdrawn" {
+  set_time_limit(120s)
+  route = each(Route.all)
+  contents = route.prepare()
+  entries_before = ledger_size()
+  run_until_cut(each(0..=40), 40, seed: 0, plain_names: route is :plain)
+  mishap = each(Mishap.all)
+  if mishap is :copies_changed and route.folder != "published" { return }  // It has no digest.
+  mishap.happen()
+
+  // A start that can't see the original may write later entries.
+  is_overlooked = each(true, false)
+  if is_overlooked {
+    io.save("settings.json", census_waits(100).replace(`"tax": 100`, `"tax": 101`))
+    _ = Desk.open("out", "settings.json")
+  }
+
+  run()
+  withdrawals = io.read_text("out/ledger.jsonl").count("withdrawn")
+  delivered = results_in("out/{route.folder}")
+  if route.folder == "waiting" {
+    expect (delivered, withdrawals) == ([contents], 0) or (delivered, withdrawals) == ([], 1)
+  } else {
+    expect delivered == [contents]
+      or (delivered == [] and results_in("kept-{route.folder}") == [contents])
+    expect withdrawals == 0 and names_in("waiting") == ""
+  }
+
+  expect ledger_size() == entries_before + 1 + withdrawals + if is_overlooked { 1 } else { 0 }
+  expect io.list_names("jobs").is_empty() and names_in("work") == ""
+}
