@@ -49,6 +49,12 @@ fn Output.in_waiting(self, name: Str) -> Path { "{@waiting()}/{name}" }
 fn Output.in_work(self, name: Str) -> Path { "{@work()}/{name}" }
 fn Output.mark_path(self, number: Int) -> Path { "{@marks()}/{number}" }
 
+// A save or a rename into a folder that has gone names a file, which may well be there.
+fn blame_folder(cause: io.Error, folder: Path) -> io.Error {
+  is_gone = cause.reason is :missing | :not_folder and io.stat(folder)?.kind != :folder
+  if is_gone { io.error(folder, cause.reason) } else { cause }
+}
+
 // A file in waiting/ mustn't be replaced, and one that an operator put there may have any name.
 pub fn Output.name_for(self, number: Int, name: Str) -> Text {
   var file = naming.delivered_name(number, name)
@@ -163,7 +169,10 @@ pub fn Output.copy_in(self, name: Str, read: fn(fn([u8]) fails io.Error) fails i
   claim before io.save_with(path) { path == @in_work(name) }
 
   var copied = Copied.new()
-  io.save_with(@in_work(name), add => read(chunk => copied.write(chunk, add)))
+  io.save_with(@in_work(name), add => read(chunk => copied.write(chunk, add))) catch cause {
+    fail blame_folder(cause, @work())
+  }
+
   copied
 }
 
@@ -306,11 +315,15 @@ fn Output.publish(self, copy_name: Str, name: Str, sha256: Text?) {
     }
   }
 
-  // It may be a duplicate of the same name, or a power cut may have left it in both folders.
-  if @has_same_bytes(name, copy_name, sha256) {
-    io.rename(@in_work(copy_name), @in_published(name))
-  } else {
-    io.rename_new(@in_work(copy_name), @in_published(name))
+  {
+    // It may be a duplicate of the same name, or a power cut may have left it in both folders.
+    if @has_same_bytes(name, copy_name, sha256) {
+      io.rename(@in_work(copy_name), @in_published(name))
+    } else {
+      io.rename_new(@in_work(copy_name), @in_published(name))
+    }
+  } catch cause {
+    fail blame_folder(cause, @published())
   }
 }
 
@@ -320,11 +333,11 @@ fn Output.keep_waiting(self, name: Str) {
 
   // An operator may have withdrawn every file by removing the folder.
   if not io.exists(@waiting()) { io.make_private_folders(@waiting()) }
-  io.rename(@in_work(name), @in_waiting(name))
+  io.rename(@in_work(name), @in_waiting(name)) catch cause { fail blame_folder(cause, @waiting()) }
 }
 
 fn Output.set_aside(self, name: Str, note_text: Str) {
-  claim never uses files except [io.save, io.rename]
+  claim never uses files except [files.read, io.save, io.rename]
   claim before io.save(path) { path == @note_path(name) }
 
   // The note comes first, so that no crash leaves a file here without one.
@@ -332,8 +345,12 @@ fn Output.set_aside(self, name: Str, note_text: Str) {
     io.save returned _ and from == @in_work(name) and to == @in_quarantine(name)
   }
 
-  io.save(@note_path(name), note_text)
-  io.rename(@in_work(name), @in_quarantine(name))
+  {
+    io.save(@note_path(name), note_text)
+    io.rename(@in_work(name), @in_quarantine(name))
+  } catch cause {
+    fail blame_folder(cause, @quarantine())
+  }
 }
 
 fn note(entry: Entry) -> Text {
