@@ -28,6 +28,8 @@
 16. Where Linux won't say whether a file is open, it's only taken as it was moved in, or after it has
     been left alone for an hour.
 17. However long other jobs go on writing, a finished result is taken soon after it has settled.
+18. The watcher only removes a result that has been delivered or withdrawn.
+19. Finishing a delivery changes no charge or total, and publishes only the bytes that were judged.
 
 ## Other rules
 - A file that repeats a charged dataset, query and seed with other bytes is quarantined.
@@ -65,6 +67,7 @@
 - A numbered name that's taken in published/ gets another leading zero, with the option or without.
 - If other bytes are put under a name in published/ after its entry is written, and before its result
   is delivered, the watcher stops. It delivers the result at the first start after they're moved away.
+  But if the ledger has later entries by then, it keeps the original, and warns each minute instead.
 - `--status` counts a last entry that only lacks its newline, as a start does. For a ledger with no
   entries, it prints nothing and exits with 0.
 - Links, pipes and devices are left where they are, with a warning. A file that can't be read,
@@ -76,7 +79,12 @@
 - When Linux drops changes, the job folder is listed again. A file with the same size and time goes on
   with its settling, and with its hour if that had begun.
 - A file that's left as .budget-watcher-TICKET-NAME is still to be finished. If the ledger already has
-  its ticket, it isn't judged again, and the watcher tries each minute to remove it.
+  its ticket, it isn't judged again. It's delivered unless its result is found in place, and then
+  removed. That's done at the start, or as soon as it's found, and what fails is tried each minute.
+- A result is in place if published/ has its name with the entry's digest, or quarantine/ has its name
+  and its note. Its original is then removed even if that has changed. A refused result has no digest,
+  so it's delivered again as its original now is.
+- An original in waiting/ that's needed for a delivery, and can't be copied, stops the start.
 - What's delivered is a copy that belongs to the watcher's user, with the last 220 bytes of the
   original's name. It makes quarantine/, waiting/ and work/ so that only that user can open them. If
   they were there already, they keep their permissions, with a warning if others can open them.

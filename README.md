@@ -90,6 +90,13 @@ SIGTERM, SIGINT or SIGHUP stops it after the file in hand, with exit code 0. It 
 wrong command line, and with 1 if it can't go on, as when the ledger can't be written. After that, a
 kill or a power cut, start it again, and it finishes what it was doing. NOTES.md has the finer rules.
 
+If the copy in work/ has been lost or damaged by then, the start delivers the result from its original,
+under the same entry and at no new charge. It can't tell that from a delivery whose file has since been
+taken away, so **if the original is still in hand, such a file is delivered a second time.** If an
+original that's to be published no longer has its entry's digest, it's kept, and the watcher stops with
+an error that names it. Put its bytes back, or move it away. A result that was bound for waiting/ isn't
+delivered again: if it's missing there, it's withdrawn, and its original is removed.
+
 A start that finds the ledger missing or without entries, and goes on, logs one warning:
 `starting a new ledger, so every total is 0`. Unless it's the first run, the ledger has been lost, and
 every budget can be spent again.
@@ -229,6 +236,8 @@ the file in published/ holds all of the original's bytes, and just those that we
   built program again and again as a raise lets 1,500 files through.
 - src/plain_names.tests covers plain names, those that are taken or look numbered, and a ledger that
   has lost one. test/plain_names.sh kills the built program as it publishes 1,000 of them.
+- src/lost_copies.tests covers deliveries whose copies are lost. src/desk.tests loses the copy at each
+  step, by each route to the output folder.
 - src/dot_names.tests draws dot names that are nearly the watcher's own.
 - src/inbox.tests keeps another user's file open through restarts, renames and lost changes, and draws
   what its writers may do. src/other_users.tests runs the whole program on such files.

@@ -8,10 +8,11 @@
 // 5. The original is removed.
 //
 // After a crash, a copy that has its entry is delivered, and any other is discarded. The original
-// is found again under the hidden name, whose ticket tells whether it has an entry already.
+// is found again under the hidden name, whose ticket tells whether it has an entry already. If it
+// has, but its result isn't where that entry sends it, steps 2 and 4 are done again.
 //
 // A waiting file that's due takes the same steps, as the original. After a crash, one that's still
-// held is removed if the last entry is about it, and otherwise gets its name back.
+// held is finished with if the last entry is about it, and otherwise gets its name back.
 import io
 import logging
 import ./book { Millionths }
@@ -26,7 +27,13 @@ import ./report
 import ./rules
 import ./second_header
 
-pub type Desk { output: Output, ledger: Ledger, settings: SettingsFile }
+pub type Desk {
+  output: Output,
+  ledger: Ledger,
+  settings: SettingsFile,
+  // the tickets that this run has delivered, if originals may be left
+  delivered: Set<Text> = Set(),
+}
 
 // The file couldn't be held, copied or removed. It's still where it was, and can be tried again.
 pub data NotTaken { cause: io.Error }
@@ -42,12 +49,8 @@ pub fn Desk.open(output_path: Path, settings_path: Path, plain_names: Bool = fal
   }
 
   // A copy that has its entry is delivered before any is discarded, or a later entry is written.
-  claim before Output.has_copy(_, name) {
-    any Ledger.open returned opened {
-      opened.last is some(recorded)
-        and recorded.entry.receipt() is some(receipt)
-        and name == naming.copy_name(recorded.entry.number, receipt.file)
-    }
+  claim before Output.has_copy(_, entry) {
+    any Ledger.open returned opened { opened.last?.entry == entry }
   }
 
   claim before Output.discard_copies(_) {
@@ -76,23 +79,64 @@ pub fn Desk.open(output_path: Path, settings_path: Path, plain_names: Bool = fal
   }
 
   desk.output.discard_lost_mark(desk.ledger.next_number())
-  if desk.ledger.last is some(recorded) { desk.finish_interrupted(recorded) }
+  last = copy desk.ledger.last
+  if last is some(recorded) { desk.deliver_if_copied(recorded) }
   desk.output.discard_copies(desk.ledger.next_number())
+  if last is some(recorded) { desk.finish_due(recorded) }
   desk.update_budgets(is_starting: true)
   desk
 }
 
-fn Desk.finish_interrupted(self, recorded: Recorded) {
+fn Desk.deliver_if_copied(edit self, recorded: Recorded) {
   receipt = recorded.entry.receipt() else return
-  if @output.has_copy(naming.copy_name(recorded.entry.number, receipt.file)) {
-    logging.log(:info, "finishing an interrupted delivery", numbers: [
-      ("entry", recorded.entry.number),
-    ])
-    report.log_entry(recorded.entry)
-    @output.deliver(recorded)
+  if not @output.has_copy(recorded.entry) { return }
+  logging.log(:info, "finishing an interrupted delivery", numbers: [
+    ("entry", recorded.entry.number),
+  ])
+  report.log_entry(recorded.entry)
+  @output.deliver(recorded)
+  @delivered.add(receipt.ticket)
+}
+
+// Finishes with the due file that an entry is about, if that's still held.
+fn Desk.finish_due(edit self, recorded: Recorded) {
+  receipt = recorded.entry.receipt() else return
+  number = receipt.waited else return
+  original = @output.find_held(number) else return
+  if not @delivered.has(receipt.ticket) {
+    output = copy @output
+    @see_through(recorded, original, add => output.read_held(number, add)) catch NotTaken(e) {
+      fail e.cause
+    }
   }
 
-  if receipt.waited is some(number) { @output.remove_held(number) }
+  @output.remove_held(number)
+}
+
+// Makes sure that an entry's result has been delivered or withdrawn, so that its original can go.
+fn Desk.see_through(
+  edit self,
+  recorded: Recorded,
+  original: Text,
+  read: fn(fn([u8]) fails io.Error) fails io.Error,
+) {
+  entry = recorded.entry
+  if entry.is_waiting() { return @withdraw_if_gone(entry.number) }
+  {
+    if @output.has_delivered(entry) { return }
+
+    // A later result may rightly have taken its name, and that's no reason to stop.
+    if entry.number + 1 < @ledger.next_number() { @output.check_name_is_free(entry) }
+    @output.copy_again(entry, original, read)
+  } catch io.Error(cause) {
+    fail NotTaken { cause }
+  }
+
+  logging.log(:warn, "delivering a result again from its original", numbers: [
+    ("entry", entry.number),
+  ])
+  report.log_entry(entry)
+  @output.deliver(recorded)
 }
 
 // Takes up any edit of the settings.
@@ -267,15 +311,36 @@ pub fn Desk.process(edit self, jobs: JobFolder, path: Str) {
   }
 
   held = jobs.hold(path) catch cause { fail NotTaken { cause } }
-  if not @ledger.has_judged(held.ticket) {
-    file = @output.name_for(@ledger.next_number(), held.name)
-    copied = @output.copy_in(file, add => held.read(add)) catch cause { fail NotTaken { cause } }
-    recorded = @record(copied, Receipt { source: held.source, file, ticket: held.ticket })
-    report.log_entry(recorded.entry)
-    @output.deliver(recorded)
+  if @ledger.has_judged(held.ticket) { return @finish(held) }
+  file = @output.name_for(@ledger.next_number(), held.name)
+  copied = @output.copy_in(file, add => held.read(add)) catch cause { fail NotTaken { cause } }
+  recorded = @record(copied, Receipt { source: held.source, file, ticket: held.ticket })
+  report.log_entry(recorded.entry)
+  @output.deliver(recorded)
+  @remove(held)
+}
+
+// Finishes with a file that an earlier run left in hand, if it has an entry. This judges nothing,
+// so it needn't wait for due files.
+pub fn Desk.finish_if_judged(edit self, jobs: JobFolder, path: Str) {
+  if job_folder.ticket_of(path) is some(ticket) and @ledger.has_judged(ticket) {
+    @finish(jobs.hold(path) catch cause { fail NotTaken { cause } })
+  }
+}
+
+fn Desk.finish(edit self, held: Held) {
+  if not @delivered.has(held.ticket) {
+    @see_through(@ledger.first_verdict(held.ticket), held.path(), add => held.read(add))
   }
 
-  held.remove() catch cause { fail NotTaken { cause } }
+  @remove(held)
+}
+
+fn Desk.remove(edit self, held: Held) {
+  held.remove() catch cause {
+    @delivered.add(held.ticket)
+    fail NotTaken { cause }
+  }
 }
 
 pub spec fn Desk.is_next(self, waited: Int?) -> Bool { @ledger.journal.is_next(waited) }

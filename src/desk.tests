@@ -504,3 +504,40 @@ test "wherever a delivery stops, and whatever becomes of its copy, the result is
   expect ledger_size() == entries_before + 1 + withdrawals + if is_overlooked { 1 } else { 0 }
   expect io.list_names("jobs").is_empty() and names_in("work") == ""
 }
+
+test "whenever the power fails as a lost copy is made again, just the judged bytes are published" {
+  route = each(Route.charged, Route.due)
+  contents = route.prepare()
+  deny_publishing()
+  expect run() fails io.Error { reason: :denied, .. }
+  entries_before = ledger_size()
+  Mishap.work_emptied.happen()
+  folder: Path = if route.has_waited { "out/waiting" } else { "jobs" }
+  original: Path = "{folder}/{io.list_names(folder)[0]}"
+  seed = each(0..3)
+  changes = each(0..=30)
+  if each(true, false) {
+    io.save(original, contents + "Essex,7\n")
+    Fs.power_loss_after = changes
+    expect run() fails _
+    Disk.restart(seed)
+    expect run() fails output.OriginalChanged { .. } and names_in("published") == ""
+    io.save(original, contents)
+  } else {
+    run_until_cut(changes, 30, seed)
+  }
+
+  run()
+  expect results_in("out/published") == [contents] and ledger_size() == entries_before
+  expect not io.exists(original) and names_in("work") == ""
+}
+
+test "a start doesn't deliver again what's there, even if the original has changed since" {
+  route = each(Route.charged, Route.over_budget)
+  contents = route.prepare()
+  FileControl.remove_in.answer_next(:failed(:denied))
+  expect run() fails NotTaken { .. }
+  io.save("jobs/{io.list_names("jobs")[0]}", "other")
+  run()
+  expect results_in("out/{route.folder}") == [contents] and io.list_names("jobs").is_empty()
+}

@@ -22,12 +22,15 @@ pub spec fn History.mended(self) -> [u8] {
   @text[..min(@size, @text.size)] + if @lacks_newline { ['\n'] } else { [] }
 }
 
-pub fn read(file: io.File) -> History {
+// With `until_ticket`, it stops after the first entry that has that ticket.
+pub fn read(file: io.File, until_ticket: Text? = none) -> History {
   claim never uses files except [files.read]
 
   // The journal has every entry in the file, in order, and mending the file loses none.
   claim every contents: List<u8> {
-    if succeeds and io.holds(file.name, contents) { result.text == contents }
+    if succeeds and until_ticket is none and io.holds(file.name, contents) {
+      result.text == contents
+    }
   }
 
   claim if succeeds { result.journal.events == events_in(result.text) }
@@ -81,6 +84,7 @@ pub fn read(file: io.File) -> History {
     history.last = entry
     history.size = input.position()
     history.lacks_newline = not is_finished
+    if until_ticket is some(ticket) and history.journal.tickets.has(ticket) { break }
   }
 
   history

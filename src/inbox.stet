@@ -133,6 +133,11 @@ fn Inbox.warn_left(self, path: Str, why: LogLine) {
   logging.warn("left in its job folder", [("source", "{@jobs.name_of(path)}"), ("error", why)])
 }
 
+// The files that are held, whether or not they've settled.
+pub fn Inbox.held_files(self) -> List<Text> {
+  @waiting.keys().filter(path => job_folder.ticket_of(path) is not none)
+}
+
 // The files that have been left alone for the settling time.
 pub fn Inbox.arrivals(self) -> List<Arrival> {
   now = Clock.monotonic()

@@ -139,6 +139,8 @@ pub fn JobFolder.hold(self, path: Str) -> Held {
 
 fn Held.hidden_name(self) -> Text { "{held_prefix}{@ticket}-{@name}" }
 
+pub fn Held.path(self) -> Text { @parent.name_of(@hidden_name()) }
+
 pub fn Held.read(self, add: fn([u8]) fails io.Error) { read_finished(@parent, @hidden_name(), add) }
 
 // Passes a file's bytes to `add`. Fails if someone turns out to be still writing it.

@@ -121,6 +121,23 @@ pub fn Ledger.has_judged(self, ticket: Text) -> Bool {
   @journal.tickets.has(ticket)
 }
 
+// The entry that judged the arrival with this ticket. Only the last entry is kept in memory, so any
+// other is read again.
+pub fn Ledger.first_verdict(self, ticket: Text) -> Recorded {
+  @check_not_ahead()
+  if @last is some(last) and is_arrival(last.entry, ticket) { return last }
+  past = history.read(@log.file, until_ticket: ticket)
+  if past.last is some(entry) and is_arrival(entry, ticket) {
+    return Recorded { entry, events: past.journal.events }
+  }
+
+  fail @log.file.error(:changed)
+}
+
+fn is_arrival(entry: Entry, ticket: Text) -> Bool {
+  entry.receipt() is some(receipt) and receipt.ticket == ticket and receipt.waited is none
+}
+
 // Whether this is the one entry that has been added since the ledger was `earlier`.
 pub spec fn Ledger.has_added(self, earlier: Ledger, recorded: Recorded) -> Bool {
   not @is_ahead

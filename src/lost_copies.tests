@@ -3,7 +3,8 @@
 import server/scenarios { HostProcess, read_file, remove_file, wait, write_file }
 import ./samples { census_budget, result }
 import ./scene {
-  audit, expect_nothing_left, ledger_entries, move_file, names_in, start_watcher, with_folders,
+  audit, expect_nothing_left, ledger_entries, move_file, names_in, set_mode, start_watcher,
+  with_folders,
 }
 
 with scenarios
@@ -127,5 +128,69 @@ test "a start quarantines a refused result from its original, even after a raise
     expect story() == ["budget", "over_budget", "budget"] and audit() == 0
     expect names_in("out/published") == []
     expect_nothing_left()
+  })
+}
+
+test "a start publishes what it owes before another result can take that name" {
+  with_folders(() => {
+    _ = start(plain_names: true)
+    move_away("published")
+    save("jobs/a.csv", result(1, 10))
+    empty_work()
+    write_file("more/a.csv", result(2, 10))
+
+    // This makes the original the newer of the two.
+    wait(1s)
+    write_file(held_original(), result(1, 10))
+    _ = start(plain_names: true)
+    wait(3s)
+    expect read_file("out/published/a.csv") == result(1, 10)
+    expect read_file("out/published/000003-a.csv") == result(2, 10)
+  })
+}
+
+const locked_file = "jobs/run/.budget-watcher-0123456789abcdef-a"
+
+// Publishes a as entry 2, from an original that can't be removed, and then takes it away.
+fn publish_locked_file() -> HostProcess {
+  write_file(locked_file, result(1, 10))
+  set_mode("jobs/run", 0o500)
+  process = start(plain_names: true)
+  wait(3s)
+  move_file("out/published/a", "kept/a")
+  process
+}
+
+fn restart(process: HostProcess) -> HostProcess {
+  process.signal(:term)
+  expect process.wait_for_exit(1s) == 0
+  start(plain_names: true)
+}
+
+test "a result that's been taken away is only delivered again by a start, which can't tell" {
+  with_folders(() => {
+    first = publish_locked_file()
+    save("jobs/b", result(2, 10))
+    wait(2m)
+    expect names_in("out/published") == ["b"]
+    second = restart(first)
+    expect names_in("out/published") == ["a", "b"] and audit() == 20
+    expect second.stderr().count("delivering a result again") == 1
+    expect names_in("out/last-plain-entry") == ["3"]
+  })
+}
+
+test "an original is kept while a later result has its name, and doesn't stop a start" {
+  with_folders(() => {
+    first = publish_locked_file()
+    save("jobs/a", result(2, 10))
+    second = restart(first)
+    set_mode("jobs/run", 0o700)
+    wait(2m)
+    expect second.exit_code() is none and read_file(locked_file) == result(1, 10)
+    expect read_file("out/published/a") == result(2, 10)
+    move_file("out/published/a", "kept/later")
+    wait(1m)
+    expect read_file("out/published/a") == result(1, 10) and read_file(locked_file) is none
   })
 }

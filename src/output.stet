@@ -18,6 +18,15 @@ import ./rules
 
 pub type Output { top: Path, plain_names: Bool }
 
+// The original of the entry with this number has other bytes than those that were judged.
+pub data OriginalChanged { path: Text, number: Int }
+
+OriginalChanged is Shown {
+  fn text(self) -> LogLine {
+    "{@path}: it has changed since entry {@number} was written, so it's kept and can't be published"
+  }
+}
+
 pub fn Output.open(top: Path, plain_names: Bool = false) -> Output {
   claim never uses files except [files.read, io.make_folders, io.make_private_folders, io.sync_all]
 
@@ -97,13 +106,41 @@ fn Output.is_free(self, name: Str) -> Bool {
 fn Output.has_same_bytes(self, name: Str, copy_name: Str, sha256: Text?) -> Bool {
   {
     stat = io.stat_no_follow(@in_published(name)) else return false
-    if stat.kind is not :file or stat.size != io.stat(@in_work(copy_name))?.size { return false }
-    var digest = Sha256.new()
-    io.open(@in_published(name)).read_with(chunk => digest.add(chunk))
-    codec.hex(digest.digest()) == sha256
+    stat.size == io.stat(@in_work(copy_name))?.size and has_digest(@in_published(name), sha256)
   } catch _ {
     false  // One that can't be read may hold anything.
   }
+}
+
+// Whether this is a regular file with this digest.
+fn has_digest(path: Path, sha256: Text?) -> Bool {
+  if not is_file(path) { return false }
+  var digest = Sha256.new()
+  io.open(path).read_with(chunk => digest.add(chunk))
+  codec.hex(digest.digest()) == sha256
+}
+
+fn is_file(path: Path) -> Bool { io.stat_no_follow(path)?.kind == :file }
+
+// Whether an entry's result is in published/ or quarantine/. If it isn't, it may have been taken
+// away since, or may never have got there.
+pub fn Output.has_delivered(self, entry: Entry) -> Bool {
+  name = file_of(entry)
+  if entry.is_published() {
+    return has_digest(@in_published(name), entry.event.value.sha256())
+  }
+
+  is_file(@in_quarantine(name)) and is_file(@note_path(name))
+}
+
+// Fails if something in published/ has the name that an entry is to publish.
+pub fn Output.check_name_is_free(self, entry: Entry) {
+  name = file_of(entry)
+  if entry.is_published() and not @is_free(name) { fail io.error(@in_published(name), :exists) }
+}
+
+fn file_of(entry: Entry) -> Text {
+  entry.receipt()?.file else panic("only an entry about a file is delivered")
 }
 
 // The latest entry under which a file is known to have been published or quarantined.
@@ -145,7 +182,9 @@ fn Output.mark(self, number: Int) {
 
   if @marked_entry() is some(earlier) {
     // A sync would slow every result, and a power cut can only leave the mark at an earlier entry.
-    io.rename(@mark_path(earlier), @mark_path(number), durable: false)
+    if earlier < number {
+      io.rename(@mark_path(earlier), @mark_path(number), durable: false)
+    }
   } else {
     io.make_folders(@marks())
     io.save(@mark_path(number), "")
@@ -176,6 +215,25 @@ pub fn Output.copy_in(self, name: Str, read: fn(fn([u8]) fails io.Error) fails i
   copied
 }
 
+// Makes an entry's copy again, from what `read` passes on of the original. If that fails, or a
+// result that's to be published doesn't have the entry's digest, no copy is left.
+pub fn Output.copy_again(
+  self,
+  entry: Entry,
+  original: Text,
+  read: fn(fn([u8]) fails io.Error) fails io.Error,
+) {
+  var copied = Copied.new()
+  io.save_with(@in_work(naming.copy_name(entry.number, file_of(entry))), add => {
+    read(chunk => copied.write(chunk, add))
+    if entry.is_published() and copied.sha256() != entry.event.value.sha256() {
+      fail OriginalChanged { path: original, number: entry.number }
+    }
+  }) catch io.Error(cause) {
+    fail blame_folder(cause, @work())
+  }
+}
+
 pub fn Output.rename_copy(self, name: Str, new_name: Str) {
   claim never uses files except [io.rename]
   claim before io.rename(from, to) { from == @in_work(name) and to == @in_work(new_name) }
@@ -183,7 +241,11 @@ pub fn Output.rename_copy(self, name: Str, new_name: Str) {
   if name != new_name { io.rename(@in_work(name), @in_work(new_name)) }
 }
 
-pub fn Output.has_copy(self, name: Str) -> Bool { io.exists(@in_work(name)) }
+// Whether an entry's copy is in work/. One that's to be published has to have the entry's digest.
+pub fn Output.has_copy(self, entry: Entry) -> Bool {
+  path = @in_work(naming.copy_name(entry.number, file_of(entry)))
+  if entry.is_published() { has_digest(path, entry.event.value.sha256()) } else { io.exists(path) }
+}
 
 // The names of the regular files in waiting/.
 pub fn Output.list_waiting(self) -> Set<Text> {
@@ -191,9 +253,7 @@ pub fn Output.list_waiting(self) -> Set<Text> {
   Set.of(listed.filter_map(entry => if entry.stat.kind is :file { entry.name } else { none }))
 }
 
-pub fn Output.has_waiting(self, name: Str) -> Bool {
-  io.stat_no_follow(@in_waiting(name))?.kind == :file
-}
+pub fn Output.has_waiting(self, name: Str) -> Bool { is_file(@in_waiting(name)) }
 
 // A due file is held under this name while it's judged. An operator's removal or rename then either
 // comes in time to withdraw it, or fails.
@@ -206,6 +266,11 @@ pub fn Output.hold(self, number: Int, name: Str) {
   }
 
   io.rename(@in_waiting(name), @in_waiting(held_name(number)))
+}
+
+// The path of the file that waited under this number, if it's held.
+pub fn Output.find_held(self, number: Int) -> Text? {
+  if @has_waiting(held_name(number)) { @in_waiting(held_name(number)).display() } else { none }
 }
 
 pub fn Output.read_held(self, number: Int, add: fn([u8]) fails io.Error) {

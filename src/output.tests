@@ -18,7 +18,7 @@ fn deliver_spending(spending: book.Spending) -> Output {
   release = Release { dataset: "census", query: "count", seed: "1", spending }
   receipt = Receipt { source: "a.csv", file, ticket: "01" }
   output.deliver(records.record_release(release, copied.sha256(), receipt))
-  expect not output.has_copy(file)
+  expect io.list_names("out/work").is_empty()
   output
 }
 

@@ -36,6 +36,7 @@ pub fn run(output: Path, settings: Path, job_paths: [Path], settle: Duration, pl
   }
 
   for jobs in take job_folders { watcher.inboxes.push(Inbox.open(jobs, settle)) }
+  tasks.uncanceled(forever, () => watcher.finish_interrupted())
   logging.info("watching")
   loop {
     tasks.limit_waits(
@@ -45,6 +46,17 @@ pub fn run(output: Path, settings: Path, job_paths: [Path], settle: Duration, pl
     if tasks.is_canceled() { return }
     for edit inbox in watcher.inboxes { inbox.catch_up() }
     watcher.process_arrivals()
+  }
+}
+
+// This comes before any file is judged, or another result could take the name of one that's owed.
+fn Watcher.finish_interrupted(edit self) {
+  for edit inbox in @inboxes {
+    for path in inbox.held_files() {
+      @desk.finish_if_judged(inbox.jobs, path) catch NotTaken(e) {
+        inbox.retry_later(path, e.cause)
+      }
+    }
   }
 }
 
