@@ -164,7 +164,7 @@ folder again. Other files in waiting/ are left alone.
 These rules share some gaps:
 - They're about steps that finish. None says that a step succeeds, or what a crash leaves.
 - They suppose that the ledger keeps what was synced to the disk, and that nobody else changes it.
-- Where a rule says that a file was *found* to be missing, or to have the same bytes, it's proved that
+- Where a rule says that a file was *found* to be missing, in place or the same, it's proved that
   the watcher checked first. That the check gives the right answer is only tested.
 - How names and paths are spelled is only tested, and so is reading the command line.
 
@@ -176,9 +176,9 @@ The rules:
   for (src/rules.stet). So no two entries charge for the same dataset, query and seed. A new entry
   says `waiting` in place of `over_budget` exactly when its dataset is on the wait list.
 - **Waiting.** No file from a job folder gets an entry while a waiting file is due, and due files are
-  judged lowest number first. No wait is ended twice. A due file isn't removed until its copy is
-  delivered, and its new entry has the same `source`. A file is only withdrawn if it was found to be
-  missing. That the watcher gets round to due files and missing ones is only tested.
+  judged lowest number first. No wait is ended twice. A due file's new entry has the same `source`. A
+  file is only withdrawn if it was found to be missing. That the watcher gets round to due files and
+  missing ones is only tested.
 - **Restarts.** A restart gives the same budgets, totals, paid releases and waiting files. Each write
   leaves the ledger synced and in step with the watcher's memory, and a start reads every entry. That
   an entry reads back as it was written is checked on every write.
@@ -192,8 +192,11 @@ The rules:
   found to have the same bytes. That the rest of the name is the one that the job gave is only tested.
 - **The file in hand.** A file is judged by the header and the SHA-256 of the bytes that were read as
   it was copied, and the copy is delivered under that entry. That the copy holds those bytes, and that
-  the job had finished writing them, is only tested. A restart only finishes the last entry's delivery,
-  and does so before it discards any copy.
+  the job had finished writing them, is only tested. A start only delivers a copy that was left in
+  work/ under the last entry, and does so before it discards any.
+- **Originals.** A file in a job folder, or a due one, is only removed once its result has been
+  delivered, or found in place, or its wait has ended. A result is only delivered again under its own
+  entry, from a new copy, and that changes no total or budget.
 - **Once each.** A file taken from a job folder is judged just once, and isn't removed until its entry
   is synced. That's proved of its `ticket`, a tag that's put in the file's name when it's taken. That
   each file gets its own ticket, and is known by it after a restart, is only tested.
@@ -211,6 +214,8 @@ The rules:
 
 ## What's checked as it runs
 - Before an entry is written, that it's one line and reads back the same.
+- Before a copy that's been made again, or was left in work/, is published, that it has its entry's
+  digest.
 - After a failed write to the ledger, that nothing more is recorded.
 - At each start, that the ledger adds up, and that no file in published/ or quarantine/ is numbered
   beyond its end. A name that's taken for a date doesn't count, and nor does a plain name that the

@@ -18,7 +18,7 @@ import logging
 import ./book { Millionths }
 import ./budgets { Settings, SettingsFile }
 import ./copied { Copied }
-import ./entries { Receipt }
+import ./entries { Entry, Receipt }
 import ./job_folder { Held, JobFolder }
 import ./ledger { Ledger, Recorded }
 import ./naming
@@ -27,11 +27,12 @@ import ./report
 import ./rules
 import ./second_header
 
+// `delivered` has the tickets of results that this run is done with, but whose originals may be
+// left.
 pub type Desk {
   output: Output,
   ledger: Ledger,
   settings: SettingsFile,
-  // the tickets that this run has delivered, if originals may be left
   delivered: Set<Text> = Set(),
 }
 
@@ -59,11 +60,23 @@ pub fn Desk.open(output_path: Path, settings_path: Path, plain_names: Bool = fal
       or any Ledger.open returned opened { opened.last?.entry.receipt() is none }
   }
 
-  // The only held file that it removes is the one whose wait the last entry ended, once its copy
-  // has been delivered.
+  // The only held file that it removes is the one whose wait the last entry ended, once its result
+  // has been delivered or withdrawn.
   claim before Output.remove_held(_, number) {
-    (any Ledger.open returned opened { opened.last?.entry.receipt()?.waited == number })
-      and (Output.deliver returned _ or Output.has_copy returned false)
+    any Ledger.open returned opened {
+      opened.last is some(last)
+        and last.entry.receipt()?.waited == number
+        and is_seen_through(last.entry)
+    }
+  }
+
+  // It's only done with a result that it has delivered.
+  claim if succeeds {
+    every ticket: Text {
+      if result.delivered.has(ticket) {
+        any Output.deliver(_, recorded) returned _ { recorded.entry.receipt()?.ticket == ticket }
+      }
+    }
   }
 
   claim before Ledger.append(_) { Output.discard_copies returned _ }
@@ -113,6 +126,24 @@ fn Desk.finish_due(edit self, recorded: Recorded) {
   @output.remove_held(number)
 }
 
+// Whether this entry's result has been delivered, or found in place. One that was bound for
+// waiting/ has to have been withdrawn if it isn't there.
+spec fn is_seen_through(entry: Entry) -> Bool {
+  (any Output.deliver(_, recorded) returned _ { recorded.entry == entry })
+    or (any Output.has_delivered(_, found) returned true { found == entry })
+    or (entry.is_waiting() and Desk.withdraw_if_gone(_, entry.number) returned _)
+}
+
+// Whether that's so of the arrival with this ticket.
+spec fn is_arrival_seen_through(ticket: Text) -> Bool {
+  (any Desk.record(_, _, receipt) returned recorded {
+    receipt.ticket == ticket and is_seen_through(recorded.entry)
+  })
+    or (any Ledger.first_verdict(_, asked) returned recorded {
+      asked == ticket and is_seen_through(recorded.entry)
+    })
+}
+
 // Makes sure that an entry's result has been delivered or withdrawn, so that its original can go.
 fn Desk.see_through(
   edit self,
@@ -120,6 +151,19 @@ fn Desk.see_through(
   original: Text,
   read: fn(fn([u8]) fails io.Error) fails io.Error,
 ) {
+  claim if succeeds { is_seen_through(recorded.entry) }
+
+  // It delivers once, under that entry, and only a copy that it has just made for that entry.
+  claim Output.deliver.calls.size <= 1
+  claim before Output.deliver(_, delivered) {
+    identical(delivered, recorded)
+      and not recorded.entry.is_waiting()
+      and any Output.copy_again(_, entry) returned _ { entry == recorded.entry }
+  }
+
+  // It changes no charge, total or budget.
+  claim identical(@ledger.journal.book, old @ledger.journal.book)
+
   entry = recorded.entry
   if entry.is_waiting() { return @withdraw_if_gone(entry.number) }
   {
@@ -252,6 +296,11 @@ pub fn Desk.withdraw_if_gone(edit self, number: Int) {
     identical(@ledger.journal, old @ledger.journal) or not @ledger.journal.backlog.files.has(number)
   }
 
+  // A file only goes on waiting if it was found.
+  claim if succeeds and @ledger.journal.backlog.files.has(number) {
+    any Output.has_waiting(_, name) returned true { name == file }
+  }
+
   waiting = @ledger.journal.backlog.files.get(number) else return
   @output.put_back(number, waiting.receipt.value.file)
   if @output.has_waiting(waiting.receipt.value.file) { return }
@@ -265,6 +314,15 @@ pub fn Desk.process(edit self, jobs: JobFolder, path: Str) {
   // The original stays until its entry is on the disk.
   claim before Held.remove(original) {
     Desk.record returned _ or Ledger.has_judged(_, original.ticket) returned true
+  }
+
+  // It stays until its result has been delivered or withdrawn, too.
+  claim before Held.remove(original) {
+    is_arrival_seen_through(original.ticket) or (old @delivered).has(original.ticket)
+  }
+
+  claim every ticket: Text {
+    not @delivered.has(ticket) or (old @delivered).has(ticket) or is_arrival_seen_through(ticket)
   }
 
   // It takes one file, and that's the one that it copies, records and removes.
@@ -285,19 +343,23 @@ pub fn Desk.process(edit self, jobs: JobFolder, path: Str) {
       and (any JobFolder.hold returned held { held.ticket == receipt.ticket })
   }
 
-  // What's delivered is the entry that it has just recorded for that copy.
+  // What's delivered is the entry that it has just recorded for that copy, or the one that the file
+  // already had.
   claim before Output.deliver(_, delivered) {
-    (last Desk.record returned recorded and identical(recorded, delivered))
-      and (any Output.copy_in(_, name) returned _ {
-        delivered.entry.receipt() is some(receipt)
-          and if delivered.entry.is_published() {
-            any Output.rename_copy(_, from, to) returned _ {
-              from == name and to == naming.copy_name(delivered.entry.number, receipt.file)
+    (any Ledger.first_verdict(_, ticket) returned recorded {
+      identical(recorded, delivered) and any JobFolder.hold returned held { held.ticket == ticket }
+    })
+      or ((last Desk.record returned recorded and identical(recorded, delivered))
+        and (any Output.copy_in(_, name) returned _ {
+          delivered.entry.receipt() is some(receipt)
+            and if delivered.entry.is_published() {
+              any Output.rename_copy(_, from, to) returned _ {
+                from == name and to == naming.copy_name(delivered.entry.number, receipt.file)
+              }
+            } else {
+              receipt.file == name
             }
-          } else {
-            receipt.file == name
-          }
-      })
+        }))
   }
 
   claim if succeeds {
@@ -307,7 +369,9 @@ pub fn Desk.process(edit self, jobs: JobFolder, path: Str) {
   // The watcher goes on after NotTaken, so that never leaves an entry without its delivery.
   claim if fails NotTaken {
     Output.deliver returned _
-      or (Desk.record never called and identical(@ledger.journal, old @ledger.journal))
+      or (Desk.record never called
+        and (identical(@ledger.journal, old @ledger.journal)
+          or Ledger.record_withdrawal returned _))
   }
 
   held = jobs.hold(path) catch cause { fail NotTaken { cause } }
@@ -323,6 +387,16 @@ pub fn Desk.process(edit self, jobs: JobFolder, path: Str) {
 // Finishes with a file that an earlier run left in hand, if it has an entry. This judges nothing,
 // so it needn't wait for due files.
 pub fn Desk.finish_if_judged(edit self, jobs: JobFolder, path: Str) {
+  claim before Held.remove(original) {
+    is_arrival_seen_through(original.ticket) or (old @delivered).has(original.ticket)
+  }
+
+  claim every ticket: Text {
+    not @delivered.has(ticket) or (old @delivered).has(ticket) or is_arrival_seen_through(ticket)
+  }
+
+  claim identical(@ledger.journal.book, old @ledger.journal.book)
+
   if job_folder.ticket_of(path) is some(ticket) and @ledger.has_judged(ticket) {
     @finish(jobs.hold(path) catch cause { fail NotTaken { cause } })
   }

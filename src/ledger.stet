@@ -124,6 +124,10 @@ pub fn Ledger.has_judged(self, ticket: Text) -> Bool {
 // The entry that judged the arrival with this ticket. Only the last entry is kept in memory, so any
 // other is read again.
 pub fn Ledger.first_verdict(self, ticket: Text) -> Recorded {
+  claim if succeeds {
+    result.entry.receipt() is some(receipt) and receipt.ticket == ticket and receipt.waited is none
+  }
+
   @check_not_ahead()
   if @last is some(last) and is_arrival(last.entry, ticket) { return last }
   past = history.read(@log.file, until_ticket: ticket)

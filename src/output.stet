@@ -223,6 +223,16 @@ pub fn Output.copy_again(
   original: Text,
   read: fn(fn([u8]) fails io.Error) fails io.Error,
 ) {
+  claim never uses files except [files.read, io.save_with, read]
+  claim before io.save_with(path) {
+    entry.receipt() is some(receipt)
+      and path == @in_work(naming.copy_name(entry.number, receipt.file))
+  }
+
+  claim if succeeds and entry.is_published() {
+    any Copied.sha256 returned digest { digest == entry.event.value.sha256() }
+  }
+
   var copied = Copied.new()
   io.save_with(@in_work(naming.copy_name(entry.number, file_of(entry))), add => {
     read(chunk => copied.write(chunk, add))
