@@ -242,7 +242,7 @@ the file in published/ holds all of the original's bytes, and just those that we
 - src/plain_names.tests covers plain names, those that are taken or look numbered, and a ledger that
   has lost one. test/plain_names.sh kills the built program as it publishes 1,000 of them.
 - src/lost_copies.tests covers deliveries whose copies are lost. src/desk.tests loses the copy at each
-  step, by each route to the output folder.
+  step, by each route to the output folder, and test/lost_copy.sh loses a large one.
 - src/dot_names.tests draws dot names that are nearly the watcher's own.
 - src/inbox.tests keeps another user's file open through restarts, renames and lost changes, and draws
   what its writers may do. src/other_users.tests runs the whole program on such files.
