@@ -71,8 +71,9 @@ pub fn Ledger.open(
 
   // It starts from every entry that the file holds, and reads the file before it changes it.
   claim if succeeds {
-    any history.read(file) returned read {
+    any history.read(file, until_ticket) returned read {
       file.name == path.display()
+        and until_ticket is none
         and result.found == read.text
         and result.journal.events == entries.events_in(read.text)
     }
