@@ -124,9 +124,10 @@ expect_wait jobs/e
 finish 6 jobs/e 000008-e
 
 # A job closes its file after the header, and opens it again for the rows.
-: > jobs/f
+exec 3> jobs/f
 give_away jobs/f
-header 7 >> jobs/f
+header 7 >&3
+exec 3>&-
 exec 3>> jobs/f
 expect_wait jobs/f
 finish 7 jobs/f 000009-f
