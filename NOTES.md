@@ -84,6 +84,7 @@
 - A result is in place if published/ has its name with the entry's digest, or quarantine/ has its name
   and its note. Its original is then removed even if that has changed. A refused result has no digest,
   so it's delivered again as its original now is.
+- A copy in work/ that's to be published counts as lost if it doesn't have its entry's digest.
 - An original in waiting/ that's needed for a delivery, and can't be copied, stops the start.
 - What's delivered is a copy that belongs to the watcher's user, with the last 220 bytes of the
   original's name. It makes quarantine/, waiting/ and work/ so that only that user can open them. If

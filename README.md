@@ -55,7 +55,7 @@ was moved in from outside or from a dot name, and hasn't been written to since.*
 each such wait. The rule has limits:
 - Half a file is still judged, and the rest lost, if its job moves it or its folder in while still
   writing, even from another job folder or a dot name.
-- So it is if a job pauses for the whole hour, unless it's seen to have written since the last close.
+- The same goes for a job that pauses for the whole hour, unless the next limit holds its file.
 - A file that's seen to have been written and not closed waits for that close, and then for the hour.
   `touch -c -m` or a truncate by path looks like such a write. An empty file waits until it isn't.
 - The watcher has to see the move. So a file waits for the hour if it was there at the start, or in a
@@ -90,11 +90,11 @@ SIGTERM, SIGINT or SIGHUP stops it after the file in hand, with exit code 0. It 
 wrong command line, and with 1 if it can't go on, as when the ledger can't be written. After that, a
 kill or a power cut, start it again, and it finishes what it was doing. NOTES.md has the finer rules.
 
-If the copy in work/ has been lost or damaged by then, the start delivers the result from its original,
-under the same entry and at no new charge. It can't tell that from a delivery whose file has since been
-taken away, so **if the original is still in hand, such a file is delivered a second time.** If an
-original that's to be published no longer has its entry's digest, it's kept, and the watcher stops with
-an error that names it. Put its bytes back, or move it away. A result that was bound for waiting/ isn't
+If the copy in work/ has been lost by then, the start delivers the result from its original, under the
+same entry and at no new charge. It can't tell that from a delivery whose file has since been taken
+away, so **if the original is still in hand, such a file is delivered a second time.** If an original
+that's to be published no longer has its entry's digest, it's kept, and the watcher stops with an error
+that names it. Put its bytes back, or move it away. A result that was bound for waiting/ isn't
 delivered again: if it's missing there, it's withdrawn, and its original is removed.
 
 A start that finds the ledger missing or without entries, and goes on, logs one warning:
