@@ -28,21 +28,21 @@ fn process_all_due(edit desk: Desk) {
   while desk.next_due() is some(number) { desk.process_due(number) }
 }
 
-fn drop(name: Str, contents: Str) { io.save("jobs/{name}", contents) }
+fn put_in_jobs(name: Str, contents: Str) { io.save("jobs/{name}", contents) }
 fn names_in(folder: Str) -> Text { io.list_names("out/{folder}").join(" ") }
 
-fn drop_one_of_each() {
-  drop("a", result(1, 60))
-  drop("b", result(1, 60))
-  drop("c", result(1, 60) + "Essex,5\n")
-  drop("d", result(2, 41))
-  drop("e", result(1, 5, "tax"))
-  drop("f", "Kent,12\n")
-  drop("g", result(3, 40))
+fn put_one_of_each() {
+  put_in_jobs("a", result(1, 60))
+  put_in_jobs("b", result(1, 60))
+  put_in_jobs("c", result(1, 60) + "Essex,5\n")
+  put_in_jobs("d", result(2, 41))
+  put_in_jobs("e", result(1, 5, "tax"))
+  put_in_jobs("f", "Kent,12\n")
+  put_in_jobs("g", result(3, 40))
 }
 
 test "every charge, duplicate and refusal is delivered and logged" {
-  drop_one_of_each()
+  put_one_of_each()
   run()
   expect names_in("published") == "000002-a 000003-b 000008-g"
   expect io.list_names("jobs").is_empty() and names_in("work") == ""
@@ -76,7 +76,7 @@ fn published_name(to: system.At) -> Text? {
 }
 
 test "each ledger entry is written and synced before its file reaches the published folder" {
-  drop_one_of_each()
+  put_one_of_each()
   run()
 
   // Each gets there by a rename that can't replace anything.
@@ -100,20 +100,20 @@ test "each ledger entry is written and synced before its file reaches the publis
 }
 
 test "a dataset that's taken out of the settings can spend no more, and keeps its total" {
-  drop("a", result(1, 60))
+  put_in_jobs("a", result(1, 60))
   run()
   io.save("settings.json", `{"budgets": {}}`)
-  drop("b", result(2, 1))
+  put_in_jobs("b", result(2, 1))
   run()
   io.save("settings.json", census_budget(100))
-  drop("c", result(3, 41))
-  drop("d", result(4, 40))
+  put_in_jobs("c", result(3, 41))
+  put_in_jobs("d", result(4, 40))
   run()
   expect names_in("published") == "000002-a 000007-d"
 }
 
 test "a file that doesn't fit on the disk isn't charged, and is taken once there's room" {
-  drop("a", result(1, 60) + "x".repeat(100_000))
+  put_in_jobs("a", result(1, 60) + "x".repeat(100_000))
   Fs.free_bytes = 50_000
   expect run() fails NotTaken { .. }
   expect not io.read_text("out/ledger.jsonl").contains("charged") and names_in("work") == ""
@@ -123,8 +123,8 @@ test "a file that doesn't fit on the disk isn't charged, and is taken once there
 }
 
 test "whenever the power fails, a raise afterward charges nothing that's in quarantine" {
-  drop("a", result(1, 60))
-  drop("b", result(2, 60))
+  put_in_jobs("a", result(1, 60))
+  put_in_jobs("b", result(2, 60))
   changes = each(0..=70)
   Fs.power_loss_after = changes
   was_cut = {
@@ -153,7 +153,7 @@ test "a header has to end within the first MiB" {
   excess = each(0, 1)
   (fields, _) = result(1, 60).cut_text("Kent")
   padding = "x".repeat((1 << 20) + excess - fields.size - "job: \n".size)
-  drop("a", "job: {padding}\n{result(1, 60)}")
+  put_in_jobs("a", "job: {padding}\n{result(1, 60)}")
   run()
   expect names_in("published") == if excess == 0 { "000002-a" } else { "" }
 }
@@ -166,7 +166,7 @@ test "a note says what's wrong with a header, and nothing shows the file's numbe
     ("seed: 2\n" + result(1, 60), "the header has more than one seed"),
     (result(1, 0), "the spending isn't a whole number"),
   )
-  drop("a", contents)
+  put_in_jobs("a", contents)
   run()
   note = io.read_text("out/quarantine/000002-a.note")
   expect note.contains(reason)
@@ -176,7 +176,7 @@ test "a note says what's wrong with a header, and nothing shows the file's numbe
 }
 
 test "a delivery that a killed run didn't sync outlasts a later entry and a power cut" {
-  drop("a", result(1, 60))
+  put_in_jobs("a", result(1, 60))
   run()
 
   // This is how a kill between the delivery's rename and its syncs leaves the disk.
@@ -192,7 +192,7 @@ test "a delivery that a killed run didn't sync outlasts a later entry and a powe
 fn deny_publishing() { FileControl.rename_new_in.answer_next(:failed(:denied)) }
 
 test "a power cut during a recovery loses and repeats nothing, whatever the verdict" {
-  drop("a", result(1, 60))
+  put_in_jobs("a", result(1, 60))
   run()
   (contents, folder) = each(
     (result(2, 40), "published"),
@@ -200,7 +200,7 @@ test "a power cut during a recovery loses and repeats nothing, whatever the verd
     (result(2, 41), "quarantine"),
     ("Kent,12\n", "quarantine"),
   )
-  drop("b", contents)
+  put_in_jobs("b", contents)
 
   // The first run stops just after its entry is written.
   if folder == "published" { deny_publishing() } else { Fs.denied = ["out/{folder}/000003-b"] }
@@ -226,7 +226,7 @@ test "an output folder that already had a work folder keeps what was in it" {
 test "a file is charged and published just if it has no second header" (body: Body, lead: u8?) {
   padding = lead.map(size => "x".repeat((1 << 16) - result(1, 60).size - size - 1) + "\n") else ""
   contents = result(1, 60) + padding + body.text()
-  drop("a", contents)
+  put_in_jobs("a", contents)
   run()
   is_refused = has_second_header(contents)
   expect io.read_text("out/{if is_refused { "quarantine" } else { "published" }}/000002-a")
@@ -245,7 +245,7 @@ fn shown_of_refusal(head: Str, body: [u8]) -> Text {
   with Fs, Disk, FileInfo, FileControl = new_disk(),
       Random = FakeRandom.new(),
       Log = FakeLog.new() {
-    drop("a", result(1, 60))
+    put_in_jobs("a", result(1, 60))
     io.save("jobs/b", concat([head, body]))
     run()
     expect names_in("quarantine") == "000003-b 000003-b.note"
@@ -273,7 +273,7 @@ fn shown_of_waiting(rows: Str) -> Text {
       Random = FakeRandom.new(),
       Log = FakeLog.new() {
     io.save("settings.json", census_waits(100))
-    drop("a", result(1, 150) + rows)
+    put_in_jobs("a", result(1, 150) + rows)
     run()
     expect names_in("waiting") == "000003-a"
     shown()
@@ -297,7 +297,7 @@ fn ledger_size() -> Int { io.read_text("out/ledger.jsonl").lines().size }
 
 test "whenever the power fails, a file that has to wait does so once" {
   io.save("settings.json", census_waits(100))
-  drop("a", result(1, 150))
+  put_in_jobs("a", result(1, 150))
   run_until_cut(each(0..=60), 60, each(0..4))
   run()
   expect ledger_size() == 3 and names_in("waiting") == "000003-a"
@@ -307,7 +307,7 @@ test "whenever the power fails, a file that has to wait does so once" {
 
 test "whenever the power fails, due files leave once and in order, whatever their verdicts" {
   io.save("settings.json", census_waits(100))
-  for name in ["a", "b", "c"] { drop(name, result(1, 150) + name) }
+  for name in ["a", "b", "c"] { put_in_jobs(name, result(1, 150) + name) }
   run()
   io.save("out/waiting/000005-c", result(2, 150))
   io.save("settings.json", census_waits(150))
@@ -323,7 +323,7 @@ test "whenever the power fails, due files leave once and in order, whatever thei
 
 test "a file that was in hand at two power cuts goes on waiting if the raise is taken back" {
   io.save("settings.json", census_waits(100))
-  drop("a", result(1, 150))
+  put_in_jobs("a", result(1, 150))
   run()
   io.save("settings.json", census_waits(150))
   seed = each(0..2)
@@ -338,7 +338,7 @@ test "a file that was in hand at two power cuts goes on waiting if the raise is 
 }
 
 test "an interrupted delivery waits for other bytes to be moved from its name" {
-  drop("a", result(1, 60))
+  put_in_jobs("a", result(1, 60))
   deny_publishing()
   expect run() fails io.Error { reason: :denied, .. }
   io.save("out/published/000002-a", "mine")
@@ -368,7 +368,7 @@ fn published_by_entry() -> List<(Text, Text)> {
 
 test "whenever the power fails, a plain name holds its entry's bytes, whatever the next run's option" {
   name = each("a", "000002-a")
-  drop(name, result(1, 60))
+  put_in_jobs(name, result(1, 60))
   run_until_cut(each(0..=60), 60, each(0..4), plain_names: true)
   has_entry = io.exists("out/ledger.jsonl") and entries_survived() == 2
   plain_names = each(true, false)
@@ -383,11 +383,11 @@ fn entries_survived() -> Int {
 }
 
 test "whenever the power fails, a second result of a name neither replaces the first nor passes for it" {
-  drop("a", result(1, 60))
+  put_in_jobs("a", result(1, 60))
   run(plain_names: true)
   (contents, file) =
     each<(Text, Text?)>((result(1, 60), "a"), (result(2, 40), "000003-a"), (result(2, 41), none))
-  drop("a", contents)
+  put_in_jobs("a", contents)
   run_until_cut(each(0..=50), 50, each(0..4), plain_names: true)
   run(plain_names: true)
   published = published_by_entry()
@@ -400,7 +400,7 @@ test "whenever the power fails, a second result of a name neither replaces the f
 test "whenever the power fails, due files of one name are each published once" {
   io.save("settings.json", census_waits(100))
   for seed in [1, 2] {
-    drop("a", result(seed, 150))
+    put_in_jobs("a", result(seed, 150))
     run()
   }
 
@@ -413,7 +413,7 @@ test "whenever the power fails, due files of one name are each published once" {
 
 test "a start doesn't take a file in work/ for the copy of a plain name" {
   Fs.files["out/work/a"] = "mine".bytes
-  drop("a", result(1, 60))
+  put_in_jobs("a", result(1, 60))
   run(plain_names: true)
   io.remove("out/published/a")
   run(plain_names: true)
@@ -441,9 +441,9 @@ fn Route.prepare(self) -> Text {
   }
 
   io.save("settings.json", census_waits(0))
-  if @has_waited { drop("a", result(1, 60)) }
+  if @has_waited { put_in_jobs("a", result(1, 60)) }
   run()
-  if @has_waited { io.save("out/waiting/000003-a", contents) } else { drop("a", contents) }
+  if @has_waited { io.save("out/waiting/000003-a", contents) } else { put_in_jobs("a", contents) }
   io.save("settings.json", census_waits(100))
   _ = Desk.open("out", "settings.json")
   contents

@@ -1,19 +1,18 @@
 // Dot names in a job folder. These tests run the real main on a simulated machine.
 import server/scenarios { read_file, wait, write_file }
 import ./samples { result }
-import ./scene { audit, ledger_entries, move_file, names_in, start_watcher, with_folders }
+import ./scene { audit, launch, ledger_entries, move_file, names_in, start, stop, with_folders }
 
 with scenarios
 
 test "results whose dot names begin like the watcher's are left alone until they're renamed" {
   with_folders(() => {
-    first = start_watcher(settle: 2s)
+    first = launch(settle: 2s)
     names = ["budget-watcher-test-jan.csv", "budget-watcher-test-feb.csv"]
     for at, name in names { write_file("jobs/.{name}", result(at + 1, 10)) }
     wait(5s)
-    first.signal(:term)
-    expect first.wait_for_exit(1s) == 0
-    _ = start_watcher(settle: 2s)
+    stop(first)
+    _ = launch(settle: 2s)
     wait(5s)
     expect ledger_entries().size == 1
     for at, name in names {
@@ -65,8 +64,7 @@ test "a dot name is only touched if it's a file's, and has the watcher's own for
   with_folders(() => {
     path = "jobs/run/{slip.name()}{if is_folder { "/b.csv" } else { "" }}"
     if is_there_first { write_file(path, result(1, 10)) }
-    _ = start_watcher()
-    wait(1s)
+    _ = start()
     if not is_there_first { write_file(path, result(1, 10)) }
     wait(1s)
     if has_own_form(slip.name()) and not is_folder {

@@ -1,13 +1,11 @@
 // The rules, checked on the real main under crashes and under races.
 import sim
 import tasks
-import server/scenarios {
-  HostProcess, becomes_true, main_host, read_file, remove_file, wait, write_file,
-}
+import server/scenarios { becomes_true, main_host, read_file, remove_file, wait, write_file }
 import ./samples { census_waits, result }
 import ./scene {
-  are_job_folders_empty, audit, expect_nothing_left, ledger_entries, names_in, new_ledger_warnings,
-  results_in, start_watcher, with_folders,
+  are_job_folders_empty, audit, expect_nothing_left, kill, launch, ledger_entries, names_in,
+  new_ledger_warnings, results_in, start, try_start, with_folders,
 }
 
 with scenarios
@@ -21,16 +19,11 @@ test "whatever fails, each file is delivered once and each release is charged on
     write_file("jobs/a", result(1, 60))
     write_file("jobs/b/copy", result(1, 60))
     write_file("more/c", result(2, 60))
-    first = simulate(() => {
-      process = start_watcher()
-      wait(1s)
-      process
-    })
+    first = simulate(() => try_start())
 
-    first.signal(:kill)
-    _ = first.wait_for_exit(1s)
+    kill(first)
     _ = audit()
-    _ = start_watcher()
+    _ = launch()
     wait(2s)
     expect audit() == 60
     expect delivered() == [result(1, 60), result(1, 60), result(2, 60)]
@@ -40,7 +33,7 @@ test "whatever fails, each file is delivered once and each release is charged on
 
 test "jobs that drop results at the same time can't overspend" {
   with_folders(() => {
-    _ = start_watcher()
+    _ = launch()
     simulate(only: [], () => {
       _ = tasks.map_index(6, job => {
         wait(100ms * job)
@@ -64,7 +57,7 @@ test "a result that takes the name of an earlier one is never lost, whenever it 
       operation,
       1m,
       () => {
-        _ = start_watcher()
+        _ = launch()
         wait(600ms)
       },
       _ => main_host().edit_disk(disk => {
@@ -89,8 +82,7 @@ test "a result that takes the name of an earlier one is never lost, whenever it 
 
 test "a signal lets the file in hand reach its destination, whenever it arrives" {
   with_folders(() => {
-    process = start_watcher()
-    wait(1s)
+    process = start()
     write_file("jobs/a", result(1, 10))
     operation = each(1..=150)
     (_, signaled) =
@@ -111,8 +103,7 @@ test "a signal lets the file in hand reach its destination, whenever it arrives"
 
 test "a file that found the disk full is taken within a minute of there being room" {
   with_folders(() => {
-    _ = start_watcher()
-    wait(1s)
+    _ = start()
     contents = result(1, 10) + "x".repeat(100_000)
     write_file("jobs/a", contents)
     main_host().edit_disk(disk => { disk.free_bytes = 50_000 })
@@ -130,14 +121,14 @@ test "whichever call fails once, the watcher either stops or goes on to take eve
     write_file("jobs/run/early", result(1, 10))
     call = each(0..=400)
     main_host().edit_disk(disk => { disk.failing_calls = [call] })
-    process = start_watcher()
+    process = launch()
     wait(300ms)
     has_failed = main_host().edit_disk(disk => disk.failing_calls.is_empty())
     if call == 400 { expect not has_failed }  // So no call was left out.
     main_host().edit_disk(disk => disk.failing_calls.clear())
     if process.exit_code() is some(code) {
       expect code == 1
-      _ = start_watcher()
+      _ = launch()
     }
 
     expect becomes_true(62s, () => not delivered().is_empty())
@@ -154,7 +145,7 @@ test "a new ledger never has an entry before its warning, so no kill can lose th
       operation,
       1m,
       () => {
-        started = start_watcher()
+        started = launch()
         wait(100ms)
         started
       },
@@ -167,17 +158,11 @@ test "a new ledger never has an entry before its warning, so no kill can lose th
   })
 }
 
-fn kill(process: HostProcess) {
-  process.signal(:kill)
-  _ = process.wait_for_exit(1s)
-}
-
 // Leaves these seeds waiting to spend 101 each, from entry 3 on, with the watcher stopped.
 fn leave_waiting(seeds: [Int]) {
   write_file("settings.json", census_waits(100))
   for seed in seeds { write_file("jobs/{seed}", result(seed, 101)) }
-  process = start_watcher()
-  wait(1s)
+  process = start()
   kill(process)
 }
 
@@ -204,14 +189,10 @@ fn expect_two_of_three_released() {
 test "whatever fails, a raise goes to the waiting files once and in order" {
   with_folders(() => {
     raise_for_two_of_three()
-    kill(simulate(() => {
-      process = start_watcher()
-      wait(1s)
-      process
-    }))
+    kill(simulate(() => try_start()))
 
     _ = audit()
-    _ = start_watcher()
+    _ = launch()
     wait(2s)
     expect_two_of_three_released()
   })
@@ -222,14 +203,14 @@ test "no single failed call withdraws a waiting file, or lets another go before 
     raise_for_two_of_three()
     call = each(0..=500)
     main_host().edit_disk(disk => { disk.failing_calls = [call] })
-    process = start_watcher()
+    process = launch()
     wait(300ms)
     has_failed = main_host().edit_disk(disk => disk.failing_calls.is_empty())
     if call == 500 { expect not has_failed }  // So no call was left out.
     main_host().edit_disk(disk => disk.failing_calls.clear())
     if process.exit_code() is some(code) {
       expect code == 1
-      _ = start_watcher()
+      _ = launch()
     }
 
     expect becomes_true(65s, () => are_job_folders_empty())
@@ -240,8 +221,7 @@ test "no single failed call withdraws a waiting file, or lets another go before 
 test "an operator who moves a due file away either withdraws it or finds it gone" {
   with_folders(() => {
     leave_waiting([1])
-    process = start_watcher()
-    wait(1s)
+    process = start()
     write_file("settings.json", census_waits(101))
     operation = each(1..=150)
     (_, was_moved) = sim.pause_at_file_operation(
@@ -263,7 +243,7 @@ test "an operator who moves a due file away either withdraws it or finds it gone
 test "a raise that comes amid racing jobs goes to the waiting file before any later arrival" {
   with_folders(() => {
     leave_waiting([1])
-    _ = start_watcher()
+    _ = launch()
     simulate(only: [], () => {
       _ = tasks.map_index(7, job => {
         wait(100ms * job)
@@ -284,14 +264,10 @@ test "whatever fails, results with plain names are each delivered once, and none
     write_file("jobs/a", result(1, 40))
     write_file("jobs/20270107-b", result(1, 40))
     write_file("more/a", result(2, 40))
-    kill(simulate(() => {
-      process = start_watcher(plain_names: true)
-      wait(1s)
-      process
-    }))
+    kill(simulate(() => try_start(plain_names: true)))
 
     _ = audit()
-    _ = start_watcher(plain_names: true)
+    _ = launch(plain_names: true)
     wait(2s)
     expect audit() == 80 and delivered() == [result(1, 40), result(1, 40), result(2, 40)]
     expect names_in("out/published")[1..] == ["20270107-b", "a"]
@@ -301,7 +277,7 @@ test "whatever fails, results with plain names are each delivered once, and none
 
 test "jobs that race for one plain name lose nothing" {
   with_folders(() => {
-    _ = start_watcher(plain_names: true)
+    _ = launch(plain_names: true)
     simulate(only: [], () => {
       _ = tasks.map_index(6, job => {
         wait(100ms * job)
@@ -319,8 +295,7 @@ test "jobs that race for one plain name lose nothing" {
 
 test "a file that an operator saves under a result's name is never replaced, whenever it arrives" {
   with_folders(() => {
-    process = start_watcher(plain_names: true)
-    wait(1s)
+    process = start(plain_names: true)
     write_file("jobs/a", result(1, 10))
     operation = each(1..=200)
     (_, was_saved) = sim.pause_at_file_operation(
@@ -344,8 +319,7 @@ test "a file that an operator saves under a result's name is never replaced, whe
     // It only stops if the name was taken after it was chosen.
     if process.exit_code() is some(code) {
       expect code == 1 and was_saved == true
-      _ = start_watcher()
-      wait(1s)
+      _ = start()
     }
 
     expect audit() == 10 and delivered() == [result(1, 10)]

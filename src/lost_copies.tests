@@ -3,22 +3,11 @@
 import server/scenarios { HostProcess, read_file, remove_file, wait, write_file }
 import ./samples { census_budget, result }
 import ./scene {
-  audit, expect_nothing_left, ledger_entries, move_file, names_in, set_mode, start_watcher,
-  with_folders,
+  audit, expect_nothing_left, ledger_entries, move_file, names_in, restart, set_mode, start, story,
+  try_start, usual_settle, with_folders, write_and_settle,
 }
 
 with scenarios
-
-fn start(plain_names: Bool = false) -> HostProcess {
-  process = start_watcher(settle: 2s, plain_names)
-  wait(1s)
-  process
-}
-
-fn save(path: Str, contents: Str) {
-  write_file(path, contents)
-  wait(3s)
-}
 
 fn move_away(folder: Str) { move_file("out/{folder}", "kept/{folder}") }
 
@@ -27,11 +16,6 @@ fn empty_work() {
 }
 
 fn waits(budget: Int) -> Text { `{"wait": ["census"], "budgets": {"census": ` + "{budget}}}" }
-
-// What each entry is, such as "budget" or "charged".
-fn story() -> List<Text> {
-  ledger_entries().map(entry => "{entry.at("verdict").opt_text() else entry.at("event").text()}")
-}
 
 fn expect_stopped(process: HostProcess, path: Str) {
   expect process.exit_code() == 1
@@ -45,28 +29,28 @@ fn held_original() -> Text {
 
 // Leaves a.csv charged under entry 2, with its original in hand and no copy.
 fn lose_charged_copy() {
-  _ = start()
+  _ = start(usual_settle)
   move_away("published")
-  save("jobs/a.csv", result(1, 60))
-  expect story() == ["budget", "charged"]
+  write_and_settle("jobs/a.csv", result(1, 60))
+  expect story() == ["2 charged 000002-a.csv"] and ledger_entries().size == 2
   empty_work()
 }
 
 test "the error names the folder that's missing" {
   (folder, spending) = each(("published", 60), ("quarantine", 150))
   with_folders(() => {
-    process = start()
+    process = start(usual_settle)
     move_away(folder)
-    save("jobs/a.csv", result(1, spending))
+    write_and_settle("jobs/a.csv", result(1, spending))
     expect_stopped(process, "out/{folder}")
   })
 }
 
 test "the warning names work/ if that's missing" {
   with_folders(() => {
-    process = start()
+    process = start(usual_settle)
     move_away("work")
-    save("jobs/a.csv", result(1, 60))
+    write_and_settle("jobs/a.csv", result(1, 60))
     expect process.stderr().contains(`"error":"\"out/work\": no such file or folder"`)
     expect process.exit_code() is none and audit() == 0
   })
@@ -75,10 +59,10 @@ test "the warning names work/ if that's missing" {
 test "a start publishes a charged result from its original" {
   with_folders(() => {
     lose_charged_copy()
-    _ = start()
+    _ = start(usual_settle)
     wait(3s)
     expect read_file("out/published/000002-a.csv") == result(1, 60)
-    expect story() == ["budget", "charged"] and audit() == 60
+    expect story() == ["2 charged 000002-a.csv"] and ledger_entries().size == 2 and audit() == 60
     expect_nothing_left()
   })
 }
@@ -89,7 +73,7 @@ test "an original that has changed since it was charged is kept, and stops each 
     original = held_original()
     write_file(original, result(1, 60) + "Essex,7\n")
     for _ in 0..2 {
-      process = start()
+      process = try_start(usual_settle)
       wait(3s)
       expect_stopped(process, original)
       expect read_file(original) == result(1, 60) + "Essex,7\n"
@@ -101,31 +85,32 @@ test "an original that has changed since it was charged is kept, and stops each 
 test "a start publishes a result that has waited from its original, under its entry's name" {
   with_folders(() => {
     write_file("settings.json", waits(100))
-    first = start(plain_names: true)
-    save("jobs/a.csv", result(1, 150))
+    first = start(usual_settle, plain_names: true)
+    write_and_settle("jobs/a.csv", result(1, 150))
     move_away("published")
-    save("settings.json", waits(150))
+    write_and_settle("settings.json", waits(150))
     expect first.exit_code() == 1
     empty_work()
-    _ = start()
+    _ = start(usual_settle)
     expect read_file("out/published/a.csv") == result(1, 150) and audit() == 150
-    expect story() == ["budget", "waiting", "budget", "charged"] and names_in("out/waiting") == []
+    expect story() == ["2 waiting 000002-a.csv", "4 charged a.csv, waited 2"]
+    expect ledger_entries().size == 4 and names_in("out/waiting") == []
   })
 }
 
 test "a start quarantines a refused result from its original, even after a raise" {
   with_folders(() => {
-    first = start()
+    first = start(usual_settle)
     move_away("quarantine")
-    save("jobs/a.csv", result(1, 150))
+    write_and_settle("jobs/a.csv", result(1, 150))
     expect first.exit_code() == 1
     empty_work()
     write_file("settings.json", census_budget(200))
-    _ = start()
+    _ = start(usual_settle)
     wait(3s)
     expect names_in("out/quarantine") == ["000002-a.csv", "000002-a.csv.note"]
     expect read_file("out/quarantine/000002-a.csv") == result(1, 150)
-    expect story() == ["budget", "over_budget", "budget"] and audit() == 0
+    expect story() == ["2 over_budget 000002-a.csv"] and ledger_entries().size == 3 and audit() == 0
     expect names_in("out/published") == []
     expect_nothing_left()
   })
@@ -133,16 +118,16 @@ test "a start quarantines a refused result from its original, even after a raise
 
 test "a start publishes what it owes before another result can take that name" {
   with_folders(() => {
-    _ = start(plain_names: true)
+    _ = start(usual_settle, plain_names: true)
     move_away("published")
-    save("jobs/a.csv", result(1, 10))
+    write_and_settle("jobs/a.csv", result(1, 10))
     empty_work()
     write_file("more/a.csv", result(2, 10))
 
     // This makes the original the newer of the two.
     wait(1s)
     write_file(held_original(), result(1, 10))
-    _ = start(plain_names: true)
+    _ = start(usual_settle, plain_names: true)
     wait(3s)
     expect read_file("out/published/a.csv") == result(1, 10)
     expect read_file("out/published/000003-a.csv") == result(2, 10)
@@ -155,25 +140,19 @@ const locked_file = "jobs/run/.budget-watcher-0123456789abcdef-a"
 fn publish_locked_file() -> HostProcess {
   write_file(locked_file, result(1, 10))
   set_mode("jobs/run", 0o500)
-  process = start(plain_names: true)
+  process = start(usual_settle, plain_names: true)
   wait(3s)
   move_file("out/published/a", "kept/a")
   process
 }
 
-fn restart(process: HostProcess) -> HostProcess {
-  process.signal(:term)
-  expect process.wait_for_exit(1s) == 0
-  start(plain_names: true)
-}
-
 test "a result that's been taken away is only delivered again by a start, which can't tell" {
   with_folders(() => {
     first = publish_locked_file()
-    save("jobs/b", result(2, 10))
+    write_and_settle("jobs/b", result(2, 10))
     wait(2m)
     expect names_in("out/published") == ["b"]
-    second = restart(first)
+    second = restart(first, usual_settle, plain_names: true)
     expect names_in("out/published") == ["a", "b"] and audit() == 20
     expect second.stderr().count("delivering a result again") == 1
     expect names_in("out/last-plain-entry") == ["3"]
@@ -183,8 +162,8 @@ test "a result that's been taken away is only delivered again by a start, which 
 test "an original is kept while a later result has its name, and doesn't stop a start" {
   with_folders(() => {
     first = publish_locked_file()
-    save("jobs/a", result(2, 10))
-    second = restart(first)
+    write_and_settle("jobs/a", result(2, 10))
+    second = restart(first, usual_settle, plain_names: true)
     set_mode("jobs/run", 0o700)
     wait(2m)
     expect second.exit_code() is none and read_file(locked_file) == result(1, 10)

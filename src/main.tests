@@ -1,71 +1,55 @@
 // These tests run the real main on a simulated machine.
-import server/scenarios {
-  HostProcess, becomes_true, read_file, remove_file, run_command, start_command, wait, write_file,
-}
+import server/scenarios { read_file, remove_file, run_command, wait, write_file }
 import ./samples { census_budget, result }
-import ./scene { audit, ledger_entries, result_names, set_mode }
+import ./scene {
+  audit, kill, launch, ledger_entries, result_names, set_mode, start, stop, try_start, usual_settle,
+  with_folders, write_and_settle,
+}
 
 with scenarios
 
 const arguments = "--settings settings.json --output out --jobs jobs --jobs more"
 
-fn with_folders(scene: fn()) {
-  files = [("settings.json", census_budget(100).bytes), ("jobs/.keep", []), ("more/.keep", [])]
-  scenarios.run(main, autostart: false, files: files, scene)
-}
-
-fn start_watcher() -> HostProcess {
-  process = start_command(arguments)
-  expect becomes_true(5s, () => process.stderr().contains(`"msg":"watching"`))
-  process
-}
-
-fn drop(path: Str, contents: Str) {
-  write_file(path, contents)
-  wait(3s)
-}
-
 test "a copy is free, a rerun is charged, and an overspend waits in quarantine for a raise" {
   with_folders(() => {
-    process = start_watcher()
-    drop("jobs/a.csv", result(1, 40))
-    drop("more/deep/down/copy.csv", result(1, 40))
-    drop("jobs/a.csv", result(2, 40))
-    drop("jobs/a.csv", result(3, 40))
+    process = start(usual_settle)
+    write_and_settle("jobs/a.csv", result(1, 40))
+    write_and_settle("more/deep/down/copy.csv", result(1, 40))
+    write_and_settle("jobs/a.csv", result(2, 40))
+    write_and_settle("jobs/a.csv", result(3, 40))
     expect read_file("out/published/000002-a.csv") == result(1, 40)
     expect read_file("out/published/000003-copy.csv") == result(1, 40)
     expect read_file("out/published/000004-a.csv") == result(2, 40)
     expect read_file("jobs/a.csv") is none
 
-    drop("settings.json", census_budget(120))
+    write_and_settle("settings.json", census_budget(120))
     expect read_file("out/quarantine/000005-a.csv") == result(3, 40)
     remove_file("out/quarantine/000005-a.csv")
-    drop("jobs/again.csv", result(3, 40))
+    write_and_settle("jobs/again.csv", result(3, 40))
     expect read_file("out/published/000007-again.csv") == result(3, 40)
     expect process.stderr().contains(`"entry":7,"spending":40,"charge":40,"total":120,"budget":120`)
 
-    process.signal(:term)
-    expect process.wait_for_exit(1s) == 0
+    stop(process)
   })
 }
 
 test "results wait while the settings are broken" {
   with_folders(() => {
-    process = start_watcher()
-    drop("settings.json", `{"budgets": {"census": 10`)
-    drop("jobs/a", result(1, 40))
+    process = start(usual_settle)
+    write_and_settle("settings.json", `{"budgets": {"census": 10`)
+    write_and_settle("jobs/a", result(1, 40))
     expect read_file("jobs/a") is not none and process.stderr().count("paused") == 1
-    drop("settings.json", census_budget(10))
+    write_and_settle("settings.json", census_budget(10))
     expect read_file("out/quarantine/000003-a") is not none
   })
 }
 
 test "the oldest result gets the budget" {
   with_folders(() => {
-    drop("more/z", result(1, 60))
-    drop("jobs/a", result(2, 60))
-    _ = start_watcher()
-    wait(3s)
+    write_and_settle("more/z", result(1, 60))
+    write_and_settle("jobs/a", result(2, 60))
+    _ = start(usual_settle)
+    wait(2s)
     expect read_file("out/published/000002-z") is not none
     expect read_file("out/quarantine/000003-a") is not none
   })
@@ -110,17 +94,17 @@ test "the status takes no other option, and the watcher needs its three" {
 
 test "a second watcher is refused" {
   with_folders(() => {
-    _ = start_watcher()
+    _ = start(usual_settle)
     expect_refusal(arguments, 1, "another watcher is using the ledger")
   })
 }
 
 test "removing the ledger stops the watcher, and doesn't renew the budgets" {
   with_folders(() => {
-    process = start_watcher()
-    drop("jobs/a", result(1, 100))
+    process = start(usual_settle)
+    write_and_settle("jobs/a", result(1, 100))
     remove_file("out/ledger.jsonl")
-    drop("jobs/b", result(2, 100))
+    write_and_settle("jobs/b", result(2, 100))
     expect process.exit_code() == 1
     expect_refusal(
       arguments,
@@ -138,15 +122,14 @@ const other_names: List<Text> = [
 test "what the watcher didn't put in its output folder outlasts a run and a restart" {
   folder = each("out", "out/work", "out/published", "out/quarantine")
   with_folders(() => {
-    process = start_watcher()
+    process = start(usual_settle)
     for name in other_names { write_file("{folder}/{name}", name) }
-    drop("jobs/a", result(1, 60))
-    drop("jobs/a", result(2, 60))
-    process.signal(:term)
-    expect process.wait_for_exit(1s) == 0
+    write_and_settle("jobs/a", result(1, 60))
+    write_and_settle("jobs/a", result(2, 60))
+    stop(process)
 
     // A delivered name that's numbered beyond the ledger's end is a reason not to start.
-    again = start_command(arguments)
+    again = launch(usual_settle)
     wait(3s)
     expect again.exit_code() == if folder is "out" | "out/work" { none } else { 1 }
     for name in other_names { expect read_file("{folder}/{name}") == name }
@@ -160,9 +143,9 @@ test "an original that can't be removed doesn't stop the watcher, and isn't judg
   with_folders(() => {
     write_file(locked_file, result(1, 60))
     set_mode("jobs/run", 0o500)
-    process = start_watcher()
-    wait(3s)
-    drop("jobs/b", result(2, 10))
+    process = start(usual_settle)
+    wait(2s)
+    write_and_settle("jobs/b", result(2, 10))
     expect process.exit_code() is none and read_file("out/published/000003-b") is not none
 
     set_mode("jobs/run", 0o700)
@@ -176,14 +159,13 @@ test "a quarantined file isn't charged because a restart couldn't see its origin
   with_folders(() => {
     write_file(locked_file, result(1, 150))
     set_mode("jobs/run", 0o500)
-    process = start_watcher()
-    wait(3s)
-    process.signal(:kill)
-    _ = process.wait_for_exit(1s)
+    process = start(usual_settle)
+    wait(2s)
+    kill(process)
 
     set_mode("jobs/run", 0)
     write_file("settings.json", census_budget(200))
-    _ = start_watcher()
+    _ = start(usual_settle)
     set_mode("jobs/run", 0o700)
     wait(2m)
     expect result_names("out/quarantine") == ["000002-a"] and audit() == 0
@@ -193,11 +175,11 @@ test "a quarantined file isn't charged because a restart couldn't see its origin
 
 test "a file in published/ isn't replaced by one whose entry calls for the same name" {
   with_folders(() => {
-    _ = start_watcher()
+    _ = start(usual_settle)
     strays = ["000002-a", "0000002-a", "000003-b"]
     for name in strays { write_file("out/published/{name}", "mine") }
-    drop("jobs/a", result(1, 60))
-    drop("jobs/b", result(2, 60))
+    write_and_settle("jobs/a", result(1, 60))
+    write_and_settle("jobs/b", result(2, 60))
     for name in strays { expect read_file("out/published/{name}") == "mine" }
     expect read_file("out/published/00000002-a") == result(1, 60)
     expect ledger_entries()[1].at("file").text() == "00000002-a"
@@ -217,13 +199,11 @@ test "a name only stops a start if it could be a lost entry's, and the error the
   number = "0".repeat(zeros else 0) + digits.map(digit => "{digit}").join("")
   path = "out/{if is_quarantined { "quarantine" } else { "published" }}/{number}-a.csv"
   with_folders(() => {
-    first = start_watcher()
-    drop("jobs/a", result(1, 60))
-    first.signal(:term)
-    expect first.wait_for_exit(1s) == 0
+    first = start(usual_settle)
+    write_and_settle("jobs/a", result(1, 60))
+    stop(first)
     write_file(path, "mine")
-    again = start_command(arguments)
-    wait(1s)
+    again = try_start(usual_settle)
 
     // An entry's number has six digits or more, and gets more zeros if its name is taken.
     could_be_number = number.size is 6 | 7 or (number.size >= 8 and number.starts_with("0"))

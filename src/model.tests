@@ -3,8 +3,8 @@ import server/scenarios {
   HostProcess, power_loss, read_file, remove_file, run_command, wait, write_file,
 }
 import ./scene {
-  audit, expect_nothing_left, ledger_entries, move_file, names_in, result_names, results_in,
-  start_watcher, with_folders,
+  audit, drop, expect_nothing_left, kill, launch, ledger_entries, move_file, names_in, result_names,
+  results_in, save_settings, with_folders,
 }
 
 with scenarios
@@ -182,11 +182,6 @@ fn expect_published(model: Model) {
   }
 }
 
-fn stop(process: HostProcess) {
-  process.signal(:kill)
-  _ = process.wait_for_exit(1s)
-}
-
 // The watcher, and the model that it has to agree with.
 type Trial { process: HostProcess, model: Model = Model {}, folders_moved: Int = 0 }
 
@@ -204,9 +199,9 @@ fn Trial.drop(edit self, file: File, place: Place, way: Way) {
       move_file("staging", "jobs/run-{@folders_moved}")
     }
     :while_stopped => {
-      stop(@process)
+      kill(@process)
       write_file(place.path, file.contents())
-      @process = start_watcher(settle, @model.plain_names)
+      @process = launch(settle, @model.plain_names)
     }
   }
 
@@ -247,9 +242,9 @@ fn Trial.take_step(edit self, step: Step) {
       @model.waiting[at].file = file
     }
     :restart | :cut_power | :switch_plain_names => {
-      if step is :cut_power { power_loss() } else { stop(@process) }
+      if step is :cut_power { power_loss() } else { kill(@process) }
       if step is :switch_plain_names { @model.plain_names = not @model.plain_names }
-      @process = start_watcher(settle, @model.plain_names)
+      @process = launch(settle, @model.plain_names)
     }
   }
 }
@@ -258,7 +253,7 @@ fn Trial.take_step(edit self, step: Step) {
 fn compare_with_model(steps: [Step]) -> List<Text> {
   var rulings = List<Text>()
   with_folders(() => {
-    var trial = Trial { process: start_watcher(settle) }
+    var trial = Trial { process: launch(settle) }
     wait(2s)
     for step in steps {
       trial.take_step(step)

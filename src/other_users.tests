@@ -5,7 +5,7 @@ import io
 import tasks
 import server/scenarios { HostProcess, main_host, read_file, wait }
 import ./samples { result }
-import ./scene { audit, ledger_entries, start_watcher, with_folders }
+import ./scene { audit, ledger_entries, start, with_folders }
 
 with scenarios
 
@@ -14,11 +14,9 @@ fn run_as(user: Int) {
   main_host().edit_disk(disk => { disk.user = user })
 }
 
-fn start(has_lease: Bool) -> HostProcess {
+fn start_as_user(has_lease: Bool) -> HostProcess {
   run_as(if has_lease { 0 } else { 1000 })
-  process = start_watcher(settle: 2s)
-  wait(1s)
-  process
+  start(settle: 2s)
 }
 
 fn run_job(job: fn() fails io.Error) {
@@ -64,7 +62,7 @@ fn warnings(process: HostProcess, name: Str) -> List<Text> {
 
 test "without CAP_LEASE, a file that's been closed waits for an hour, and is published whole" {
   with_folders(() => {
-    process = start(has_lease: false)
+    process = start_as_user(has_lease: false)
     whole = write_slowly(has_second_writer: each(true, false))
     wait(10s)
     expect read_file("jobs/r.csv") == whole and ledger_entries().size == 1
@@ -80,7 +78,7 @@ test "without CAP_LEASE, a file that's been closed waits for an hour, and is pub
 
 test "with CAP_LEASE, such a file is published whole soon after its last close" {
   with_folders(() => {
-    process = start(has_lease: true)
+    process = start_as_user(has_lease: true)
     whole = write_slowly(has_second_writer: each(true, false))
     wait(3s)
     expect read_file("out/published/000002-r.csv") == whole
@@ -90,7 +88,7 @@ test "with CAP_LEASE, such a file is published whole soon after its last close" 
 
 test "without CAP_LEASE, a file that's renamed from a dot name doesn't wait" {
   with_folders(() => {
-    process = start(has_lease: false)
+    process = start_as_user(has_lease: false)
     run_job(() => {
       create("jobs/.a.csv").add(result(1, 10))
       io.rename("jobs/.a.csv", "jobs/a.csv")

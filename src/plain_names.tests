@@ -2,54 +2,21 @@
 // machine.
 import file_details
 import server/scenarios {
-  CommandResult, HostProcess, main_host, read_file, remove_file, run_command, wait, write_file,
+  CommandResult, main_host, read_file, remove_file, run_command, write_file,
 }
+import ./samples { release }
 import ./scene {
-  audit, expect_nothing_left, ledger_entries, move_file, names_in, new_ledger_warnings, set_mode,
-  start_watcher, with_folders,
+  audit, drop, expect_nothing_left, ledger_text, move_file, names_in, new_ledger_warnings, restart,
+  save_settings, set_mode, start, stop, story, try_start, with_folders,
 }
 
 with scenarios
-
-fn release(seed: Int, spending: Int) -> Text {
-  "dataset: census\nquery: q\nseed: {seed}\nspending: {spending}\n\nKent,1204\n"
-}
-
-fn start(plain_names: Bool = true) -> HostProcess {
-  process = start_watcher(plain_names: plain_names)
-  wait(1s)
-  process
-}
-
-fn stop(process: HostProcess) {
-  process.signal(:term)
-  expect process.wait_for_exit(1s) == 0
-}
-
-fn restart(process: HostProcess, plain_names: Bool = true) -> HostProcess {
-  stop(process)
-  start(plain_names)
-}
-
-fn drop(name: Str, contents: Str) {
-  write_file("jobs/{name}", contents)
-  wait(1s)
-}
-
-// A line for each entry about a file, such as "2 charged a.csv".
-fn story() -> List<Text> {
-  ledger_entries().filter_map(entry => {
-    file = try entry.at("file").opt_text()
-    what = entry.at("verdict").opt_text() else entry.at("event").text()
-    "{entry.at("number").int()} {what} {file}"
-  })
-}
 
 fn published(name: Str) -> Text? { read_file("out/published/{name}") }
 
 test "results are published under their own names, and refused ones keep their numbers" {
   with_folders(() => {
-    _ = start()
+    _ = start(plain_names: true)
     drop("counts-jan.csv", release(1, 60))
     expect story() == ["2 charged counts-jan.csv"] and audit() == 60
     expect names_in("out/published") == ["counts-jan.csv"]
@@ -73,15 +40,17 @@ test "results are published under their own names, and refused ones keep their n
 test "a file that has waited is published under the name that it first had" {
   with_folders(() => {
     write_file("settings.json", `{"budgets": {"census": 100}, "wait": ["census"]}`)
-    first = start(plain_names: false)
+    first = start()
     drop("rents-feb.csv", release(1, 150))
-    _ = restart(first)
+    _ = restart(first, plain_names: true)
     drop("wages.csv", release(2, 500))
-    write_file("settings.json", `{"budgets": {"census": 150}, "wait": ["census"]}`)
-    wait(1s)
-    expect story()
-      == ["2 waiting 000002-rents-feb.csv", "3 waiting 000003-wages.csv", "5 charged rents-feb.csv"]
-    expect ledger_entries()[4].at("waited").int() == 2 and audit() == 150
+    save_settings(`{"budgets": {"census": 150}, "wait": ["census"]}`)
+    expect story() == [
+      "2 waiting 000002-rents-feb.csv",
+      "3 waiting 000003-wages.csv",
+      "5 charged rents-feb.csv, waited 2",
+    ]
+    expect audit() == 150
     expect names_in("out/published") == ["rents-feb.csv"]
     expect names_in("out/waiting") == ["000003-wages.csv"]
   })
@@ -89,11 +58,11 @@ test "a file that has waited is published under the name that it first had" {
 
 test "an output folder can be used with the option on one run and without it on the next" {
   with_folders(() => {
-    first = start(plain_names: false)
+    first = start()
     drop("a.csv", release(1, 10))
-    second = restart(first)
+    second = restart(first, plain_names: true)
     drop("b.csv", release(2, 10))
-    _ = restart(second, plain_names: false)
+    _ = restart(second)
     drop("c.csv", release(3, 10))
     expect names_in("out/published") == ["000002-a.csv", "000004-c.csv", "b.csv"] and audit() == 30
   })
@@ -101,7 +70,7 @@ test "an output folder can be used with the option on one run and without it on 
 
 test "a long name is cut to its last 220 bytes" {
   with_folders(() => {
-    _ = start()
+    _ = start(plain_names: true)
     drop("x".repeat(240) + ".csv", release(1, 10))
     expect names_in("out/published") == ["x".repeat(216) + ".csv"] and audit() == 10
   })
@@ -109,7 +78,7 @@ test "a long name is cut to its last 220 bytes" {
 
 test "the help lists the option, and the status refuses it" {
   with_folders(() => {
-    _ = start()
+    _ = start(plain_names: true)
     expect run_command("--help").stdout.contains("--plain-names")
     expect run_command("--status out --plain-names")
       is CommandResult { exit_code: 2, stdout: "", .. }
@@ -118,9 +87,9 @@ test "the help lists the option, and the status refuses it" {
 
 test "a result whose name has other bytes keeps its number, until that name is free" {
   with_folders(() => {
-    first = start()
+    first = start(plain_names: true)
     drop("a.csv", release(1, 10))
-    process = if each(true, false) { restart(first) } else { first }
+    process = if each(true, false) { restart(first, plain_names: true) } else { first }
     drop("a.csv", release(2, 10))
     drop("south/a.csv", release(2, 10))
     drop("a.csv", release(1, 10))
@@ -156,7 +125,7 @@ fn link(target: Path) {
 
 test "whatever an operator has put under a result's name stays there" {
   with_folders(() => {
-    _ = start()
+    _ = start(plain_names: true)
     write_file("out/kept", release(1, 10))
     match each(Obstacle.all) {
       :file => write_file("out/published/a", "mine")
@@ -177,7 +146,7 @@ test "whatever an operator has put under a result's name stays there" {
 
 test "a name may be that of any entry's numbered file, and no result replaces another" {
   with_folders(() => {
-    _ = start()
+    _ = start(plain_names: true)
     for seed, name in ["000002-a", "000004-b", "b", "000006-b", "b", "000007-c"] {
       drop(name, release(seed, 10))
     }
@@ -199,7 +168,7 @@ test "a name may be that of any entry's numbered file, and no result replaces an
 test "a result that's dropped as if it were held, with a name that no file can have, is numbered" {
   name = each("", ".", "..")
   with_folders(() => {
-    _ = start()
+    _ = start(plain_names: true)
     drop(".budget-watcher-0123456789abcdef-{name}", release(1, 10))
     expect story() == ["2 charged 000002-{name}"] and audit() == 10
     expect_nothing_left()
@@ -208,34 +177,35 @@ test "a result that's dropped as if it were held, with a name that no file can h
 
 test "a name that begins with a date isn't taken for an entry's number, unless no entry has it" {
   with_folders(() => {
-    first = start()
+    first = start(plain_names: true)
     drop("20270107-counts.csv", release(1, 10))
     drop("000004-a", release(2, 10))
-    second = restart(first, plain_names: false)
+    second = restart(first)
     drop("a", release(3, 10))
-    third = restart(second)
+    third = restart(second, plain_names: true)
     expect story() == ["2 charged 20270107-counts.csv", "3 charged 000004-a", "4 charged 0000004-a"]
     expect third.exit_code() is none and audit() == 30
 
     write_file("out/published/202701-counts.csv", "mine")
-    expect restart(third).exit_code() == 1
+    stop(third)
+    expect try_start(plain_names: true).exit_code() == 1
   })
 }
 
 test "a ledger that has lost a plain name's entry doesn't renew the budgets" {
   with_folders(() => {
-    process = start()
+    process = start(plain_names: true)
     drop("a", release(1, 50))
     drop("b", release(2, 50))
     stop(process)
     kept = each(0..3)
-    lines = (read_file("out/ledger.jsonl") else panic("the watcher has made it")).lines()
+    lines = ledger_text().lines()
     remove_file("out/ledger.jsonl")
     if kept > 0 {
       write_file("out/ledger.jsonl", lines[..kept].join("\n") + "\n")
     }
 
-    again = start(plain_names: each(true, false))
+    again = try_start(plain_names: each(true, false))
     expect again.exit_code() == 1
     expect again.stderr().contains("ends at entry {kept}, but a file was delivered under entry 3")
   })
@@ -243,39 +213,38 @@ test "a ledger that has lost a plain name's entry doesn't renew the budgets" {
 
 test "a new ledger may begin once published/ has been emptied" {
   with_folders(() => {
-    first = start()
+    first = start(plain_names: true)
     drop("a", release(1, 50))
     drop("b", release(2, 50))
     stop(first)
     for name in ["ledger.jsonl", "published/a", "published/b"] { remove_file("out/{name}") }
-    second = start(plain_names: false)
+    second = start()
     drop("c", release(3, 50))
     expect new_ledger_warnings(second) == 1 and story() == ["2 charged 000002-c"]
-    expect restart(second).exit_code() is none
+    expect restart(second, plain_names: true).exit_code() is none
   })
 }
 
 test "dated files beside a published result don't stop a start, and a lost ledger still does" {
   with_folders(() => {
-    first = start()
+    first = start(plain_names: true)
     drop("20270107-counts.csv", release(1, 10))
     stop(first)
     write_file("out/published/20270107-counts.csv.sha256", "mine")
     move_file("out/published/20270107-counts.csv", "out/published/20270107-counts.csv.old")
-    second = start()
+    second = start(plain_names: true)
     expect second.exit_code() is none
     expect published("20270107-counts.csv.sha256") == "mine"
     expect published("20270107-counts.csv.old") == release(1, 10)
     stop(second)
 
     write_file("out/published/000009-x.csv", "mine")
-    third = start()
+    third = try_start(plain_names: true)
     expect third.exit_code() == 1 and third.stderr().contains("out/published/000009-x.csv")
 
     remove_file("out/published/000009-x.csv")
-    ledger_text = read_file("out/ledger.jsonl") else panic("the watcher has made it")
-    write_file("out/ledger.jsonl", ledger_text.lines()[0] + "\n")
-    fourth = start()
+    write_file("out/ledger.jsonl", ledger_text().lines()[0] + "\n")
+    fourth = try_start(plain_names: true)
     expect fourth.exit_code() == 1 and fourth.stderr().contains("out/last-plain-entry/2")
   })
 }

@@ -1,8 +1,18 @@
 // Files for the tests to drop, and what should be made of them.
+import codec
+import sha256
 
+// Its row depends on its seed.
 pub fn result(seed: Int, spending: Int, dataset: Str = "census") -> Text {
   "dataset: {dataset}\nquery: count\nseed: {seed}\nspending: {spending}\n\nKent,{1000 + seed}\n"
 }
+
+// Its row is always the same, so only the header tells two of these apart.
+pub fn release(seed: Int, spending: Int, dataset: Str = "census") -> Text {
+  "dataset: {dataset}\nquery: q\nseed: {seed}\nspending: {spending}\n\nKent,1204\n"
+}
+
+pub fn digest(contents: Str) -> Text { codec.hex(sha256.sha256(contents)) }
 
 pub fn census_budget(budget: Int) -> Text { `{"budgets": {"census": ` + "{budget}}}" }
 

@@ -1,22 +1,85 @@
 // Runs the real main on a simulated machine, and looks over what it leaves there.
-import codec
 import file_details
 import io
 import json
-import sha256
 import system
-import server/scenarios { HostProcess, main_host, read_file, start_command }
+import server/scenarios { HostProcess, main_host, read_file, start_command, wait, write_file }
 import ./main
-import ./samples { census_budget, has_second_header }
+import ./samples { census_budget, digest, has_second_header }
 
 pub fn with_folders(scene: fn()) {
   files = [("settings.json", census_budget(100).bytes), ("jobs/.keep", []), ("more/.keep", [])]
   scenarios.run(main.main, autostart: false, files: files, scene)
 }
 
-pub fn start_watcher(settle: Duration = 0s, plain_names: Bool = false) -> HostProcess {
-  options = "--settle {settle}{if plain_names { " --plain-names" } else { "" }}"
-  start_command("--settings settings.json --output out --jobs jobs --jobs more {options}")
+// This leaves out --settle, so that the watcher has its own 2 seconds.
+pub const usual_settle: Duration? = none
+
+// Returns at once, before the watcher has done anything.
+pub fn launch(settle: Duration? = 0s, plain_names: Bool = false) -> HostProcess {
+  var command = "--settings settings.json --output out --jobs jobs --jobs more"
+  if settle is some(time) { command.add(" --settle {time}") }
+  if plain_names { command.add(" --plain-names") }
+  start_command(command)
+}
+
+// Gives the watcher a second, in which it may refuse to start.
+pub fn try_start(settle: Duration? = 0s, plain_names: Bool = false) -> HostProcess {
+  process = launch(settle, plain_names)
+  wait(1s)
+  process
+}
+
+pub fn start(settle: Duration? = 0s, plain_names: Bool = false) -> HostProcess {
+  process = try_start(settle, plain_names)
+  expect process.stderr().contains(`"msg":"watching"`)
+  process
+}
+
+pub fn stop(process: HostProcess) {
+  process.signal(:term)
+  expect process.wait_for_exit(1s) == 0
+}
+
+pub fn kill(process: HostProcess) {
+  process.signal(:kill)
+  _ = process.wait_for_exit(1s)
+}
+
+pub fn restart(
+  process: HostProcess,
+  settle: Duration? = 0s,
+  plain_names: Bool = false,
+) -> HostProcess {
+  stop(process)
+  start(settle, plain_names)
+}
+
+// Writes a file in jobs/, and gives a watcher with no settling time a second to judge it.
+pub fn drop(name: Str, contents: Str) {
+  write_file("jobs/{name}", contents)
+  wait(1s)
+}
+
+// Drops a file as jobs/a, and returns its verdict, or its problem if it's malformed.
+pub fn verdict_on(contents: Str) -> Text {
+  earlier = ledger_entries().size
+  drop("a", contents)
+  wait(1s)  // A second entry would have come by now.
+  expect ledger_entries().size == earlier + 1
+  entry = ledger_entries()[earlier]
+  entry.at("problem").opt_text() else entry.at("verdict").text()
+}
+
+// Writes any file, and waits a second longer than the usual settling time.
+pub fn write_and_settle(path: Str, contents: Str) {
+  write_file(path, contents)
+  wait(3s)
+}
+
+pub fn save_settings(settings: Str) {
+  write_file("settings.json", settings)
+  wait(1s)
 }
 
 pub fn new_ledger_warnings(process: HostProcess) -> Int {
@@ -57,9 +120,24 @@ pub fn results_in(folder: Str) -> List<Text> {
   result_names(folder).map(name => contents_of("{folder}/{name}"))
 }
 
+pub fn ledger_text() -> Text {
+  read_file("out/ledger.jsonl") else panic("the watcher has made it")
+}
+
 pub fn ledger_entries() -> List<json.Doc> {
   (whole_lines, _) = (read_file("out/ledger.jsonl") else "").cut_last('\n')
   whole_lines.lines().filter_map(line => json.parse(line) catch _ { none })
+}
+
+// A line for each entry but the budgets, such as "7 charged 000007-a, waited 3".
+pub fn story() -> List<Text> {
+  ledger_entries().filter_map(entry => {
+    what = entry.at("verdict").opt_text() else entry.at("event").text()
+    if what == "budget" { return none }
+    file = entry.at("file").opt_text() else entry.at("dataset").text()
+    waited = entry.at("waited").opt_int().map(number => ", waited {number}") else ""
+    "{entry.at("number").int()} {what} {file}{waited}"
+  })
 }
 
 // The header that a release's entry speaks of.
@@ -93,9 +171,9 @@ pub fn audit() -> Int {
 
   for name in result_names("out/published") {
     contents = contents_of("out/published/{name}")
-    digest = codec.hex(sha256.sha256(contents))
-    expect by_file.get(name) is some(entry) and entry.at("sha256").text() == digest
-    expect paid_headers.get(digest) is some(header) and contents.starts_with(header)
+    sha256 = digest(contents)
+    expect by_file.get(name) is some(entry) and entry.at("sha256").text() == sha256
+    expect paid_headers.get(sha256) is some(header) and contents.starts_with(header)
     expect not has_second_header(contents)
   }
 

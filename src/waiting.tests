@@ -1,65 +1,22 @@
 // Releases that wait for a raise. These tests run the real main on a simulated machine.
-import codec
 import file_details
 import json
-import sha256
 import server/scenarios {
   CommandResult, HostProcess, main_host, read_file, remove_file, run_command, wait, write_file,
 }
-import ./samples { census_budget, census_waits }
+import ./samples { census_budget, census_waits, digest, release }
 import ./scene {
-  audit, ledger_entries, move_file, names_in, results_in, set_mode, start_watcher, with_folders,
+  audit, drop, ledger_entries, ledger_text, move_file, names_in, results_in, save_settings,
+  set_mode, start, stop, story, with_folders,
 }
 
 with scenarios
-
-fn release(seed: Int, spending: Int, dataset: Str = "census") -> Text {
-  "dataset: {dataset}\nquery: q\nseed: {seed}\nspending: {spending}\n\nKent,1204\n"
-}
-
-fn digest(contents: Str) -> Text { codec.hex(sha256.sha256(contents)) }
-
-fn start() -> HostProcess {
-  process = start_watcher()
-  wait(1s)
-  process
-}
-
-fn stop(process: HostProcess) {
-  process.signal(:term)
-  expect process.wait_for_exit(1s) == 0
-}
 
 // Its first two entries are the budgets of census and tax.
 fn with_watcher(scene: fn(HostProcess)) {
   with_folders(() => {
     write_file("settings.json", census_waits(100))
     scene(start())
-  })
-}
-
-fn drop(name: Str, contents: Str) {
-  write_file("jobs/{name}", contents)
-  wait(1s)
-}
-
-fn save_settings(settings: Str) {
-  write_file("settings.json", settings)
-  wait(1s)
-}
-
-fn ledger_text() -> Text {
-  read_file("out/ledger.jsonl") else panic("the watcher has made it")
-}
-
-// A line for each entry about a file, such as "7 charged 000007-a, waited 3".
-fn story() -> List<Text> {
-  ledger_entries().filter_map(entry => {
-    what = entry.at("verdict").opt_text() else entry.at("event").text()
-    if what == "budget" { return none }
-    file = entry.at("file").opt_text() else entry.at("dataset").text()
-    waited = entry.at("waited").opt_int().map(number => ", waited {number}") else ""
-    "{entry.at("number").int()} {what} {file}{waited}"
   })
 }
 
