@@ -28,6 +28,13 @@ fn process_all_due(edit desk: Desk) {
   while desk.next_due() is some(number) { desk.process_due(number) }
 }
 
+// Cuts the power after this many changes to the disk. `most` is more than the run makes.
+fn run_until_cut(changes: Int, most: Int, seed: Int, plain_names: Bool = false) {
+  Fs.power_loss_after = changes
+  run(plain_names) catch _ { expect changes < most }  // So no change was left out.
+  Disk.restart(seed)
+}
+
 fn put_in_jobs(name: Str, contents: Str) { io.save("jobs/{name}", contents) }
 fn names_in(folder: Str) -> Text { io.list_names("out/{folder}").join(" ") }
 
@@ -125,17 +132,7 @@ test "a file that doesn't fit on the disk isn't charged, and is taken once there
 test "whenever the power fails, a raise afterward charges nothing that's in quarantine" {
   put_in_jobs("a", result(1, 60))
   put_in_jobs("b", result(2, 60))
-  changes = each(0..=70)
-  Fs.power_loss_after = changes
-  was_cut = {
-    run()
-    false
-  } catch _ {
-    true
-  }
-
-  if changes == 70 { expect not was_cut }  // So no change was left out.
-  Disk.restart(each(0..4))
+  run_until_cut(each(0..=70), 70, each(0..4))
   io.save("settings.json", census_budget(120))
   run()
 
@@ -206,10 +203,7 @@ test "a power cut during a recovery loses and repeats nothing, whatever the verd
   if folder == "published" { deny_publishing() } else { Fs.denied = ["out/{folder}/000003-b"] }
   expect run() fails io.Error { reason: :denied, .. } and ledger_size() == 3
   Fs.denied = []
-  changes = each(0..=30)
-  Fs.power_loss_after = changes
-  run() catch _ { expect changes < 30 }  // So no change was left out.
-  Disk.restart(each(0..4))
+  run_until_cut(each(0..=30), 30, each(0..4))
   run()
   expect io.read_text("out/{folder}/000003-b") == contents
   expect io.read_text("out/ledger.jsonl").lines().size == 3
@@ -284,13 +278,6 @@ test "the ledger and the log are the same whatever numbers a waiting file has" (
   numbers: List<Int>,
 ) {
   expect shown_of_waiting(numbers.map(number => "{number}\n").join("")) == shown_of_waiting("2\n")
-}
-
-// Cuts the power after this many changes to the disk. `most` is more than the run makes.
-fn run_until_cut(changes: Int, most: Int, seed: Int, plain_names: Bool = false) {
-  Fs.power_loss_after = changes
-  run(plain_names) catch _ { expect changes < most }  // So no change was left out.
-  Disk.restart(seed)
 }
 
 fn ledger_size() -> Int { io.read_text("out/ledger.jsonl").lines().size }
