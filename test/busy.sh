@@ -2,20 +2,7 @@
 # Four jobs write rows unbuffered, faster than Linux can report them to the watcher, $PROGRAM.
 # Finished results have to get past them. It runs in an empty folder.
 set -eu
-
-# wait_for SECONDS TEST...: waits that long for the test to pass.
-wait_for() {
-  end=$(($(date +%s) + $1))
-  shift
-  until "$@"; do
-    if test "$(date +%s)" -gt $end; then
-      echo "still not true: $*"
-      tail log
-      exit 1
-    fi
-    sleep 0.1
-  done
-}
+. "$(dirname "$0")/helpers.sh"
 
 result() { printf 'dataset: census\nquery: q\nseed: %s\nspending: 30\n\nKent,1204\n' "$1"; }
 
@@ -24,12 +11,11 @@ trap 'kill $watcher $writers 2> /dev/null || true' EXIT
 
 # trial NAME FOLDERS: the jobs write to NAME1.csv to NAME4.csv, beside that many empty folders.
 trial() {
-  rm -rf jobs more out
+  rm -rf jobs more out log
   mkdir jobs more
   (cd jobs && seq "$2" | xargs -r mkdir)
-  "$PROGRAM" --settings settings.json --output out --jobs jobs --jobs more 2> log &
-  watcher=$!
-  wait_for 30 grep -qs watching log
+  launch --jobs more
+  wait_up_to 30 grep -qs watching log
   writers=
   for job in 1 2 3 4; do
     timeout 30 bash -c 'while :; do echo Kent,1204; done' > "jobs/$1$job.csv" &
@@ -39,15 +25,14 @@ trial() {
   sleep 2
   result 1 > jobs/a.csv
   result 2 > more/b.csv
-  wait_for 10 sh -c 'test "$(ls out/published | wc -l)" = 2'
+  wait_up_to 10 sh -c 'test "$(ls out/published | wc -l)" = 2'
   result 1 | cmp - out/published/*-a.csv
   result 2 | cmp - out/published/*-b.csv
 
   # They're still writing, and their files are where they were.
   for writer in $writers; do kill -0 "$writer"; done
   for job in 1 2 3 4; do test -s "jobs/$1$job.csv"; done
-  kill $watcher
-  wait $watcher
+  stop_watcher
   kill $writers
   wait
 }

@@ -2,22 +2,9 @@
 # Four jobs drop the same 250 releases while the watcher, $PROGRAM, is killed again and again. Then
 # large files go through. It runs in an empty folder.
 set -eu
+. "$(dirname "$0")/helpers.sh"
 
-# wait_for TEST...: waits up to two minutes for the test to pass.
-wait_for() {
-  for _ in $(seq 1200); do
-    if "$@"; then return; fi
-    sleep 0.1
-  done
-  echo "still not true: $*"
-  tail log
-  exit 1
-}
-
-start() {
-  "$PROGRAM" --settings settings.json --output out --jobs jobs --settle 0s 2>> log &
-  watcher=$!
-}
+start() { launch --settle 0s; }
 
 header() { printf 'dataset: %s\nquery: count\nseed: %s\nspending: %s\n\n' "$1" "$2" "$3"; }
 
@@ -45,8 +32,7 @@ done
 
 for _ in $(seq 10); do
   sleep 0.35
-  kill -KILL $watcher
-  wait $watcher 2> /dev/null || true
+  kill_watcher
   start
 done
 

@@ -2,30 +2,17 @@
 # The watcher, $PROGRAM, loses its copy of a large result that it has charged, and has to publish it
 # from the original. It runs in an empty folder.
 set -eu
-
-# wait_for TEST...: waits up to two minutes for the test to pass.
-wait_for() {
-  for _ in $(seq 1200); do
-    if "$@"; then return; fi
-    sleep 0.1
-  done
-  echo "still not true: $*"
-  tail log
-  exit 1
-}
+. "$(dirname "$0")/helpers.sh"
 
 start() {
   : > log
-  "$PROGRAM" --settings settings.json --output out --jobs jobs --settle 0s 2>> log &
-  watcher=$!
+  launch --settle 0s
 }
 
 # expect_stop PATH: the watcher exits with 1, and its error names the path.
 expect_stop() {
   wait_for grep -q stopped log
-  status=0
-  wait $watcher || status=$?
-  test $status = 1
+  expect_exit 1
   grep stopped log | grep -qF "\"$1\\\""
 }
 

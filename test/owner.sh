@@ -5,6 +5,8 @@
 # Linux tells a file's owner, or a process with CAP_LEASE. So the files are given to another user,
 # and the watcher runs without that capability. Nothing here runs as another user.
 set -eu
+. "$(dirname "$0")/helpers.sh"
+patience=30
 
 without_lease='setpriv --bounding-set=-lease --inh-caps=-lease'
 give_away() { chown 65534 "$1"; }
@@ -14,17 +16,6 @@ if ! { give_away probe && $without_lease true; } 2> /dev/null; then
   echo 'this needs setpriv, and the rights to give a file away and to drop a capability' > "$SKIP_FILE"
   exit 0
 fi
-
-# wait_for TEST...: waits up to thirty seconds for the test to pass.
-wait_for() {
-  for _ in $(seq 300); do
-    if "$@"; then return; fi
-    sleep 0.1
-  done
-  echo "still not true: $*"
-  cat log
-  exit 1
-}
 
 start() {
   $without_lease "$PROGRAM" --settings settings.json --output out --jobs jobs --settle 200ms 2> log 3>&- &
@@ -114,8 +105,7 @@ mv jobs/.staging jobs/staged
 wait_for test -e out/published/000007-d
 
 # The watcher is restarted while a job has paused halfway.
-kill $watcher
-wait $watcher
+stop_watcher
 exec 3> jobs/e
 give_away jobs/e
 header 6 >&3

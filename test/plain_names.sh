@@ -2,28 +2,12 @@
 # The watcher, $PROGRAM, is killed again and again as it publishes 1,000 results under their own
 # names. Then large files meet under one name. It runs in an empty folder.
 set -eu
+. "$(dirname "$0")/helpers.sh"
 
-# wait_for TEST...: waits up to two minutes for the test to pass.
-wait_for() {
-  for _ in $(seq 6000); do
-    if "$@"; then return; fi
-    sleep 0.02
-  done
-  echo "still not true: $*"
-  tail log
-  exit 1
-}
-
-start() {
-  "$PROGRAM" --settings settings.json --output out --jobs jobs --settle 0s --plain-names 2>> log &
-  watcher=$!
-}
+start() { launch --settle 0s --plain-names; }
 
 # result SEED [DATASET]
 result() { printf 'dataset: %s\nquery: q\nseed: %s\nspending: 1\n\nKent,1204\n' "${2:-census}" "$1"; }
-
-# has_files FOLDER COMPARISON COUNT
-has_files() { test "$(ls -A "$1" | wc -l)" "$2" "$3"; }
 
 # drop FILE NAME
 drop() {
@@ -41,8 +25,7 @@ trap 'kill $watcher 2> /dev/null || true' EXIT
 wait_for test -d out/published
 for published in 1 100 250 400 550 700 850; do
   wait_for has_files out/published -ge $published
-  kill -KILL $watcher
-  wait $watcher 2> /dev/null || true
+  kill_watcher
   start
 done
 
@@ -69,11 +52,8 @@ cmp second "out/published/001005-$kept"
 has_files out/published = 1002
 
 # The ledger's loss is noticed, though only its plain names are left.
-kill $watcher
-wait $watcher
+stop_watcher
 rm "out/published/001005-$kept" out/ledger.jsonl
 start
-status=0
-wait $watcher || status=$?
-test $status = 1
+expect_exit 1
 grep -q 'the ledger ends at entry 0, but a file was delivered under entry 1004' log

@@ -1,17 +1,8 @@
 #!/bin/sh
 # Tests the built program, $PROGRAM, with real files, locks and signals. It runs in an empty folder.
 set -eu
-
-# wait_for TEST...: waits up to thirty seconds for the test to pass.
-wait_for() {
-  for _ in $(seq 300); do
-    if "$@"; then return; fi
-    sleep 0.1
-  done
-  echo "still not true: $*"
-  cat log
-  exit 1
-}
+. "$(dirname "$0")/helpers.sh"
+patience=30
 
 # result SEED SPENDING
 result() { printf 'dataset: census\nquery: count\nseed: %s\nspending: %s\n\nKent,1%s\n' "$1" "$2" "$1"; }
@@ -21,16 +12,8 @@ set_budget() { echo "{\"budgets\": {\"census\": $1}}" > new; mv new settings.jso
 
 start() {
   : > log
-  "$PROGRAM" --settings settings.json --output out --jobs jobs --jobs more --settle 200ms 2>> log &
-  watcher=$!
+  launch --jobs more --settle 200ms
   wait_for grep -q watching log
-}
-
-# expect_exit CODE: waits for the watcher to end.
-expect_exit() {
-  status=0
-  wait $watcher || status=$?
-  test $status = "$1"
 }
 
 mkdir jobs more
@@ -90,8 +73,7 @@ status=0
 test $status = 2
 grep -q overlap second
 
-kill -TERM $watcher
-expect_exit 0
+stop_watcher
 
 # The next run remembers the charges, and finds what was dropped meanwhile.
 result 4 1 > jobs/late.csv

@@ -2,22 +2,9 @@
 # 2,000 releases wait, and the watcher, $PROGRAM, is killed again and again as a raise lets most of
 # them through. It runs in an empty folder.
 set -eu
+. "$(dirname "$0")/helpers.sh"
 
-# wait_for TEST...: waits up to two minutes for the test to pass.
-wait_for() {
-  for _ in $(seq 6000); do
-    if "$@"; then return; fi
-    sleep 0.02
-  done
-  echo "still not true: $*"
-  tail log
-  exit 1
-}
-
-start() {
-  "$PROGRAM" --settings settings.json --output out --jobs jobs --settle 0s 2>> log &
-  watcher=$!
-}
+start() { launch --settle 0s; }
 
 # result SEED SPENDING
 result() { printf 'dataset: census\nquery: q\nseed: %s\nspending: %s\n\nKent,1204\n' "$1" "$2"; }
@@ -26,9 +13,6 @@ set_budget() {
   echo "{\"budgets\": {\"census\": $1, \"tax\": 100}, \"wait\": [\"census\"]}" > new
   mv new settings.json
 }
-
-# has_files FOLDER COMPARISON COUNT
-has_files() { test "$(ls -A "$1" | wc -l)" "$2" "$3"; }
 
 # expect_status BUDGET TOTAL WAITING NEEDS
 expect_status() {
@@ -50,8 +34,7 @@ set_budget 151500
 for published in 1 200 400 600 800 1000 1200; do
   wait_for has_files out/published -ge $published
   "$PROGRAM" --status out | grep -q '"needs":202000}'
-  kill -KILL $watcher
-  wait $watcher 2> /dev/null || true
+  kill_watcher
   start
 done
 
