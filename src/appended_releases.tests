@@ -1,7 +1,7 @@
 // Files that hold a second release. These tests run the real main on a simulated machine.
 import server/scenarios { read_file }
 import ./samples { release }
-import ./scene { audit, results_in, start, verdict_on, with_folders }
+import ./scene { audit, drop, ledger_entries, results_in, start, story, verdict_on, with_folders }
 
 with scenarios
 
@@ -50,5 +50,17 @@ test "a second header comes before any verdict but that on the file's own header
 
     expect verdict_on("seed: 5\n" + release(5, 10) + release(4, 10))
       == "the header has more than one seed"
+  })
+}
+
+test "a line of only blanks ends a header, so what's appended after it is a second one" {
+  with_folders(() => {
+    _ = start()
+    alone = release(1, 10).replace("\n\n", "\n \t\n")
+    drop("a.csv", alone)
+    drop("b.csv", release(2, 10).replace("\n\n", "\n \t\n") + release(3, 10))
+    expect story() == ["2 charged 000002-a.csv", "3 malformed 000003-b.csv"]
+    expect read_file("out/published/000002-a.csv") == alone
+    expect ledger_entries()[2].at("problem").text() == two_headers
   })
 }

@@ -29,10 +29,11 @@ fn held_original() -> Text {
 
 // Leaves a.csv charged under entry 2, with its original in hand and no copy.
 fn lose_charged_copy() {
-  _ = start(usual_settle)
+  process = start(usual_settle)
   move_away("published")
   write_and_settle("jobs/a.csv", result(1, 60))
   expect story() == ["2 charged 000002-a.csv"] and ledger_entries().size == 2
+  expect process.exit_code() == 1
   empty_work()
 }
 
@@ -64,6 +65,21 @@ test "a start publishes a charged result from its original" {
     expect read_file("out/published/000002-a.csv") == result(1, 60)
     expect story() == ["2 charged 000002-a.csv"] and ledger_entries().size == 2 and audit() == 60
     expect_nothing_left()
+  })
+}
+
+test "a start goes on if the original is gone too, and that's a duplicate when it's dropped again" {
+  with_folders(() => {
+    lose_charged_copy()
+    move_file(held_original(), "kept/original")
+    process = start()
+    wait(3s)
+    expect process.exit_code() is none and ledger_entries().size == 2
+    expect names_in("out/published") == []
+    move_file("kept/original", "jobs/b.csv")
+    wait(1s)
+    expect story()[1..] == ["3 duplicate 000003-b.csv"] and audit() == 60
+    expect names_in("out/published") == ["000003-b.csv"]
   })
 }
 

@@ -1,9 +1,9 @@
 // These tests run the real main on a simulated machine.
 import server/scenarios { read_file, remove_file, run_command, wait, write_file }
-import ./samples { census_budget, result }
+import ./samples { census_budget, release, result }
 import ./scene {
-  audit, kill, launch, ledger_entries, result_names, set_mode, start, stop, try_start, usual_settle,
-  with_folders, write_and_settle,
+  audit, drop, kill, launch, ledger_entries, result_names, save_settings, set_mode, start, stop,
+  story, try_start, usual_settle, warnings, with_folders, write_and_settle,
 }
 
 with scenarios
@@ -30,6 +30,45 @@ test "a copy is free, a rerun is charged, and an overspend waits in quarantine f
     expect process.stderr().contains(`"entry":7,"spending":40,"charge":40,"total":120,"budget":120`)
 
     stop(process)
+  })
+}
+
+test "seeds are compared exactly, apart from the spaces around them" {
+  with_folders(() => {
+    _ = start()
+    drop("a.csv", release(7, 10))
+    drop("b.csv", release(7, 10).replace("seed: 7", "seed: 007"))
+    expect story() == ["2 charged 000002-a.csv", "3 charged 000003-b.csv"] and audit() == 20
+    spaced = release(7, 10).replace("seed: 7", each("seed:   7", "  seed: 7"))
+    drop("c.csv", spaced)
+    expect story()[2..] == ["4 conflict 000004-c.csv"] and audit() == 20
+    expect read_file("out/quarantine/000004-c.csv") == spaced
+  })
+}
+
+test "a budget that's lowered below its total stops there, and a copy is still free" {
+  with_folders(() => {
+    process = start()
+    drop("a.csv", release(1, 60))
+    save_settings(census_budget(10))
+    lowered = ledger_entries()[2]
+    expect lowered.at("total").int() == 60 and lowered.at("budget").int() == 60
+    drop("b.csv", release(1, 60))
+    drop("c.csv", release(2, 1))
+    expect story()[1..] == ["4 duplicate 000004-b.csv", "5 over_budget 000005-c.csv"]
+    message = "the settings allow less than has been charged, so the budget stops at the total"
+    expect warnings(process, message) is [warning] and warning.contains(`"wanted":10,"total":60`)
+  })
+}
+
+test "SIGTERM, SIGINT and SIGHUP each stop the watcher cleanly" {
+  with_folders(() => {
+    process = start()
+    drop("a.csv", release(1, 10))
+    process.signal(each(:term, :int, :hup))
+    expect process.wait_for_exit(1s) == 0 and audit() == 10
+    log = process.stderr()
+    expect log.lines().last() is some(line) and line.contains(`"level":"info","msg":"stopped"`)
   })
 }
 

@@ -5,7 +5,7 @@ import io
 import tasks
 import server/scenarios { HostProcess, main_host, read_file, wait }
 import ./samples { result }
-import ./scene { audit, ledger_entries, start, with_folders }
+import ./scene { audit, ledger_entries, start, warnings, with_folders }
 
 with scenarios
 
@@ -53,11 +53,6 @@ fn write_slowly(has_second_writer: Bool) -> Text {
   })
 
   head + (if has_second_writer { "Essex,7\n" } else { "" }) + "Kent,1204\n"
-}
-
-fn warnings(process: HostProcess, name: Str) -> List<Text> {
-  lines = process.stderr().lines().map(line => "{line}")
-  lines.filter(line => line.contains(`"level":"warn"`) and line.contains(name))
 }
 
 test "without CAP_LEASE, a file that's been closed waits for an hour, and is published whole" {

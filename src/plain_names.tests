@@ -2,9 +2,9 @@
 // machine.
 import file_details
 import server/scenarios {
-  CommandResult, main_host, read_file, remove_file, run_command, write_file,
+  CommandResult, main_host, read_file, remove_file, run_command, wait, write_file,
 }
-import ./samples { release }
+import ./samples { census_budget, release }
 import ./scene {
   audit, drop, expect_nothing_left, ledger_text, move_file, names_in, new_ledger_warnings, restart,
   save_settings, set_mode, start, stop, story, try_start, with_folders,
@@ -246,5 +246,20 @@ test "dated files beside a published result don't stop a start, and a lost ledge
     write_file("out/ledger.jsonl", ledger_text().lines()[0] + "\n")
     fourth = try_start(plain_names: true)
     expect fourth.exit_code() == 1 and fourth.stderr().contains("out/last-plain-entry/2")
+  })
+}
+
+test "a file that's moved back from quarantine keeps its old number, unless that's taken off" {
+  name = each("000002-big.csv", "big.csv")
+  with_folders(() => {
+    process = start(plain_names: true)
+    drop("big.csv", release(1, 150))
+    save_settings(census_budget(200))
+    move_file("out/quarantine/000002-big.csv", "jobs/{name}")
+    wait(1s)
+    expect story() == ["2 over_budget 000002-big.csv", "4 charged {name}"] and audit() == 150
+    expect restart(process, plain_names: true).exit_code() is none
+    expect names_in("out/published") == ["{name}"]
+    expect names_in("out/quarantine") == ["000002-big.csv.note"]
   })
 }

@@ -82,6 +82,12 @@ pub fn save_settings(settings: Str) {
   wait(1s)
 }
 
+// The log's warnings that have these words.
+pub fn warnings(process: HostProcess, words: Str) -> List<Text> {
+  lines = process.stderr().lines().map(line => "{line}")
+  lines.filter(line => line.contains(`"level":"warn"`) and line.contains(words))
+}
+
 pub fn new_ledger_warnings(process: HostProcess) -> Int {
   process.stderr().count(`"level":"warn","msg":"starting a new ledger, so every total is 0"`)
 }

@@ -94,6 +94,21 @@ test "the status is exact however large, ignores an unfinished line and changes 
   })
 }
 
+test "the status counts an entry that only lacks its newline, and is empty for an empty ledger" {
+  with_folders(() => {
+    process = start()
+    drop("a.csv", release(1, 60))
+    stop(process)
+    unfinished = "{ledger_text().trim_suffix("\n")}"
+    write_file("out/ledger.jsonl", unfinished)
+    expect status()
+      == [`{"dataset":"census","budget":100,"total":60,"left":40,"waiting":0,"needs":60}`]
+    expect ledger_text() == unfinished
+    write_file("out/ledger.jsonl", "")
+    expect status().is_empty()
+  })
+}
+
 test "a query and seed count once toward what's needed, by their first file" {
   with_watcher(_ => {
     for spending in [150, 120, 190] { drop("a", release(1, spending)) }
