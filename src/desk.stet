@@ -7,12 +7,10 @@
 // 4. The copy is delivered.
 // 5. The original is removed.
 //
-// After a crash, a copy that has its entry is delivered, and any other is discarded. The original
-// is found again under the hidden name, whose ticket tells whether it has an entry already. If it
-// has, but its result isn't where that entry sends it, steps 2 and 4 are done again.
-//
-// A waiting file that's due takes the same steps, as the original. After a crash, one that's still
-// held is finished with if the last entry is about it, and otherwise gets its name back.
+// A waiting file that's due takes the same steps, as the original. desk_recovery.stet finishes the
+// steps after a crash.
+part desk_recovery
+
 import io
 import logging
 import ./book { Millionths }
@@ -66,7 +64,7 @@ pub fn Desk.open(output_path: Path, settings_path: Path, plain_names: Bool = fal
     any Ledger.open returned opened {
       opened.last is some(last)
         and last.entry.receipt()?.waited == number
-        and is_seen_through(last.entry)
+        and is_delivered_or_withdrawn(last.entry)
     }
   }
 
@@ -92,95 +90,9 @@ pub fn Desk.open(output_path: Path, settings_path: Path, plain_names: Bool = fal
   }
 
   desk.output.discard_lost_mark(desk.ledger.next_number())
-  last = copy desk.ledger.last
-  if last is some(recorded) { desk.deliver_if_copied(recorded) }
-  desk.output.discard_copies(desk.ledger.next_number())
-  if last is some(recorded) { desk.finish_due(recorded) }
+  desk.recover_output_folder()
   desk.update_budgets(is_starting: true)
   desk
-}
-
-fn Desk.deliver_if_copied(edit self, recorded: Recorded) {
-  receipt = recorded.entry.receipt() else return
-  if not @output.has_copy(recorded.entry) { return }
-  logging.log(:info, "finishing an interrupted delivery", numbers: [
-    ("entry", recorded.entry.number),
-  ])
-  report.log_entry(recorded.entry)
-  @output.deliver(recorded)
-  @delivered.add(receipt.ticket)
-}
-
-// Finishes with the due file that an entry is about, if that's still held.
-fn Desk.finish_due(edit self, recorded: Recorded) {
-  receipt = recorded.entry.receipt() else return
-  number = receipt.waited else return
-  original = @output.find_held(number) else return
-  if not @delivered.has(receipt.ticket) {
-    output = copy @output
-    @see_through(recorded, original, add => output.read_held(number, add)) catch NotTaken(e) {
-      fail e.cause
-    }
-  }
-
-  @output.remove_held(number)
-}
-
-// Whether this entry's result has been delivered, or found in place. One that was bound for
-// waiting/ has to have been withdrawn if it isn't there.
-spec fn is_seen_through(entry: Entry) -> Bool {
-  (any Output.deliver(_, recorded) returned _ { recorded.entry == entry })
-    or (any Output.has_delivered(_, found) returned true { found == entry })
-    or (entry.is_waiting() and Desk.withdraw_if_gone(_, entry.number) returned _)
-}
-
-// Whether that's so of the arrival with this ticket.
-spec fn is_arrival_seen_through(ticket: Text) -> Bool {
-  (any Desk.record(_, _, receipt) returned recorded {
-    receipt.ticket == ticket and is_seen_through(recorded.entry)
-  })
-    or (any Ledger.first_verdict(_, asked) returned recorded {
-      asked == ticket and is_seen_through(recorded.entry)
-    })
-}
-
-// Makes sure that an entry's result has been delivered or withdrawn, so that its original can go.
-fn Desk.see_through(
-  edit self,
-  recorded: Recorded,
-  original: Text,
-  read: fn(fn([u8]) fails io.Error) fails io.Error,
-) {
-  claim if succeeds { is_seen_through(recorded.entry) }
-
-  // It delivers once, under that entry, and only a copy that it has just made for that entry.
-  claim Output.deliver.calls.size <= 1
-  claim before Output.deliver(_, delivered) {
-    identical(delivered, recorded)
-      and not recorded.entry.is_waiting()
-      and any Output.copy_again(_, entry) returned _ { entry == recorded.entry }
-  }
-
-  // It changes no charge, total or budget.
-  claim identical(@ledger.journal.book, old @ledger.journal.book)
-
-  entry = recorded.entry
-  if entry.is_waiting() { return @withdraw_if_gone(entry.number) }
-  {
-    if @output.has_delivered(entry) { return }
-
-    // A later result may rightly have taken its name, and that's no reason to stop.
-    if entry.number + 1 < @ledger.next_number() { @output.check_name_is_free(entry) }
-    @output.copy_again(entry, original, read)
-  } catch io.Error(cause) {
-    fail NotTaken { cause }
-  }
-
-  logging.log(:warn, "delivering a result again from its original", numbers: [
-    ("entry", entry.number),
-  ])
-  report.log_entry(entry)
-  @output.deliver(recorded)
 }
 
 // Takes up any edit of the settings.
@@ -318,11 +230,11 @@ pub fn Desk.process(edit self, jobs: JobFolder, path: Str) {
 
   // It stays until its result has been delivered or withdrawn, too.
   claim before Held.remove(original) {
-    is_arrival_seen_through(original.ticket) or (old @delivered).has(original.ticket)
+    may_remove_original(original.ticket) or (old @delivered).has(original.ticket)
   }
 
   claim every ticket: Text {
-    not @delivered.has(ticket) or (old @delivered).has(ticket) or is_arrival_seen_through(ticket)
+    not @delivered.has(ticket) or (old @delivered).has(ticket) or may_remove_original(ticket)
   }
 
   // It takes one file, and that's the one that it copies, records and removes.
@@ -375,42 +287,17 @@ pub fn Desk.process(edit self, jobs: JobFolder, path: Str) {
   }
 
   held = jobs.hold(path) catch cause { fail NotTaken { cause } }
-  if @ledger.has_judged(held.ticket) { return @finish(held) }
+  if @ledger.has_judged(held.ticket) { return @ensure_delivered_then_remove(held) }
   file = @output.name_for(@ledger.next_number(), held.name)
   copied = @output.copy_in(file, add => held.read(add)) catch cause { fail NotTaken { cause } }
   recorded = @record(copied, Receipt { source: held.source, file, ticket: held.ticket })
   report.log_entry(recorded.entry)
   @output.deliver(recorded)
-  @remove(held)
+  @remove_original(held)
 }
 
-// Finishes with a file that an earlier run left in hand, if it has an entry. This judges nothing,
-// so it needn't wait for due files.
-pub fn Desk.finish_if_judged(edit self, jobs: JobFolder, path: Str) {
-  claim before Held.remove(original) {
-    is_arrival_seen_through(original.ticket) or (old @delivered).has(original.ticket)
-  }
-
-  claim every ticket: Text {
-    not @delivered.has(ticket) or (old @delivered).has(ticket) or is_arrival_seen_through(ticket)
-  }
-
-  claim identical(@ledger.journal.book, old @ledger.journal.book)
-
-  if job_folder.ticket_of(path) is some(ticket) and @ledger.has_judged(ticket) {
-    @finish(jobs.hold(path) catch cause { fail NotTaken { cause } })
-  }
-}
-
-fn Desk.finish(edit self, held: Held) {
-  if not @delivered.has(held.ticket) {
-    @see_through(@ledger.first_verdict(held.ticket), held.path(), add => held.read(add))
-  }
-
-  @remove(held)
-}
-
-fn Desk.remove(edit self, held: Held) {
+// If that fails, a later try in this run mustn't deliver the result again.
+fn Desk.remove_original(edit self, held: Held) {
   held.remove() catch cause {
     @delivered.add(held.ticket)
     fail NotTaken { cause }

@@ -44,16 +44,28 @@ claim never uses Output.keep_waiting except [Output.deliver]
 
 // A result is only copied, judged, removed or delivered under the claims of these.
 claim never uses Output.copy_in except [Desk.process, Desk.process_due]
-claim never uses Output.copy_again except [Desk.see_through]
+claim never uses Output.copy_again except [Desk.ensure_delivered]
 claim never uses Output.rename_copy except [Desk.process, Desk.process_due]
 claim never uses Ledger.record_release except [Desk.process, Desk.process_due]
 claim never uses Ledger.record_malformed except [Desk.process, Desk.process_due]
 claim never uses Ledger.record_withdrawal except [Desk.withdraw_if_gone]
-claim never uses Held.remove except [Desk.process, Desk.finish_if_judged]
+claim never uses Held.remove except [Desk.process, Desk.recover_from_job_folder]
 claim never uses Output.hold except [Desk.process_due]
 claim never uses Output.remove_held except [Desk.process_due, Desk.open]
-claim never uses Output.deliver except [Desk.process, Desk.process_due, Desk.open, Desk.see_through]
-claim never uses Desk.see_through except [Desk.process, Desk.finish_if_judged, Desk.open]
+
+claim never uses Output.deliver except [
+  Desk.process,
+  Desk.process_due,
+  Desk.open,
+  Desk.ensure_delivered,
+]
+
+claim never uses Desk.ensure_delivered except [
+  Desk.process,
+  Desk.recover_from_job_folder,
+  Desk.open,
+]
+
 claim never uses Output.discard_copies except [Desk.open]
 claim never uses Output.discard_lost_mark except [Desk.open]
 claim never uses Ledger.open except [Desk.open]

@@ -36,7 +36,7 @@ pub fn run(output: Path, settings: Path, job_paths: [Path], settle: Duration, pl
   }
 
   for jobs in take job_folders { watcher.inboxes.push(Inbox.open(jobs, settle)) }
-  tasks.uncanceled(forever, () => watcher.finish_interrupted())
+  tasks.uncanceled(forever, () => watcher.recover_job_folders())
   logging.info("watching")
   loop {
     tasks.limit_waits(
@@ -50,10 +50,10 @@ pub fn run(output: Path, settings: Path, job_paths: [Path], settle: Duration, pl
 }
 
 // This comes before any file is judged, or another result could take the name of one that's owed.
-fn Watcher.finish_interrupted(edit self) {
+fn Watcher.recover_job_folders(edit self) {
   for edit inbox in @inboxes {
     for path in inbox.held_files() {
-      @desk.finish_if_judged(inbox.jobs, path) catch NotTaken(e) {
+      @desk.recover_from_job_folder(inbox.jobs, path) catch NotTaken(e) {
         inbox.retry_later(path, e.cause)
       }
     }
