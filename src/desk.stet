@@ -251,7 +251,7 @@ pub fn Desk.process(edit self, jobs: JobFolder, path: Str) {
 
   // What's judged is the copy that it has just made, and the receipt names that copy.
   claim before Desk.record(_, judged, receipt) {
-    (any Output.copy_in(_, name) returned made { identical(made, judged) and name == receipt.file })
+    is_new_copy(judged, receipt)
       and (any JobFolder.hold returned held { held.ticket == receipt.ticket })
   }
 
@@ -260,18 +260,7 @@ pub fn Desk.process(edit self, jobs: JobFolder, path: Str) {
   claim before Output.deliver(_, delivered) {
     (any Ledger.first_verdict(_, ticket) returned recorded {
       identical(recorded, delivered) and any JobFolder.hold returned held { held.ticket == ticket }
-    })
-      or ((last Desk.record returned recorded and identical(recorded, delivered))
-        and (any Output.copy_in(_, name) returned _ {
-          delivered.entry.receipt() is some(receipt)
-            and if delivered.entry.is_published() {
-              any Output.rename_copy(_, from, to) returned _ {
-                from == name and to == naming.copy_name(delivered.entry.number, receipt.file)
-              }
-            } else {
-              receipt.file == name
-            }
-        }))
+    }) or is_entry_of_new_copy(delivered)
   }
 
   claim if succeeds {
@@ -327,25 +316,11 @@ pub fn Desk.process_due(edit self, number: Int) {
 
   // What's judged is the copy that it has just made, and the receipt names that copy.
   claim before Desk.record(_, judged, receipt) {
-    (any Output.copy_in(_, name) returned made { identical(made, judged) and name == receipt.file })
-      and receipt.waited == number
-      and receipt.source == waited?.source
+    is_new_copy(judged, receipt) and receipt.waited == number and receipt.source == waited?.source
   }
 
   // What's delivered is the entry that it has just recorded for that copy.
-  claim before Output.deliver(_, delivered) {
-    (last Desk.record returned recorded and identical(recorded, delivered))
-      and (any Output.copy_in(_, name) returned _ {
-        delivered.entry.receipt() is some(receipt)
-          and if delivered.entry.is_published() {
-            any Output.rename_copy(_, from, to) returned _ {
-              from == name and to == naming.copy_name(delivered.entry.number, receipt.file)
-            }
-          } else {
-            receipt.file == name
-          }
-      })
-  }
+  claim before Output.deliver(_, delivered) { is_entry_of_new_copy(delivered) }
 
   // The watcher goes on after this returns or fails with NotTaken, so neither leaves a file in
   // hand.
@@ -371,6 +346,26 @@ pub fn Desk.process_due(edit self, number: Int) {
   report.log_entry(recorded.entry)
   @output.deliver(recorded)
   @output.remove_held(number)
+}
+
+// Whether this copy has just been made, under the name that the receipt gives.
+spec fn is_new_copy(copied: Copied, receipt: Receipt) -> Bool {
+  any Output.copy_in(_, name) returned made { identical(made, copied) and name == receipt.file }
+}
+
+// Whether this entry has just been recorded, and the new copy is where its delivery will look.
+spec fn is_entry_of_new_copy(delivered: Recorded) -> Bool {
+  (last Desk.record returned recorded and identical(recorded, delivered))
+    and (any Output.copy_in(_, name) returned _ {
+      delivered.entry.receipt() is some(receipt)
+        and if delivered.entry.is_published() {
+          any Output.rename_copy(_, from, to) returned _ {
+            from == name and to == naming.copy_name(delivered.entry.number, receipt.file)
+          }
+        } else {
+          receipt.file == name
+        }
+    })
 }
 
 fn Desk.record(edit self, copied: Copied, receipt: Receipt) -> Recorded {
