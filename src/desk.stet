@@ -8,8 +8,8 @@
 // 5. The original is removed.
 //
 // A waiting file that's due takes the same steps, as the original. desk_recovery.stet finishes the
-// steps after a crash.
-part desk_recovery
+// steps after a crash, and desk_settings.stet takes up the settings.
+part desk_recovery, desk_settings
 
 import io
 import logging
@@ -78,8 +78,17 @@ pub fn Desk.open(output_path: Path, settings_path: Path, plain_names: Bool = fal
   }
 
   claim before Ledger.append(_) { Output.discard_copies returned _ }
+  claim if succeeds { Output.discard_copies returned _ }
+
+  // It takes up the settings that it has read, and no others.
   claim if succeeds {
-    Output.discard_copies returned _ and Desk.update_budgets returned _
+    any SettingsFile.read_if_changed returned read {
+      read is some(settings) and result.has_applied(settings)
+    }
+  }
+
+  claim before Desk.apply_settings(_, settings) {
+    any SettingsFile.read_if_changed returned read { identical(read, some(settings)) }
   }
 
   out = Output.open(output_path, plain_names)
@@ -91,95 +100,13 @@ pub fn Desk.open(output_path: Path, settings_path: Path, plain_names: Bool = fal
 
   desk.output.discard_lost_mark(desk.ledger.next_number())
   desk.recover_output_folder()
-  desk.update_budgets(is_starting: true)
-  desk
-}
-
-// Takes up any edit of the settings.
-pub fn Desk.update_budgets(edit self, is_starting: Bool = false) {
-  claim if succeeds { SettingsFile.read_if_changed returned _ }
-
-  // Each dataset in the settings gets its budget, or its total if that's more. Any other can spend
-  // nothing more.
-  claim if succeeds {
-    every SettingsFile.read_if_changed(_) returned read {
-      if read is some(settings) {
-        every dataset: Text { @follows(settings, dataset) }
-      }
-    }
-  }
-
-  // The datasets that wait are those that the settings list.
-  claim if succeeds {
-    every SettingsFile.read_if_changed(_) returned read {
-      every dataset: Text {
-        @ledger.journal.backlog.wait_list.has(dataset)
-          == if read is some(settings) {
-            settings.wait.has(dataset)
-          } else {
-            (old self).ledger.journal.backlog.wait_list.has(dataset)
-          }
-      }
-    }
-  }
-
-  settings = @settings.read_if_changed() else return
+  settings = desk.settings.read_if_changed() else panic("they haven't been read before")
 
   // A lost ledger looks like a first run. The warning waits for valid settings, without which the
   // start ends, but comes before the first entry, after which no start would give it.
-  if is_starting and @ledger.last is none {
-    logging.warn("starting a new ledger, so every total is 0")
-  }
-
-  for dataset, wanted in settings.budgets {
-    invariant every name: Text {
-      if settings.budgets.has(name) and not _rest.has(name) { @follows(settings, name) }
-    }
-
-    @set_budget(dataset, wanted)
-  }
-
-  datasets = @ledger.journal.book.datasets()
-  for at, dataset in datasets {
-    invariant every name: Text {
-      @follows(settings, name) or (not settings.budgets.has(name) and datasets[at..].has(name))
-    }
-
-    if not settings.budgets.has(dataset) { @set_budget(dataset, 0) }
-  }
-
-  @ledger.set_wait_list(settings.wait)
-}
-
-spec fn Desk.follows(self, settings: Settings, dataset: Text) -> Bool {
-  budget = @ledger.journal.book.budget(dataset)
-  total = @ledger.journal.book.total(dataset)
-  wanted = settings.budgets.get(dataset) else return budget is none or budget == total
-  budget == max(wanted, total)
-}
-
-fn Desk.set_budget(edit self, dataset: Text, wanted: Millionths) {
-  spec earlier = (old self).ledger.journal.book
-  claim if succeeds {
-    @ledger.journal.book.budget(dataset) == max(wanted, earlier.total(dataset))
-  }
-
-  claim every other: Text {
-    @ledger.journal.book.total(other) == earlier.total(other)
-      and (other == dataset or @ledger.journal.book.budget(other) == earlier.budget(other))
-  }
-
-  total = @ledger.journal.book.total(dataset)
-  if wanted < total {
-    logging.log(
-      :warn,
-      "the settings allow less than has been charged, so the budget stops at the total",
-      fields: [("dataset", "{dataset}")],
-      numbers: [("wanted", wanted), ("total", total)],
-    )
-  }
-
-  if @ledger.set_budget(dataset, wanted) is some(recorded) { report.log_entry(recorded.entry) }
+  if desk.ledger.last is none { logging.warn("starting a new ledger, so every total is 0") }
+  desk.apply_settings(settings)
+  desk
 }
 
 // The entry numbers of the waiting files that a listing doesn't show, in order.

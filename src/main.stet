@@ -71,8 +71,9 @@ claim never uses Output.discard_lost_mark except [Desk.open]
 claim never uses Ledger.open except [Desk.open]
 
 // Budgets only come from the settings, and files are only judged while those are valid.
-claim never uses Ledger.set_budget except [Desk.update_budgets]
-claim never uses Ledger.set_wait_list except [Desk.update_budgets]
+claim never uses Ledger.set_budget except [Desk.apply_settings]
+claim never uses Ledger.set_wait_list except [Desk.apply_settings]
+claim never uses Desk.apply_settings except [Desk.open, Desk.update_budgets]
 claim never uses Desk.process except [watcher.Watcher.process_arrivals]
 claim never uses Desk.process_due except [watcher.Watcher.clear_backlog]
 
