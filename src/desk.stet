@@ -19,6 +19,7 @@ import ./copied { Copied }
 import ./entries { Entry, Receipt }
 import ./job_folder { Held, JobFolder }
 import ./ledger { Ledger, Recorded }
+import ./lost_ledger
 import ./naming
 import ./output { Output }
 import ./report
@@ -38,8 +39,8 @@ pub type Desk {
 pub data NotTaken { cause: io.Error }
 
 pub fn Desk.open(output_path: Path, settings_path: Path, plain_names: Bool = false) -> Desk {
-  claim before Ledger.open(path) {
-    any Output.open returned opened { path == opened.ledger() }
+  claim before Ledger.open(folder) {
+    any Output.open returned opened { identical(folder, opened) }
   }
 
   // The only delivery that it finishes is that of the ledger's last entry.
@@ -93,18 +94,18 @@ pub fn Desk.open(output_path: Path, settings_path: Path, plain_names: Bool = fal
 
   out = Output.open(output_path, plain_names)
   var desk = Desk {
-    ledger: Ledger.open(out.ledger(), lookalikes => out.latest_delivered(lookalikes)),
+    ledger: Ledger.open(out),
     output: out,
     settings: SettingsFile.new(settings_path),
   }
 
-  desk.output.discard_lost_mark(desk.ledger.next_number())
+  desk.output.mark.discard_if_lost(desk.ledger.next_number())
   desk.recover_output_folder()
   settings = desk.settings.read_if_changed() else panic("they haven't been read before")
 
-  // A lost ledger looks like a first run. The warning waits for valid settings, without which the
-  // start ends, but comes before the first entry, after which no start would give it.
-  if desk.ledger.last is none { logging.warn("starting a new ledger, so every total is 0") }
+  // The warning waits for valid settings, without which the start ends, but comes before the first
+  // entry, after which no start would give it.
+  lost_ledger.warn_if_new(desk.ledger)
   desk.apply_settings(settings)
   desk
 }

@@ -4,16 +4,15 @@ import system
 import ./entries { Entry, events_in, is_whole_lines }
 import ./journal { Journal }
 import ./ledger { Unusable }
-import ./naming
+import ./lost_ledger { Lookalikes }
 
-// `size` leaves out a torn last line. `text` is all that was read. `lookalikes` are the plain names
-// that look like another entry's, such as 20270107-counts.csv.
+// `size` leaves out a torn last line. `text` is all that was read.
 pub data History {
   journal: Journal = Journal.new(),
   last: Entry? = none,
   size: Size = 0,
   lacks_newline: Bool = false,
-  lookalikes: Set<Text> = Set(),
+  lookalikes: Lookalikes = Lookalikes.new(),
   text: ProofOnly<List<u8>> = proof_only([]),
 }
 
@@ -75,12 +74,7 @@ pub fn read(file: io.File, until_ticket: Text? = none) -> History {
       fail Unusable.damaged(number)
     }
 
-    if entry.receipt()?.file is some(name)
-        and naming.entry_number(name) is some(seeming)
-        and seeming != number {
-      history.lookalikes.add(name)
-    }
-
+    history.lookalikes.note(entry)
     history.last = entry
     history.size = input.position()
     history.lacks_newline = not is_finished

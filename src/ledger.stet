@@ -5,6 +5,8 @@ import ./book { Millionths, Release }
 import ./entries { Entry, Event, Receipt }
 import ./history
 import ./journal { Journal }
+import ./lost_ledger
+import ./output { Output }
 import ./rules
 
 // The log's turn lasts for the whole run. That keeps a second watcher out, and makes a write fail
@@ -41,30 +43,20 @@ spec fn is_saved(log: io.Appender, found: [u8], events: [Event]) -> Bool {
 pub type Recorded { pub readonly entry: Entry, pub readonly events: ProofOnly<List<Event>> }
   claim rules.are_kept(@events) and @events.last() == @entry.event.value
 
-// A file whose name shows that something was delivered under the entry with this number.
-pub data Evidence { number: Int, path: Text }
-
-pub type Unusable = in_use | damaged(line: Int) | ends_early(line: Int, Evidence) | write_failed
+pub type Unusable = in_use | damaged(line: Int) | write_failed
 
 Unusable is Shown {
   fn text(self) -> LogLine {
     match self {
       :in_use => "another watcher is using the ledger"
       :damaged(line) => "line {line} of the ledger is damaged, or doesn't add up"
-      :ends_early(line, Evidence { number, path }) =>
-        "the ledger ends at entry {line}, but a file was delivered under entry {number}: {path}"
       :write_failed => "an earlier write to the ledger failed"
     }
   }
 }
 
-// Reads the ledger, which has to reach at least to the latest entry under which a file was
-// delivered. One that was removed or restored from an old backup would otherwise give the datasets
-// their allowances again. `latest_delivered` is given the plain names that only look numbered.
-pub fn Ledger.open(
-  path: Path,
-  latest_delivered: fn(Set<Text>) -> Evidence? fails io.Error,
-) -> Ledger {
+// Reads an output folder's ledger, and mends a last line that a crash left unfinished.
+pub fn Ledger.open(output: Output) -> Ledger {
   // A run that was killed may have written its last entry without syncing it.
   claim if succeeds { result.log.synced_size == result.log.size }
   claim if succeeds { not result.is_ahead }
@@ -72,7 +64,7 @@ pub fn Ledger.open(
   // It starts from every entry that the file holds, and reads the file before it changes it.
   claim if succeeds {
     any history.read(file, until_ticket) returned read {
-      file.name == path.display()
+      file.name == output.ledger().display()
         and until_ticket is none
         and result.found == read.text
         and result.journal.events == entries.events_in(read.text)
@@ -84,7 +76,7 @@ pub fn Ledger.open(
   }
 
   // It touches no other file.
-  claim before io.open_appender(opened) { opened == path }
+  claim before io.open_appender(opened) { opened == output.ledger() }
   claim never uses files except [
     files.read,
     io.open_appender,
@@ -93,16 +85,12 @@ pub fn Ledger.open(
     io.Appender.sync,
   ]
 
-  var log = io.open_appender(path, wait: 0s) catch io.Error { reason: :busy, .. } {
+  var log = io.open_appender(output.ledger(), wait: 0s) catch io.Error { reason: :busy, .. } {
     fail Unusable.in_use
   }
 
   past = history.read(log.file)
-  count = past.last?.number else 0
-  if latest_delivered(past.lookalikes) is some(latest) and count < latest.number {
-    fail Unusable.ends_early(count, latest)
-  }
-
+  lost_ledger.check(output, past)
   log.cut_to(past.size)
   if past.lacks_newline { log.add("\n") }
   log.sync()

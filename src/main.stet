@@ -8,6 +8,7 @@ import sockets
 import ./desk { Desk }
 import ./job_folder { Held, JobFolder }
 import ./ledger { Ledger }
+import ./lost_ledger { Mark }
 import ./output { Output }
 import ./status
 import ./watcher
@@ -26,8 +27,8 @@ claim never uses files except [
   Output.copy_again,
   Output.rename_copy,
   Output.discard_copies,
-  Output.mark,
-  Output.discard_lost_mark,
+  Mark.advance,
+  Mark.discard_if_lost,
   Output.publish,
   Output.set_aside,
   Output.keep_waiting,
@@ -38,7 +39,7 @@ claim never uses files except [
 
 // A file is only published by way of `deliver`, which needs an entry that's on the disk.
 claim never uses Output.publish except [Output.deliver]
-claim never uses Output.mark except [Output.deliver]
+claim never uses Mark.advance except [Output.deliver]
 claim never uses Output.set_aside except [Output.deliver]
 claim never uses Output.keep_waiting except [Output.deliver]
 
@@ -67,7 +68,7 @@ claim never uses Desk.ensure_delivered except [
 ]
 
 claim never uses Output.discard_copies except [Desk.open]
-claim never uses Output.discard_lost_mark except [Desk.open]
+claim never uses Mark.discard_if_lost except [Desk.open]
 claim never uses Ledger.open except [Desk.open]
 
 // Budgets only come from the settings, and files are only judged while those are valid.

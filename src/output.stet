@@ -12,11 +12,12 @@ import ./copied { Copied }
 import ./entries { Entry }
 import ./header
 import ./job_folder
-import ./ledger { Evidence, Recorded }
+import ./ledger { Recorded }
+import ./lost_ledger { Mark }
 import ./naming
 import ./rules
 
-pub type Output { top: Path, plain_names: Bool }
+pub type Output { top: Path, plain_names: Bool, pub readonly mark: Mark }
 
 // The original of the entry with this number has other bytes than those that were judged.
 pub data OriginalChanged { path: Text, number: Int }
@@ -30,7 +31,7 @@ OriginalChanged is Shown {
 pub fn Output.open(top: Path, plain_names: Bool = false) -> Output {
   claim never uses files except [files.read, io.make_folders, io.make_private_folders, io.sync_all]
 
-  output = Output { top, plain_names }
+  output = Output { top, plain_names, mark: Mark.new(top) }
   io.make_folders(output.published())
 
   // These hold results that haven't been paid for.
@@ -45,18 +46,16 @@ pub fn Output.open(top: Path, plain_names: Bool = false) -> Output {
 
 pub fn ledger_in(top: Path) -> Path { "{top}/ledger.jsonl" }
 pub fn Output.ledger(self) -> Path { ledger_in(@top) }
-fn Output.published(self) -> Path { "{@top}/published" }
-fn Output.quarantine(self) -> Path { "{@top}/quarantine" }
+pub fn Output.published(self) -> Path { "{@top}/published" }
+pub fn Output.quarantine(self) -> Path { "{@top}/quarantine" }
 fn Output.waiting(self) -> Path { "{@top}/waiting" }
 fn Output.work(self) -> Path { "{@top}/work" }
-fn Output.marks(self) -> Path { "{@top}/last-plain-entry" }
 
 fn Output.in_published(self, name: Str) -> Path { "{@published()}/{name}" }
 fn Output.in_quarantine(self, name: Str) -> Path { "{@quarantine()}/{name}" }
 fn Output.note_path(self, name: Str) -> Path { "{@quarantine()}/{name}.note" }
 fn Output.in_waiting(self, name: Str) -> Path { "{@waiting()}/{name}" }
 fn Output.in_work(self, name: Str) -> Path { "{@work()}/{name}" }
-fn Output.mark_path(self, number: Int) -> Path { "{@marks()}/{number}" }
 
 // A save or a rename into a folder that has gone names a file, which may well be there.
 fn blame_folder(cause: io.Error, folder: Path) -> io.Error {
@@ -141,65 +140,6 @@ pub fn Output.check_name_is_free(self, entry: Entry) {
 
 fn file_of(entry: Entry) -> Text {
   entry.receipt()?.file else panic("only an entry about a file is delivered")
-}
-
-// The latest entry under which a file is known to have been published or quarantined.
-// `lookalikes` are plain names that the ledger has, whose digits aren't an entry's number.
-pub fn Output.latest_delivered(self, lookalikes: Set<Text>) -> Evidence? {
-  published = io.list_names(@published())
-  found = [
-    latest_in(@published(), published.filter(name => not lookalikes.has(name))),
-    latest_in(@quarantine(), io.list_names(@quarantine())),
-    if published.is_empty() { none } else { @latest_marked() },
-  ]
-
-  found.filter_map(evidence => evidence).max_by(evidence => evidence.number)
-}
-
-fn latest_in(folder: Path, names: [Text]) -> Evidence? {
-  name = try names.max_by(name => naming.likely_entry_number(name) else 0)
-  path: Path = "{folder}/{name}"
-  Evidence { number: try naming.likely_entry_number(name), path: path.display() }
-}
-
-fn Output.latest_marked(self) -> Evidence? {
-  @marked_entry().map(number => Evidence { number, path: @mark_path(number).display() })
-}
-
-// A plain name doesn't show that the ledger has lost its entry. So the latest one's number is kept
-// as the name of an empty file, the mark.
-fn Output.marked_entry(self) -> Int? {
-  names = io.list_names(@marks()) catch io.Error { reason: :missing, .. } { [] }
-  names.filter_map(name => name.parse_digits(10)).max()
-}
-
-fn Output.mark(self, number: Int) {
-  claim never uses files except [files.read, io.make_folders, io.save, io.rename]
-  claim before io.save(path) { path == @mark_path(number) }
-  claim before io.rename(from, to) {
-    to == @mark_path(number) and any earlier: Int { from == @mark_path(earlier) }
-  }
-
-  if @marked_entry() is some(earlier) {
-    // A sync would slow every result, and a power cut can only leave the mark at an earlier entry.
-    if earlier < number {
-      io.rename(@mark_path(earlier), @mark_path(number), durable: false)
-    }
-  } else {
-    io.make_folders(@marks())
-    io.save(@mark_path(number), "")
-  }
-}
-
-// A ledger may begin again once published/ has been emptied, and a lost one's mark mustn't be held
-// against it.
-pub fn Output.discard_lost_mark(self, next_number: Int) {
-  claim never uses files except [files.read, io.remove]
-  claim before io.remove(path) {
-    any number: Int { number >= next_number and path == @mark_path(number) }
-  }
-
-  if @marked_entry() is some(number) and number >= next_number { io.remove(@mark_path(number)) }
 }
 
 // Copies what `read` passes on into work/. If that fails, no copy is left.
@@ -332,7 +272,7 @@ pub fn Output.deliver(self, recorded: Recorded) {
   // A file whose name doesn't show its entry's number is only published once the mark does.
   claim before Output.publish(_, _, name, _) {
     naming.entry_number(name) == recorded.entry.number
-      or Output.mark(_, recorded.entry.number) returned _
+      or Mark.advance(_, recorded.entry.number) returned _
   }
 
   // That entry, or one before it, has paid for a file with the same release and digest.
@@ -368,7 +308,10 @@ pub fn Output.deliver(self, recorded: Recorded) {
   receipt = recorded.entry.receipt() else panic("only an entry about a file is delivered")
   if recorded.entry.is_published() {
     copy_name = naming.copy_name(recorded.entry.number, receipt.file)
-    if naming.entry_number(receipt.file) != recorded.entry.number { @mark(recorded.entry.number) }
+    if naming.entry_number(receipt.file) != recorded.entry.number {
+      @mark.advance(recorded.entry.number)
+    }
+
     @publish(copy_name, receipt.file, recorded.entry.event.value.sha256())
   } else if recorded.entry.is_waiting() {
     @keep_waiting(receipt.file)

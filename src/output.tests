@@ -3,6 +3,7 @@ import sha256
 import system { FakeDisk }
 import ./book { Release }
 import ./entries { Receipt }
+import ./history { History }
 import ./ledger { Ledger }
 import ./naming
 
@@ -11,7 +12,7 @@ with Fs, Disk, FileInfo, FileControl = FakeDisk.new()
 // Delivers a file a.csv that holds "abc", against a budget of 100.
 fn deliver_spending(spending: book.Spending) -> Output {
   output = Output.open("out")
-  var records = Ledger.open(output.ledger(), _ => none)
+  var records = Ledger.open(output)
   _ = records.set_budget("census", 100)
   file = naming.delivered_name(records.next_number(), "a.csv")
   copied = output.copy_in(file, add => add("abc"))
@@ -22,14 +23,20 @@ fn deliver_spending(spending: book.Spending) -> Output {
   output
 }
 
+fn expect_evidence_of_entry_2(output: Output) {
+  expect lost_ledger.check(output, History {}) fails e
+    and e is lost_ledger.EndsEarly(loss)
+    and loss.evidence.number == 2
+}
+
 test "a charged file is published under its entry's number" {
-  expect deliver_spending(100).latest_delivered(Set())?.number == 2
+  expect_evidence_of_entry_2(deliver_spending(100))
   expect io.read_text("out/published/000002-a.csv") == "abc"
   expect io.list_names("out/quarantine").is_empty()
 }
 
 test "a refused file is quarantined with a note" {
-  expect deliver_spending(101).latest_delivered(Set())?.number == 2
+  expect_evidence_of_entry_2(deliver_spending(101))
   expect io.read_text("out/quarantine/000002-a.csv") == "abc"
   expect io.read_text("out/quarantine/000002-a.csv.note")
     .contains("It would spend 101 millionths, but census had 100 left of its budget of 100.")
