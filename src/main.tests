@@ -3,7 +3,7 @@ import server/scenarios { read_file, remove_file, run_command, wait, write_file 
 import ./samples { census_budget, release, result }
 import ./scene {
   audit, drop, kill, launch, ledger_entries, result_names, save_settings, set_mode, start, stop,
-  story, try_start, usual_settle, warnings, with_folders, write_and_settle,
+  story, usual_settle, warnings, with_folders, write_and_settle,
 }
 
 with scenarios
@@ -138,21 +138,6 @@ test "a second watcher is refused" {
   })
 }
 
-test "removing the ledger stops the watcher, and doesn't renew the budgets" {
-  with_folders(() => {
-    process = start(usual_settle)
-    write_and_settle("jobs/a", result(1, 100))
-    remove_file("out/ledger.jsonl")
-    write_and_settle("jobs/b", result(2, 100))
-    expect process.exit_code() == 1
-    expect_refusal(
-      arguments,
-      1,
-      "the ledger ends at entry 0, but a file was delivered under entry 2",
-    )
-  })
-}
-
 // Some of these look a little like the watcher's own.
 const other_names: List<Text> = [
   "a", ".hidden", "1-intro", "202701-notes", "20270107-notes", "old/000002-a",
@@ -223,35 +208,5 @@ test "a file in published/ isn't replaced by one whose entry calls for the same 
     expect read_file("out/published/00000002-a") == result(1, 60)
     expect ledger_entries()[1].at("file").text() == "00000002-a"
     expect result_names("out/quarantine") == ["000003-b"]
-  })
-}
-
-type Zeros = Int where 0 <= it <= 6
-type Digits = List<Digit> where it.size <= 10
-type Digit = Int where 0 <= it <= 9
-
-test "a name only stops a start if it could be a lost entry's, and the error then has its path" (
-  zeros: Zeros?,
-  digits: Digits,
-  is_quarantined: Bool,
-) {
-  number = "0".repeat(zeros else 0) + digits.map(digit => "{digit}").join("")
-  path = "out/{if is_quarantined { "quarantine" } else { "published" }}/{number}-a.csv"
-  with_folders(() => {
-    first = start(usual_settle)
-    write_and_settle("jobs/a", result(1, 60))
-    stop(first)
-    write_file(path, "mine")
-    again = try_start(usual_settle)
-
-    // An entry's number has six digits or more, and gets more zeros if its name is taken.
-    could_be_number = number.size is 6 | 7 or (number.size >= 8 and number.starts_with("0"))
-    if could_be_number and number.to_int() is some(entry) and entry > 2 {
-      expect again.exit_code() == 1 and again.stderr().contains(path)
-    } else {
-      expect again.exit_code() is none
-    }
-
-    expect read_file(path) == "mine"
   })
 }

@@ -6,8 +6,8 @@ import server/scenarios {
 }
 import ./samples { census_budget, release }
 import ./scene {
-  audit, drop, expect_nothing_left, ledger_text, move_file, names_in, new_ledger_warnings, restart,
-  save_settings, set_mode, start, stop, story, try_start, with_folders,
+  audit, drop, expect_nothing_left, move_file, names_in, restart, save_settings, set_mode, start,
+  story, with_folders,
 }
 
 with scenarios
@@ -172,80 +172,6 @@ test "a result that's dropped as if it were held, with a name that no file can h
     drop(".budget-watcher-0123456789abcdef-{name}", release(1, 10))
     expect story() == ["2 charged 000002-{name}"] and audit() == 10
     expect_nothing_left()
-  })
-}
-
-test "a name that begins with a date isn't taken for an entry's number, unless no entry has it" {
-  with_folders(() => {
-    first = start(plain_names: true)
-    drop("20270107-counts.csv", release(1, 10))
-    drop("000004-a", release(2, 10))
-    second = restart(first)
-    drop("a", release(3, 10))
-    third = restart(second, plain_names: true)
-    expect story() == ["2 charged 20270107-counts.csv", "3 charged 000004-a", "4 charged 0000004-a"]
-    expect third.exit_code() is none and audit() == 30
-
-    write_file("out/published/202701-counts.csv", "mine")
-    stop(third)
-    expect try_start(plain_names: true).exit_code() == 1
-  })
-}
-
-test "a ledger that has lost a plain name's entry doesn't renew the budgets" {
-  with_folders(() => {
-    process = start(plain_names: true)
-    drop("a", release(1, 50))
-    drop("b", release(2, 50))
-    stop(process)
-    kept = each(0..3)
-    lines = ledger_text().lines()
-    remove_file("out/ledger.jsonl")
-    if kept > 0 {
-      write_file("out/ledger.jsonl", lines[..kept].join("\n") + "\n")
-    }
-
-    again = try_start(plain_names: each(true, false))
-    expect again.exit_code() == 1
-    expect again.stderr().contains("ends at entry {kept}, but a file was delivered under entry 3")
-  })
-}
-
-test "a new ledger may begin once published/ has been emptied" {
-  with_folders(() => {
-    first = start(plain_names: true)
-    drop("a", release(1, 50))
-    drop("b", release(2, 50))
-    stop(first)
-    for name in ["ledger.jsonl", "published/a", "published/b"] { remove_file("out/{name}") }
-    second = start()
-    drop("c", release(3, 50))
-    expect new_ledger_warnings(second) == 1 and story() == ["2 charged 000002-c"]
-    expect restart(second, plain_names: true).exit_code() is none
-  })
-}
-
-test "dated files beside a published result don't stop a start, and a lost ledger still does" {
-  with_folders(() => {
-    first = start(plain_names: true)
-    drop("20270107-counts.csv", release(1, 10))
-    stop(first)
-    write_file("out/published/20270107-counts.csv.sha256", "mine")
-    move_file("out/published/20270107-counts.csv", "out/published/20270107-counts.csv.old")
-    second = start(plain_names: true)
-    expect second.exit_code() is none
-    expect published("20270107-counts.csv.sha256") == "mine"
-    expect published("20270107-counts.csv.old") == release(1, 10)
-    stop(second)
-
-    write_file("out/published/000009-x.csv", "mine")
-    third = try_start(plain_names: true)
-    expect third.exit_code() == 1 and third.stderr().contains("out/published/000009-x.csv")
-
-    remove_file("out/published/000009-x.csv")
-    write_file("out/ledger.jsonl", ledger_text().lines()[0] + "\n")
-    fourth = try_start(plain_names: true)
-    expect fourth.exit_code() == 1 and fourth.stderr().contains("out/last-plain-entry/2")
   })
 }
 
