@@ -25,6 +25,7 @@ import ./output { Output }
 import ./report
 import ./rules
 import ./second_header
+import ./work_folder { WorkFolder }
 
 // `delivered` has the tickets of results that this run is done with, but whose originals may be
 // left.
@@ -49,13 +50,13 @@ pub fn Desk.open(output_path: Path, settings_path: Path, plain_names: Bool = fal
   }
 
   // A copy that has its entry is delivered before any is discarded, or a later entry is written.
-  claim before Output.has_copy(_, entry) {
+  claim before WorkFolder.has_copy(_, entry) {
     any Ledger.open returned opened { opened.last?.entry == entry }
   }
 
-  claim before Output.discard_copies(_) {
+  claim before WorkFolder.discard_copies(_) {
     Output.deliver returned _
-      or Output.has_copy returned false
+      or WorkFolder.has_copy returned false
       or any Ledger.open returned opened { opened.last?.entry.receipt() is none }
   }
 
@@ -78,8 +79,8 @@ pub fn Desk.open(output_path: Path, settings_path: Path, plain_names: Bool = fal
     }
   }
 
-  claim before Ledger.append(_) { Output.discard_copies returned _ }
-  claim if succeeds { Output.discard_copies returned _ }
+  claim before Ledger.append(_) { WorkFolder.discard_copies returned _ }
+  claim if succeeds { WorkFolder.discard_copies returned _ }
 
   // It takes up the settings that it has read, and no others.
   claim if succeeds {
@@ -166,7 +167,7 @@ pub fn Desk.process(edit self, jobs: JobFolder, path: Str) {
   }
 
   // It takes one file, and that's the one that it copies, records and removes.
-  claim JobFolder.hold.calls.size <= 1 and Output.copy_in.calls.size <= 1
+  claim JobFolder.hold.calls.size <= 1 and WorkFolder.copy_in.calls.size <= 1
   claim Desk.record.calls.size <= 1 and Output.deliver.calls.size <= 1
   claim before JobFolder.hold(_, taken) { taken == path }
   claim before Held.read(original) {
@@ -206,7 +207,7 @@ pub fn Desk.process(edit self, jobs: JobFolder, path: Str) {
   held = jobs.hold(path) catch cause { fail NotTaken { cause } }
   if @ledger.has_judged(held.ticket) { return @ensure_delivered_then_remove(held) }
   file = @output.name_for(@ledger.next_number(), held.name)
-  copied = @output.copy_in(file, add => held.read(add)) catch cause { fail NotTaken { cause } }
+  copied = @output.work.copy_in(file, add => held.read(add)) catch cause { fail NotTaken { cause } }
   recorded = @record(copied, Receipt { source: held.source, file, ticket: held.ticket })
   report.log_entry(recorded.entry)
   @output.deliver(recorded)
@@ -236,7 +237,7 @@ pub fn Desk.process_due(edit self, number: Int) {
   spec waited = (old self).ledger.journal.backlog.files.get(number)?.receipt.value
 
   // It takes one file, which is this entry's, and keeps that until its copy has been delivered.
-  claim Output.hold.calls.size <= 1 and Output.copy_in.calls.size <= 1
+  claim Output.hold.calls.size <= 1 and WorkFolder.copy_in.calls.size <= 1
   claim Desk.record.calls.size <= 1 and Output.deliver.calls.size <= 1
   claim before Output.hold(_, held, name) { held == number and name == waited?.file }
   claim before Output.read_held(_, held) { held == number and Output.hold returned _ }
@@ -265,7 +266,7 @@ pub fn Desk.process_due(edit self, number: Int) {
     return @withdraw_if_gone(number)
   }
 
-  copied = @output.copy_in(file, add => @output.read_held(number, add)) catch cause {
+  copied = @output.work.copy_in(file, add => @output.read_held(number, add)) catch cause {
     @output.put_back(number, first.file)
     fail NotTaken { cause }
   }
@@ -278,20 +279,20 @@ pub fn Desk.process_due(edit self, number: Int) {
 
 // Whether this copy has just been made, under the name that the receipt gives.
 spec fn is_new_copy(copied: Copied, receipt: Receipt) -> Bool {
-  any Output.copy_in(_, name) returned made { identical(made, copied) and name == receipt.file }
+  any WorkFolder.copy_in(_, name) returned made { identical(made, copied) and name == receipt.file }
 }
 
 // Whether this entry has just been recorded, and the new copy is where its delivery will look.
 spec fn is_entry_of_new_copy(delivered: Recorded) -> Bool {
   (last Desk.record returned recorded and identical(recorded, delivered))
-    and (any Output.copy_in(_, name) returned _ {
+    and (any WorkFolder.copy_in(_, name) returned _ {
       delivered.entry.receipt() is some(receipt)
         and if delivered.entry.is_published() {
-          any Output.rename_copy(_, from, to) returned _ {
-            from == name and to == naming.copy_name(delivered.entry.number, receipt.file)
+          any WorkFolder.rename_copy(_, from, to) returned _ {
+            from == name and to == work_folder.copy_name_of(delivered.entry)
           }
         } else {
-          receipt.file == name
+          name == receipt.file and name == work_folder.copy_name_of(delivered.entry)
         }
     })
 }
@@ -328,18 +329,18 @@ fn Desk.record(edit self, copied: Copied, receipt: Receipt) -> Recorded {
   }
 
   // Only a published file gets another name, and its copy is then where a delivery will look.
-  claim Output.rename_copy.calls.size <= 1
+  claim WorkFolder.rename_copy.calls.size <= 1
   claim if succeeds {
     result.entry.receipt() is some(written)
       and if result.entry.is_published() {
         (any Output.name_to_publish(_, name, _) returned chosen {
           name == receipt.file and chosen == written.file
         })
-          and (any Output.rename_copy(_, from, to) returned _ {
+          and (any WorkFolder.rename_copy(_, from, to) returned _ {
             from == receipt.file and to == naming.copy_name(result.entry.number, written.file)
           })
       } else {
-        written.file == receipt.file and Output.rename_copy never called
+        written.file == receipt.file and WorkFolder.rename_copy never called
       }
   }
 
@@ -359,6 +360,6 @@ fn Desk.record(edit self, copied: Copied, receipt: Receipt) -> Recorded {
   }
 
   file = @output.name_to_publish(receipt.file, sha256)
-  @output.rename_copy(receipt.file, naming.copy_name(@ledger.next_number(), file))
+  @output.work.rename_copy(receipt.file, naming.copy_name(@ledger.next_number(), file))
   @ledger.record_release(release, sha256, Receipt { ..receipt, file })
 }

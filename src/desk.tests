@@ -508,7 +508,7 @@ test "whenever the power fails as a lost copy is made again, just the judged byt
     Fs.power_loss_after = changes
     expect run() fails _
     Disk.restart(seed)
-    expect run() fails output.OriginalChanged { .. } and names_in("published") == ""
+    expect run() fails work_folder.OriginalChanged { .. } and names_in("published") == ""
     io.save(original, contents)
   } else {
     run_until_cut(changes, 30, seed)

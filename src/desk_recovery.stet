@@ -16,13 +16,13 @@ part of desk
 fn Desk.recover_output_folder(edit self) {
   last = copy @ledger.last
   if last is some(recorded) { @deliver_leftover_copy(recorded) }
-  @output.discard_copies(@ledger.next_number())
+  @output.work.discard_copies(@ledger.next_number())
   if last is some(recorded) { @recover_from_waiting(recorded) }
 }
 
 fn Desk.deliver_leftover_copy(edit self, recorded: Recorded) {
   receipt = recorded.entry.receipt() else return
-  if not @output.has_copy(recorded.entry) { return }
+  if not @output.work.has_copy(recorded.entry) { return }
   logging.log(:info, "finishing an interrupted delivery", numbers: [
     ("entry", recorded.entry.number),
   ])
@@ -86,7 +86,7 @@ fn Desk.ensure_delivered(
   claim before Output.deliver(_, delivered) {
     identical(delivered, recorded)
       and not recorded.entry.is_waiting()
-      and any Output.copy_again(_, entry) returned _ { entry == recorded.entry }
+      and any WorkFolder.copy_again(_, entry) returned _ { entry == recorded.entry }
   }
 
   // It changes no charge, total or budget.
@@ -99,7 +99,7 @@ fn Desk.ensure_delivered(
 
     // A later result may rightly have taken its name, and that's no reason to stop.
     if entry.number + 1 < @ledger.next_number() { @output.check_name_is_free(entry) }
-    @output.copy_again(entry, original, read)
+    @output.work.copy_again(entry, original, read)
   } catch io.Error(cause) {
     fail NotTaken { cause }
   }

@@ -82,6 +82,11 @@ pub fn Entry.receipt(self) -> Receipt? {
   }
 }
 
+// The name under which this entry's result is delivered.
+pub fn Entry.file(self) -> Text {
+  @receipt()?.file else panic("only an entry about a file is delivered")
+}
+
 // The number of the `waiting` entry that this one ends, if any.
 pub fn Event.waited(self) -> Int? {
   match self {

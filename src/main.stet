@@ -12,6 +12,7 @@ import ./lost_ledger { Mark }
 import ./output { Output }
 import ./status
 import ./watcher
+import ./work_folder { WorkFolder }
 
 // Only these functions change any file. Each claims what it may touch, and only `publish` puts
 // anything in published/. A new way to write needs such a claim too.
@@ -23,10 +24,10 @@ claim never uses files except [
   Ledger.open,
   Ledger.append,
   Output.open,
-  Output.copy_in,
-  Output.copy_again,
-  Output.rename_copy,
-  Output.discard_copies,
+  WorkFolder.copy_in,
+  WorkFolder.copy_again,
+  WorkFolder.rename_copy,
+  WorkFolder.discard_copies,
   Mark.advance,
   Mark.discard_if_lost,
   Output.publish,
@@ -44,9 +45,9 @@ claim never uses Output.set_aside except [Output.deliver]
 claim never uses Output.keep_waiting except [Output.deliver]
 
 // A result is only copied, judged, removed or delivered under the claims of these.
-claim never uses Output.copy_in except [Desk.process, Desk.process_due]
-claim never uses Output.copy_again except [Desk.ensure_delivered]
-claim never uses Output.rename_copy except [Desk.process, Desk.process_due]
+claim never uses WorkFolder.copy_in except [Desk.process, Desk.process_due]
+claim never uses WorkFolder.copy_again except [Desk.ensure_delivered]
+claim never uses WorkFolder.rename_copy except [Desk.process, Desk.process_due]
 claim never uses Ledger.record_release except [Desk.process, Desk.process_due]
 claim never uses Ledger.record_malformed except [Desk.process, Desk.process_due]
 claim never uses Ledger.record_withdrawal except [Desk.withdraw_if_gone]
@@ -67,7 +68,7 @@ claim never uses Desk.ensure_delivered except [
   Desk.open,
 ]
 
-claim never uses Output.discard_copies except [Desk.open]
+claim never uses WorkFolder.discard_copies except [Desk.open]
 claim never uses Mark.discard_if_lost except [Desk.open]
 claim never uses Ledger.open except [Desk.open]
 

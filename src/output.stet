@@ -1,46 +1,39 @@
 // The output folder, which has the ledger, published/, quarantine/, waiting/ and work/, and
 // last-plain-entry/ once a result has been published under its own name.
-//
-// What's delivered is the watcher's own copy of a result. A job that still has the original, open
-// or by a hard link, then can't change it after it has been judged.
 import codec
-import file_trees
 import io
 import logging
 import sha256 { Sha256 }
-import ./copied { Copied }
 import ./entries { Entry }
+import ./file_checks { blame_folder, has_digest, is_file }
 import ./header
 import ./job_folder
 import ./ledger { Recorded }
 import ./lost_ledger { Mark }
 import ./naming
 import ./rules
+import ./work_folder { WorkFolder }
 
-pub type Output { top: Path, plain_names: Bool, pub readonly mark: Mark }
-
-// The original of the entry with this number has other bytes than those that were judged.
-pub data OriginalChanged { path: Text, number: Int }
-
-OriginalChanged is Shown {
-  fn text(self) -> LogLine {
-    "{@path}: it has changed since entry {@number} was written, so it's kept and can't be published"
-  }
+pub type Output {
+  top: Path,
+  plain_names: Bool,
+  pub readonly work: WorkFolder,
+  pub readonly mark: Mark,
 }
 
 pub fn Output.open(top: Path, plain_names: Bool = false) -> Output {
   claim never uses files except [files.read, io.make_folders, io.make_private_folders, io.sync_all]
 
-  output = Output { top, plain_names, mark: Mark.new(top) }
+  output = Output { top, plain_names, work: WorkFolder.new(top), mark: Mark.new(top) }
   io.make_folders(output.published())
 
   // These hold results that haven't been paid for.
   io.make_private_folders(output.quarantine())
   io.make_private_folders(output.waiting())
-  io.make_private_folders(output.work())
+  io.make_private_folders(output.work.path())
 
   // A run that was killed may not have synced its last delivery.
-  io.sync_all([output.published(), output.quarantine(), output.waiting(), output.work()])
+  io.sync_all([output.published(), output.quarantine(), output.waiting(), output.work.path()])
   output
 }
 
@@ -49,19 +42,11 @@ pub fn Output.ledger(self) -> Path { ledger_in(@top) }
 pub fn Output.published(self) -> Path { "{@top}/published" }
 pub fn Output.quarantine(self) -> Path { "{@top}/quarantine" }
 fn Output.waiting(self) -> Path { "{@top}/waiting" }
-fn Output.work(self) -> Path { "{@top}/work" }
 
 fn Output.in_published(self, name: Str) -> Path { "{@published()}/{name}" }
 fn Output.in_quarantine(self, name: Str) -> Path { "{@quarantine()}/{name}" }
 fn Output.note_path(self, name: Str) -> Path { "{@quarantine()}/{name}.note" }
 fn Output.in_waiting(self, name: Str) -> Path { "{@waiting()}/{name}" }
-fn Output.in_work(self, name: Str) -> Path { "{@work()}/{name}" }
-
-// A save or a rename into a folder that has gone names a file, which may well be there.
-fn blame_folder(cause: io.Error, folder: Path) -> io.Error {
-  is_gone = cause.reason is :missing | :not_folder and io.stat(folder)?.kind != :folder
-  if is_gone { io.error(folder, cause.reason) } else { cause }
-}
 
 // A file in waiting/ mustn't be replaced, and one that an operator put there may have any name.
 pub fn Output.name_for(self, number: Int, name: Str) -> Text {
@@ -87,7 +72,7 @@ pub fn Output.name_to_publish(self, copy_name: Str, sha256: Text) -> Text {
 
   if @plain_names {
     name = naming.original_name(copy_name)
-    if @is_free(name) or @has_same_bytes(name, copy_name, sha256) { return name }
+    if @is_free(name) or @has_same_bytes(name, @work.path_of(copy_name), sha256) { return name }
     logging.warn("a result's name is taken, so it keeps its number", [("name", "{name}")])
   }
 
@@ -102,29 +87,19 @@ fn Output.is_free(self, name: Str) -> Bool {
 }
 
 // Whether a name in published/ is known to be a regular file with the same bytes as a copy.
-fn Output.has_same_bytes(self, name: Str, copy_name: Str, sha256: Text?) -> Bool {
+fn Output.has_same_bytes(self, name: Str, copy_path: Path, sha256: Text?) -> Bool {
   {
     stat = io.stat_no_follow(@in_published(name)) else return false
-    stat.size == io.stat(@in_work(copy_name))?.size and has_digest(@in_published(name), sha256)
+    stat.size == io.stat(copy_path)?.size and has_digest(@in_published(name), sha256)
   } catch _ {
     false  // One that can't be read may hold anything.
   }
 }
 
-// Whether this is a regular file with this digest.
-fn has_digest(path: Path, sha256: Text?) -> Bool {
-  if not is_file(path) { return false }
-  var digest = Sha256.new()
-  io.open(path).read_with(chunk => digest.add(chunk))
-  codec.hex(digest.digest()) == sha256
-}
-
-fn is_file(path: Path) -> Bool { io.stat_no_follow(path)?.kind == :file }
-
 // Whether an entry's result is in published/ or quarantine/. If it isn't, it may have been taken
 // away since, or may never have got there.
 pub fn Output.has_delivered(self, entry: Entry) -> Bool {
-  name = file_of(entry)
+  name = entry.file()
   if entry.is_published() {
     return has_digest(@in_published(name), entry.event.value.sha256())
   }
@@ -134,67 +109,8 @@ pub fn Output.has_delivered(self, entry: Entry) -> Bool {
 
 // Fails if something in published/ has the name that an entry is to publish.
 pub fn Output.check_name_is_free(self, entry: Entry) {
-  name = file_of(entry)
+  name = entry.file()
   if entry.is_published() and not @is_free(name) { fail io.error(@in_published(name), :exists) }
-}
-
-fn file_of(entry: Entry) -> Text {
-  entry.receipt()?.file else panic("only an entry about a file is delivered")
-}
-
-// Copies what `read` passes on into work/. If that fails, no copy is left.
-pub fn Output.copy_in(self, name: Str, read: fn(fn([u8]) fails io.Error) fails io.Error) -> Copied {
-  claim never uses files except [files.read, io.save_with, read]
-  claim before io.save_with(path) { path == @in_work(name) }
-
-  var copied = Copied.new()
-  io.save_with(@in_work(name), add => read(chunk => copied.write(chunk, add))) catch cause {
-    fail blame_folder(cause, @work())
-  }
-
-  copied
-}
-
-// Makes an entry's copy again, from what `read` passes on of the original. If that fails, or a
-// result that's to be published doesn't have the entry's digest, no copy is left.
-pub fn Output.copy_again(
-  self,
-  entry: Entry,
-  original: Text,
-  read: fn(fn([u8]) fails io.Error) fails io.Error,
-) {
-  claim never uses files except [files.read, io.save_with, read]
-  claim before io.save_with(path) {
-    entry.receipt() is some(receipt)
-      and path == @in_work(naming.copy_name(entry.number, receipt.file))
-  }
-
-  claim if succeeds and entry.is_published() {
-    any Copied.sha256 returned digest { digest == entry.event.value.sha256() }
-  }
-
-  var copied = Copied.new()
-  io.save_with(@in_work(naming.copy_name(entry.number, file_of(entry))), add => {
-    read(chunk => copied.write(chunk, add))
-    if entry.is_published() and copied.sha256() != entry.event.value.sha256() {
-      fail OriginalChanged { path: original, number: entry.number }
-    }
-  }) catch io.Error(cause) {
-    fail blame_folder(cause, @work())
-  }
-}
-
-pub fn Output.rename_copy(self, name: Str, new_name: Str) {
-  claim never uses files except [io.rename]
-  claim before io.rename(from, to) { from == @in_work(name) and to == @in_work(new_name) }
-
-  if name != new_name { io.rename(@in_work(name), @in_work(new_name)) }
-}
-
-// Whether an entry's copy is in work/. One that's to be published has to have the entry's digest.
-pub fn Output.has_copy(self, entry: Entry) -> Bool {
-  path = @in_work(naming.copy_name(entry.number, file_of(entry)))
-  if entry.is_published() { has_digest(path, entry.event.value.sha256()) } else { io.exists(path) }
 }
 
 // The names of the regular files in waiting/.
@@ -246,26 +162,12 @@ pub fn Output.remove_held(self, number: Int) {
   io.remove(@in_waiting(held_name(number)))
 }
 
-// Removes the copies that were made for entries up to `next_number`, and any that's unfinished. The
-// folder may be older than the watcher, so whatever else is in it stays.
-pub fn Output.discard_copies(self, next_number: Int) {
-  claim never uses files except [files.read, io.remove]
-  claim before io.remove(path) {
-    any name: Text { path == @in_work(name) }
-  }
-
-  for name in io.list_names(@work()) {
-    is_copy = naming.entry_number(name) is some(number) and number <= next_number
-    if is_copy or file_trees.is_unfinished(name) { io.remove(@in_work(name)) }
-  }
-}
-
 // Moves the copy that an entry is about to the folder that its verdict calls for.
 pub fn Output.deliver(self, recorded: Recorded) {
-  claim before Output.publish(_, copy_name, name, sha256) {
+  claim before Output.publish(_, copy_path, name, sha256) {
     recorded.entry.is_published()
       and recorded.entry.receipt()?.file == name
-      and copy_name == naming.copy_name(recorded.entry.number, name)
+      and copy_path == @work.copy_of(recorded.entry)
       and sha256 == recorded.entry.event.value.sha256()
   }
 
@@ -281,22 +183,25 @@ pub fn Output.deliver(self, recorded: Recorded) {
       and rules.is_paid_for(recorded.events, judged.release.value, judged.sha256)
   }
 
-  claim before Output.set_aside(_, name, _) {
+  claim before Output.set_aside(_, copy_path, name, _) {
     not recorded.entry.is_published()
       and not recorded.entry.is_waiting()
       and recorded.entry.receipt()?.file == name
+      and copy_path == @work.copy_of(recorded.entry)
   }
 
-  claim before Output.keep_waiting(_, name) {
-    recorded.entry.is_waiting() and recorded.entry.receipt()?.file == name
+  claim before Output.keep_waiting(_, copy_path, name) {
+    recorded.entry.is_waiting()
+      and recorded.entry.receipt()?.file == name
+      and copy_path == @work.copy_of(recorded.entry)
   }
 
   // Any other entry has charged nothing.
-  claim before Output.set_aside(_, _, _) {
+  claim before Output.set_aside(_) {
     recorded.entry.event.value is not :release(judged) or judged.ruling.value.charge == 0
   }
 
-  claim before Output.keep_waiting(_, _) {
+  claim before Output.keep_waiting(_) {
     recorded.entry.event.value is :release(judged) and judged.ruling.value.charge == 0
   }
 
@@ -305,26 +210,24 @@ pub fn Output.deliver(self, recorded: Recorded) {
   }
 
   proof rules.nothing_is_published_unpaid(recorded.events)
-  receipt = recorded.entry.receipt() else panic("only an entry about a file is delivered")
+  name = recorded.entry.file()
+  copy_path = @work.copy_of(recorded.entry)
   if recorded.entry.is_published() {
-    copy_name = naming.copy_name(recorded.entry.number, receipt.file)
-    if naming.entry_number(receipt.file) != recorded.entry.number {
-      @mark.advance(recorded.entry.number)
-    }
+    if naming.entry_number(name) != recorded.entry.number { @mark.advance(recorded.entry.number) }
 
-    @publish(copy_name, receipt.file, recorded.entry.event.value.sha256())
+    @publish(copy_path, name, recorded.entry.event.value.sha256())
   } else if recorded.entry.is_waiting() {
-    @keep_waiting(receipt.file)
+    @keep_waiting(copy_path, name)
   } else {
-    @set_aside(receipt.file, note(recorded.entry))
+    @set_aside(copy_path, name, note(recorded.entry))
   }
 }
 
 // Fails if a file with other bytes has taken the name since it was chosen.
-fn Output.publish(self, copy_name: Str, name: Str, sha256: Text?) {
+fn Output.publish(self, copy_path: Path, name: Str, sha256: Text?) {
   claim never uses files except [files.read, io.rename, io.rename_new]
-  claim before io.rename(from, to) { from == @in_work(copy_name) and to == @in_published(name) }
-  claim before io.rename_new(from, to) { from == @in_work(copy_name) and to == @in_published(name) }
+  claim before io.rename(from, to) { from == copy_path and to == @in_published(name) }
+  claim before io.rename_new(from, to) { from == copy_path and to == @in_published(name) }
 
   // It only replaces a file that it has just found to have the same bytes.
   claim before io.rename(_) {
@@ -335,37 +238,37 @@ fn Output.publish(self, copy_name: Str, name: Str, sha256: Text?) {
 
   {
     // It may be a duplicate of the same name, or a power cut may have left it in both folders.
-    if @has_same_bytes(name, copy_name, sha256) {
-      io.rename(@in_work(copy_name), @in_published(name))
+    if @has_same_bytes(name, copy_path, sha256) {
+      io.rename(copy_path, @in_published(name))
     } else {
-      io.rename_new(@in_work(copy_name), @in_published(name))
+      io.rename_new(copy_path, @in_published(name))
     }
   } catch cause {
     fail blame_folder(cause, @published())
   }
 }
 
-fn Output.keep_waiting(self, name: Str) {
+fn Output.keep_waiting(self, copy_path: Path, name: Str) {
   claim never uses files except [files.read, io.make_private_folders, io.rename]
-  claim before io.rename(from, to) { from == @in_work(name) and to == @in_waiting(name) }
+  claim before io.rename(from, to) { from == copy_path and to == @in_waiting(name) }
 
   // An operator may have withdrawn every file by removing the folder.
   if not io.exists(@waiting()) { io.make_private_folders(@waiting()) }
-  io.rename(@in_work(name), @in_waiting(name)) catch cause { fail blame_folder(cause, @waiting()) }
+  io.rename(copy_path, @in_waiting(name)) catch cause { fail blame_folder(cause, @waiting()) }
 }
 
-fn Output.set_aside(self, name: Str, note_text: Str) {
+fn Output.set_aside(self, copy_path: Path, name: Str, note_text: Str) {
   claim never uses files except [files.read, io.save, io.rename]
   claim before io.save(path) { path == @note_path(name) }
 
   // The note comes first, so that no crash leaves a file here without one.
   claim before io.rename(from, to) {
-    io.save returned _ and from == @in_work(name) and to == @in_quarantine(name)
+    io.save returned _ and from == copy_path and to == @in_quarantine(name)
   }
 
   {
     io.save(@note_path(name), note_text)
-    io.rename(@in_work(name), @in_quarantine(name))
+    io.rename(copy_path, @in_quarantine(name))
   } catch cause {
     fail blame_folder(cause, @quarantine())
   }

@@ -15,7 +15,7 @@ fn deliver_spending(spending: book.Spending) -> Output {
   var records = Ledger.open(output)
   _ = records.set_budget("census", 100)
   file = naming.delivered_name(records.next_number(), "a.csv")
-  copied = output.copy_in(file, add => add("abc"))
+  copied = output.work.copy_in(file, add => add("abc"))
   release = Release { dataset: "census", query: "count", seed: "1", spending }
   receipt = Receipt { source: "a.csv", file, ticket: "01" }
   output.deliver(records.record_release(release, copied.sha256(), receipt))
@@ -46,7 +46,7 @@ test "a refused file is quarantined with a note" {
 test "a copy's digest covers all of it, and only its start is kept in memory" {
   output = Output.open("out")
   chunk = List.filled(header.max_bytes - 1, u8('x'))
-  copied = output.copy_in("large", add => for _ in 0..3 { add(chunk) })
+  copied = output.work.copy_in("large", add => for _ in 0..3 { add(chunk) })
   expect copied.start.size == header.max_bytes
   expect copied.sha256() == codec.hex(sha256.sha256(concat([chunk, chunk, chunk])))
   expect io.read("out/work/large") == concat([chunk, chunk, chunk])
