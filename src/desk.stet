@@ -25,6 +25,7 @@ import ./output { Output }
 import ./report
 import ./rules
 import ./second_header
+import ./waiting_folder { WaitingFolder }
 import ./work_folder { WorkFolder }
 
 // `delivered` has the tickets of results that this run is done with, but whose originals may be
@@ -62,7 +63,7 @@ pub fn Desk.open(output_path: Path, settings_path: Path, plain_names: Bool = fal
 
   // The only held file that it removes is the one whose wait the last entry ended, once its result
   // has been delivered or withdrawn.
-  claim before Output.remove_held(_, number) {
+  claim before WaitingFolder.remove_held(_, number) {
     any Ledger.open returned opened {
       opened.last is some(last)
         and last.entry.receipt()?.waited == number
@@ -115,7 +116,7 @@ pub fn Desk.open(output_path: Path, settings_path: Path, plain_names: Bool = fal
 pub fn Desk.unlisted_files(self) -> List<Int> {
   files = @ledger.journal.backlog.files
   if files.is_empty() { return [] }
-  names = @output.list_waiting()
+  names = @output.waiting.list()
   unlisted = files.filter_map((number, waiting) => {
     if names.has(waiting.receipt.value.file) { none } else { number }
   })
@@ -128,8 +129,8 @@ pub fn Desk.withdraw_if_gone(edit self, number: Int) {
   spec file = (old self).ledger.journal.backlog.files.get(number)?.receipt.value.file
   claim before Ledger.record_withdrawal(_, withdrawn) {
     withdrawn == number
-      and Output.put_back(_, number) returned _
-      and last Output.has_waiting(_, name) returned false
+      and WaitingFolder.put_back(_, number) returned _
+      and last WaitingFolder.has(_, name) returned false
       and name == file
   }
 
@@ -139,12 +140,12 @@ pub fn Desk.withdraw_if_gone(edit self, number: Int) {
 
   // A file only goes on waiting if it was found.
   claim if succeeds and @ledger.journal.backlog.files.has(number) {
-    any Output.has_waiting(_, name) returned true { name == file }
+    any WaitingFolder.has(_, name) returned true { name == file }
   }
 
   waiting = @ledger.journal.backlog.files.get(number) else return
-  @output.put_back(number, waiting.receipt.value.file)
-  if @output.has_waiting(waiting.receipt.value.file) { return }
+  @output.waiting.put_back(number, waiting.receipt.value.file)
+  if @output.waiting.has(waiting.receipt.value.file) { return }
   report.log_entry(@ledger.record_withdrawal(number).entry)
 }
 
@@ -206,7 +207,7 @@ pub fn Desk.process(edit self, jobs: JobFolder, path: Str) {
 
   held = jobs.hold(path) catch cause { fail NotTaken { cause } }
   if @ledger.has_judged(held.ticket) { return @ensure_delivered_then_remove(held) }
-  file = @output.name_for(@ledger.next_number(), held.name)
+  file = @output.waiting.unused_name(@ledger.next_number(), held.name)
   copied = @output.work.copy_in(file, add => held.read(add)) catch cause { fail NotTaken { cause } }
   recorded = @record(copied, Receipt { source: held.source, file, ticket: held.ticket })
   report.log_entry(recorded.entry)
@@ -237,11 +238,11 @@ pub fn Desk.process_due(edit self, number: Int) {
   spec waited = (old self).ledger.journal.backlog.files.get(number)?.receipt.value
 
   // It takes one file, which is this entry's, and keeps that until its copy has been delivered.
-  claim Output.hold.calls.size <= 1 and WorkFolder.copy_in.calls.size <= 1
+  claim WaitingFolder.hold.calls.size <= 1 and WorkFolder.copy_in.calls.size <= 1
   claim Desk.record.calls.size <= 1 and Output.deliver.calls.size <= 1
-  claim before Output.hold(_, held, name) { held == number and name == waited?.file }
-  claim before Output.read_held(_, held) { held == number and Output.hold returned _ }
-  claim before Output.remove_held(_, held) { held == number and Output.deliver returned _ }
+  claim before WaitingFolder.hold(_, held, name) { held == number and name == waited?.file }
+  claim before WaitingFolder.read_held(_, held) { held == number and WaitingFolder.hold returned _ }
+  claim before WaitingFolder.remove_held(_, held) { held == number and Output.deliver returned _ }
 
   // What's judged is the copy that it has just made, and the receipt names that copy.
   claim before Desk.record(_, judged, receipt) {
@@ -254,27 +255,29 @@ pub fn Desk.process_due(edit self, number: Int) {
   // The watcher goes on after this returns or fails with NotTaken, so neither leaves a file in
   // hand.
   claim if succeeds {
-    Output.hold never returned _ or Output.remove_held returned _
+    WaitingFolder.hold never returned _ or WaitingFolder.remove_held returned _
   }
 
-  claim if fails NotTaken { Desk.record never called and Output.put_back returned _ }
+  claim if fails NotTaken {
+    Desk.record never called and WaitingFolder.put_back returned _
+  }
 
   @withdraw_if_gone(number)
   first = @ledger.journal.backlog.files.get(number)?.receipt.value else return
-  file = @output.name_for(@ledger.next_number(), naming.original_name(first.file))
-  @output.hold(number, first.file) catch io.Error { reason: :missing, .. } {
+  file = @output.waiting.unused_name(@ledger.next_number(), naming.original_name(first.file))
+  @output.waiting.hold(number, first.file) catch io.Error { reason: :missing, .. } {
     return @withdraw_if_gone(number)
   }
 
-  copied = @output.work.copy_in(file, add => @output.read_held(number, add)) catch cause {
-    @output.put_back(number, first.file)
+  copied = @output.work.copy_in(file, add => @output.waiting.read_held(number, add)) catch cause {
+    @output.waiting.put_back(number, first.file)
     fail NotTaken { cause }
   }
 
   recorded = @record(copied, Receipt { ..first, file, waited: number })
   report.log_entry(recorded.entry)
   @output.deliver(recorded)
-  @output.remove_held(number)
+  @output.waiting.remove_held(number)
 }
 
 // Whether this copy has just been made, under the name that the receipt gives.

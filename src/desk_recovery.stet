@@ -34,15 +34,19 @@ fn Desk.deliver_leftover_copy(edit self, recorded: Recorded) {
 fn Desk.recover_from_waiting(edit self, recorded: Recorded) {
   receipt = recorded.entry.receipt() else return
   number = receipt.waited else return
-  original = @output.find_held(number) else return
+  original = @output.waiting.find_held(number) else return
   if not @delivered.has(receipt.ticket) {
     output = copy @output
-    @ensure_delivered(recorded, original, add => output.read_held(number, add)) catch NotTaken(e) {
+    @ensure_delivered(
+      recorded,
+      original,
+      add => output.waiting.read_held(number, add),
+    ) catch NotTaken(e) {
       fail e.cause
     }
   }
 
-  @output.remove_held(number)
+  @output.waiting.remove_held(number)
 }
 
 // Step 4, for one held file. One that has no entry is left to be judged in its turn, so this

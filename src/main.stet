@@ -11,6 +11,7 @@ import ./ledger { Ledger }
 import ./lost_ledger { Mark }
 import ./output { Output }
 import ./status
+import ./waiting_folder { WaitingFolder }
 import ./watcher
 import ./work_folder { WorkFolder }
 
@@ -32,17 +33,17 @@ claim never uses files except [
   Mark.discard_if_lost,
   Output.publish,
   Output.set_aside,
-  Output.keep_waiting,
-  Output.hold,
-  Output.put_back,
-  Output.remove_held,
+  WaitingFolder.admit,
+  WaitingFolder.hold,
+  WaitingFolder.put_back,
+  WaitingFolder.remove_held,
 ]
 
 // A file is only published by way of `deliver`, which needs an entry that's on the disk.
 claim never uses Output.publish except [Output.deliver]
 claim never uses Mark.advance except [Output.deliver]
 claim never uses Output.set_aside except [Output.deliver]
-claim never uses Output.keep_waiting except [Output.deliver]
+claim never uses WaitingFolder.admit except [Output.deliver]
 
 // A result is only copied, judged, removed or delivered under the claims of these.
 claim never uses WorkFolder.copy_in except [Desk.process, Desk.process_due]
@@ -52,8 +53,8 @@ claim never uses Ledger.record_release except [Desk.process, Desk.process_due]
 claim never uses Ledger.record_malformed except [Desk.process, Desk.process_due]
 claim never uses Ledger.record_withdrawal except [Desk.withdraw_if_gone]
 claim never uses Held.remove except [Desk.process, Desk.recover_from_job_folder]
-claim never uses Output.hold except [Desk.process_due]
-claim never uses Output.remove_held except [Desk.process_due, Desk.open]
+claim never uses WaitingFolder.hold except [Desk.process_due]
+claim never uses WaitingFolder.remove_held except [Desk.process_due, Desk.open]
 
 claim never uses Output.deliver except [
   Desk.process,

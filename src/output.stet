@@ -7,33 +7,41 @@ import sha256 { Sha256 }
 import ./entries { Entry }
 import ./file_checks { blame_folder, has_digest, is_file }
 import ./header
-import ./job_folder
 import ./ledger { Recorded }
 import ./lost_ledger { Mark }
 import ./naming
 import ./rules
+import ./waiting_folder { WaitingFolder }
 import ./work_folder { WorkFolder }
 
 pub type Output {
   top: Path,
   plain_names: Bool,
   pub readonly work: WorkFolder,
+  pub readonly waiting: WaitingFolder,
   pub readonly mark: Mark,
 }
 
 pub fn Output.open(top: Path, plain_names: Bool = false) -> Output {
   claim never uses files except [files.read, io.make_folders, io.make_private_folders, io.sync_all]
 
-  output = Output { top, plain_names, work: WorkFolder.new(top), mark: Mark.new(top) }
+  output = Output {
+    top,
+    plain_names,
+    work: WorkFolder.new(top),
+    waiting: WaitingFolder.new(top),
+    mark: Mark.new(top),
+  }
+
   io.make_folders(output.published())
 
   // These hold results that haven't been paid for.
   io.make_private_folders(output.quarantine())
-  io.make_private_folders(output.waiting())
+  io.make_private_folders(output.waiting.path())
   io.make_private_folders(output.work.path())
 
   // A run that was killed may not have synced its last delivery.
-  io.sync_all([output.published(), output.quarantine(), output.waiting(), output.work.path()])
+  io.sync_all([output.published(), output.quarantine(), output.waiting.path(), output.work.path()])
   output
 }
 
@@ -41,19 +49,10 @@ pub fn ledger_in(top: Path) -> Path { "{top}/ledger.jsonl" }
 pub fn Output.ledger(self) -> Path { ledger_in(@top) }
 pub fn Output.published(self) -> Path { "{@top}/published" }
 pub fn Output.quarantine(self) -> Path { "{@top}/quarantine" }
-fn Output.waiting(self) -> Path { "{@top}/waiting" }
 
 fn Output.in_published(self, name: Str) -> Path { "{@published()}/{name}" }
 fn Output.in_quarantine(self, name: Str) -> Path { "{@quarantine()}/{name}" }
 fn Output.note_path(self, name: Str) -> Path { "{@quarantine()}/{name}.note" }
-fn Output.in_waiting(self, name: Str) -> Path { "{@waiting()}/{name}" }
-
-// A file in waiting/ mustn't be replaced, and one that an operator put there may have any name.
-pub fn Output.name_for(self, number: Int, name: Str) -> Text {
-  var file = naming.delivered_name(number, name)
-  while io.stat_no_follow(@in_waiting(file)) is not none { file = "0{file}" }
-  file
-}
 
 // The name to publish a copy under. It's never one that has other bytes, since those would be lost.
 pub fn Output.name_to_publish(self, copy_name: Str, sha256: Text) -> Text {
@@ -113,55 +112,6 @@ pub fn Output.check_name_is_free(self, entry: Entry) {
   if entry.is_published() and not @is_free(name) { fail io.error(@in_published(name), :exists) }
 }
 
-// The names of the regular files in waiting/.
-pub fn Output.list_waiting(self) -> Set<Text> {
-  listed = io.list(@waiting()) catch io.Error { reason: :missing, .. } { [] }
-  Set.of(listed.filter_map(entry => if entry.stat.kind is :file { entry.name } else { none }))
-}
-
-pub fn Output.has_waiting(self, name: Str) -> Bool { is_file(@in_waiting(name)) }
-
-// A due file is held under this name while it's judged. An operator's removal or rename then either
-// comes in time to withdraw it, or fails.
-fn held_name(number: Int) -> Text { "{job_folder.held_prefix}{number}" }
-
-pub fn Output.hold(self, number: Int, name: Str) {
-  claim never uses files except [io.rename]
-  claim before io.rename(from, to) {
-    from == @in_waiting(name) and to == @in_waiting(held_name(number))
-  }
-
-  io.rename(@in_waiting(name), @in_waiting(held_name(number)))
-}
-
-// The path of the file that waited under this number, if it's held.
-pub fn Output.find_held(self, number: Int) -> Text? {
-  if @has_waiting(held_name(number)) { @in_waiting(held_name(number)).display() } else { none }
-}
-
-pub fn Output.read_held(self, number: Int, add: fn([u8]) fails io.Error) {
-  job_folder.read_finished(io.Folder.open_to_read(@waiting()), held_name(number), add)
-}
-
-// Gives a file its name back if it's held, unless someone has saved another under that name.
-pub fn Output.put_back(self, number: Int, name: Str) {
-  claim never uses files except [files.read, io.rename]
-  claim before io.rename(from, to) {
-    from == @in_waiting(held_name(number)) and to == @in_waiting(name)
-  }
-
-  if @has_waiting(held_name(number)) and io.stat_no_follow(@in_waiting(name)) is none {
-    io.rename(@in_waiting(held_name(number)), @in_waiting(name))
-  }
-}
-
-pub fn Output.remove_held(self, number: Int) {
-  claim never uses files except [io.remove]
-  claim before io.remove(path) { path == @in_waiting(held_name(number)) }
-
-  io.remove(@in_waiting(held_name(number)))
-}
-
 // Moves the copy that an entry is about to the folder that its verdict calls for.
 pub fn Output.deliver(self, recorded: Recorded) {
   claim before Output.publish(_, copy_path, name, sha256) {
@@ -190,7 +140,7 @@ pub fn Output.deliver(self, recorded: Recorded) {
       and copy_path == @work.copy_of(recorded.entry)
   }
 
-  claim before Output.keep_waiting(_, copy_path, name) {
+  claim before WaitingFolder.admit(_, copy_path, name) {
     recorded.entry.is_waiting()
       and recorded.entry.receipt()?.file == name
       and copy_path == @work.copy_of(recorded.entry)
@@ -201,12 +151,12 @@ pub fn Output.deliver(self, recorded: Recorded) {
     recorded.entry.event.value is not :release(judged) or judged.ruling.value.charge == 0
   }
 
-  claim before Output.keep_waiting(_) {
+  claim before WaitingFolder.admit(_) {
     recorded.entry.event.value is :release(judged) and judged.ruling.value.charge == 0
   }
 
   claim if succeeds {
-    Output.publish returned _ or Output.set_aside returned _ or Output.keep_waiting returned _
+    Output.publish returned _ or Output.set_aside returned _ or WaitingFolder.admit returned _
   }
 
   proof rules.nothing_is_published_unpaid(recorded.events)
@@ -217,7 +167,7 @@ pub fn Output.deliver(self, recorded: Recorded) {
 
     @publish(copy_path, name, recorded.entry.event.value.sha256())
   } else if recorded.entry.is_waiting() {
-    @keep_waiting(copy_path, name)
+    @waiting.admit(copy_path, name)
   } else {
     @set_aside(copy_path, name, note(recorded.entry))
   }
@@ -246,15 +196,6 @@ fn Output.publish(self, copy_path: Path, name: Str, sha256: Text?) {
   } catch cause {
     fail blame_folder(cause, @published())
   }
-}
-
-fn Output.keep_waiting(self, copy_path: Path, name: Str) {
-  claim never uses files except [files.read, io.make_private_folders, io.rename]
-  claim before io.rename(from, to) { from == copy_path and to == @in_waiting(name) }
-
-  // An operator may have withdrawn every file by removing the folder.
-  if not io.exists(@waiting()) { io.make_private_folders(@waiting()) }
-  io.rename(copy_path, @in_waiting(name)) catch cause { fail blame_folder(cause, @waiting()) }
 }
 
 fn Output.set_aside(self, copy_path: Path, name: Str, note_text: Str) {
