@@ -48,7 +48,7 @@ fn latest_evidence(output: Output, lookalikes: Lookalikes) -> Evidence? {
   published = io.list_names(output.published())
   found = [
     latest_in(output.published(), published.filter(name => not lookalikes.names.has(name))),
-    latest_in(output.quarantine(), io.list_names(output.quarantine())),
+    latest_in(output.quarantine.path(), io.list_names(output.quarantine.path())),
     if published.is_empty() { none } else { output.mark.evidence() },
   ]
 

@@ -10,6 +10,7 @@ import ./job_folder { Held, JobFolder }
 import ./ledger { Ledger }
 import ./lost_ledger { Mark }
 import ./output { Output }
+import ./quarantine_folder { QuarantineFolder }
 import ./status
 import ./waiting_folder { WaitingFolder }
 import ./watcher
@@ -32,7 +33,7 @@ claim never uses files except [
   Mark.advance,
   Mark.discard_if_lost,
   Output.publish,
-  Output.set_aside,
+  QuarantineFolder.set_aside,
   WaitingFolder.admit,
   WaitingFolder.hold,
   WaitingFolder.put_back,
@@ -42,7 +43,7 @@ claim never uses files except [
 // A file is only published by way of `deliver`, which needs an entry that's on the disk.
 claim never uses Output.publish except [Output.deliver]
 claim never uses Mark.advance except [Output.deliver]
-claim never uses Output.set_aside except [Output.deliver]
+claim never uses QuarantineFolder.set_aside except [Output.deliver]
 claim never uses WaitingFolder.admit except [Output.deliver]
 
 // A result is only copied, judged, removed or delivered under the claims of these.

@@ -10,6 +10,8 @@ import ./header
 import ./ledger { Recorded }
 import ./lost_ledger { Mark }
 import ./naming
+import ./note
+import ./quarantine_folder { QuarantineFolder }
 import ./rules
 import ./waiting_folder { WaitingFolder }
 import ./work_folder { WorkFolder }
@@ -19,6 +21,7 @@ pub type Output {
   plain_names: Bool,
   pub readonly work: WorkFolder,
   pub readonly waiting: WaitingFolder,
+  pub readonly quarantine: QuarantineFolder,
   pub readonly mark: Mark,
 }
 
@@ -30,29 +33,32 @@ pub fn Output.open(top: Path, plain_names: Bool = false) -> Output {
     plain_names,
     work: WorkFolder.new(top),
     waiting: WaitingFolder.new(top),
+    quarantine: QuarantineFolder.new(top),
     mark: Mark.new(top),
   }
 
   io.make_folders(output.published())
 
   // These hold results that haven't been paid for.
-  io.make_private_folders(output.quarantine())
+  io.make_private_folders(output.quarantine.path())
   io.make_private_folders(output.waiting.path())
   io.make_private_folders(output.work.path())
 
   // A run that was killed may not have synced its last delivery.
-  io.sync_all([output.published(), output.quarantine(), output.waiting.path(), output.work.path()])
+  io.sync_all([
+    output.published(),
+    output.quarantine.path(),
+    output.waiting.path(),
+    output.work.path(),
+  ])
   output
 }
 
 pub fn ledger_in(top: Path) -> Path { "{top}/ledger.jsonl" }
 pub fn Output.ledger(self) -> Path { ledger_in(@top) }
 pub fn Output.published(self) -> Path { "{@top}/published" }
-pub fn Output.quarantine(self) -> Path { "{@top}/quarantine" }
 
 fn Output.in_published(self, name: Str) -> Path { "{@published()}/{name}" }
-fn Output.in_quarantine(self, name: Str) -> Path { "{@quarantine()}/{name}" }
-fn Output.note_path(self, name: Str) -> Path { "{@quarantine()}/{name}.note" }
 
 // The name to publish a copy under. It's never one that has other bytes, since those would be lost.
 pub fn Output.name_to_publish(self, copy_name: Str, sha256: Text) -> Text {
@@ -103,7 +109,7 @@ pub fn Output.has_delivered(self, entry: Entry) -> Bool {
     return has_digest(@in_published(name), entry.event.value.sha256())
   }
 
-  is_file(@in_quarantine(name)) and is_file(@note_path(name))
+  @quarantine.has_with_note(name)
 }
 
 // Fails if something in published/ has the name that an entry is to publish.
@@ -133,7 +139,7 @@ pub fn Output.deliver(self, recorded: Recorded) {
       and rules.is_paid_for(recorded.events, judged.release.value, judged.sha256)
   }
 
-  claim before Output.set_aside(_, copy_path, name, _) {
+  claim before QuarantineFolder.set_aside(_, copy_path, name, _) {
     not recorded.entry.is_published()
       and not recorded.entry.is_waiting()
       and recorded.entry.receipt()?.file == name
@@ -147,7 +153,7 @@ pub fn Output.deliver(self, recorded: Recorded) {
   }
 
   // Any other entry has charged nothing.
-  claim before Output.set_aside(_) {
+  claim before QuarantineFolder.set_aside(_) {
     recorded.entry.event.value is not :release(judged) or judged.ruling.value.charge == 0
   }
 
@@ -156,7 +162,9 @@ pub fn Output.deliver(self, recorded: Recorded) {
   }
 
   claim if succeeds {
-    Output.publish returned _ or Output.set_aside returned _ or WaitingFolder.admit returned _
+    Output.publish returned _
+      or QuarantineFolder.set_aside returned _
+      or WaitingFolder.admit returned _
   }
 
   proof rules.nothing_is_published_unpaid(recorded.events)
@@ -169,7 +177,7 @@ pub fn Output.deliver(self, recorded: Recorded) {
   } else if recorded.entry.is_waiting() {
     @waiting.admit(copy_path, name)
   } else {
-    @set_aside(copy_path, name, note(recorded.entry))
+    @quarantine.set_aside(copy_path, name, note.text(recorded.entry))
   }
 }
 
@@ -195,54 +203,5 @@ fn Output.publish(self, copy_path: Path, name: Str, sha256: Text?) {
     }
   } catch cause {
     fail blame_folder(cause, @published())
-  }
-}
-
-fn Output.set_aside(self, copy_path: Path, name: Str, note_text: Str) {
-  claim never uses files except [files.read, io.save, io.rename]
-  claim before io.save(path) { path == @note_path(name) }
-
-  // The note comes first, so that no crash leaves a file here without one.
-  claim before io.rename(from, to) {
-    io.save returned _ and from == copy_path and to == @in_quarantine(name)
-  }
-
-  {
-    io.save(@note_path(name), note_text)
-    io.rename(copy_path, @in_quarantine(name))
-  } catch cause {
-    fail blame_folder(cause, @quarantine())
-  }
-}
-
-fn note(entry: Entry) -> Text {
-  """
-    This file was not published, and nothing was charged for it.
-    {reason(entry)}
-    To have it judged again, move it back to a job folder.
-
-    Its ledger entry:
-    {entry.line()}
-    """
-}
-
-fn reason(entry: Entry) -> Text {
-  match entry.event.value {
-    :budget(_) | :withdrawn(_) => panic("only an entry about a file has a note")
-    :malformed(malformed) if malformed.problem == header.Problem.second_header.message() =>
-      "It's malformed: {malformed.problem}. Split it into a file for each release."
-    :malformed(malformed) => "Its header can't be read: {malformed.problem}."
-    :release(judged) => {
-      release = judged.release.value
-      ruling = judged.ruling.value
-      match ruling.verdict {
-        :over_budget => "It would spend {release.spending} millionths, but {release.dataset} had "
-          + "{ruling.budget - ruling.total} left of its budget of {ruling.budget}."
-        :unknown_dataset => "The settings gave no budget for {release.dataset}."
-        :conflict =>
-          "Its dataset, query and seed were already charged, for a file with other contents."
-        :charged | :duplicate | :waiting => panic("only a quarantined file has a note")
-      }
-    }
   }
 }
