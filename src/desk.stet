@@ -22,6 +22,7 @@ import ./ledger { Ledger, Recorded }
 import ./lost_ledger
 import ./naming
 import ./output { Output }
+import ./published_folder { PublishedFolder }
 import ./report
 import ./rules
 import ./second_header
@@ -336,7 +337,7 @@ fn Desk.record(edit self, copied: Copied, receipt: Receipt) -> Recorded {
   claim if succeeds {
     result.entry.receipt() is some(written)
       and if result.entry.is_published() {
-        (any Output.name_to_publish(_, name, _) returned chosen {
+        (any PublishedFolder.choose_name(_, name, _) returned chosen {
           name == receipt.file and chosen == written.file
         })
           and (any WorkFolder.rename_copy(_, from, to) returned _ {
@@ -362,7 +363,8 @@ fn Desk.record(edit self, copied: Copied, receipt: Receipt) -> Recorded {
     return @ledger.record_release(release, sha256, receipt)
   }
 
-  file = @output.name_to_publish(receipt.file, sha256)
+  copy_path = @output.work.path_of(receipt.file)
+  file = @output.published.choose_name(receipt.file, copy_path, sha256)
   @output.work.rename_copy(receipt.file, naming.copy_name(@ledger.next_number(), file))
   @ledger.record_release(release, sha256, Receipt { ..receipt, file })
 }

@@ -102,7 +102,10 @@ fn Desk.ensure_delivered(
     if @output.has_delivered(entry) { return }
 
     // A later result may rightly have taken its name, and that's no reason to stop.
-    if entry.number + 1 < @ledger.next_number() { @output.check_name_is_free(entry) }
+    if entry.is_published() and entry.number + 1 < @ledger.next_number() {
+      @output.published.check_is_free(entry.file())
+    }
+
     @output.work.copy_again(entry, original, read)
   } catch io.Error(cause) {
     fail NotTaken { cause }

@@ -45,9 +45,9 @@ pub fn warn_if_new(ledger: Ledger) {
 }
 
 fn latest_evidence(output: Output, lookalikes: Lookalikes) -> Evidence? {
-  published = io.list_names(output.published())
+  published = io.list_names(output.published.path())
   found = [
-    latest_in(output.published(), published.filter(name => not lookalikes.names.has(name))),
+    latest_in(output.published.path(), published.filter(name => not lookalikes.names.has(name))),
     latest_in(output.quarantine.path(), io.list_names(output.quarantine.path())),
     if published.is_empty() { none } else { output.mark.evidence() },
   ]

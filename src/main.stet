@@ -10,6 +10,7 @@ import ./job_folder { Held, JobFolder }
 import ./ledger { Ledger }
 import ./lost_ledger { Mark }
 import ./output { Output }
+import ./published_folder { PublishedFolder }
 import ./quarantine_folder { QuarantineFolder }
 import ./status
 import ./waiting_folder { WaitingFolder }
@@ -32,7 +33,7 @@ claim never uses files except [
   WorkFolder.discard_copies,
   Mark.advance,
   Mark.discard_if_lost,
-  Output.publish,
+  PublishedFolder.publish,
   QuarantineFolder.set_aside,
   WaitingFolder.admit,
   WaitingFolder.hold,
@@ -41,7 +42,7 @@ claim never uses files except [
 ]
 
 // A file is only published by way of `deliver`, which needs an entry that's on the disk.
-claim never uses Output.publish except [Output.deliver]
+claim never uses PublishedFolder.publish except [Output.deliver]
 claim never uses Mark.advance except [Output.deliver]
 claim never uses QuarantineFolder.set_aside except [Output.deliver]
 claim never uses WaitingFolder.admit except [Output.deliver]

@@ -3,6 +3,7 @@ import sha256
 import system { FakeDisk }
 import ./book { Release }
 import ./entries { Receipt }
+import ./header
 import ./history { History }
 import ./ledger { Ledger }
 import ./naming
