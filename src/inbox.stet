@@ -12,15 +12,15 @@ pub type Inbox {
   settle: Duration,
   watch: TreeWatch,
   changes: List<unix.Change> = [],
-  waiting: Map<Text, Waiting> = Map(),
+  settling: Map<Text, Settling> = Map(),
   unseen: Map<Text, MonotonicTime> = Map(),  // what couldn't be looked at, and when to try again
   left: Set<Text> = Set(),  // the links, pipes and devices that have been warned of
   writers: Writers = Writers.new(),
 }
 
-// A file is taken at `due` if it still looks as it did when it was seen.
-data Waiting {
-  due: MonotonicTime,
+// A file is taken at `ready_at` if it still looks as it did when it was seen.
+data Settling {
+  ready_at: MonotonicTime,
   seen: io.Stat,
   quiet_since: MonotonicTime,
   was_open: Bool = false,
@@ -77,8 +77,8 @@ pub fn Inbox.catch_up(edit self) {
 
 // Lost changes put every file in doubt. The hour goes on for one that's in doubt already.
 fn Inbox.begin_doubts(edit self) {
-  for path, edit waiting in @waiting {
-    if @writers.sign_of(path) is not :in_doubt { waiting.quiet_since = Clock.monotonic() }
+  for path, edit settling in @settling {
+    if @writers.sign_of(path) is not :in_doubt { settling.quiet_since = Clock.monotonic() }
   }
 }
 
@@ -95,16 +95,21 @@ fn Inbox.notice_below(edit self, folder: Str, may_be_unchanged: Bool = false) {
 // Starts the file's settling time again, or forgets the file if it's gone. Busy jobs make Linux
 // drop changes in every round, so a file that may be unchanged keeps its time if it looks the same.
 fn Inbox.notice(edit self, path: Text, may_be_unchanged: Bool = false) {
-  earlier = @waiting.swap_remove(path)
+  earlier = @settling.swap_remove(path)
   was_left = @left.swap_remove(path)
   stat = (@jobs.stat(path) catch e { return @look_later(path, e) }) else return
   match stat.kind {
-    :file if may_be_unchanged and earlier is some(was) and was.seen == stat => @waiting[path] = was
+    :file if may_be_unchanged and earlier is some(was) and was.seen == stat => @settling[path] = was
     :file => {
       @writers.compare(path, stat)
       now = Clock.monotonic()
       was_warned_of = earlier is some(was) and was.was_warned_of and was.seen.is_same_file(stat)
-      @waiting[path] = Waiting { due: now + @settle, seen: stat, quiet_since: now, was_warned_of }
+      @settling[path] = Settling {
+        ready_at: now + @settle,
+        seen: stat,
+        quiet_since: now,
+        was_warned_of,
+      }
     }
     :folder => @notice_below(path)
     else => {
@@ -122,11 +127,11 @@ fn Inbox.look_later(edit self, path: Text, cause: io.Error) {
 
 fn Inbox.look_again(edit self) {
   now = Clock.monotonic()
-  for path, due in copy @unseen {
-    if due <= now { @notice(path) }
+  for path, retry_at in copy @unseen {
+    if retry_at <= now { @notice(path) }
   }
 
-  @unseen.retain((_, due) => due > now)  // Those that failed again have a later time.
+  @unseen.retain((_, retry_at) => retry_at > now)  // Those that failed again have a later time.
 }
 
 fn Inbox.warn_left(self, path: Str, why: LogLine) {
@@ -135,22 +140,22 @@ fn Inbox.warn_left(self, path: Str, why: LogLine) {
 
 // The files that are held, whether or not they've settled.
 pub fn Inbox.held_files(self) -> List<Text> {
-  @waiting.keys().filter(path => job_folder.ticket_of(path) is not none)
+  @settling.keys().filter(path => job_folder.ticket_of(path) is not none)
 }
 
 // The files that have been left alone for the settling time.
 pub fn Inbox.arrivals(self) -> List<Arrival> {
   now = Clock.monotonic()
-  @waiting.filter_map((path, waiting) => {
-    if waiting.due <= now { Arrival { path, modified: waiting.seen.modified } } else { none }
+  @settling.filter_map((path, settling) => {
+    if settling.ready_at <= now { Arrival { path, modified: settling.seen.modified } } else { none }
   })
 }
 
-// Returns whether an arrival still looks complete. If it doesn't, it goes on waiting. Other files
+// Returns whether an arrival still looks complete. If it doesn't, it goes on settling. Other files
 // may have taken a long time since the last changes were gathered.
 pub fn Inbox.confirm(edit self, path: Text) -> Bool {
-  waiting = @waiting.get(path) else return false
-  if @jobs.stat(path) != waiting.seen {
+  settling = @settling.get(path) else return false
+  if @jobs.stat(path) != settling.seen {
     @notice(path)
     return false
   }
@@ -160,20 +165,20 @@ pub fn Inbox.confirm(edit self, path: Text) -> Bool {
   now = Clock.monotonic()
 
   // A job that has yet to write, as in `job > result.csv`, shows itself only by an empty file.
-  seems_open = is_open else (sign is :unclosed or waiting.seen.size == 0)
+  seems_open = is_open else (sign is :unclosed or settling.seen.size == 0)
   is_too_soon =
-    is_open is none and sign is not :moved_in(_) and now < waiting.quiet_since + wait_in_doubt
+    is_open is none and sign is not :moved_in(_) and now < settling.quiet_since + wait_in_doubt
   if not seems_open and not is_too_soon { return true }
-  if seems_open and not waiting.was_open {
+  if seems_open and not settling.was_open {
     logging.info("waiting for a job to close its file", [("source", "{@jobs.name_of(path)}")])
   }
 
-  if is_too_soon and not waiting.was_warned_of { @warn_of_wait(path) }
-  @waiting[path] = Waiting {
-    ..waiting,
-    due: now + @settle,
-    was_open: waiting.was_open or seems_open,
-    was_warned_of: waiting.was_warned_of or is_too_soon,
+  if is_too_soon and not settling.was_warned_of { @warn_of_wait(path) }
+  @settling[path] = Settling {
+    ..settling,
+    ready_at: now + @settle,
+    was_open: settling.was_open or seems_open,
+    was_warned_of: settling.was_warned_of or is_too_soon,
   }
 
   false
@@ -186,10 +191,12 @@ fn Inbox.warn_of_wait(self, path: Str) {
   ])
 }
 
-pub fn Inbox.forget(edit self, path: Text) { @waiting.swap_remove(path) }
+pub fn Inbox.forget(edit self, path: Text) { @settling.swap_remove(path) }
 
 // A file that was held before the failure has a new path, which the watch reports.
 pub fn Inbox.retry_later(edit self, path: Text, cause: io.Error) {
   logging.warn("can't take a file yet", [("source", "{@jobs.name_of(path)}"), ("error", "{cause}")])
-  if edit @waiting.get(path) is some(waiting) { waiting.due = Clock.monotonic() + retry_delay }
+  if edit @settling.get(path) is some(settling) {
+    settling.ready_at = Clock.monotonic() + retry_delay
+  }
 }

@@ -18,7 +18,7 @@ pub type Writers {
   signs: Map<Text, Sign> = Map(),  // A file that has none is in doubt.
   moves: Map<Int, Sign> = Map(),
   earlier_moves: Map<Int, Sign> = Map(),
-  moved_in: Text? = none,  // the folder being listed, if it came from outside or from a hidden name
+  finished_folder: Text? = none,  // the folder being listed, if it was moved in
 }
 
 pub fn Writers.new() -> Writers { Writers {} }
@@ -50,12 +50,12 @@ pub fn Writers.track(edit self, path: Text, change: unix.Change) {
   // written and closed, even if it's still open. But a job only moves in what it has finished.
   if change.was_listed {
     if change.kind is not :written { return }
-    is_finished = @moved_in is some(folder) and path.starts_with("{folder}/")
+    is_finished = @finished_folder is some(folder) and path.starts_with("{folder}/")
     if is_finished { @signs[path] = :moved_in(none) } else { @doubt(path) }
     return
   }
 
-  @moved_in = none
+  @finished_folder = none
   match change.kind {
     :written => @signs[path] = :unclosed
     :closed_after_write => if @sign_of(path) is :unclosed { @signs.swap_remove(path) }
@@ -79,7 +79,7 @@ pub fn Writers.track(edit self, path: Text, change: unix.Change) {
       } else if carried is none {
         // If it has taken the place of another, it has been listed already.
         for file in @files_below(path) { @signs[file] = :moved_in(none) }
-        @moved_in = path
+        @finished_folder = path
       }
     }
     :created | :removed => @signs.swap_remove(path)
