@@ -5,6 +5,7 @@ import logging
 import system
 import unix
 import ./job_folder { JobFolder }
+import ./settling { Holdups, Settling }
 import ./writers { Writers }
 
 pub type Inbox {
@@ -18,21 +19,9 @@ pub type Inbox {
   writers: Writers = Writers.new(),
 }
 
-// A file is taken at `ready_at` if it still looks as it did when it was seen.
-data Settling {
-  ready_at: MonotonicTime,
-  seen: io.Stat,
-  quiet_since: MonotonicTime,
-  was_open: Bool = false,
-  was_warned_of: Bool = false,
-}
-
 pub data Arrival { path: Text, modified: system.FileTime }
 
 const retry_delay = 1m
-
-// How long a file has to be left alone if nothing shows that it's finished.
-const wait_in_doubt = 1h
 
 pub fn Inbox.open(take jobs: JobFolder, settle: Duration) -> Inbox {
   // The watch begins before the first listing, so that no file can arrive unseen between the two.
@@ -77,8 +66,8 @@ pub fn Inbox.catch_up(edit self) {
 
 // Lost changes put every file in doubt. The hour goes on for one that's in doubt already.
 fn Inbox.begin_doubts(edit self) {
-  for path, edit settling in @settling {
-    if @writers.sign_of(path) is not :in_doubt { settling.quiet_since = Clock.monotonic() }
+  for path, edit file in @settling {
+    if @writers.sign_of(path) is not :in_doubt { file.quiet_since = Clock.monotonic() }
   }
 }
 
@@ -102,14 +91,7 @@ fn Inbox.notice(edit self, path: Text, may_be_unchanged: Bool = false) {
     :file if may_be_unchanged and earlier is some(was) and was.seen == stat => @settling[path] = was
     :file => {
       @writers.compare(path, stat)
-      now = Clock.monotonic()
-      was_warned_of = earlier is some(was) and was.was_warned_of and was.seen.is_same_file(stat)
-      @settling[path] = Settling {
-        ready_at: now + @settle,
-        seen: stat,
-        quiet_since: now,
-        was_warned_of,
-      }
+      @settling[path] = Settling.begin(stat, @settle, Clock.monotonic(), earlier)
     }
     :folder => @notice_below(path)
     else => {
@@ -146,49 +128,39 @@ pub fn Inbox.held_files(self) -> List<Text> {
 // The files that have been left alone for the settling time.
 pub fn Inbox.arrivals(self) -> List<Arrival> {
   now = Clock.monotonic()
-  @settling.filter_map((path, settling) => {
-    if settling.ready_at <= now { Arrival { path, modified: settling.seen.modified } } else { none }
+  @settling.filter_map((path, file) => {
+    if file.ready_at <= now { Arrival { path, modified: file.seen.modified } } else { none }
   })
 }
 
 // Returns whether an arrival still looks complete. If it doesn't, it goes on settling. Other files
 // may have taken a long time since the last changes were gathered.
 pub fn Inbox.confirm(edit self, path: Text) -> Bool {
-  settling = @settling.get(path) else return false
-  if @jobs.stat(path) != settling.seen {
+  file = @settling.get(path) else return false
+  if @jobs.stat(path) != file.seen {
     @notice(path)
     return false
   }
 
   is_open = @jobs.is_open_for_writing(path)
-  sign = @writers.sign_of(path)
-  now = Clock.monotonic()
-
-  // A job that has yet to write, as in `job > result.csv`, shows itself only by an empty file.
-  seems_open = is_open else (sign is :unclosed or settling.seen.size == 0)
-  is_too_soon =
-    is_open is none and sign is not :moved_in(_) and now < settling.quiet_since + wait_in_doubt
-  if not seems_open and not is_too_soon { return true }
-  if seems_open and not settling.was_open {
-    logging.info("waiting for a job to close its file", [("source", "{@jobs.name_of(path)}")])
-  }
-
-  if is_too_soon and not settling.was_warned_of { @warn_of_wait(path) }
-  @settling[path] = Settling {
-    ..settling,
-    ready_at: now + @settle,
-    was_open: settling.was_open or seems_open,
-    was_warned_of: settling.was_warned_of or is_too_soon,
-  }
-
+  holdups = file.holdups(is_open, @writers.sign_of(path), Clock.monotonic())
+  if not holdups.seems_open and not holdups.needs_its_hour { return true }
+  @log_new_holdups(path, holdups, file.logged)
+  @settling[path].postpone(Clock.monotonic() + @settle, holdups)
   false
 }
 
-fn Inbox.warn_of_wait(self, path: Str) {
-  logging.warn("Linux won't say if a file is open, so it has to be left alone for an hour", [
-    ("source", "{@jobs.name_of(path)}"),
-    ("remedy", "give the watcher CAP_LEASE, or write under a dot name and then rename"),
-  ])
+fn Inbox.log_new_holdups(self, path: Str, holdups: Holdups, logged: Holdups) {
+  if holdups.seems_open and not logged.seems_open {
+    logging.info("waiting for a job to close its file", [("source", "{@jobs.name_of(path)}")])
+  }
+
+  if holdups.needs_its_hour and not logged.needs_its_hour {
+    logging.warn("Linux won't say if a file is open, so it has to be left alone for an hour", [
+      ("source", "{@jobs.name_of(path)}"),
+      ("remedy", "give the watcher CAP_LEASE, or write under a dot name and then rename"),
+    ])
+  }
 }
 
 pub fn Inbox.forget(edit self, path: Text) { @settling.swap_remove(path) }
@@ -196,7 +168,5 @@ pub fn Inbox.forget(edit self, path: Text) { @settling.swap_remove(path) }
 // A file that was held before the failure has a new path, which the watch reports.
 pub fn Inbox.retry_later(edit self, path: Text, cause: io.Error) {
   logging.warn("can't take a file yet", [("source", "{@jobs.name_of(path)}"), ("error", "{cause}")])
-  if edit @settling.get(path) is some(settling) {
-    settling.ready_at = Clock.monotonic() + retry_delay
-  }
+  if edit @settling.get(path) is some(file) { file.ready_at = Clock.monotonic() + retry_delay }
 }
