@@ -48,7 +48,7 @@ pub fn Inbox.catch_up(edit self) {
     path = system.decode_file_name(change.name)
     if change.kind is :events_lost {
       were_lost = true
-      @begin_doubts()
+      for doubted in @writers.doubt_all() { @begin_hour(doubted) }
     } else if change.kind is :unreadable {
       logging.warn("can't look in a folder", [("folder", "{@jobs.name_of(path)}")])
     } else if not change.is_folder {
@@ -59,43 +59,78 @@ pub fn Inbox.catch_up(edit self) {
   }
 
   // This comes last, since the other changes are older than the listing and mustn't end a doubt.
-  if were_lost { @notice_below("", may_be_unchanged: true) }
+  if were_lost { @look_for_lost_changes() }
   for path in changed { @notice(path) }
   @look_again()
 }
 
-// Lost changes put every file in doubt. The hour goes on for one that's in doubt already.
-fn Inbox.begin_doubts(edit self) {
-  for path, edit file in @settling {
-    if @writers.sign_of(path) is not :in_doubt { file.quiet_since = Clock.monotonic() }
+fn Inbox.begin_hour(edit self, path: Text) {
+  if edit @settling.get(path) is some(file) { file.quiet_since = Clock.monotonic() }
+}
+
+// Busy jobs make Linux drop changes in every round, so a file that looks the same keeps its time.
+fn Inbox.look_for_lost_changes(edit self) {
+  for path in @list("") {
+    stat = @look_at(path) else continue
+    if not @looks_the_same(path, stat) { @start_afresh(path, stat) }
   }
 }
 
-fn Inbox.notice_below(edit self, folder: Str, may_be_unchanged: Bool = false) {
+fn Inbox.looks_the_same(self, path: Text, stat: io.Stat) -> Bool {
+  match stat.kind {
+    :file => @settling.get(path)?.seen == stat
+    :folder => false
+    else => @left.has(path)
+  }
+}
+
+// Lists the files below a folder, and tells the writers that that's how they were found.
+fn Inbox.list(edit self, folder: Str) -> List<Text> {
   listing = @jobs.list(folder)
   for (path, cause) in listing.failures { @look_later(path, cause) }
   for path in listing.files {
     @writers.doubt(path)
     @writers.trust_if_held(path)
-    @notice(path, may_be_unchanged)
   }
+
+  listing.files
 }
 
-// Starts the file's settling time again, or forgets the file if it's gone. Busy jobs make Linux
-// drop changes in every round, so a file that may be unchanged keeps its time if it looks the same.
-fn Inbox.notice(edit self, path: Text, may_be_unchanged: Bool = false) {
+fn Inbox.notice_below(edit self, folder: Str) {
+  for path in @list(folder) { @notice(path) }
+}
+
+// Starts the file's settling time again, or forgets the file if it's gone.
+fn Inbox.notice(edit self, path: Text) {
+  if @look_at(path) is some(stat) { @start_afresh(path, stat) }
+}
+
+// Forgets a path that's gone, or can't be looked at for now.
+fn Inbox.look_at(edit self, path: Text) -> io.Stat? {
+  stat = @jobs.stat(path) catch cause {
+    @look_later(path, cause)
+    none
+  }
+
+  if stat is none {
+    @settling.swap_remove(path)
+    @left.swap_remove(path)
+  }
+
+  stat
+}
+
+fn Inbox.start_afresh(edit self, path: Text, stat: io.Stat) {
   earlier = @settling.swap_remove(path)
-  was_left = @left.swap_remove(path)
-  stat = (@jobs.stat(path) catch e { return @look_later(path, e) }) else return
+  @left.swap_remove(path)
   match stat.kind {
-    :file if may_be_unchanged and earlier is some(was) and was.seen == stat => @settling[path] = was
     :file => {
       @writers.compare(path, stat)
       @settling[path] = Settling.begin(stat, @settle, Clock.monotonic(), earlier)
     }
     :folder => @notice_below(path)
     else => {
-      if not (may_be_unchanged and was_left) { @warn_left(path, "it isn't a regular file") }
+      @warn_left(path, "it isn't a regular file")
       @left.add(path)
     }
   }

@@ -32,6 +32,13 @@ pub fn Writers.doubt(edit self, path: Text) {
   if @sign_of(path) is not :unclosed { @signs[path] = :in_doubt }
 }
 
+// For lost changes, any of which may have been a write. Returns the files that weren't in doubt
+// yet.
+pub fn Writers.doubt_all(edit self) -> List<Text> {
+  signs = replace(edit @signs, Map())
+  signs.filter_map((path, sign) => if sign is :in_doubt { none } else { path })
+}
+
 // A file that's held was found complete before.
 pub fn Writers.trust_if_held(edit self, path: Text) {
   if job_folder.ticket_of(path) is not none and @sign_of(path) is :in_doubt {
@@ -83,7 +90,7 @@ pub fn Writers.track(edit self, path: Text, change: unix.Change) {
       }
     }
     :created | :removed => @signs.swap_remove(path)
-    :events_lost => @signs.clear()
+    :events_lost => {}  // That's for `doubt_all`.
     :watch_ended | :unreadable => {}
   }
 }
