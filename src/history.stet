@@ -21,67 +21,93 @@ pub spec fn History.mended(self) -> [u8] {
   @text[..min(@size, @text.size)] + if @lacks_newline { ['\n'] } else { [] }
 }
 
-// With `until_ticket`, it stops after the first entry that has that ticket.
-pub fn read(file: io.File, until_ticket: Text? = none) -> History {
+// Whether the journal has every entry that has been read, in order, and mending the text loses
+// none.
+pub spec fn History.has_every_entry(self) -> Bool {
+  @journal.events == events_in(@text)
+    and @size <= @text.size
+    and is_whole_lines(@mended())
+    and @journal.events == events_in(@mended())
+    and @journal.ends_with(@last)
+}
+
+// Whether the text is all that comes before the input's position, so that reading can go on.
+spec fn History.is_up_to(self, input: io.Reader) -> Bool {
+  input.end == system.no_limit and @size == @text.size and @size == input.position()
+}
+
+spec fn History.is_start_of(self, contents: [u8]) -> Bool {
+  @text.is_prefix_of(contents) and (not @lacks_newline or @text == contents)
+}
+
+// Reads the whole file.
+pub fn read(file: io.File) -> History {
   claim never uses files except [files.read]
-
-  // The journal has every entry in the file, in order, and mending the file loses none.
+  claim if succeeds { result.has_every_entry() }
   claim every contents: List<u8> {
-    if succeeds and until_ticket is none and io.holds(file.name, contents) {
-      result.text == contents
-    }
+    if succeeds and io.holds(file.name, contents) { result.text == contents }
   }
-
-  claim if succeeds { result.journal.events == events_in(result.text) }
-  claim if succeeds {
-    result.size <= result.text.size
-      and is_whole_lines(result.mended())
-      and result.journal.events == events_in(result.mended())
-  }
-
-  claim if succeeds { result.journal.ends_with(result.last) }
 
   var history = History {}, input = file.reader()
-  while not history.lacks_newline {
-    invariant input.name == file.name and input.end == system.no_limit
-    invariant history.size == history.text.size and history.size == input.position()
+  loop {
+    invariant input.name == file.name and history.is_up_to(input) and history.has_every_entry()
     invariant every contents: List<u8> {
-      if io.holds(file.name, contents) {
-        history.text.is_prefix_of(contents)
-          and (not history.lacks_newline or history.text == contents)
-      }
+      if io.holds(file.name, contents) { history.is_start_of(contents) }
     }
 
-    invariant history.journal.events == events_in(history.text)
-    invariant is_whole_lines(history.mended())
-      and history.journal.events == events_in(history.mended())
-    invariant history.journal.ends_with(history.last)
+    if not history.read_entry(edit input) { return history }
+  }
+}
 
-    (line, is_finished) = read_line(edit input)
-    if line.is_empty() and not is_finished { break }
-    proof entries.another_line(history.text, line)
-    history.text =
-      proof_only(if is_finished { history.text + line + ['\n'] } else { history.text + line })
-    number = (history.last?.number else 0) + 1
-    entry = entries.parse(line) else {
-      // A crash during a write leaves part of a line, or zeros in it. Nothing was delivered under
-      // that entry, so it can be dropped.
-      if not is_finished or (line.has(0) and input.fill(1) == 0) { break }
-      fail Unusable.damaged(number)
-    }
+// Reads as far as the first entry that has this ticket, or to the end if none has.
+pub fn read_to_ticket(file: io.File, ticket: Text) -> History {
+  claim never uses files except [files.read]
+  claim if succeeds { result.has_every_entry() }
 
-    if entry.number != number or not history.journal.replay(entry.event.value) {
-      fail Unusable.damaged(number)
-    }
+  var history = History {}, input = file.reader()
+  while not history.journal.tickets.has(ticket) {
+    invariant history.is_up_to(input) and history.has_every_entry()
 
-    history.lookalikes.note(entry)
-    history.last = entry
-    history.size = input.position()
-    history.lacks_newline = not is_finished
-    if until_ticket is some(ticket) and history.journal.tickets.has(ticket) { break }
+    if not history.read_entry(edit input) { break }
   }
 
   history
+}
+
+// Replays the next entry. Returns false if there's none.
+fn History.read_entry(edit self, edit input: io.Reader) -> Bool {
+  proved require @is_up_to(input) and @has_every_entry()
+  claim input.name == old input.name
+  claim if succeeds { @has_every_entry() }
+  claim if succeeds and result { @is_up_to(input) }
+  claim every contents: List<u8> {
+    if succeeds and io.holds(input.name, contents) and (old self).is_start_of(contents) {
+      if result { @is_start_of(contents) } else { @text == contents }
+    }
+  }
+
+  if @lacks_newline { return false }
+  (line, is_finished) = read_line(edit input)
+  if line.is_empty() and not is_finished { return false }
+  proof entries.another_line(@text, line)
+  @text = proof_only(if is_finished { @text + line + ['\n'] } else { @text + line })
+  number = (@last?.number else 0) + 1
+  entry = entries.parse(line) else {
+    // A crash during a write leaves part of a line, or zeros in it. Nothing was delivered under
+    // that entry, so it can be dropped.
+    if not is_finished or (line.has(0) and input.fill(1) == 0) { return false }
+    fail Unusable.damaged(number)
+  }
+
+  if entry.number != number or not @journal.replay(entry.event.value) {
+    fail Unusable.damaged(number)
+  }
+
+  @lookalikes.note(entry)
+  @last = entry
+  @size = input.position()
+  @lacks_newline = not is_finished
+  true
 }
 
 // Returns the next line, and whether a newline ended it. If none did, the input has ended.

@@ -63,9 +63,8 @@ pub fn Ledger.open(output: Output) -> Ledger {
 
   // It starts from every entry that the file holds, and reads the file before it changes it.
   claim if succeeds {
-    any history.read(file, until_ticket) returned read {
+    any history.read(file) returned read {
       file.name == output.ledger().display()
-        and until_ticket is none
         and result.found == read.text
         and result.journal.events == entries.events_in(read.text)
     }
@@ -119,7 +118,7 @@ pub fn Ledger.first_verdict(self, ticket: Text) -> Recorded {
 
   @check_not_ahead()
   if @last is some(last) and is_arrival(last.entry, ticket) { return last }
-  past = history.read(@log.file, until_ticket: ticket)
+  past = history.read_to_ticket(@log.file, ticket)
   if past.last is some(entry) and is_arrival(entry, ticket) {
     return Recorded { entry, events: past.journal.events }
   }
