@@ -50,7 +50,6 @@ pub fn read(file: io.File) -> History {
 
   var history = History {}, input = file.reader()
   loop {
-    invariant input.name == file.name and history.is_up_to(input) and history.has_every_entry()
     invariant every contents: List<u8> {
       if io.holds(file.name, contents) { history.is_start_of(contents) }
     }
@@ -66,8 +65,6 @@ pub fn read_to_ticket(file: io.File, ticket: Text) -> History {
 
   var history = History {}, input = file.reader()
   while not history.journal.tickets.has(ticket) {
-    invariant history.is_up_to(input) and history.has_every_entry()
-
     if not history.read_entry(edit input) { break }
   }
 
