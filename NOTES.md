@@ -99,6 +99,7 @@
 - A line that a crash left unfinished is dropped, but a last entry that only lacks its newline counts,
   for a start and for `--status`. Any other damage stops the watcher from starting.
 - For a ledger with no entries, `--status` prints nothing and exits with 0.
+- A start that's refused for its settings doesn't warn of a new ledger, and the next one does.
 - If the ledger is removed or replaced during a run, the watcher stops at its next entry.
 - A name in waiting/ never stops a start, whatever its number, and nor does a plain name that one of the
   ledger's entries published.

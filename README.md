@@ -167,6 +167,7 @@ The log warns once of each such wait.
   out.
 - Anyone may read the ledger, unless the umask or the output folder says otherwise. It shows the name
   and header of a quarantined or waiting file, so a job shouldn't name a file for its contents.
+- Ledger lines that an earlier version wrote aren't rewritten, so they keep refused files' digests.
 - **A second release in a file isn't seen, and so goes out free,** if it's compressed, is in UTF-16, has
   CR alone for line ends, or has no header of its own.
 
@@ -216,12 +217,15 @@ The log warns once of each such wait.
 - **Delivery.** A file is only published under a synced entry that names it, once the same release and
   digest have been charged. It only replaces a file that was found to have the same bytes. A
   quarantined or waiting file's entry charged nothing, and a note is saved before its file is
-  quarantined. `--plain-names` can't change a verdict.
+  quarantined.
+- **Names.** `--plain-names` can't change a verdict, or the name of a file that isn't published. A
+  published result gets the name that the option calls for, unless that was found to be taken.
 - **Originals.** An original is only removed after its entry is synced, and its result has been
-  delivered, or found in place, or its wait has ended. Only the functions that src/main.stet lists
-  change any file.
-- **Waiting.** No file from a job folder gets an entry while a waiting file is due, and due files are
-  judged lowest number first. No wait is ended twice. A file is only withdrawn if it was found missing.
+  delivered, or found in place, or its wait has ended. Delivering it again changes no total or budget.
+  Only the functions that src/main.stet lists change any file.
+- **Waiting.** A new entry says `waiting` in place of `over_budget` exactly when its dataset is listed.
+  No file from a job folder gets an entry while a waiting file is due, and due files are judged lowest
+  number first. No wait is ended twice. A file is only withdrawn if it was found missing.
 - **Settings.** When an edit is taken up, each dataset gets its budget, or its total if that's more, and
   one that's left out can spend no more. The wait list becomes the one in the settings. No file is
   judged if the latest try at reading the settings failed.
@@ -248,4 +252,5 @@ Most of the tests in src/ run on a simulated machine, and scene.tests has their 
 compares the whole program with a plain model, desk.tests cuts the power at each step, and faults.tests
 adds disk faults, kills and racing jobs. The scripts in test/ run the built program on real files.
 owner.sh runs it without CAP_LEASE, and is skipped unless you're root. The hour is only tested on
-simulated time. No test runs a job as another user, so the permissions that needs aren't tested.
+simulated time. No test runs a job as another user, so the permissions that such a setup needs aren't
+tested.
